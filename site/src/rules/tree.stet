@@ -1,0 +1,53 @@
+// An apple tree, seen from above. Its blossoms grow in clusters, on short shoots called spurs.
+import math { tau }
+import shading { Vec2, direction, random, sin, sqrt }
+import ./field { Point, Tick }
+
+pub const spurs_per_tree = 44
+pub const blossoms_per_spur = 5
+pub const blossoms_per_tree = spurs_per_tree * blossoms_per_spur
+pub const crown_radius = 200
+
+// Turning by this much each time spreads things evenly around a point.
+pub const golden_angle: F32 = 2.39996
+
+pub table Variety | title: Str {
+  winesap         | "Winesap"
+  golden_noble    | "Golden Noble"
+  blue_pearmain   | "Blue Pearmain"
+  black_oxford    | "Black Oxford"
+}
+
+// Trees are numbered in the order they were planted, and blossoms are numbered tree by tree.
+pub type TreeId = Size
+pub type BlossomId = Size
+
+pub fn tree_of(blossom: BlossomId) -> TreeId { blossom / blossoms_per_tree }
+
+pub fn first_blossom(tree: TreeId) -> Int { tree * blossoms_per_tree }
+
+// `seed` gives the tree its own shape and tint. `planted` is none for a tree from an earlier year.
+pub data Tree { variety: Variety, at: Point, seed: u16 = 0, planted: Tick? = none }
+
+// A number from 0.0 to 1.0, which is always the same for this tree and this `feature` of it.
+pub fn Tree.chance(self, feature: Int) -> F32 { random(Int(@seed) * 8192 + feature) }
+
+// Where a spur is, measured from the trunk. The spurs spiral outward, and fill a lobed crown.
+pub fn Tree.spur_offset(self, spur: Int) -> Vec2 {
+  angle = F32(spur) * golden_angle + @chance(0) * tau
+  lobes = 1 + sin(angle * 3 + @chance(1) * tau) * 0.06 + sin(angle * 5 + @chance(2) * tau) * 0.07
+  distance = sqrt((F32(spur) + 1) / spurs_per_tree) * (146 + @chance(3) * 12) * lobes
+  direction(angle) * distance + direction(@chance(100 + spur) * tau) * 8
+}
+
+pub fn Tree.blossom_at(self, index: Int) -> Point {
+  claim result.is_in_square(crown_radius, @at)
+
+  spur = index / blossoms_per_spur
+  turn = F32(index) / blossoms_per_spur + @chance(200 + spur) + @chance(300 + index) * 0.1
+  offset = @spur_offset(spur) + direction(turn * tau) * (9 + @chance(600 + index) * 8)
+  Point {
+    x: @at.x + offset.x.to_int_clamped(-crown_radius, crown_radius),
+    y: @at.y + offset.y.to_int_clamped(-crown_radius, crown_radius),
+  }
+}
