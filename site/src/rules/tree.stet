@@ -27,7 +27,13 @@ pub fn tree_of(blossom: BlossomId) -> TreeId { blossom / blossoms_per_tree }
 pub fn first_blossom(tree: TreeId) -> Int { tree * blossoms_per_tree }
 
 // `seed` gives the tree its own shape and tint. `planted` is none for a tree from an earlier year.
-pub data Tree { variety: Variety, at: Point, seed: u16 = 0, planted: Tick? = none }
+pub data Tree {
+  variety: Variety,
+  at: Point,
+  seed: u16 = 0,
+  planted: Tick? = none,
+  is_felled: Bool = false,
+}
 
 // A number from 0.0 to 1.0, which is always the same for this tree and this `feature` of it.
 pub fn Tree.chance(self, feature: Int) -> F32 { random(Int(@seed) * 8192 + feature) }

@@ -1,0 +1,108 @@
+// The trees and their blossoms, the scent marks that bees leave, and how a bee chooses among them.
+import ./field { Point, Tick, ticks_per_second }
+import ./tree { BlossomId, Tree, TreeId, blossoms_per_tree, crown_radius, first_blossom, tree_of }
+
+// A bee only considers blossoms this near. It's less than the gap between two rows of trees.
+pub const reach = 90
+
+// How long the scent of a bee's feet stays fresh.
+pub const mark_ticks = 3 * ticks_per_second
+
+pub data Blossom { at: Point, last_visit: Tick? = none }
+
+// A felled tree stays in the list until the year ends, since its pollen may still be traveling.
+pub type Canopy { pub readonly trees: List<Tree>, pub readonly blossoms: List<Blossom> }
+  claim @blossoms.size == @trees.size * blossoms_per_tree
+  claim every id, blossom in @blossoms {
+    blossom.at.is_in_square(crown_radius, @trees[tree_of(id)].at)
+  }
+
+pub fn Canopy.new() -> Canopy { Canopy { trees: [], blossoms: [] } }
+
+pub fn Canopy.plant(edit self, tree: Tree) {
+  @trees.push(tree)
+  @blossoms.append(List.filled_by(blossoms_per_tree, k => Blossom { at: tree.blossom_at(k) }))
+}
+
+pub fn Canopy.fell(edit self, tree: TreeId) { @trees[tree].is_felled = true }
+
+pub fn Canopy.is_standing(self, blossom: BlossomId) -> Bool {
+  not @trees[tree_of(blossom)].is_felled
+}
+
+pub fn Canopy.mark(edit self, blossom: BlossomId, now: Tick) { @blossoms[blossom].last_visit = now }
+
+pub fn Canopy.is_marked(self, blossom: BlossomId, now: Tick) -> Bool {
+  @blossoms[blossom].last_visit is some(visit) and now < visit + mark_ticks
+}
+
+pub spec fn Canopy.is_in_reach(self, blossom: BlossomId, from: Point) -> Bool {
+  at = @blossoms[blossom].at
+  @is_standing(blossom)
+    and (at.x - from.x) * (at.x - from.x) + (at.y - from.y) * (at.y - from.y) <= reach * reach
+}
+
+// The blossom that a bee at `from` goes to next. It's the unmarked one that's nearest to where the
+// bee is aiming, or a marked one if there's no other kind within reach.
+pub fn Canopy.choose(self, from: Point, aim: Point, now: Tick) -> BlossomId? {
+  claim if result is some(chosen) { chosen < @blossoms.size and @is_in_reach(chosen, from) }
+  claim every other in 0..@blossoms.size { @is_as_good(result, other, from, aim, now) }
+
+  var best: BlossomId? = none
+  for id, tree in @trees {
+    invariant if best is some(chosen) { chosen < @blossoms.size and @is_in_reach(chosen, from) }
+    invariant every other in 0..first_blossom(id) { @is_as_good(best, other, from, aim, now) }
+
+    // Most trees are too far away for any of their blossoms to be within reach.
+    if tree.is_felled or not tree.at.is_in_square(crown_radius + reach, from) {
+      prove every other in first_blossom(id)..first_blossom(id + 1) {
+        not @is_in_reach(other, from)
+      } by {
+        @far_trees_are_out_of_reach(other, from)
+      }
+
+      continue
+    }
+
+    for blossom in first_blossom(id)..first_blossom(id + 1) {
+      invariant if best is some(chosen) { chosen < @blossoms.size and @is_in_reach(chosen, from) }
+      invariant every other in 0..blossom { @is_as_good(best, other, from, aim, now) }
+
+      if not @blossoms[blossom].at.is_within(reach, from) { continue }
+      if best is some(rival) and @cost(rival, aim, now) <= @cost(blossom, aim, now) { continue }
+      best = blossom
+    }
+  }
+
+  best
+}
+
+// The mark comes first, so that it outweighs any distance.
+fn Canopy.cost(self, blossom: BlossomId, aim: Point, now: Tick) -> (Bool, Int) {
+  (@is_marked(blossom, now), @blossoms[blossom].at.squared_distance(aim))
+}
+
+// Whether a bee that made this choice would have no reason to prefer the other blossom.
+pub spec fn Canopy.is_as_good(
+  self,
+  choice: BlossomId?,
+  other: BlossomId,
+  from: Point,
+  aim: Point,
+  now: Tick,
+) -> Bool {
+  if not @is_in_reach(other, from) { return true }
+  chosen = choice else return false
+  if @is_marked(chosen, now) != @is_marked(other, now) { return @is_marked(other, now) }
+  @blossoms[chosen].at.squared_distance(aim) <= @blossoms[other].at.squared_distance(aim)
+}
+
+proof fn Canopy.far_trees_are_out_of_reach(self, blossom: BlossomId, from: Point) {
+  require blossom < @blossoms.size
+  claim if @is_in_reach(blossom, from) {
+    @trees[tree_of(blossom)].at.is_in_square(crown_radius + reach, from)
+  }
+
+  at = @blossoms[blossom].at
+  prove if at.is_within(reach, from) { at.is_in_square(reach, from) }
+}
