@@ -1,0 +1,119 @@
+// One year of an orchard: bees visit its blossoms, pollen rubs on and off, and fruit sets.
+import ./canopy { Canopy }
+import ./field { Point, Tick }
+import ./pollen { BeeId, GrainId, HairId, Pollen, grains_per_tree, hairs_per_bee }
+import ./tree { BlossomId, Tree, TreeId, blossoms_per_tree, tree_of }
+
+// `seeds` has an entry for each blossom, which is the grain that made it set fruit.
+pub type Orchard {
+  pub readonly canopy: Canopy,
+  pub readonly pollen: Pollen,
+  pub readonly seeds: List<GrainId?>,
+}
+  claim @seeds.size == @canopy.blossoms.size
+  claim @pollen.grains.size == @canopy.trees.size * grains_per_tree
+  // No fruit sets without a grain from another variety, lying on that very blossom's stigma.
+  claim every blossom, seed in @seeds {
+    if seed is some(id) {
+      id < @pollen.grains.size
+        and @pollen.grains[id].place == :stigma(blossom)
+        and @canopy.trees[@pollen.grains[id].parent].variety
+          != @canopy.trees[tree_of(blossom)].variety
+    }
+  }
+  // A blossom that gets such a grain never stays barren.
+  claim every grain in @pollen.grains {
+    if grain.place is :stigma(blossom) {
+      blossom < @seeds.size
+        and (@seeds[blossom] is not none
+          or @canopy.trees[grain.parent].variety == @canopy.trees[tree_of(blossom)].variety)
+    }
+  }
+
+pub fn Orchard.new() -> Orchard { Orchard { canopy: Canopy(), pollen: Pollen(), seeds: [] } }
+
+pub fn Orchard.plant(edit self, tree: Tree) {
+  claim @canopy.trees == old @canopy.trees + [tree]
+
+  @canopy.plant(tree)
+  @pollen.add_tree()
+  @seeds.grow_by(blossoms_per_tree, none)
+}
+
+pub fn Orchard.fell(edit self, tree: TreeId) {
+  claim @canopy.trees.size == old @canopy.trees.size
+  claim every id, was in old @canopy.trees {
+    @canopy.trees[id] == Tree { ..was, is_felled: was.is_felled or id == tree }
+  }
+
+  @canopy.fell(tree)
+}
+
+pub fn Orchard.add_bees(edit self, count: u16) { @pollen.add_bees(count) }
+
+// The tree that fathered this blossom's apple, if it has set one.
+pub fn Orchard.father_of(self, blossom: BlossomId) -> TreeId? {
+  @pollen.grains[try @seeds[blossom]].parent
+}
+
+pub type Arrival = landed | passed_over(next: BlossomId)
+
+// A bee has flown to a blossom, which another may have marked while it was on its way. So it
+// decides again here, and this is its only way to land. `hairs` are those that would brush the
+// blossom.
+pub fn Orchard.arrive(
+  edit self,
+  blossom: BlossomId,
+  hairs: [HairId],
+  aim: Point,
+  now: Tick,
+) -> Arrival {
+  require blossom < @seeds.size
+  spec before = old @canopy
+  spec here = before.blossoms[blossom].at
+
+  // A bee passes over a freshly marked blossom whenever an unmarked one is within its reach.
+  claim (result is :passed_over(_))
+    == (before.is_marked(blossom, now) and any other in 0..before.blossoms.size {
+      before.is_in_reach(other, here) and not before.is_marked(other, now)
+    })
+
+  claim if result is :passed_over(next) {
+    identical(self, old self) and before.is_in_reach(next, here) and not before.is_marked(next, now)
+  }
+
+  claim if result is :landed { @canopy.is_marked(blossom, now) }
+
+  if @canopy.is_marked(blossom, now)
+      and @canopy.choose(@canopy.blossoms[blossom].at, aim, now) is some(next)
+      and not @canopy.is_marked(next, now) {
+    return :passed_over(next)
+  }
+
+  for hair in hairs { @brush(blossom, hair, now) }
+  @canopy.mark(blossom, now)
+  :landed
+}
+
+// A hair leaves its grain on the stigma, and takes a new one from the anthers.
+fn Orchard.brush(edit self, blossom: BlossomId, hair: HairId, now: Tick) {
+  require blossom < @seeds.size
+  claim identical(@canopy, old @canopy)
+
+  // The first useful grain to arrive is the father, and a later one can't take its place.
+  claim every id, seed in old @seeds { seed is none or @seeds[id] == seed }
+
+  if @pollen.put_down(hair, :stigma(blossom), now) is some(grain) and @seeds[blossom] is none {
+    father = @canopy.trees[@pollen.grains[grain].parent]
+    if father.variety != @canopy.trees[tree_of(blossom)].variety { @seeds[blossom] = grain }
+  }
+
+  @pollen.pick_up(blossom, hair, now)
+}
+
+// A bee that comes home combs all of its pollen into the hive.
+pub fn Orchard.unload(edit self, bee: BeeId, now: Tick) {
+  for hair in bee * hairs_per_bee..(bee + 1) * hairs_per_bee { @comb(hair, now) }
+}
+
+fn Orchard.comb(edit self, hair: HairId, now: Tick) { _ = @pollen.put_down(hair, :hive, now) }
