@@ -26,6 +26,11 @@ pub fn Canopy.plant(edit self, tree: Tree) {
 
 pub fn Canopy.fell(edit self, tree: TreeId) { @trees[tree].is_felled = true }
 
+// Where the trees that are still standing are.
+pub fn Canopy.trunks(self) -> List<Point> {
+  @trees.filter_map(tree => if tree.is_felled { none } else { tree.at })
+}
+
 pub fn Canopy.is_standing(self, blossom: BlossomId) -> Bool {
   not @trees[tree_of(blossom)].is_felled
 }

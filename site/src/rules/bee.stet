@@ -1,0 +1,128 @@
+// A bee's working day. It only makes a decision when a flight or a meal ends, so thousands of bees
+// are cheap to run. It knows nothing of varieties, or of what pollen it carries.
+import math { tau }
+import random { Rng }
+import ./field { Point, Tick, ticks_per_second }
+import ./orchard { Orchard }
+import ./pollen { BeeId, HairId, hairs_per_bee }
+import ./tree { BlossomId }
+
+// This many hairs touch each blossom, so a grain stays aboard for five stops on average.
+const hairs_brushed = 2
+
+// Speeds are in centimeters a tick.
+const hopping_speed: F32 = 2.4
+const cruising_speed: F32 = 5.5
+
+pub type Errand = resting | scouting | approaching(BlossomId) | feeding | homing
+
+// A bee that's sitting still has a flight that goes nowhere.
+pub data Flight { from: Point, to: Point, start: Tick, end: Tick }
+
+pub data Stop { blossom: BlossomId, time: Tick }
+
+// `energy` is how many more meals or searches it has in it before it goes home. `stops` has every
+// blossom that it has landed on this year.
+pub type Bee {
+  pub readonly id: BeeId,
+  home: Point,
+  pub readonly errand: Errand = :resting,
+  pub readonly flight: Flight,
+  pub readonly heading: F32 = 0,
+  pub readonly last_heading: F32 = 0,
+  energy: Int = 0,
+  pub readonly stops: List<Stop> = [],
+}
+
+pub fn Bee.new(id: BeeId, home: Point, wakes: Tick) -> Bee {
+  Bee { id, home, flight: Flight { from: home, to: home, start: 0, end: wakes } }
+}
+
+// A bee that has no work, because the bloom is over or its hive has been closed, goes home.
+pub fn Bee.step(edit self, edit orchard: Orchard, edit rng: Rng, now: Tick, has_work: Bool) {
+  if now < @flight.end { return }
+  match @errand {
+    :homing => @come_home(edit orchard, edit rng, now)
+    :resting => if has_work { @set_out(orchard, edit rng, now) }
+    _ if not has_work or @energy <= 0 => @fly(:homing, @home, cruising_speed, now)
+    :approaching(blossom) => @arrive(edit orchard, blossom, edit rng, now)
+    :scouting | :feeding => @look_around(orchard, edit rng, now)
+  }
+}
+
+// It makes for the nearest of a few trees, so the trees near a hive get the most visitors.
+fn Bee.set_out(edit self, orchard: Orchard, edit rng: Rng, now: Tick) {
+  @energy = rng.between(12, 30)
+  @scout_nearest(rng.sample(orchard.canopy.trunks(), 3), edit rng, now)
+}
+
+fn Bee.scout_nearest(edit self, trunks: [Point], edit rng: Rng, now: Tick) {
+  here = @flight.to
+  goal = trunks.min_by(trunk => trunk.squared_distance(here)) else @home
+  @energy -= 1
+  @fly(
+    :scouting,
+    goal.moved(between(edit rng, 0, tau), between(edit rng, 20, 170)),
+    cruising_speed,
+    now,
+  )
+}
+
+fn Bee.look_around(edit self, orchard: Orchard, edit rng: Rng, now: Tick) {
+  match orchard.canopy.choose(@flight.to, @aim(edit rng), now) {
+    some(blossom) => @approach(orchard, blossom, now)
+    none => @scout_nearest(orchard.canopy.trunks(), edit rng, now)
+  }
+}
+
+// It tends to keep its heading, and is far likelier to aim near than far.
+fn Bee.aim(self, edit rng: Rng) -> Point {
+  @flight.to.moved(
+    @heading + between(edit rng, -0.8, 0.8),
+    25 + between(edit rng, 0, 1).powi(2) * 65,
+  )
+}
+
+fn Bee.approach(edit self, orchard: Orchard, blossom: BlossomId, now: Tick) {
+  @fly(:approaching(blossom), orchard.canopy.blossoms[blossom].at, hopping_speed, now)
+}
+
+fn Bee.arrive(edit self, edit orchard: Orchard, blossom: BlossomId, edit rng: Rng, now: Tick) {
+  if not orchard.canopy.is_standing(blossom) { return @look_around(orchard, edit rng, now) }
+  hairs = @some_hairs(edit rng)
+  match orchard.arrive(blossom, hairs, @aim(edit rng), now) {
+    :passed_over(next) => @approach(orchard, next, now)
+    :landed => {
+      @stops.push(Stop { blossom, time: now })
+      @energy -= 1
+      @stay(:feeding, rng.between(30, 60), now)
+    }
+  }
+}
+
+// A patch of its coat, which is different at each stop.
+fn Bee.some_hairs(self, edit rng: Rng) -> List<HairId> {
+  first = rng.below(hairs_per_bee)
+  List.filled_by(hairs_brushed, k => @id * hairs_per_bee + (first + k) % hairs_per_bee)
+}
+
+fn Bee.come_home(edit self, edit orchard: Orchard, edit rng: Rng, now: Tick) {
+  orchard.unload(@id, now)
+  @stay(:resting, rng.between(ticks_per_second, 5 * ticks_per_second), now)
+}
+
+fn Bee.fly(edit self, errand: Errand, to: Point, speed: F32, now: Tick) {
+  way = to.vector() - @flight.to.vector()
+  ticks = 12 + (way.length() / speed).to_int_clamped()
+  (@last_heading, @heading) = (@heading, way.y.atan2(way.x))
+  @flight = Flight { from: @flight.to, to, start: now, end: now + ticks }
+  @errand = errand
+}
+
+fn Bee.stay(edit self, errand: Errand, ticks: Int, now: Tick) {
+  @last_heading = @heading
+  @flight = Flight { from: @flight.to, to: @flight.to, start: now, end: now + ticks }
+  @errand = errand
+}
+
+fn between(edit rng: Rng, low: F32, high: F32) -> F32 { low + F32(rng.float()) * (high - low) }

@@ -1,0 +1,19 @@
+// The orchard's year. Spring is by far the longest season, since that's when the bees work.
+import ./field { Tick, ticks_per_second }
+
+pub table Season | title: Str | from_second: Int | to_second: Int {
+  spring         | "Spring"   | 0                | 50
+  summer         | "Summer"   | 50               | 59
+  autumn         | "Autumn"   | 59               | 84
+  winter         | "Winter"   | 84               | 94
+}
+
+pub fn Season.start(self) -> Tick { @from_second * ticks_per_second }
+
+pub fn Season.end(self) -> Tick { @to_second * ticks_per_second }
+
+pub fn Season.at(now: Tick) -> Season {
+  Season.all.first_where(season => now < season.end()) else :winter
+}
+
+expect Season.at(2999) == :spring and Season.at(3000) == :summer
