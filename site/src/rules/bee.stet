@@ -10,9 +10,15 @@ import ./tree { BlossomId }
 // This many hairs touch each blossom, so a grain stays aboard for five stops on average.
 const hairs_brushed = 2
 
+// The share of meals that end in a longer flight. Little else takes pollen across an alley.
+const restlessness = 0.08
+
 // Speeds are in centimeters a tick.
 const hopping_speed: F32 = 2.4
 const cruising_speed: F32 = 5.5
+
+// A bee hurries over a long way, so that all are home by the end of summer.
+const longest_flight = 4 * ticks_per_second
 
 pub type Errand = resting | scouting | approaching(BlossomId) | feeding | homing
 
@@ -46,6 +52,7 @@ pub fn Bee.step(edit self, edit orchard: Orchard, edit rng: Rng, now: Tick, has_
     :resting => if has_work { @set_out(orchard, edit rng, now) }
     _ if not has_work or @energy <= 0 => @fly(:homing, @home, cruising_speed, now)
     :approaching(blossom) => @arrive(edit orchard, blossom, edit rng, now)
+    :feeding if rng.chance(restlessness) => @wander(edit rng, now)
     :scouting | :feeding => @look_around(orchard, edit rng, now)
   }
 }
@@ -66,6 +73,10 @@ fn Bee.scout_nearest(edit self, trunks: [Point], edit rng: Rng, now: Tick) {
     cruising_speed,
     now,
   )
+}
+
+fn Bee.wander(edit self, edit rng: Rng, now: Tick) {
+  @fly(:scouting, @flight.to.moved(@heading, between(edit rng, 120, 320)), cruising_speed, now)
 }
 
 fn Bee.look_around(edit self, orchard: Orchard, edit rng: Rng, now: Tick) {
@@ -113,7 +124,7 @@ fn Bee.come_home(edit self, edit orchard: Orchard, edit rng: Rng, now: Tick) {
 
 fn Bee.fly(edit self, errand: Errand, to: Point, speed: F32, now: Tick) {
   way = to.vector() - @flight.to.vector()
-  ticks = 12 + (way.length() / speed).to_int_clamped()
+  ticks = 12 + (way.length() / speed).to_int_clamped(0, longest_flight)
   (@last_heading, @heading) = (@heading, way.y.atan2(way.x))
   @flight = Flight { from: @flight.to, to, start: now, end: now + ticks }
   @errand = errand

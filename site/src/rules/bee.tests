@@ -28,8 +28,10 @@ test "a bee favors short hops" {
     for k in 1..places.size { hops.push(places[k].squared_distance(places[k - 1])) }
   }
 
+  expect hops.size > 200 and hops.all(hop => hop > 0)
+  expect 0 < hops.count(hop => hop > 90 * 90) < hops.size / 10
+
   // Only a quarter of the area within its reach is within half of that.
-  expect hops.size > 200 and hops.all(hop => 0 < hop <= 90 * 90)
   expect hops.count(hop => hop <= 45 * 45) > hops.size / 2
 }
 

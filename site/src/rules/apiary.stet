@@ -1,0 +1,43 @@
+// The hives, and all the bees that live in them.
+import random { Rng }
+import ./bee { Bee }
+import ./field { Point, Tick, ticks_per_second }
+import ./orchard { Orchard }
+import ./seasons { Season }
+
+pub const bees_per_hive = 500
+const ticks_to_empty_a_hive = 7 * ticks_per_second
+
+// A hive that's taken away stays in the list until the year ends, so that its bees can come home.
+pub data Hive { at: Point, is_closed: Bool = false }
+
+// Bees are numbered hive by hive.
+pub type Apiary { pub readonly hives: List<Hive>, pub readonly bees: List<Bee> }
+
+pub fn Apiary.new() -> Apiary { Apiary { hives: [], bees: [] } }
+
+pub fn Apiary.open_hives(self) -> List<Point> {
+  @hives.filter_map(hive => if hive.is_closed { none } else { hive.at })
+}
+
+pub fn Apiary.open(edit self, at: Point, edit orchard: Orchard, now: Tick) {
+  @hives.push(Hive { at })
+  orchard.add_bees(bees_per_hive)
+  for k in 0..bees_per_hive {
+    @bees.push(Bee(@bees.size, at, now + k * ticks_to_empty_a_hive / bees_per_hive))
+  }
+}
+
+pub fn Apiary.close(edit self, hive: Size) { @hives[hive].is_closed = true }
+
+pub fn Apiary.step(edit self, edit orchard: Orchard, edit rng: Rng, now: Tick) {
+  is_blooming = Season.at(now) is :spring
+  for edit bee in @bees {
+    bee.step(
+      edit orchard,
+      edit rng,
+      now,
+      is_blooming and not @hives[bee.id / bees_per_hive].is_closed,
+    )
+  }
+}

@@ -1,0 +1,59 @@
+// Where a gardener may put a tree or a hive.
+import ./apiary { Hive }
+import ./field { Point }
+import ./tree { Tree, TreeId }
+
+// Two crowns may mingle a little, but no more than this allows.
+pub const trunk_spacing = 290
+const hive_spacing = 110
+const edge_margin = 100
+
+pub const most_hives = 10
+
+// What's taken away is remembered until the year ends, so these keep a year's memory in bounds.
+const most_trees_in_a_year = 200
+const most_hives_in_a_year = 30
+
+pub table Refusal | reason: Str {
+  outside         | "That's too near the hedge, or beyond it."
+  crowded         | "There isn't room there."
+  no_saplings     | "The nursery has no more trees until next spring."
+  no_swarms       | "The beekeeper has no more swarms until next spring."
+  too_many_hives  | "The field can't feed any more hives."
+}
+
+// The standing tree whose crown is over this point, or the nearest if there are two.
+pub fn tree_at(trees: [Tree], at: Point) -> TreeId? {
+  nearest =
+    try trees.filter(tree => not tree.is_felled).min_by(tree => tree.at.squared_distance(at))
+  if nearest.at.is_within(165, at) { trees.find(nearest) } else { none }
+}
+
+pub fn hive_at(hives: [Hive], at: Point) -> Size? {
+  hives.find_where(hive => not hive.is_closed and hive.at.is_within(60, at))
+}
+
+pub fn refusal_of_tree(trees: [Tree], hives: [Hive], at: Point) -> Refusal? {
+  if not field.has(at, edge_margin) { return :outside }
+  if is_near_tree(trees, at, trunk_spacing) or is_near_hive(hives, at) { return :crowded }
+  refusal_of_sapling(trees)
+}
+
+pub fn refusal_of_sapling(trees: [Tree]) -> Refusal? {
+  if trees.size >= most_trees_in_a_year { :no_saplings } else { none }
+}
+
+pub fn refusal_of_hive(trees: [Tree], hives: [Hive], at: Point) -> Refusal? {
+  if not field.has(at, edge_margin) { return :outside }
+  if is_near_tree(trees, at, hive_spacing) or is_near_hive(hives, at) { return :crowded }
+  if hives.count(hive => not hive.is_closed) >= most_hives { return :too_many_hives }
+  if hives.size >= most_hives_in_a_year { :no_swarms } else { none }
+}
+
+fn is_near_tree(trees: [Tree], at: Point, distance: u16) -> Bool {
+  trees.any(tree => not tree.is_felled and tree.at.is_within(distance, at))
+}
+
+fn is_near_hive(hives: [Hive], at: Point) -> Bool {
+  hives.any(hive => not hive.is_closed and hive.at.is_within(hive_spacing, at))
+}

@@ -1,0 +1,77 @@
+// The whole world, from one year to the next, and what the gardener can do to it.
+import random { Rng }
+import ./apiary { Apiary }
+import ./field { Point, Tick }
+import ./garden { Refusal }
+import ./orchard { Orchard }
+import ./plans { Plan }
+import ./seasons { Season }
+import ./tree { Tree, TreeId, Variety }
+
+// The bees wait for the buds to open.
+const bees_wake: Tick = 90
+
+pub type World {
+  pub readonly orchard: Orchard = Orchard(),
+  pub readonly apiary: Apiary = Apiary(),
+  pub readonly year: Int = 0,
+  pub readonly now: Tick = 0,
+  rng: Rng,
+}
+
+pub fn World.new(plan: Plan, seed: Int) -> World {
+  var world = World { rng: random.new(seed) }
+  world.begin_year(plan.trees(), plan.hives())
+  world
+}
+
+// Only the trees and the hives last through the winter.
+fn World.begin_year(edit self, trees: [Tree], hives: [Point]) {
+  (@orchard, @apiary, @now) = (Orchard(), Apiary(), 0)
+  @year += 1
+  for tree in trees { @orchard.plant(Tree { ..tree, planted: none }) }
+  for at in hives { @apiary.open(at, edit @orchard, bees_wake) }
+}
+
+pub fn World.season(self) -> Season { Season.at(@now) }
+
+pub fn World.step(edit self) {
+  @now += 1
+  @apiary.step(edit @orchard, edit @rng, @now)
+  if @now == Season.winter.end() {
+    @begin_year(@orchard.canopy.trees.filter(tree => not tree.is_felled), @apiary.open_hives())
+  }
+}
+
+// Plants a tree, or says why it can't. One of another variety that's there already is replaced.
+pub fn World.plant(edit self, variety: Variety, at: Point) -> Refusal? {
+  sapling = Tree { variety, at, seed: u16(@rng.below(65_536)), planted: @now }
+  if @tree_at(at) is some(id) and @orchard.canopy.trees[id].variety != variety {
+    if garden.refusal_of_sapling(@orchard.canopy.trees) is some(refusal) { return refusal }
+    @orchard.fell(id)
+    @orchard.plant(Tree { ..sapling, at: @orchard.canopy.trees[id].at })
+    return none
+  }
+
+  refusal = garden.refusal_of_tree(@orchard.canopy.trees, @apiary.hives, at)
+  if refusal is none { @orchard.plant(sapling) }
+  refusal
+}
+
+// Sets down a hive, or says why it can't. Its bees only come out in spring.
+pub fn World.release_bees(edit self, at: Point) -> Refusal? {
+  refusal = garden.refusal_of_hive(@orchard.canopy.trees, @apiary.hives, at)
+  if refusal is none { @apiary.open(at, edit @orchard, max(@now, bees_wake)) }
+  refusal
+}
+
+// Takes away the hive that's here, or else the tree.
+pub fn World.clear(edit self, at: Point) {
+  if garden.hive_at(@apiary.hives, at) is some(hive) {
+    @apiary.close(hive)
+  } else if @tree_at(at) is some(tree) {
+    @orchard.fell(tree)
+  }
+}
+
+pub fn World.tree_at(self, at: Point) -> TreeId? { garden.tree_at(@orchard.canopy.trees, at) }
