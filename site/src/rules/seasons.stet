@@ -17,3 +17,11 @@ pub fn Season.at(now: Tick) -> Season {
 }
 
 expect Season.at(2999) == :spring and Season.at(3000) == :summer
+
+// How many seasons of the year have passed, so that 2.5 is the middle of autumn.
+pub fn passed(now: F32) -> F32 {
+  season = Season.at(now.to_int_clamped())
+  F32(Int(season)) + (now - F32(season.start())) / F32(season.end() - season.start())
+}
+
+expect passed(1500) == 0.5 and passed(4290) == 2.5
