@@ -20,3 +20,12 @@ test "the grass is green in spring, lies under snow in winter, and is green agai
   look(tab, after: 5s)
   expect is_green(color_at(tab, alley))
 }
+
+test "in winter a tree's trunk is dark against the snow, and its shadow falls to the lower right" {
+  set_time_limit(120s)
+  tab = open_orchard()
+  look(tab, after: 89s)
+  expect color_at(tab, Point(1685, 710)).b < 130
+  shadow = color_at(tab, Point(1739, 777))
+  expect shadow.b > shadow.r + 25 and not is_pale(shadow)
+}

@@ -21,6 +21,15 @@ pub fn look(tab: BrowserTab, after: Duration = 0s) {
   tab.set_gpu_drawing(false)
 }
 
+// Saves a picture in tmp/screenshots. It's for use in `stet eval`.
+pub fn photograph(tab: BrowserTab, name: Str, after: Duration = 0s) {
+  wait(after)
+  tab.set_gpu_drawing(true)
+  wait(200ms)
+  tab.screenshot(name)
+  tab.set_gpu_drawing(false)
+}
+
 // Where a point of the field is in the window, which shows four centimeters to a pixel at first.
 pub fn in_window(at: Point) -> (F64, F64) {
   (492.5 + F64(at.x - 1850) / 4, 350 + F64(at.y - 950) / 4)

@@ -1,19 +1,66 @@
 // Draws the world, from the ground up.
 import browser
-import graphics { Frame }
-import shading
+import gpu
+import graphics { Frame, RenderPass, Texture }
+import shading { Camera2d, Vec2, black, transparent, vec2 }
 import ../rules/world { World }
+import ./crown { Crown }
+import ./grove { Grove }
+import ./leaves { Leaf }
 import ./meadow
 import ./setting { Setting }
 
-pub type Scene {}
+// The hedge was full grown before anyone came to look.
+const hedge_crown = Crown { trunk: Vec2.zero(), sprouted: -10 }
 
-pub fn Scene.new() -> Scene { Scene {} }
+// This holds only what can be made again from the world, if the GPU is lost.
+pub type Scene { grove: Grove, hedge: gpu.Buffer<Leaf> }
+
+pub fn Scene.new() -> Scene {
+  Scene { grove: Grove(), hedge: gpu.Buffer.of(leaves.of_hedge()) }
+}
 
 pub fn Scene.draw(edit self, canvas: HTMLCanvasElement, world: World, setting: Setting) {
-  Frame.new(canvas).render_to_screen(shading.black, (edit pass) => {
+  @grove.keep_up_with(world.orchard.canopy.trees, setting.clock)
+
+  var frame = Frame.new(canvas)
+  shadows = frame.render_to_texture(
+    frame.width / 2 + 1,
+    frame.height / 2 + 1,
+    transparent,
+    (edit pass) => @draw_shadows(edit pass, setting),
+  )
+
+  frame.render_to_screen(black, (edit pass) => {
     pass.camera = setting.shown
-    pass.fill(pixel => meadow.color_at(pixel.position_2d(), 0, setting))
+    pass.fill(
+      pixel => meadow.color_at(pixel.position_2d(), shadow_at(shadows, pixel.uv, setting), setting)
+    )
+    leaves.draw(edit pass, @hedge, :hedge, hedge_crown, setting)
+    @grove.draw_leaves(edit pass, :inner, setting)
+    @grove.draw_limbs(edit pass, setting)
+    @grove.draw_leaves(edit pass, :outer, setting)
     pass.fill_with_alpha(:multiply, pixel => setting.daylight(pixel.position_2d()).opaque())
   })
+}
+
+// A shadow is the thing itself, moved away from the sun by its height. Only its alpha is used.
+fn Scene.draw_shadows(self, edit pass: RenderPass, setting: Setting) {
+  (shown, offset) = (setting.shown, setting.shadow_offset())
+  pass.camera = Camera2d { ..shown, top_left: shown.top_left - offset / 2 }
+  leaves.draw(edit pass, @hedge, :hedge, hedge_crown, setting)
+
+  pass.camera = Camera2d { ..shown, top_left: shown.top_left - offset }
+  @grove.draw_leaves(edit pass, :inner, setting)
+  @grove.draw_limbs(edit pass, setting)
+  @grove.draw_leaves(edit pass, :outer, setting)
+}
+
+fn shadow_at(shadows: Texture, uv: Vec2, setting: Setting) -> F32 {
+  var sum: F32 = 0
+  for blur in [vec2(2, 1), vec2(-1, 2), vec2(-2, -1), vec2(1, -2)] {
+    sum += shadows.sample(uv + blur / setting.shown.size).a
+  }
+
+  sum / 4
 }
