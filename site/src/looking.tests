@@ -1,6 +1,8 @@
 // Helpers for tests that look at the picture.
 import test_tabs { BrowserTab, TestColor, css, open_blank_tab, wait }
 import ./rules/field { Point }
+import ./rules/tree { Variety }
+import ./rules/world { World }
 
 // Nothing is drawn until `look`, since the tests' GPU is slow.
 pub fn open_orchard(width: Int = 985, height: Int = 700) -> BrowserTab {
@@ -43,3 +45,20 @@ pub fn color_at(tab: BrowserTab, at: Point) -> TestColor {
 pub fn is_green(color: TestColor) -> Bool { color.g > color.r + 15 and color.g > color.b + 10 }
 
 pub fn is_pale(color: TestColor) -> Bool { min(color.r, min(color.g, color.b)) > 170 }
+
+// The variety whose range of tints has this hue. Leaves, bark and shadows belong to none.
+pub fn variety_shown(color: TestColor) -> Variety? {
+  TestColor { r, g, b, .. } = color
+  if max(r, b) < 140 { return none }
+  if b > r + 10 and g > r { return :blue_pearmain }
+  if b > g + 20 and r > g and b > r - 20 { return :black_oxford }
+  if r <= b + 20 or r < g { return none }
+  if g - b > (r - b) / 3 { :golden_noble } else { :winesap }
+}
+
+// A copy of the page's world as it is after this many ticks, if nobody has touched it.
+pub fn twin_at(ticks: Int) -> World {
+  var world = World(:old_orchard, 1)
+  for _ in 0..ticks { world.step() }
+  world
+}

@@ -13,8 +13,9 @@ import ./setting { Setting }
 
 const deep_green = srgb(0x143c28)
 const fresh_green = srgb(0x6aa344)
-const deep_bronze = srgb(0x2c2418)
-const bright_bronze = srgb(0x86602c)
+const deep_copper = srgb(0x8a3414)
+const bright_copper = srgb(0xf09a2c)
+const frost = srgb(0xdae4f3)
 
 // A tree's inner leaves lie beneath its blossoms. Its outer ones come in summer and hide the
 // fruit, until autumn blows them away.
@@ -105,13 +106,16 @@ pub fn Leaf.color_at(self, local: Vec2, layer: Layer, setting: Setting) -> Rgba 
 
 fn Leaf.color(self, layer: Layer, setting: Setting) -> Rgb {
   light = max(@light, 0).powi(2) * (if layer is :outer { 1.5 } else { 1 })
-  (green, bronze) = (deep_green.mix(fresh_green, light), deep_bronze.mix(bright_bronze, light))
+  (green, copper) = (deep_green.mix(fresh_green, light), deep_copper.mix(bright_copper, light))
   match layer {
-    :inner => green.mix(bronze, setting.ramp(1.6, 2) * setting.ramp(3.8, 3.7))
-    :outer => green.mix(bronze * 2.2, setting.ramp(1.55 + @chance * 0.2, 1.8 + @chance * 0.2))
+    :inner => (green * (1 - setting.autumn() * 0.45)).mix(
+      copper * 1.5,
+      @fall(layer, setting) * setting.autumn(),
+    )
+    :outer => green.mix(copper, setting.ramp(1.55 + @chance * 0.2, 1.8 + @chance * 0.2))
     :hedge => green
-      .mix(bronze, setting.autumn() * @chance)
-      .mix(shading.rgb(0.7, 0.78, 0.9), setting.snow() * smoothstep(0.25, 0.6, @light))
+      .mix(copper, setting.autumn() * smoothstep(0.2, 0.9, noise(@base / 260) + @chance * 0.4))
+      .mix(frost, setting.snow() * smoothstep(0.25, 0.6, @light))
   }
 }
 

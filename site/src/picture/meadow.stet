@@ -7,10 +7,10 @@ import shading {
 import ./camera { field_size }
 import ./setting { Setting }
 
-const deep_grass = srgb(0x2a5a3a)
-const bright_grass = srgb(0x5b8a3f)
-const deep_hay = srgb(0x3a3d2a)
-const bright_hay = srgb(0x6b6138)
+const deep_grass = srgb(0x35703f)
+const bright_grass = srgb(0x7aab48)
+const deep_hay = srgb(0x7c7a3a)
+const bright_hay = srgb(0xd2b25c)
 const snow = srgb(0xeef3fa)
 const yolk = srgb(0xf0c840)
 const shade = rgb(0.3, 0.4, 0.56)

@@ -4,10 +4,13 @@ import gpu
 import graphics { Frame, RenderPass, Texture }
 import shading { Camera2d, Vec2, black, transparent, vec2 }
 import ../rules/world { World }
+import ./apples
+import ./blossoms
 import ./crown { Crown }
 import ./grove { Grove }
 import ./leaves { Leaf }
 import ./meadow
+import ./quads
 import ./setting { Setting }
 
 // The hedge was full grown before anyone came to look.
@@ -39,9 +42,36 @@ pub fn Scene.draw(edit self, canvas: HTMLCanvasElement, world: World, setting: S
     leaves.draw(edit pass, @hedge, :hedge, hedge_crown, setting)
     @grove.draw_leaves(edit pass, :inner, setting)
     @grove.draw_limbs(edit pass, setting)
+    @draw_apples(edit pass, world, setting)
+    @draw_blossoms(edit pass, world, setting)
     @grove.draw_leaves(edit pass, :outer, setting)
     pass.fill_with_alpha(:multiply, pixel => setting.daylight(pixel.position_2d()).opaque())
   })
+}
+
+fn Scene.draw_apples(self, edit pass: RenderPass, world: World, setting: Setting) {
+  quads.draw(
+    edit pass,
+    gpu.Buffer.of(apples.in_view(world.orchard, @grove.figures, setting)),
+    apple => apple.quad(setting),
+    (spot, apple) => apple.color_at(spot, setting),
+  )
+}
+
+fn Scene.draw_blossoms(self, edit pass: RenderPass, world: World, setting: Setting) {
+  flowers = blossoms.in_view(world.orchard, @grove.figures, setting)
+  quads.draw(
+    edit pass,
+    gpu.Buffer.of(flowers),
+    flower => flower.quad(setting),
+    (spot, flower) => flower.color_at(spot, setting),
+  )
+  quads.draw(
+    edit pass,
+    gpu.Buffer.of(flowers.filter(flower => flower.is_rippling(setting))),
+    flower => flower.ripple_quad(setting),
+    (spot, flower) => flower.ripple_at(spot, setting),
+  )
 }
 
 // A shadow is the thing itself, moved away from the sun by its height. Only its alpha is used.

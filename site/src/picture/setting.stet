@@ -2,6 +2,9 @@
 import shading { Camera2d, Rgb, Vec2, noise, rgb, saturate, smoothstep, vec2 }
 import ../rules/field { ticks_per_second }
 
+// A shader is given this tick for something that has never happened.
+pub const long_ago = -1_000_000
+
 // `pixel` is a pixel's width in centimeters. `season` runs from 0.0 to 4.0 over a year, so 2.5 is
 // the middle of autumn. `now` is the world's time in ticks, and `clock` is the viewer's in seconds,
 // which goes on while the world is paused.

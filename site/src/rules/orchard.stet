@@ -56,6 +56,10 @@ pub fn Orchard.father_of(self, blossom: BlossomId) -> TreeId? {
   @pollen.grains[try @seeds[blossom]].parent
 }
 
+pub fn Orchard.fertilized_at(self, blossom: BlossomId) -> Tick? {
+  @pollen.grains[try @seeds[blossom]].ride?.end
+}
+
 pub type Arrival = landed | passed_over(next: BlossomId)
 
 // A bee has flown to a blossom, which another may have marked while it was on its way. So it

@@ -2,6 +2,7 @@
 import math { tau }
 import shading { Vec2, direction, random, sin, sqrt }
 import ./field { Point, Tick }
+import ./seasons { Season }
 
 pub const spurs_per_tree = 44
 pub const blossoms_per_spur = 5
@@ -34,6 +35,9 @@ pub data Tree {
   planted: Tick? = none,
   is_felled: Bool = false,
 }
+
+// A tree that's planted after spring has to wait for the next one.
+pub fn Tree.blooms(self) -> Bool { Season.at(@planted else 0) is :spring }
 
 // A number from 0.0 to 1.0, which is always the same for this tree and this `feature` of it.
 pub fn Tree.chance(self, feature: Int) -> F32 { random(Int(@seed) * 8192 + feature) }
