@@ -9,3 +9,4 @@ canvas { position: fixed; inset: 0; width: 100%; height: 100%; touch-action: non
 
 .panel { padding: 0.5rem 0.9rem; border-radius: 12px; background: rgb(17 27 20 / 0.88); }
 .apology { position: fixed; top: 45%; left: 50%; translate: -50%; }
+.zoom { position: fixed; right: 0.3rem; bottom: 0.3rem; }

@@ -2,12 +2,13 @@
 import browser
 import gpu
 import graphics
-import shading { vec2 }
-import ./picture/camera { Camera }
+import extra/gestures
+import extra/zoomable/buttons { Buttons }
 import ./picture/scene { Scene }
 import ./picture/setting { Setting }
 import ./rules/seasons
 import ./session
+import ./viewpoint
 
 var screen: HTMLCanvasElement? = none
 var has_gpu: Bool? = none
@@ -38,27 +39,39 @@ task play {
     last_frame = now
     clock += seconds
     session.pass_time(seconds)
+    viewpoint.fit_window()
     graphics.resize_to_display(canvas)
     scene.draw(canvas, session.world, setting_for(canvas, F32(clock)))
   }
 }
 
 fn setting_for(canvas: HTMLCanvasElement, clock: F32) -> Setting {
-  (width, height) = Window.size()
-  var camera = Camera()
-  camera.window = vec2(F32(width), F32(height))
-  (shown, now) = (camera.shown(), session.exact_time())
+  (shown, now) = (viewpoint.camera.shown(), session.exact_time())
   pixel = shown.size.x / F32(max(canvas.width, 1))
   Setting { shown, pixel, season: seasons.passed(now), now, clock }
 }
 
 view Page() {
+  var pointers = gestures.Pointers.new()
+
   <main class="dark">
     <canvas
       role="img"
       aria-label="An apple orchard from above, where bees carry pollen from blossom to blossom."
       on.mount={@screen = element}
+      on.pointerdown={@pointers.press(event)}
+      on.pointermove={if @pointers.move(event) is some(motion) { viewpoint.move(motion) }}
+      on.pointerup={@pointers.lift(event)}
+      on.pointercancel={@pointers.cancel(event)}
+      on.wheel.prevent={viewpoint.move(gestures.wheel(event, always_zooms: true))}
     ></canvas>
+    <div class="zoom">
+      <Buttons
+        can_zoom_in={viewpoint.camera.zoom < viewpoint.camera.closest_zoom()}
+        can_zoom_out={viewpoint.camera.zoom > 1}
+        on.zoom={viewpoint.zoom_by(value)}
+      />
+    </div>
     if @has_gpu == false {
       <p class="panel apology">"This page needs a browser that has WebGPU."</p>
     }
