@@ -1,6 +1,11 @@
+import shading { direction }
 import test_tabs { open_tab }
-import ./looking { color_at, is_green, is_pale, look, open_orchard, twin_at, variety_shown }
+import ./looking {
+  close_in_on, color_at, is_dark, is_green, is_pale, look, open_orchard, twin_at, variety_shown,
+}
+import ./picture/pose
 import ./rules/field { Point }
+import ./rules/world { World }
 
 with test_tabs
 
@@ -33,7 +38,7 @@ test "in winter a tree's trunk is dark against the snow, and its shadow falls to
 test "blossoms have their own variety's color" {
   set_time_limit(8m)
   (tab, canopy) = (open_orchard(), twin_at(0).orchard.canopy)
-  look(tab, after: 1800ms)
+  look(tab, after: 2s)
   for id, tree in canopy.trees {
     sample = canopy.blossoms[id * 220 + 215..id * 220 + 220]
     expect sample.count(blossom => variety_shown(color_at(tab, blossom.at)) == tree.variety) >= 3
@@ -56,4 +61,37 @@ test "autumn shows an apple wherever fruit set, in its father's color, and none 
 
   expect are_tinted.count(is_so => is_so) > are_tinted.size * 8 / 10
   expect are_bare.count(is_so => is_so) > are_bare.size * 9 / 10
+}
+
+test "each hive is drawn in straw where it stands" {
+  set_time_limit(8m)
+  tab = open_orchard()
+  look(tab)
+  for hive in [Point(760, 470), Point(2640, 470), Point(1060, 1430), Point(2940, 1430)] {
+    straw = color_at(tab, hive)
+    expect straw.r > straw.g > straw.b + 30
+  }
+}
+
+// One bee may hide another that's close by.
+fn is_alone(at: Point, world: World) -> Bool {
+  world.apiary.bees.count(bee => (pose.place(bee, F32(world.now)) - at.vector()).length() < 16) == 1
+}
+
+test "a feeding bee sits on its blossom, with its head the way that it flew in" {
+  set_time_limit(8m)
+  (tab, world) = (open_orchard(), twin_at(1200))
+  lens = close_in_on(tab, Point(1850, 710))
+  look(tab, after: 20s)
+  feeding = world.apiary.bees
+    .filter(bee => bee.errand is :feeding and lens.shows(bee.flight.to))
+    .filter(bee => is_alone(bee.flight.to, world))
+
+  // It shuffles as it feeds, by up to 0.7 radians either way.
+  seen = feeding.count(bee => [-0.6, -0.3, 0, 0.3, 0.6].any(turn => {
+    head = direction(bee.heading + F32(turn)) * 5.3
+    is_dark(color_at(tab, bee.flight.to, lens: lens, offset: head))
+  }))
+
+  expect seen == feeding.size > 2
 }

@@ -1,8 +1,11 @@
 // Helpers for tests that look at the picture.
+import shading { Vec2 }
 import test_tabs { BrowserTab, TestColor, css, open_blank_tab, wait }
 import ./rules/field { Point }
 import ./rules/tree { Variety }
 import ./rules/world { World }
+
+const frame = 200ms
 
 // Nothing is drawn until `look`, since the tests' GPU is slow.
 pub fn open_orchard(width: Int = 985, height: Int = 700) -> BrowserTab {
@@ -15,32 +18,65 @@ pub fn open_orchard(width: Int = 985, height: Int = 700) -> BrowserTab {
   tab
 }
 
-// Lets some time pass, and then draws a frame.
-pub fn look(tab: BrowserTab, after: Duration = 0s) {
-  wait(after)
+// Lets some time pass, and draws only the last frame of it.
+pub fn look(tab: BrowserTab, after: Duration = frame) {
+  wait(after - frame)
   tab.set_gpu_drawing(true)
-  wait(200ms)
+  wait(frame)
   tab.set_gpu_drawing(false)
 }
 
 // Saves a picture in tmp/screenshots. It's for use in `stet eval`.
-pub fn photograph(tab: BrowserTab, name: Str, after: Duration = 0s) {
-  wait(after)
+pub fn photograph(tab: BrowserTab, name: Str, after: Duration = frame) {
+  wait(after - frame)
   tab.set_gpu_drawing(true)
-  wait(200ms)
+  wait(frame)
   tab.screenshot(name)
   tab.set_gpu_drawing(false)
 }
 
-// Where a point of the field is in the window, which shows four centimeters to a pixel at first.
-pub fn in_window(at: Point) -> (F64, F64) {
-  (492.5 + F64(at.x - 1850) / 4, 350 + F64(at.y - 950) / 4)
+// What a test expects the window to show. `scale` is in pixels to a centimeter.
+pub data Lens { center: Point, scale: F64 }
+
+const whole_field = Lens { center: Point(1850, 950), scale: 0.25 }
+
+fn in_window(at: Point, lens: Lens) -> (F64, F64) {
+  (492.5 + F64(at.x - lens.center.x) * lens.scale, 350 + F64(at.y - lens.center.y) * lens.scale)
 }
 
-pub fn color_at(tab: BrowserTab, at: Point) -> TestColor {
-  (x, y) = in_window(at)
-  tab.color_at(css("canvas"), x, y)
+pub fn Lens.shows(self, at: Point) -> Bool {
+  (x, y) = in_window(at, self)
+  25 < x < 960 and 25 < y < 675
 }
+
+pub fn point_at(tab: BrowserTab, at: Point, lens: Lens = whole_field) {
+  (x, y) = in_window(at, lens)
+  tab.point_at(css("canvas"), x, y)
+}
+
+// `offset` is for places between one whole centimeter and the next.
+pub fn color_at(
+  tab: BrowserTab,
+  at: Point,
+  lens: Lens = whole_field,
+  offset: Vec2 = Vec2.zero(),
+) -> TestColor {
+  (x, y) = in_window(at, lens)
+  tab.color_at(css("canvas"), x + F64(offset.x) * lens.scale, y + F64(offset.y) * lens.scale)
+}
+
+// Zooms in sixteen times on a point, which has to be near enough to the middle for one drag.
+pub fn close_in_on(tab: BrowserTab, center: Point) -> Lens {
+  for _ in 0..2 { tab.click("Zoom in") }
+  point_at(tab, whole_field.center)
+  tab.pointer_down()
+  point_at(tab, whole_field.center, lens: Lens { center, scale: 1 })
+  tab.pointer_up()
+  for _ in 0..2 { tab.click("Zoom in") }
+  Lens { center, scale: 4 }
+}
+
+pub fn is_dark(color: TestColor) -> Bool { max(color.r, max(color.g, color.b)) < 90 }
 
 pub fn is_green(color: TestColor) -> Bool { color.g > color.r + 15 and color.g > color.b + 10 }
 

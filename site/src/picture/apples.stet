@@ -1,5 +1,7 @@
 // The apples. They swell under the summer leaves, ripen to the tint of the trees that fathered
 // them, and drop as winter comes.
+import gpu
+import graphics { RenderPass }
 import shading {
   Quad, Rgb, Rgba, Vec2, black, cos, direction, noise, random, saturate, smoothstep, srgb, vec2,
   white,
@@ -17,9 +19,18 @@ const stalk = srgb(0x33200f)
 // An apple's quad is this many times its size, to leave room for its shadow.
 const room: F32 = 1.6
 
-pub data Apple { at: Vec2, chance: F32, father: Rgb }
+data Apple { at: Vec2, chance: F32, father: Rgb }
 
-pub fn in_view(orchard: Orchard, figures: [Figure], setting: Setting) -> List<Apple> {
+pub fn draw(edit pass: RenderPass, orchard: Orchard, figures: [Figure], setting: Setting) {
+  quads.draw(
+    edit pass,
+    gpu.Buffer.of(in_view(orchard, figures, setting)),
+    apple => apple.quad(setting),
+    (spot, apple) => apple.color_at(spot, setting),
+  )
+}
+
+fn in_view(orchard: Orchard, figures: [Figure], setting: Setting) -> List<Apple> {
   palette = orchard.canopy.trees.map(tints.of_tree)
   var apples = List<Apple>()
   if not (1 < setting.season < 3.3) { return apples }
@@ -40,15 +51,15 @@ fn Apple.drop(self, setting: Setting) -> F32 {
 }
 
 fn Apple.radius(self, setting: Setting) -> F32 {
-  (8.5 + @chance * 2) * (setting.ramp(1, 1.2) * 0.35 + setting.ramp(1.2, 2) * 0.65)
+  (8 + @chance * 2) * (setting.ramp(1, 1.2) * 0.35 + setting.ramp(1.2, 2) * 0.65)
     * (1 - @drop(setting).powi(3))
 }
 
-pub fn Apple.quad(self, setting: Setting) -> Quad {
+fn Apple.quad(self, setting: Setting) -> Quad {
   Quad.square(@at + direction(@chance * 200) * (@drop(setting) * 30), @radius(setting) * room)
 }
 
-pub fn Apple.color_at(self, spot: Spot, setting: Setting) -> Rgba {
+fn Apple.color_at(self, spot: Spot, setting: Setting) -> Rgba {
   offset = spot.local * room
   from_stalk = offset - direction(@chance * 400) * 0.3
   around = from_stalk.y.atan2(from_stalk.x)

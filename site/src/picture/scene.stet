@@ -5,12 +5,13 @@ import graphics { Frame, RenderPass, Texture }
 import shading { Camera2d, Vec2, black, transparent, vec2 }
 import ../rules/world { World }
 import ./apples
+import ./bees
 import ./blossoms
 import ./crown { Crown }
 import ./grove { Grove }
+import ./hives
 import ./leaves { Leaf }
 import ./meadow
-import ./quads
 import ./setting { Setting }
 
 // The hedge was full grown before anyone came to look.
@@ -40,38 +41,15 @@ pub fn Scene.draw(edit self, canvas: HTMLCanvasElement, world: World, setting: S
       pixel => meadow.color_at(pixel.position_2d(), shadow_at(shadows, pixel.uv, setting), setting)
     )
     leaves.draw(edit pass, @hedge, :hedge, hedge_crown, setting)
+    hives.draw(edit pass, world.apiary.open_hives(), setting)
     @grove.draw_leaves(edit pass, :inner, setting)
     @grove.draw_limbs(edit pass, setting)
-    @draw_apples(edit pass, world, setting)
-    @draw_blossoms(edit pass, world, setting)
+    apples.draw(edit pass, world.orchard, @grove.figures, setting)
+    blossoms.draw(edit pass, world.orchard, @grove.figures, setting)
     @grove.draw_leaves(edit pass, :outer, setting)
+    bees.draw(edit pass, world, setting)
     pass.fill_with_alpha(:multiply, pixel => setting.daylight(pixel.position_2d()).opaque())
   })
-}
-
-fn Scene.draw_apples(self, edit pass: RenderPass, world: World, setting: Setting) {
-  quads.draw(
-    edit pass,
-    gpu.Buffer.of(apples.in_view(world.orchard, @grove.figures, setting)),
-    apple => apple.quad(setting),
-    (spot, apple) => apple.color_at(spot, setting),
-  )
-}
-
-fn Scene.draw_blossoms(self, edit pass: RenderPass, world: World, setting: Setting) {
-  flowers = blossoms.in_view(world.orchard, @grove.figures, setting)
-  quads.draw(
-    edit pass,
-    gpu.Buffer.of(flowers),
-    flower => flower.quad(setting),
-    (spot, flower) => flower.color_at(spot, setting),
-  )
-  quads.draw(
-    edit pass,
-    gpu.Buffer.of(flowers.filter(flower => flower.is_rippling(setting))),
-    flower => flower.ripple_quad(setting),
-    (spot, flower) => flower.ripple_at(spot, setting),
-  )
 }
 
 // A shadow is the thing itself, moved away from the sun by its height. Only its alpha is used.

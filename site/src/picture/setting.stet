@@ -23,7 +23,9 @@ pub fn Setting.seconds_since(self, tick: F32) -> F32 { (@now - tick) / ticks_per
 pub fn Setting.cover(self, outside: F32) -> F32 { saturate(0.5 - outside / @pixel) }
 
 // Goes from 0.0 to 1.0 as the camera comes near enough to see fine detail.
-pub fn Setting.closeness(self) -> F32 { smoothstep(1.6, 0.6, @pixel) }
+pub fn Setting.closeness(self) -> F32 {
+  smoothstep(1100, 750, (@shown.size.x * @shown.size.y).sqrt())
+}
 
 pub fn Setting.shows(self, at: Vec2, margin: F32) -> Bool {
   half = @shown.size / 2
