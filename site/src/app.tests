@@ -3,6 +3,7 @@ import test_tabs { open_tab }
 import ./looking {
   close_in_on, color_at, is_dark, is_green, is_pale, look, open_orchard, twin_at, variety_shown,
 }
+import ./picture/grains
 import ./picture/pose
 import ./rules/field { Point }
 import ./rules/world { World }
@@ -94,4 +95,21 @@ test "a feeding bee sits on its blossom, with its head the way that it flew in" 
   }))
 
   expect seen == feeding.size > 2
+}
+
+test "from close by, the grains on a bee have their parents' colors" {
+  set_time_limit(8m)
+  (tab, world) = (open_orchard(), twin_at(1200))
+  lens = close_in_on(tab, Point(1850, 710))
+  look(tab, after: 20s)
+  var are_tinted = List<Bool>()
+  for id, grain in world.orchard.pollen.grains {
+    offset = grains.place(world, id, 1200) - lens.center.vector()
+    if grain.place is not :coat(_) or offset.length() > 85 { continue }
+    shown = variety_shown(color_at(tab, lens.center, lens: lens, offset: offset))
+    are_tinted.push(shown == world.orchard.canopy.trees[grain.parent].variety)
+  }
+
+  // Where bees jostle, one's grains may hide another's.
+  expect are_tinted.count(is_so => is_so) > are_tinted.size * 9 / 10 > 50
 }

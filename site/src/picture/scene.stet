@@ -8,6 +8,7 @@ import ./apples
 import ./bees
 import ./blossoms
 import ./crown { Crown }
+import ./grains
 import ./grove { Grove }
 import ./hives
 import ./leaves { Leaf }
@@ -47,7 +48,9 @@ pub fn Scene.draw(edit self, canvas: HTMLCanvasElement, world: World, setting: S
     apples.draw(edit pass, world.orchard, @grove.figures, setting)
     blossoms.draw(edit pass, world.orchard, @grove.figures, setting)
     @grove.draw_leaves(edit pass, :outer, setting)
+    grains.draw_on_blossoms(edit pass, world, setting)
     bees.draw(edit pass, world, setting)
+    grains.draw_on_bees(edit pass, world, setting)
     pass.fill_with_alpha(:multiply, pixel => setting.daylight(pixel.position_2d()).opaque())
   })
 }

@@ -31,7 +31,7 @@ pub data Stop { blossom: BlossomId, time: Tick }
 // blossom that it has landed on this year.
 pub type Bee {
   pub readonly id: BeeId,
-  home: Point,
+  pub readonly home: Point,
   pub readonly errand: Errand = :resting,
   pub readonly flight: Flight,
   pub readonly heading: F32 = 0,

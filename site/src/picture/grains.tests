@@ -1,0 +1,23 @@
+import shading { Camera2d }
+
+test "every grain outside the hives is drawn once, beside the blossom or the bee that has it" {
+  var world = World(:old_orchard, 1)
+  for _ in 0..1800 { world.step() }
+  everywhere = Camera2d { top_left: vec2(-1000, -1000), size: vec2(6000, 4000) }
+  setting = Setting { shown: everywhere, pixel: 1, season: 0.6, now: 1800, clock: 0 }
+  census = world.orchard.pollen.census()
+  expect on_blossoms(world, setting).size == census.on_anthers + census.on_stigmas
+  expect on_bees(world, setting).size == census.on_bees
+
+  blossoms = world.orchard.canopy.blossoms
+  for id, grain in world.orchard.pollen.grains {
+    holder = match grain.place {
+      :anther => blossoms[id / 16].at.vector()
+      :coat(hair) => pose.place(world.apiary.bees[hair / 10], 1800)
+      :stigma(blossom) => blossoms[blossom].at.vector()
+      :hive => continue
+    }
+
+    expect (place(world, id, 1800) - holder).length() < 7.5
+  }
+}
