@@ -4,10 +4,15 @@ import gpu
 import graphics
 import extra/gestures
 import extra/zoomable/buttons { Buttons }
+import widgets/toasts
+import widgets/tooltips
+import ./gardener
+import ./picture/overlay { Stroke }
 import ./picture/scene { Scene }
 import ./picture/setting { Setting }
 import ./rules/seasons
 import ./session
+import ./toolbar { Toolbar }
 import ./viewpoint
 
 var screen: HTMLCanvasElement? = none
@@ -41,30 +46,38 @@ task play {
     session.pass_time(seconds)
     viewpoint.fit_window()
     graphics.resize_to_display(canvas)
-    scene.draw(canvas, session.world, setting_for(canvas, F32(clock)))
+    scene.draw(canvas, session.world, strokes(), setting_for(canvas, F32(clock)))
   }
+}
+
+fn strokes() -> List<Stroke> {
+  var all = List<Stroke>()
+  if gardener.outline() is some(outline) { all.push(outline) }
+  all
 }
 
 fn setting_for(canvas: HTMLCanvasElement, clock: F32) -> Setting {
   (shown, now) = (viewpoint.camera.shown(), session.exact_time())
   pixel = shown.size.x / F32(max(canvas.width, 1))
-  Setting { shown, pixel, season: seasons.passed(now), now, clock }
+  page_pixel = shown.size.x / max(viewpoint.camera.window.x, 1)
+  Setting { shown, pixel, page_pixel, season: seasons.passed(now), now, clock }
 }
 
 view Page() {
-  var pointers = gestures.Pointers.new()
-
   <main class="dark">
     <canvas
       role="img"
       aria-label="An apple orchard from above, where bees carry pollen from blossom to blossom."
       on.mount={@screen = element}
-      on.pointerdown={@pointers.press(event)}
-      on.pointermove={if @pointers.move(event) is some(motion) { viewpoint.move(motion) }}
-      on.pointerup={@pointers.lift(event)}
-      on.pointercancel={@pointers.cancel(event)}
+      on.pointerdown={gardener.press(event)}
+      on.pointermove={gardener.move(event)}
+      on.pointerup={gardener.lift(event)}
+      on.pointercancel={gardener.cancel(event)}
+      on.pointerleave={gardener.leave()}
+      on.contextmenu={event.prevent_default()}
       on.wheel.prevent={viewpoint.move(gestures.wheel(event, always_zooms: true))}
     ></canvas>
+    <footer><Toolbar/></footer>
     <div class="zoom">
       <Buttons
         can_zoom_in={viewpoint.camera.zoom < viewpoint.camera.closest_zoom()}
@@ -75,5 +88,7 @@ view Page() {
     if @has_gpu == false {
       <p class="panel apology">"This page needs a browser that has WebGPU."</p>
     }
+    <toasts.ToastList/>
+    <tooltips.Tooltips/>
   </main>
 }

@@ -54,6 +54,19 @@ pub fn point_at(tab: BrowserTab, at: Point, lens: Lens = whole_field) {
   tab.point_at(css("canvas"), x, y)
 }
 
+pub fn click_at(tab: BrowserTab, at: Point) {
+  point_at(tab, at)
+  tab.pointer_down()
+  tab.pointer_up()
+}
+
+pub fn drag(tab: BrowserTab, from: Point, to: Point) {
+  point_at(tab, from)
+  tab.pointer_down()
+  point_at(tab, to)
+  tab.pointer_up()
+}
+
 // `offset` is for places between one whole centimeter and the next.
 pub fn color_at(
   tab: BrowserTab,

@@ -4,7 +4,7 @@ test "every grain outside the hives is drawn once, beside the blossom or the bee
   var world = World(:old_orchard, 1)
   for _ in 0..1800 { world.step() }
   everywhere = Camera2d { top_left: vec2(-1000, -1000), size: vec2(6000, 4000) }
-  setting = Setting { shown: everywhere, pixel: 1, season: 0.6, now: 1800, clock: 0 }
+  setting = Setting { shown: everywhere, pixel: 1, page_pixel: 1, season: 0.6, now: 1800, clock: 0 }
   census = world.orchard.pollen.census()
   expect on_blossoms(world, setting).size == census.on_anthers + census.on_stigmas
   expect on_bees(world, setting).size == census.on_bees

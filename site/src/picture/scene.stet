@@ -13,6 +13,7 @@ import ./grove { Grove }
 import ./hives
 import ./leaves { Leaf }
 import ./meadow
+import ./overlay { Stroke }
 import ./setting { Setting }
 
 // The hedge was full grown before anyone came to look.
@@ -25,7 +26,7 @@ pub fn Scene.new() -> Scene {
   Scene { grove: Grove(), hedge: gpu.Buffer.of(leaves.of_hedge()) }
 }
 
-pub fn Scene.draw(edit self, canvas: HTMLCanvasElement, world: World, setting: Setting) {
+pub fn Scene.draw(edit self, canvas: HTMLCanvasElement, world: World, strokes: [Stroke], setting: Setting) {
   @grove.keep_up_with(world.orchard.canopy.trees, setting.clock)
 
   var frame = Frame.new(canvas)
@@ -52,6 +53,7 @@ pub fn Scene.draw(edit self, canvas: HTMLCanvasElement, world: World, setting: S
     bees.draw(edit pass, world, setting)
     grains.draw_on_bees(edit pass, world, setting)
     pass.fill_with_alpha(:multiply, pixel => setting.daylight(pixel.position_2d()).opaque())
+    overlay.draw(edit pass, strokes, setting)
   })
 }
 

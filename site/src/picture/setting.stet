@@ -5,10 +5,10 @@ import ../rules/field { ticks_per_second }
 // A shader is given this tick for something that has never happened.
 pub const long_ago = -1_000_000
 
-// `pixel` is a pixel's width in centimeters. `season` runs from 0.0 to 4.0 over a year, so 2.5 is
-// the middle of autumn. `now` is the world's time in ticks, and `clock` is the viewer's in seconds,
-// which goes on while the world is paused.
-pub data Setting { shown: Camera2d, pixel: F32, season: F32, now: F32, clock: F32 }
+// `pixel` is the width in centimeters of one of the screen's pixels, and `page_pixel` of a CSS one.
+// `season` runs from 0.0 to 4.0 over a year, so 2.5 is the middle of autumn. `now` is the world's
+// time in ticks, and `clock` is the viewer's in seconds, which goes on while the world is paused.
+pub data Setting { shown: Camera2d, pixel: F32, page_pixel: F32, season: F32, now: F32, clock: F32 }
 
 // Eases from 0.0 to 1.0 between two points of the year.
 pub fn Setting.ramp(self, from: F32, to: F32) -> F32 { smoothstep(from, to, @season) }

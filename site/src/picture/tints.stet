@@ -16,3 +16,8 @@ pub fn of_tree(tree: Tree) -> Rgb {
   // Steps of the golden ratio keep trees that were planted one after another from looking alike.
   from.mix(to, fract(F32(tree.seed) * 0.618))
 }
+
+pub fn of_variety(variety: Variety) -> Rgb {
+  (from, to) = range_of(variety)
+  from.mix(to, 0.5)
+}

@@ -1,7 +1,7 @@
 // Where a gardener may put a tree or a hive.
 import ./apiary { Hive }
 import ./field { Point }
-import ./tree { Tree, TreeId }
+import ./tree { Tree, TreeId, Variety }
 
 // Two crowns may mingle a little, but no more than this allows.
 pub const trunk_spacing = 290
@@ -33,14 +33,24 @@ pub fn hive_at(hives: [Hive], at: Point) -> Size? {
   hives.find_where(hive => not hive.is_closed and hive.at.is_within(60, at))
 }
 
-pub fn refusal_of_tree(trees: [Tree], hives: [Hive], at: Point) -> Refusal? {
-  if not field.has(at, edge_margin) { return :outside }
-  if is_near_tree(trees, at, trunk_spacing) or is_near_hive(hives, at) { return :crowded }
-  refusal_of_sapling(trees)
+// Where a sapling would stand, and the tree that it would replace.
+pub data Site { at: Point, replaces: TreeId? = none }
+
+// A sapling that's put on a tree of another variety takes that tree's place.
+pub fn site_for(trees: [Tree], variety: Variety, at: Point) -> Site {
+  if tree_at(trees, at) is some(id) and trees[id].variety != variety {
+    return Site { at: trees[id].at, replaces: id }
+  }
+
+  Site { at }
 }
 
-pub fn refusal_of_sapling(trees: [Tree]) -> Refusal? {
-  if trees.size >= most_trees_in_a_year { :no_saplings } else { none }
+pub fn refusal_of_tree(trees: [Tree], hives: [Hive], site: Site) -> Refusal? {
+  if trees.size >= most_trees_in_a_year { return :no_saplings }
+  if site.replaces is not none { return none }
+  if not field.has(site.at, edge_margin) { return :outside }
+  if is_near_tree(trees, site.at, trunk_spacing) or is_near_hive(hives, site.at) { return :crowded }
+  none
 }
 
 pub fn refusal_of_hive(trees: [Tree], hives: [Hive], at: Point) -> Refusal? {

@@ -45,17 +45,14 @@ pub fn World.step(edit self) {
 
 // Plants a tree, or says why it can't. One of another variety that's there already is replaced.
 pub fn World.plant(edit self, variety: Variety, at: Point) -> Refusal? {
-  sapling = Tree { variety, at, seed: u16(@rng.below(65_536)), planted: @now }
-  if @tree_at(at) is some(id) and @orchard.canopy.trees[id].variety != variety {
-    if garden.refusal_of_sapling(@orchard.canopy.trees) is some(refusal) { return refusal }
-    @orchard.fell(id)
-    @orchard.plant(Tree { ..sapling, at: @orchard.canopy.trees[id].at })
-    return none
+  site = garden.site_for(@orchard.canopy.trees, variety, at)
+  if garden.refusal_of_tree(@orchard.canopy.trees, @apiary.hives, site) is some(refusal) {
+    return refusal
   }
 
-  refusal = garden.refusal_of_tree(@orchard.canopy.trees, @apiary.hives, at)
-  if refusal is none { @orchard.plant(sapling) }
-  refusal
+  if site.replaces is some(tree) { @orchard.fell(tree) }
+  @orchard.plant(Tree { variety, at: site.at, seed: u16(@rng.below(65_536)), planted: @now })
+  none
 }
 
 // Sets down a hive, or says why it can't. Its bees only come out in spring.

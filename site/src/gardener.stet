@@ -1,0 +1,90 @@
+// The tool in the gardener's hand, and what the pointer does with it.
+import shading { Vec2, gray, vec2, white }
+import extra/gestures { Motion, Pointers }
+import widgets/toasts
+import ./picture/overlay { Stroke, ring }
+import ./picture/tints
+import ./rules/field { Point }
+import ./rules/garden { Refusal }
+import ./rules/tree { Variety }
+import ./session
+import ./viewpoint
+
+pub type Tool = follow | plant(Variety) | hive | clear
+
+// A drag uses its tool this many centimeters apart.
+const stride: F32 = 20
+
+pub var tool = Tool.follow
+var pointers = Pointers.new()
+var is_sweeping = false
+
+// Where the pointer is in the window, while it's over the picture.
+var cursor: Vec2? = none
+
+pub fn pick(chosen: Tool) { @tool = chosen }
+
+// A second finger or another button always moves the camera, whatever the tool.
+pub fn press(event: PointerEvent) {
+  @pointers.press(event)
+  @is_sweeping = @tool is :plant(_) | :clear and event.button == 0 and @pointers.count() == 1
+}
+
+pub fn move(event: PointerEvent) {
+  @cursor = vec2(F32(event.x), F32(event.y))
+  motion = @pointers.move(event) else return
+  if @is_sweeping { sweep(motion) } else { viewpoint.move(motion) }
+}
+
+pub fn lift(event: PointerEvent) {
+  if not @pointers.lift(event) or event.button != 0 { return }
+  if use_tool(in_field(event.x, event.y)) is some(refusal) { toasts.show(refusal.reason) }
+}
+
+pub fn cancel(event: PointerEvent) { @pointers.cancel(event) }
+
+pub fn leave() { @cursor = none }
+
+fn in_field(x: F64, y: F64) -> Vec2 { viewpoint.camera.to_field(vec2(F32(x), F32(y))) }
+
+// Most of a drag's attempts to plant are refused for want of room, which is what spaces the row.
+fn sweep(motion: Motion) {
+  (from, to) = (in_field(motion.x - motion.dx, motion.y - motion.dy), in_field(motion.x, motion.y))
+  strides = ((to - from).length() / stride).to_int_clamped(1, 1000)
+  for k in 0..=strides { _ = use_tool(from.mix(to, F32(k) / F32(strides))) }
+}
+
+fn use_tool(place: Vec2) -> Refusal? {
+  at = Point.nearest_to(place)
+  match @tool {
+    :plant(variety) => return session.plant(variety, at)
+    :hive => return session.release_bees(at)
+    :clear => session.clear(at)
+    :follow => {}
+  }
+
+  none
+}
+
+pub fn pointed_at() -> Point? { Point.nearest_to(viewpoint.camera.to_field(try @cursor)) }
+
+// A ring that shows what a click would do. It's gray where the click would be refused.
+pub fn outline() -> Stroke? {
+  at = try pointed_at()
+  (trees, hives) = (session.world.orchard.canopy.trees, session.world.apiary.hives)
+  trunk = garden.tree_at(trees, at).map(id => trees[id].at)
+  match @tool {
+    :follow => none
+    :plant(variety) => {
+      site = garden.site_for(trees, variety, at)
+      is_refused = garden.refusal_of_tree(trees, hives, site) is not none
+      ring(site.at.vector(), 165, if is_refused { gray(0.3) } else { tints.of_variety(variety) })
+    }
+    :hive => {
+      is_refused = garden.refusal_of_hive(trees, hives, at) is not none
+      ring(at.vector(), 50, if is_refused { gray(0.3) } else { white })
+    }
+    :clear if garden.hive_at(hives, at) is some(id) => ring(hives[id].at.vector(), 70, white)
+    :clear => ring((try trunk).vector(), 165, white)
+  }
+}

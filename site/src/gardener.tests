@@ -1,0 +1,42 @@
+import test_tabs { BrowserTab }
+import ./looking { click_at, color_at, drag, is_green, look, open_orchard, point_at, variety_shown }
+
+with test_tabs
+
+// How many of 100 points along a line across the field show this variety's color.
+fn count_along(tab: BrowserTab, from: Point, length: Int, variety: Variety) -> Int {
+  List
+    .filled_by(100, k => Point(from.x + k * length / 100, from.y))
+    .count(at => variety_shown(color_at(tab, at)) == variety)
+}
+
+test "a drag clears a row, another plants one, and a click replaces a tree" {
+  set_time_limit(8m)
+  tab = open_orchard()
+  tab.click("Clear")
+  drag(tab, Point(300, 230), Point(3400, 230))
+  tab.click("Black Oxford")
+  drag(tab, Point(400, 230), Point(1700, 230))
+  click_at(tab, Point(1360, 700))
+  look(tab, after: 2s)
+  expect count_along(tab, Point(300, 230), 1400, :black_oxford) > 30
+  expect count_along(tab, Point(2000, 230), 1400, :black_oxford) == 0
+  expect count_along(tab, Point(300, 230), 3100, :winesap) == 0
+  expect count_along(tab, Point(1255, 710), 200, :black_oxford) > 30
+  expect count_along(tab, Point(1255, 710), 200, :blue_pearmain) == 0
+}
+
+test "a hive goes where it's put, unless there's no room" {
+  set_time_limit(8m)
+  tab = open_orchard()
+  tab.click("Hive")
+  click_at(tab, Point(1850, 950))
+  expect not tab.is_visible("There isn't room there.")
+  click_at(tab, Point(1900, 950))
+  expect tab.is_visible("There isn't room there.")
+
+  point_at(tab, Point(100, 950))
+  look(tab)
+  straw = color_at(tab, Point(1850, 950))
+  expect straw.r > straw.g > straw.b + 30
+}

@@ -1,0 +1,37 @@
+// Lines and rings that are drawn over the world, to point things out.
+import gpu
+import graphics { RenderPass }
+import shading { Quad, Rgb, Rgba, Vec2, black, saturate, smoothstep }
+import ./quads
+import ./setting { Setting }
+
+// It runs at `radius` around the line between its two ends, so it's a ring if they're the same.
+// Its `weight` is in the page's pixels, and doesn't change with the zoom.
+pub data Stroke { from: Vec2, to: Vec2, radius: F32 = 0, color: Rgb, weight: F32 = 2.5 }
+
+pub fn ring(center: Vec2, radius: F32, color: Rgb) -> Stroke {
+  Stroke { from: center, to: center + 0.01, radius, color }
+}
+
+pub fn draw(edit pass: RenderPass, strokes: [Stroke], setting: Setting) {
+  buffer = gpu.Buffer.of(strokes)
+
+  // All the halos go first, so that none cuts across the stroke that it joins.
+  for is_halo in [true, false] {
+    quads.draw(
+      edit pass,
+      buffer,
+      stroke => Quad.stroke(stroke.from, stroke.to, stroke.radius + stroke.weight * setting.page_pixel * 2),
+      (spot, stroke) => stroke.color_at(spot.at, is_halo, setting),
+    )
+  }
+}
+
+fn Stroke.color_at(self, at: Vec2, is_halo: Bool, setting: Setting) -> Rgba {
+  way = @to - @from
+  along = saturate((at - @from).dot(way) / max(way.length_squared(), 0.0001))
+  from_line = ((at - @from - way * along).length() - @radius).abs()
+  width = @weight * setting.page_pixel
+  if is_halo { return black.with_alpha(smoothstep(width * 1.8, width * 0.6, from_line) * 0.75) }
+  @color.with_alpha(setting.cover(from_line - width / 2))
+}
