@@ -23,3 +23,12 @@ main > footer { position: fixed; inset: auto 0.6rem 0.6rem; display: grid; gap: 
 .panel button { color: inherit; }
 .panel button[aria-pressed=true] { color: #1b2418; background: #f4efe0; }
 .toolbar { display: flex; flex-wrap: wrap; justify-content: center; gap: 2px; padding: 0.35rem; }
+
+main > header { position: fixed; inset: 0.6rem 0.6rem auto; display: flex; flex-wrap: wrap; gap: 0.4rem; justify-content: space-between; align-items: start; pointer-events: none; }
+.line { display: flex; align-items: center; gap: 2px; }
+.calendar { padding: 0.3rem 0.4rem 0.4rem 0.9rem; }
+.calendar h1 { margin: 0 auto 0 0; font-size: 1.2rem; font-weight: 500; }
+.year { margin-right: auto; padding-right: 0.4rem; white-space: nowrap; }
+.season { position: relative; opacity: 0.65; }
+.season[aria-current] { opacity: 1; }
+.season i { position: absolute; left: 0; bottom: 0; height: 2px; background: #e9b949; }

@@ -6,6 +6,7 @@ import extra/gestures
 import extra/zoomable/buttons { Buttons }
 import widgets/toasts
 import widgets/tooltips
+import ./calendar { Calendar }
 import ./gardener
 import ./picture/overlay { Stroke }
 import ./picture/scene { Scene }
@@ -77,6 +78,7 @@ view Page() {
       on.contextmenu={event.prevent_default()}
       on.wheel.prevent={viewpoint.move(gestures.wheel(event, always_zooms: true))}
     ></canvas>
+    <header><Calendar/></header>
     <footer><Toolbar/></footer>
     <div class="zoom">
       <Buttons

@@ -2,19 +2,46 @@
 // the loss of a GPU.
 import ./rules/field { Point, ticks_per_second }
 import ./rules/garden { Refusal }
+import ./rules/plans { Plan }
+import ./rules/seasons { Season }
 import ./rules/tree { Variety }
 import ./rules/world { World }
 
+pub table Pace | title: Str    | rate: F64 {
+  paused       | "Pause"       | 0
+  slow         | "Slow motion" | 0.25
+  normal       | "Play"        | 1
+  fast         | "Fast"        | 4
+}
+
+const hurrying_rate = 20.0
+
+// A slow computer falls behind, rather than taking longer and longer over each frame.
+const most_ticks_in_a_frame = 60.0
+
 pub var world = World(:old_orchard, 1)
+pub var pace = Pace.normal
+var hurrying_to: Season? = none
 
 // The part of a tick that has passed since the last one, so that slow motion is smooth.
 var spare_ticks = 0.0
 
+pub fn start_over(plan: Plan) {
+  (@world, @hurrying_to) = (World(plan, Random.below(1_000_000)), none)
+}
+
+pub fn set_pace(chosen: Pace) { (@pace, @hurrying_to) = (chosen, none) }
+
+// No tick is skipped, so hurrying doesn't change the harvest.
+pub fn hurry_to(season: Season) { @hurrying_to = season }
+
 pub fn pass_time(seconds: F64) {
-  @spare_ticks += seconds * ticks_per_second
+  rate = if @hurrying_to is none { @pace.rate } else { hurrying_rate }
+  @spare_ticks += min(seconds * rate * ticks_per_second, most_ticks_in_a_frame)
   while @spare_ticks >= 1 {
     @world.step()
     @spare_ticks -= 1
+    if @world.now == @hurrying_to?.in_full_swing() { (@hurrying_to, @spare_ticks) = (none, 0) }
   }
 }
 

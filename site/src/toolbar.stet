@@ -5,21 +5,38 @@ import ./rules/tree { Variety }
 
 pub view Toolbar() {
   <div class="panel toolbar" role="group" aria-label="Tools">
-    <ToolButton tool={:follow} label="Follow" tip="Click a bee, a blossom or an apple to follow one grain">
+    <ToolButton
+      tool={:follow}
+      label="Follow"
+      tip="Click a bee, a blossom or an apple to follow one grain"
+    >
       <Icon name={icons.search}/>
     </ToolButton>
     for variety in Variety.all {
-      <ToolButton tool={:plant(variety)} label={variety.title} tip="Click to plant a tree, or drag for a row">
+      <ToolButton
+        tool={:plant(variety)}
+        label={variety.title}
+        tip="Click to plant a tree, or drag for a row"
+      >
         <i class="swatch {variety.name}"></i>
       </ToolButton>
     }
-    <ToolButton tool={:hive} label="Hive" tip="Click to release 500 bees"><Icon name={icons.hexagon}/></ToolButton>
-    <ToolButton tool={:clear} label="Clear" tip="Click or drag to take away trees and hives"><Icon name={icons.axe}/></ToolButton>
+    <ToolButton tool={:hive} label="Hive" tip="Click to release 500 bees">
+      <Icon name={icons.hexagon}/>
+    </ToolButton>
+    <ToolButton tool={:clear} label="Clear" tip="Click or drag to take away trees and hives">
+      <Icon name={icons.axe}/>
+    </ToolButton>
   </div>
 }
 
 view ToolButton(tool: Tool, label: Str, tip: Str, children: view()) {
-  <button class="ghost" aria-pressed={gardener.tool == tool} data-tip={tip} on.click={gardener.pick(tool)}>
+  <button
+    class="ghost"
+    aria-pressed={gardener.tool == tool}
+    data-tip={tip}
+    on.click={gardener.pick(tool)}
+  >
     children()
     <span>{label}</span>
   </button>

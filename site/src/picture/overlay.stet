@@ -21,7 +21,11 @@ pub fn draw(edit pass: RenderPass, strokes: [Stroke], setting: Setting) {
     quads.draw(
       edit pass,
       buffer,
-      stroke => Quad.stroke(stroke.from, stroke.to, stroke.radius + stroke.weight * setting.page_pixel * 2),
+      stroke => Quad.stroke(
+        stroke.from,
+        stroke.to,
+        stroke.radius + stroke.weight * setting.page_pixel * 2,
+      ),
       (spot, stroke) => stroke.color_at(spot.at, is_halo, setting),
     )
   }
@@ -32,6 +36,9 @@ fn Stroke.color_at(self, at: Vec2, is_halo: Bool, setting: Setting) -> Rgba {
   along = saturate((at - @from).dot(way) / max(way.length_squared(), 0.0001))
   from_line = ((at - @from - way * along).length() - @radius).abs()
   width = @weight * setting.page_pixel
-  if is_halo { return black.with_alpha(smoothstep(width * 1.8, width * 0.6, from_line) * 0.75) }
+  if is_halo {
+    return black.with_alpha(smoothstep(width * 1.8, width * 0.6, from_line) * 0.75)
+  }
+
   @color.with_alpha(setting.cover(from_line - width / 2))
 }

@@ -26,7 +26,13 @@ pub fn Scene.new() -> Scene {
   Scene { grove: Grove(), hedge: gpu.Buffer.of(leaves.of_hedge()) }
 }
 
-pub fn Scene.draw(edit self, canvas: HTMLCanvasElement, world: World, strokes: [Stroke], setting: Setting) {
+pub fn Scene.draw(
+  edit self,
+  canvas: HTMLCanvasElement,
+  world: World,
+  strokes: [Stroke],
+  setting: Setting,
+) {
   @grove.keep_up_with(world.orchard.canopy.trees, setting.clock)
 
   var frame = Frame.new(canvas)

@@ -1,0 +1,58 @@
+// The panel in the top left: which orchard this is, the time of year, and how fast it passes.
+import icons { Icon }
+import widgets/menus { Menu, MenuItem }
+import ./rules/plans { Plan }
+import ./rules/seasons { Season }
+import ./session { Pace }
+
+pub view Calendar() {
+  live year = session.world.year
+
+  <section class="panel calendar" aria-label="Calendar">
+    <div class="line">
+      <h1>"Pollen Between the Rows"</h1>
+      <Menu class="ghost small">
+        view label() { "New orchard" <Icon name={icons.chevron_down}/> }
+        for plan in Plan.all {
+          <MenuItem on.click={session.start_over(plan)}>{plan.title}</MenuItem>
+        }
+      </Menu>
+    </div>
+    <div class="line">
+      <span class="year">"Year {@year}"</span>
+      for season in Season.all { <SeasonButton season={season}/> }
+      <PaceButton pace={:paused}><Icon name={icons.pause}/></PaceButton>
+      <PaceButton pace={:slow}><Icon name={icons.snail}/></PaceButton>
+      <PaceButton pace={:normal}><Icon name={icons.play}/></PaceButton>
+      <PaceButton pace={:fast}><Icon name={icons.fast_forward}/></PaceButton>
+    </div>
+  </section>
+}
+
+view SeasonButton(season: Season) {
+  live is_current = session.world.season() == season
+  live percent =
+    ((session.world.now - season.start()) * 100 / (season.end() - season.start())).clamp(0, 100)
+
+  <button
+    class="ghost small season"
+    aria-current={if @is_current { "time" } else { none }}
+    data-tip="Hurry on to {season.name}"
+    on.click={session.hurry_to(season)}
+  >
+    {season.title}
+    <i style.width="{@percent}%"></i>
+  </button>
+}
+
+view PaceButton(pace: Pace, children: view()) {
+  <button
+    class="ghost small icon"
+    aria-label={pace.title}
+    aria-pressed={session.pace == pace}
+    data-tip={pace.title}
+    on.click={session.set_pace(pace)}
+  >
+    children()
+  </button>
+}
