@@ -32,3 +32,10 @@ main > header { position: fixed; inset: 0.6rem 0.6rem auto; display: flex; flex-
 .season { position: relative; opacity: 0.65; }
 .season[aria-current] { opacity: 1; }
 .season i { position: absolute; left: 0; bottom: 0; height: 2px; background: #e9b949; }
+
+.panel p { margin: 0; }
+.tally { padding-block: 0.35rem; font-variant-numeric: tabular-nums; }
+.tally strong { color: #f3cb6b; font-size: 1.1rem; }
+.figures { display: grid; grid-template-columns: min-content repeat(4, minmax(4rem, auto)); gap: 0.7rem; line-height: 1.15; }
+.figures > span, .figure small { font-size: 0.75rem; }
+.figure b { display: block; }

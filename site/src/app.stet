@@ -13,6 +13,7 @@ import ./picture/scene { Scene }
 import ./picture/setting { Setting }
 import ./rules/seasons
 import ./session
+import ./tally { Tally }
 import ./toolbar { Toolbar }
 import ./viewpoint
 
@@ -78,7 +79,7 @@ view Page() {
       on.contextmenu={event.prevent_default()}
       on.wheel.prevent={viewpoint.move(gestures.wheel(event, always_zooms: true))}
     ></canvas>
-    <header><Calendar/></header>
+    <header><Calendar/><Tally/></header>
     <footer><Toolbar/></footer>
     <div class="zoom">
       <Buttons

@@ -3,6 +3,7 @@ import random { Rng }
 import ./apiary { Apiary }
 import ./field { Point, Tick }
 import ./garden { Refusal }
+import ./harvest { Harvest }
 import ./orchard { Orchard }
 import ./plans { Plan }
 import ./seasons { Season }
@@ -16,6 +17,7 @@ pub type World {
   pub readonly apiary: Apiary = Apiary(),
   pub readonly year: Int = 0,
   pub readonly now: Tick = 0,
+  pub readonly last_crop: Int? = none,
   rng: Rng,
 }
 
@@ -39,6 +41,7 @@ pub fn World.step(edit self) {
   @now += 1
   @apiary.step(edit @orchard, edit @rng, @now)
   if @now == Season.winter.end() {
+    @last_crop = Harvest.of(@orchard).apples()
     @begin_year(@orchard.canopy.trees.filter(tree => not tree.is_felled), @apiary.open_hives())
   }
 }

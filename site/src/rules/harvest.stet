@@ -1,0 +1,30 @@
+// Counts the fruit on the trees that are standing.
+import ./orchard { Orchard }
+import ./tree { TreeId, Variety, blossoms_per_tree, first_blossom }
+
+// `by_father` has a count for each variety, in the order of `Variety.all`.
+pub data Harvest { blossoms: Int = 0, by_father: List<Int> = List.filled(Variety.all.size, 0) }
+
+pub fn Harvest.of(orchard: Orchard) -> Harvest {
+  trees = orchard.canopy.trees
+  var harvest = Harvest {}
+  for id, tree in trees {
+    if tree.is_felled or not tree.blooms() { continue }
+    harvest.blossoms += blossoms_per_tree
+    for father in fathers_on(orchard, id) { harvest.by_father[Int(trees[father].variety)] += 1 }
+  }
+
+  harvest
+}
+
+pub fn Harvest.apples(self) -> Int { @by_father.sum() }
+
+// The father of each apple on this tree.
+pub fn fathers_on(orchard: Orchard, tree: TreeId) -> List<TreeId> {
+  var fathers = List<TreeId>()
+  for blossom in first_blossom(tree)..first_blossom(tree + 1) {
+    if orchard.father_of(blossom) is some(father) { fathers.push(father) }
+  }
+
+  fathers
+}
