@@ -1,0 +1,27 @@
+test "each apple's seed can be traced from its father to its blossom, and no other grain claims it" {
+  var world = World(:old_orchard, 1)
+  for _ in 0..1800 { world.step() }
+  orchard = world.orchard
+  var fathers = 0, fates = Set<Fate>()
+  for id, grain in orchard.pollen.grains {
+    journey = Journey.of(world, id)
+    fates.add(journey.fate)
+    expect journey.path[0].is_in_square(200, journey.parent.at)
+    :stigma(blossom) = grain.place else continue
+    expect journey.path.last() == orchard.canopy.blossoms[blossom].at
+    expect journey.stops == journey.path.size - 1 > 0
+    is_own_kind = orchard.canopy.trees[blossom / 220].variety == journey.parent.variety
+    expect (journey.fate is :wasted) == is_own_kind
+    if journey.fate is :fathered(_) { fathers += 1 }
+  }
+
+  expect fathers == orchard.seeds.count(seed => seed is not none)
+  expect [Fate.waiting, :riding, :too_late, :wasted, :eaten].all(fate => fates.has(fate))
+}
+
+test "a story gives the distance along the path" {
+  path: List<Point> = [Point(0, 0), Point(30, 40), Point(30, 140)]
+  parent = Tree { variety: :winesap, at: Point(0, 0) }
+  expect Journey { parent, path, stops: 2, fate: :fathered(:black_oxford) }.story()
+    == "After 2 stops and 1.5 m, it fathered an apple on a Black Oxford."
+}
