@@ -39,3 +39,5 @@ main > header { position: fixed; inset: 0.6rem 0.6rem auto; display: flex; flex-
 .figures { display: grid; grid-template-columns: min-content repeat(4, minmax(4rem, auto)); gap: 0.7rem; line-height: 1.15; }
 .figures > span, .figure small { font-size: 0.75rem; }
 .figure b { display: block; }
+
+.caption { display: flex; flex-wrap: wrap; align-items: center; justify-content: center; gap: 0.3rem 0.6rem; padding-block: 0.3rem; text-align: center; }

@@ -7,6 +7,8 @@ import extra/zoomable/buttons { Buttons }
 import widgets/toasts
 import widgets/tooltips
 import ./calendar { Calendar }
+import ./caption { Caption }
+import ./following
 import ./gardener
 import ./picture/overlay { Stroke }
 import ./picture/scene { Scene }
@@ -47,13 +49,14 @@ task play {
     clock += seconds
     session.pass_time(seconds)
     viewpoint.fit_window()
+    viewpoint.glide(following.focus(), seconds)
     graphics.resize_to_display(canvas)
     scene.draw(canvas, session.world, strokes(), setting_for(canvas, F32(clock)))
   }
 }
 
 fn strokes() -> List<Stroke> {
-  var all = List<Stroke>()
+  var all = following.trail()
   if gardener.outline() is some(outline) { all.push(outline) }
   all
 }
@@ -61,7 +64,7 @@ fn strokes() -> List<Stroke> {
 fn setting_for(canvas: HTMLCanvasElement, clock: F32) -> Setting {
   (shown, now) = (viewpoint.camera.shown(), session.exact_time())
   pixel = shown.size.x / F32(max(canvas.width, 1))
-  page_pixel = shown.size.x / max(viewpoint.camera.window.x, 1)
+  page_pixel = viewpoint.camera.page_pixel()
   Setting { shown, pixel, page_pixel, season: seasons.passed(now), now, clock }
 }
 
@@ -80,7 +83,7 @@ view Page() {
       on.wheel.prevent={viewpoint.move(gestures.wheel(event, always_zooms: true))}
     ></canvas>
     <header><Calendar/><Tally/></header>
-    <footer><Toolbar/></footer>
+    <footer><Caption/><Toolbar/></footer>
     <div class="zoom">
       <Buttons
         can_zoom_in={viewpoint.camera.zoom < viewpoint.camera.closest_zoom()}

@@ -2,6 +2,7 @@
 import shading { Vec2, gray, vec2, white }
 import extra/gestures { Motion, Pointers }
 import widgets/toasts
+import ./following
 import ./picture/overlay { Stroke, ring }
 import ./picture/tints
 import ./rules/field { Point }
@@ -60,7 +61,7 @@ fn use_tool(place: Vec2) -> Refusal? {
     :plant(variety) => return session.plant(variety, at)
     :hive => return session.release_bees(at)
     :clear => session.clear(at)
-    :follow => {}
+    :follow => following.start_near(place)
   }
 
   none

@@ -3,6 +3,7 @@
 import ./rules/field { Point, ticks_per_second }
 import ./rules/garden { Refusal }
 import ./rules/plans { Plan }
+import ./rules/pollen { GrainId }
 import ./rules/seasons { Season }
 import ./rules/tree { Variety }
 import ./rules/world { World }
@@ -23,11 +24,15 @@ pub var world = World(:old_orchard, 1)
 pub var pace = Pace.normal
 var hurrying_to: Season? = none
 
+// Grains are numbered afresh each year, so this is dropped when winter comes.
+pub var followed: GrainId? = none
+
 // The part of a tick that has passed since the last one, so that slow motion is smooth.
 var spare_ticks = 0.0
 
 pub fn start_over(plan: Plan) {
-  (@world, @hurrying_to) = (World(plan, Random.below(1_000_000)), none)
+  @world = World(plan, Random.below(1_000_000))
+  (@hurrying_to, @followed) = (none, none)
 }
 
 pub fn set_pace(chosen: Pace) { (@pace, @hurrying_to) = (chosen, none) }
@@ -35,12 +40,22 @@ pub fn set_pace(chosen: Pace) { (@pace, @hurrying_to) = (chosen, none) }
 // No tick is skipped, so hurrying doesn't change the harvest.
 pub fn hurry_to(season: Season) { @hurrying_to = season }
 
+pub fn follow(grain: GrainId?) { @followed = grain }
+
+// Time slows while a followed grain is on a bee, and autumn waits while an apple is being traced.
+fn rate() -> F64 {
+  if @hurrying_to is not none { return hurrying_rate }
+  grain = @followed else return @pace.rate
+  if @world.now >= Season.autumn.in_full_swing() { return 0 }
+  if @world.orchard.pollen.grains[grain].place is :coat(_) { @pace.rate / 2 } else { @pace.rate }
+}
+
 pub fn pass_time(seconds: F64) {
-  rate = if @hurrying_to is none { @pace.rate } else { hurrying_rate }
-  @spare_ticks += min(seconds * rate * ticks_per_second, most_ticks_in_a_frame)
+  @spare_ticks += min(seconds * rate() * ticks_per_second, most_ticks_in_a_frame)
   while @spare_ticks >= 1 {
     @world.step()
     @spare_ticks -= 1
+    if @world.season() is :winter { @followed = none }
     if @world.now == @hurrying_to?.in_full_swing() { (@hurrying_to, @spare_ticks) = (none, 0) }
   }
 }

@@ -1,9 +1,13 @@
-// The page's camera.
+// The page's camera, which the viewer steers unless it's following something.
 import shading { Vec2, vec2 }
 import extra/gestures { Motion }
-import ./picture/camera { Camera }
+import ./picture/camera { Camera, Focus, field_size }
+
+// What the camera does by itself. Zooming by hand leaves it panning, and dragging stops that too.
+type Autopilot = off | pans | pans_and_zooms
 
 pub var camera = Camera()
+var autopilot = Autopilot.off
 
 pub fn fit_window() {
   (width, height) = Window.size()
@@ -11,11 +15,28 @@ pub fn fit_window() {
 }
 
 pub fn move(motion: Motion) {
-  @camera.move(
-    vec2(F32(motion.x), F32(motion.y)),
-    vec2(F32(motion.dx), F32(motion.dy)),
-    F32(motion.scale),
-  )
+  steer(vec2(F32(motion.x), F32(motion.y)), vec2(F32(motion.dx), F32(motion.dy)), F32(motion.scale))
 }
 
-pub fn zoom_by(scale: F64) { @camera.move(@camera.window / 2, Vec2.zero(), F32(scale)) }
+pub fn zoom_by(scale: F64) { steer(@camera.window / 2, Vec2.zero(), F32(scale)) }
+
+fn steer(pivot: Vec2, shift: Vec2, scale: F32) {
+  if @autopilot is not :off {
+    @autopilot = if scale == 1 { :off } else { :pans }
+  }
+
+  @camera.move(pivot, shift, scale)
+}
+
+pub fn take_over() { @autopilot = :pans_and_zooms }
+
+// With nothing to focus on, it draws back to the whole field.
+pub fn glide(focus: Focus?, seconds: F64) {
+  share = F32(1 - (seconds * -3).exp())
+  if @autopilot is :pans_and_zooms {
+    @camera.zoom_toward(focus.map(part => @camera.zoom_to_show(part.size)) else 1, share)
+    @camera.pan_toward(focus?.center else (field_size / 2), share)
+  } else if @autopilot is :pans and focus is some(part) {
+    @camera.pan_toward(part.center, share)
+  }
+}

@@ -1,5 +1,5 @@
 // Which part of the field the window shows.
-import shading { Camera2d, Vec2, clamp, vec2 }
+import shading { Camera2d, Vec2, clamp, mix, vec2 }
 import ../rules/field
 
 pub const field_size = vec2(field.width, field.height)
@@ -24,15 +24,16 @@ fn Camera.fitting_scale(self) -> F32 {
   min(fit.x, fit.y)
 }
 
-fn Camera.pixels_per_centimeter(self) -> F32 { @fitting_scale() * @zoom }
+// The width of one of the page's pixels, in centimeters.
+pub fn Camera.page_pixel(self) -> F32 { 1 / (@fitting_scale() * @zoom) }
 
 pub fn Camera.shown(self) -> Camera2d {
-  size = @window / @pixels_per_centimeter()
+  size = @window * @page_pixel()
   Camera2d { top_left: @center - size / 2, size }
 }
 
 pub fn Camera.to_field(self, in_window: Vec2) -> Vec2 {
-  @center + (in_window - @window / 2) / @pixels_per_centimeter()
+  @center + (in_window - @window / 2) * @page_pixel()
 }
 
 // Drags the picture by `shift`, and scales it so that what's under `pivot` stays there.
@@ -49,3 +50,18 @@ fn Camera.look_at(edit self, point: Vec2) {
 }
 
 pub fn Camera.closest_zoom(self) -> F32 { max(most_pixels_per_centimeter / @fitting_scale(), 1) }
+
+// A part of the field that the camera should show.
+pub data Focus { center: Vec2, size: Vec2 }
+
+// These two go a `share` of the way, so that calling them on each frame makes a smooth glide.
+pub fn Camera.pan_toward(edit self, point: Vec2, share: F32) { @look_at(@center.mix(point, share)) }
+
+pub fn Camera.zoom_toward(edit self, zoom: F32, share: F32) {
+  @zoom = 1 / mix(1 / @zoom, 1 / clamp(zoom, 1, @closest_zoom()), share)
+  if zoom == 1 and @zoom < 1.001 { @zoom = 1 }
+}
+
+pub fn Camera.zoom_to_show(self, size: Vec2) -> F32 {
+  min(@window.x / size.x, @window.y / size.y) / @fitting_scale()
+}

@@ -1,0 +1,39 @@
+// The line above the toolbar, which says what the viewer is looking at.
+import ./following
+import ./rules/journey { Journey }
+import ./rules/seasons { Season }
+import ./session
+
+table hint(season: Season) -> Str {
+  :spring => "A blossom needs pollen from another variety. Click a bee to follow a grain, or plant some trees."
+  :summer => "The bees are going home, and apples are swelling under the leaves."
+  :autumn => "Each apple has the tint of the tree that fathered it. Click one to trace its grain."
+  :winter => "The orchard rests. Could a different planting bear more?"
+}
+
+pub view Caption() {
+  live season = session.world.season()
+  live journey = following.journey()
+
+  <div class="panel caption">
+    if @journey is some(journey) {
+      <Story journey={journey} has_bees={@season is :spring}/>
+    } else {
+      <p>{hint(@season)}</p>
+    }
+  </div>
+}
+
+view Story(journey: Journey, has_bees: Bool) {
+  variety = journey.parent.variety
+
+  <p role="status">
+    <i class="swatch {variety.name}"></i>
+    <b>" A {variety.title} grain. "</b>
+    {journey.story()}
+  </p>
+  if has_bees {
+    <button class="small" on.click={following.start_another()}>"Another grain"</button>
+  }
+  <button class="small" on.click={following.stop()}>"Let go"</button>
+}
