@@ -8,6 +8,7 @@ import widgets/toasts
 import widgets/tooltips
 import ./calendar { Calendar }
 import ./caption { Caption }
+import ./family
 import ./following
 import ./gardener
 import ./picture/overlay { Stroke }
@@ -56,7 +57,7 @@ task play {
 }
 
 fn strokes() -> List<Stroke> {
-  var all = following.trail()
+  var all = following.trail() + family.rings()
   if gardener.outline() is some(outline) { all.push(outline) }
   all
 }

@@ -1,4 +1,5 @@
 // The line above the toolbar, which says what the viewer is looking at.
+import ./family { Family }
 import ./following
 import ./rules/journey { Journey }
 import ./rules/seasons { Season }
@@ -14,14 +15,26 @@ table hint(season: Season) -> Str {
 pub view Caption() {
   live season = session.world.season()
   live journey = following.journey()
+  live pointed = family.under_pointer()
 
   <div class="panel caption">
     if @journey is some(journey) {
       <Story journey={journey} has_bees={@season is :spring}/>
+    } else if @pointed is some(pointed) {
+      <Portrait tree={pointed}/>
     } else {
       <p>{hint(@season)}</p>
     }
   </div>
+}
+
+view Portrait(tree: Family) {
+  <p>
+    <i class="swatch {tree.variety.name}"></i>
+    <b>" A {tree.variety.title} tree. "</b>
+    "It has set {tree.borne.with_noun("apple", "apples")}, "
+    "and fathered {tree.fathered} on other trees."
+  </p>
 }
 
 view Story(journey: Journey, has_bees: Bool) {

@@ -1,6 +1,6 @@
 // Counts the fruit on the trees that are standing.
 import ./orchard { Orchard }
-import ./tree { TreeId, Variety, blossoms_per_tree, first_blossom }
+import ./tree { BlossomId, TreeId, Variety, blossoms_per_tree, first_blossom }
 
 // `by_father` has a count for each variety, in the order of `Variety.all`.
 pub data Harvest { blossoms: Int = 0, by_father: List<Int> = List.filled(Variety.all.size, 0) }
@@ -27,4 +27,16 @@ pub fn fathers_on(orchard: Orchard, tree: TreeId) -> List<TreeId> {
   }
 
   fathers
+}
+
+// The blossoms on standing trees that this tree has fertilized.
+pub fn offspring_of(orchard: Orchard, father: TreeId) -> List<BlossomId> {
+  var offspring = List<BlossomId>()
+  for blossom in 0..orchard.seeds.size {
+    if orchard.father_of(blossom) == father and orchard.canopy.is_standing(blossom) {
+      offspring.push(blossom)
+    }
+  }
+
+  offspring
 }

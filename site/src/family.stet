@@ -1,0 +1,41 @@
+// The family of the tree under the pointer: the fruit that it bears, and the fruit that it
+// fathered.
+import shading { white }
+import ./gardener
+import ./picture/overlay { Stroke, ring }
+import ./picture/tints
+import ./rules/harvest
+import ./rules/tree { TreeId, Variety }
+import ./session
+
+pub data Family { variety: Variety, borne: Int, fathered: Int }
+
+fn pointed_tree() -> TreeId? {
+  if gardener.tool is not :follow or session.followed is not none { return none }
+  session.world.tree_at(try gardener.pointed_at())
+}
+
+pub fn under_pointer() -> Family? {
+  id = try pointed_tree()
+  orchard = session.world.orchard
+  Family {
+    variety: orchard.canopy.trees[id].variety,
+    borne: harvest.fathers_on(orchard, id).size,
+    fathered: harvest.offspring_of(orchard, id).size,
+  }
+}
+
+// A ring round the tree, and one round each blossom or apple that it fathered.
+pub fn rings() -> List<Stroke> {
+  id = pointed_tree() else return []
+  canopy = session.world.orchard.canopy
+  var strokes: List<Stroke> = [
+    ring(canopy.trees[id].at.vector(), 175, tints.of_tree(canopy.trees[id])),
+  ]
+  if session.world.season() is :winter { return strokes }
+  for blossom in harvest.offspring_of(session.world.orchard, id) {
+    strokes.push(Stroke { ..ring(canopy.blossoms[blossom].at.vector(), 12, white), weight: 1.2 })
+  }
+
+  strokes
+}

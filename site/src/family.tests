@@ -1,0 +1,30 @@
+import shading { direction }
+import test_tabs { css, wait }
+import ./looking { close_in_on, color_at, is_pale, look, open_orchard, point_at, twin_at }
+import ./rules/field { Point }
+
+with test_tabs
+
+test "pointing at a tree counts its family, and rings the apples that it fathered" {
+  set_time_limit(8m)
+  (tab, orchard) = (open_orchard(), twin_at(3000).orchard)
+  lens = close_in_on(tab, Point(1850, 710))
+  wait(63s)
+  point_at(tab, Point(1950, 710), lens: lens)
+  look(tab)
+
+  // That's the sixth tree of the second row.
+  borne = orchard.seeds[15 * 220..16 * 220].count(seed => seed is not none)
+  fathered = List.filled_by(8800, id => id).filter(id => orchard.father_of(id) == 15)
+  expect tab.texts(css(".caption p"))
+    == ["A Winesap tree. It has set {borne} apples, and fathered {fathered.size} on other trees."]
+
+  shown = fathered
+    .map(id => orchard.canopy.blossoms[id].at)
+    .filter(at => at.is_in_square(70, lens.center))
+  expect shown.size > 3
+  for at in shown {
+    around = List.filled_by(6, k => color_at(tab, at, lens: lens, offset: direction(F32(k)) * 12))
+    expect around.count(is_pale) >= 3
+  }
+}
