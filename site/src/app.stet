@@ -39,7 +39,7 @@ task find_gpu {
 task play {
   run while @has_gpu == true and @screen is some(canvas)
 
-  var scene = Scene(), clock = 0.0
+  var scene = Scene(session.world), clock = 0.0
   var last_frame = await Window.next_frame()
   loop {
     now = await Window.next_frame()

@@ -1,5 +1,5 @@
 import shading { direction }
-import test_tabs { open_tab }
+import test_tabs { open_tab, wait }
 import ./looking {
   close_in_on, color_at, is_dark, is_green, is_pale, look, open_orchard, twin_at, variety_shown,
 }
@@ -21,7 +21,7 @@ test "the grass is green in spring, lies under snow in winter, and is green agai
   tab = open_orchard()
   look(tab)
   expect is_green(color_at(tab, alley))
-  look(tab, after: 89s)
+  look(tab, after: 84s)
   expect is_pale(color_at(tab, alley))
   look(tab, after: 5s)
   expect is_green(color_at(tab, alley))
@@ -30,7 +30,7 @@ test "the grass is green in spring, lies under snow in winter, and is green agai
 test "in winter a tree's trunk is dark against the snow, and its shadow falls to the lower right" {
   set_time_limit(8m)
   tab = open_orchard()
-  look(tab, after: 89s)
+  look(tab, after: 84s)
   expect color_at(tab, Point(1685, 710)).b < 130
   shadow = color_at(tab, Point(1739, 777))
   expect shadow.b > shadow.r + 25 and not is_pale(shadow)
@@ -39,6 +39,10 @@ test "in winter a tree's trunk is dark against the snow, and its shadow falls to
 test "blossoms have their own variety's color" {
   set_time_limit(8m)
   (tab, canopy) = (open_orchard(), twin_at(0).orchard.canopy)
+
+  // Starting over gives a view of the blossoms before any bee is in the way.
+  tab.click("New orchard")
+  tab.click("The old orchard")
   look(tab, after: 2s)
   for id, tree in canopy.trees {
     sample = canopy.blossoms[id * 220 + 215..id * 220 + 220]
@@ -50,7 +54,7 @@ test "blossoms have their own variety's color" {
 test "autumn shows an apple wherever fruit set, in its father's color, and none elsewhere" {
   set_time_limit(8m)
   (tab, orchard) = (open_orchard(), twin_at(3000).orchard)
-  look(tab, after: 63s)
+  look(tab, after: 58s)
   var are_tinted = List<Bool>(), are_bare = List<Bool>()
   for blossom in 0..orchard.seeds.size by 29 {
     shown = variety_shown(color_at(tab, orchard.canopy.blossoms[blossom].at))
@@ -67,7 +71,7 @@ test "autumn shows an apple wherever fruit set, in its father's color, and none 
 test "each hive is drawn in straw where it stands" {
   set_time_limit(8m)
   tab = open_orchard()
-  look(tab)
+  look(tab, after: 54s)
   for hive in [Point(760, 470), Point(2640, 470), Point(1060, 1430), Point(2940, 1430)] {
     straw = color_at(tab, hive)
     expect straw.r > straw.g > straw.b + 30
@@ -83,7 +87,7 @@ test "a feeding bee sits on its blossom, with its head the way that it flew in" 
   set_time_limit(8m)
   (tab, world) = (open_orchard(), twin_at(1200))
   lens = close_in_on(tab, Point(1850, 710))
-  look(tab, after: 20s)
+  look(tab, after: 15s)
   feeding = world.apiary.bees
     .filter(bee => bee.errand is :feeding and lens.shows(bee.flight.to))
     .filter(bee => is_alone(bee.flight.to, world))
@@ -101,7 +105,7 @@ test "from close by, the grains on a bee have their parents' colors" {
   set_time_limit(8m)
   (tab, world) = (open_orchard(), twin_at(1200))
   lens = close_in_on(tab, Point(1850, 710))
-  look(tab, after: 20s)
+  look(tab, after: 15s)
   var are_tinted = List<Bool>()
   for id, grain in world.orchard.pollen.grains {
     offset = grains.place(world, id, 1200) - lens.center.vector()
@@ -112,4 +116,17 @@ test "from close by, the grains on a bee have their parents' colors" {
 
   // Where bees jostle, one's grains may hide another's.
   expect are_tinted.count(is_so => is_so) > are_tinted.size * 9 / 10 > 50
+}
+
+test "the orchard outlasts the loss of the GPU" {
+  set_time_limit(8m)
+  tab = open_orchard()
+  tab.click("Hive")
+  looking.click_at(tab, alley)
+  tab.click("Pause")
+  tab.lose_gpu()
+  wait(8s)
+  look(tab)
+  straw = color_at(tab, alley)
+  expect straw.r > straw.g > straw.b + 30
 }

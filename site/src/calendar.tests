@@ -10,7 +10,7 @@ test "the year can be paused, sped up and hurried on" {
   set_time_limit(8m)
   tab = open_orchard()
   tab.click("Summer")
-  wait(11s)
+  wait(10s)
   expect date(tab) == ["Year 1", "Summer"]
   tab.click("Pause")
   wait(10s)

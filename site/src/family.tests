@@ -9,7 +9,7 @@ test "pointing at a tree counts its family, and rings the apples that it fathere
   set_time_limit(8m)
   (tab, orchard) = (open_orchard(), twin_at(3000).orchard)
   lens = close_in_on(tab, Point(1850, 710))
-  wait(63s)
+  wait(58s)
   point_at(tab, Point(1950, 710), lens: lens)
   look(tab)
 

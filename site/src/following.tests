@@ -9,6 +9,8 @@ fn caption(tab: BrowserTab) -> Text { tab.texts(css(".caption p"))[0] }
 test "the camera closes in on a grain, which is ringed, and its story is told to the end" {
   set_time_limit(8m)
   tab = open_orchard()
+  tab.click("New orchard")
+  tab.click("The old orchard")
   wait(2s)
   tab.click("Pause")
   click_at(tab, Point(2015, 710))
@@ -34,7 +36,7 @@ test "an apple's grain is traced back to its father, and autumn waits meanwhile"
   journeys = world.orchard.seeds.filter_map(seed => Journey.of(world, try seed))
   traced =
     journeys.first_where(each => each.stops == 1 and each.meters() > 2) else panic("none flew far")
-  wait(63s)
+  wait(58s)
   click_at(tab, traced.path[1])
   tab.click("Zoom in")
   tab.click("Show all")

@@ -105,7 +105,7 @@ pub fn variety_shown(color: TestColor) -> Variety? {
   if g - b > (r - b) / 3 { :golden_noble } else { :winesap }
 }
 
-// A copy of the page's world as it is after this many ticks, if nobody has touched it.
+// A copy of the page's world at this tick, if nobody has touched it. The page opens at tick 300.
 pub fn twin_at(ticks: Int) -> World {
   var world = World(:old_orchard, 1)
   for _ in 0..ticks { world.step() }

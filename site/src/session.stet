@@ -20,7 +20,7 @@ const hurrying_rate = 20.0
 // A slow computer falls behind, rather than taking longer and longer over each frame.
 const most_ticks_in_a_frame = 60.0
 
-pub var world = World(:old_orchard, 1)
+pub var world = opening_world()
 pub var pace = Pace.normal
 var hurrying_to: Season? = none
 
@@ -29,6 +29,13 @@ pub var followed: GrainId? = none
 
 // The part of a tick that has passed since the last one, so that slow motion is smooth.
 var spare_ticks = 0.0
+
+// The page opens a few seconds into spring, with the blossoms out and the bees on their way.
+fn opening_world() -> World {
+  var opening = World(:old_orchard, 1)
+  for _ in 0..5 * ticks_per_second { opening.step() }
+  opening
+}
 
 pub fn start_over(plan: Plan) {
   @world = World(plan, Random.below(1_000_000))

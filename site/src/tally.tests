@@ -6,9 +6,10 @@ with test_tabs
 test "the tally says where the pollen is in spring, and who fathered the apples in autumn" {
   set_time_limit(8m)
   tab = open_orchard()
-  expect tab.texts(css(".tally p")) == ["0 of 8,800 blossoms have set fruit"]
+  early = twin_at(300).orchard.seeds.count(seed => seed is not none)
+  expect tab.texts(css(".tally p")) == ["{early} of 8,800 blossoms have set fruit"]
 
-  wait(30s)
+  wait(25s)
   tab.click("Pause")
   wait(1s)
   census = twin_at(1800).orchard.pollen.census()

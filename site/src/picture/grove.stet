@@ -6,7 +6,7 @@ import ./crown { Crown }
 import ./leaves { Layer, Leaf }
 import ./limbs { Limb }
 import ./quads
-import ./setting { Setting }
+import ./setting { Setting, long_ago }
 
 // No leaf is blown farther from its trunk than this.
 const farthest_leaf = 560
@@ -33,7 +33,12 @@ fn Figure.new(id: TreeId, tree: Tree, clock: F32) -> Figure {
 
 pub type Grove { pub readonly figures: List<Figure> = [] }
 
-pub fn Grove.new() -> Grove { Grove {} }
+// The trees that are there from the start are full grown.
+pub fn Grove.new(trees: [Tree]) -> Grove {
+  var grove = Grove {}
+  grove.keep_up_with(trees, long_ago)
+  grove
+}
 
 // Trees are numbered afresh each spring, so a figure is matched to its tree by place and shape.
 pub fn Grove.keep_up_with(edit self, trees: [Tree], clock: F32) {

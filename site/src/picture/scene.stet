@@ -14,16 +14,16 @@ import ./hives
 import ./leaves { Leaf }
 import ./meadow
 import ./overlay { Stroke }
-import ./setting { Setting }
+import ./setting { Setting, long_ago }
 
 // The hedge was full grown before anyone came to look.
-const hedge_crown = Crown { trunk: Vec2.zero(), sprouted: -10 }
+const hedge_crown = Crown { trunk: Vec2.zero(), sprouted: long_ago }
 
 // This holds only what can be made again from the world, if the GPU is lost.
 pub type Scene { grove: Grove, hedge: gpu.Buffer<Leaf> }
 
-pub fn Scene.new() -> Scene {
-  Scene { grove: Grove(), hedge: gpu.Buffer.of(leaves.of_hedge()) }
+pub fn Scene.new(world: World) -> Scene {
+  Scene { grove: Grove(world.orchard.canopy.trees), hedge: gpu.Buffer.of(leaves.of_hedge()) }
 }
 
 pub fn Scene.draw(

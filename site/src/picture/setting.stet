@@ -2,7 +2,7 @@
 import shading { Camera2d, Rgb, Vec2, noise, rgb, saturate, smoothstep, vec2 }
 import ../rules/field { ticks_per_second }
 
-// A shader is given this tick for something that has never happened.
+// A shader is given this time for what has never happened, or happened before anyone was looking.
 pub const long_ago = -1_000_000
 
 // `pixel` is the width in centimeters of one of the screen's pixels, and `page_pixel` of a CSS one.
