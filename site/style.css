@@ -41,3 +41,6 @@ main > header { position: fixed; inset: 0.6rem 0.6rem auto; display: flex; flex-
 .figure b { display: block; }
 
 .caption { display: flex; flex-wrap: wrap; align-items: center; justify-content: center; gap: 0.3rem 0.6rem; padding-block: 0.3rem; text-align: center; }
+
+.guide h2 { outline: none; }
+.guide > p, .guide > dl { margin-block: 0.7rem; }

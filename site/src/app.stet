@@ -11,6 +11,7 @@ import ./caption { Caption }
 import ./family
 import ./following
 import ./gardener
+import ./keys
 import ./picture/overlay { Stroke }
 import ./picture/scene { Scene }
 import ./picture/setting { Setting }
@@ -70,7 +71,7 @@ fn setting_for(canvas: HTMLCanvasElement, clock: F32) -> Setting {
 }
 
 view Page() {
-  <main class="dark">
+  <main class="dark" on.keydown={keys.press(event)}>
     <canvas
       role="img"
       aria-label="An apple orchard from above, where bees carry pollen from blossom to blossom."

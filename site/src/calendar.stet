@@ -1,6 +1,7 @@
 // The panel in the top left: which orchard this is, the time of year, and how fast it passes.
 import icons { Icon }
 import widgets/menus { Menu, MenuItem }
+import ./guide { Guide }
 import ./rules/plans { Plan }
 import ./rules/seasons { Season }
 import ./session { Pace }
@@ -17,6 +18,7 @@ pub view Calendar() {
           <MenuItem on.click={session.start_over(plan)}>{plan.title}</MenuItem>
         }
       </Menu>
+      <Guide/>
     </div>
     <div class="line">
       <span class="year">"Year {@year}"</span>

@@ -1,0 +1,30 @@
+// A button that opens a short guide to the orchard.
+import icons { Icon }
+import widgets/dialog { Dialog }
+import widgets/shortcuts
+import ./keys
+
+pub view Guide() {
+  var is_open = false
+
+  <button class="ghost small icon" aria-label="How it works" on.click={@is_open = true}>
+    <Icon name={icons.info}/>
+  </button>
+  if @is_open {
+    <Dialog class="guide" aria-label="How it works" on.close={@is_open = false}>
+      <h2 tabindex="-1" autofocus>"How the orchard works"</h2>
+      <p>
+        "A blossom only becomes an apple if it gets a grain of pollen from another variety. Bees "
+        "know nothing of that. They hop to a blossom close by, and pass over any that still smells "
+        "of a visitor, which you can see from close up as an unwinding ring."
+      </p>
+      <p>
+        "Two grains rub off at each stop, and two more rub on, so a bee's useful pollen soon runs "
+        "out in a row of one variety. How few strangers does such an orchard need to bear well?"
+      </p>
+      <p>"Scroll or pinch to zoom. Drag with the right button or two fingers to move around."</p>
+      <shortcuts.Sheet commands={keys.commands}/>
+      <button on.click={@is_open = false}>"Back to the orchard"</button>
+    </Dialog>
+  }
+}

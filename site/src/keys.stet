@@ -1,0 +1,36 @@
+// The keyboard's shortcuts.
+import extra/gestures
+import widgets/shortcuts { Command, Listener }
+import ./following
+import ./gardener { Tool }
+import ./session
+import ./viewpoint
+
+pub type Order = pick(Tool) | pause | another_grain | let_go
+
+pub const commands: List<Command<Order>> = [
+  Command { id: :pick(:follow), label: "Follow a grain", keys: "f" },
+  Command { id: :pick(:plant(:winesap)), label: "Plant Winesaps", keys: "1" },
+  Command { id: :pick(:plant(:golden_noble)), label: "Plant Golden Nobles", keys: "2" },
+  Command { id: :pick(:plant(:blue_pearmain)), label: "Plant Blue Pearmains", keys: "3" },
+  Command { id: :pick(:plant(:black_oxford)), label: "Plant Black Oxfords", keys: "4" },
+  Command { id: :pick(:hive), label: "Set down hives", keys: "h" },
+  Command { id: :pick(:clear), label: "Clear trees and hives", keys: "c" },
+  Command { id: :pause, label: "Pause or play", keys: "p" },
+  Command { id: :another_grain, label: "Hop to another grain", keys: "n" },
+  Command { id: :let_go, label: "Let go, and show the whole field", keys: "escape" },
+]
+
+var listener = Listener()
+
+pub fn press(event: KeyEvent) {
+  window = viewpoint.camera.window.to_f64()
+  if gestures.key(event, window.x, window.y) is some(motion) { return viewpoint.move(motion) }
+  order = @listener.press(event, commands) else return
+  match order {
+    :pick(tool) => gardener.pick(tool)
+    :pause => session.set_pace(if session.pace is :paused { :normal } else { :paused })
+    :another_grain => following.start_another()
+    :let_go => following.stop()
+  }
+}

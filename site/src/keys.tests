@@ -1,0 +1,20 @@
+import test_tabs { css, open_tab }
+
+with test_tabs
+
+test "keys pick a tool and pause, and the guide lists them" {
+  tab = open_tab("/")
+  tab.press("3")
+  tab.press("p")
+  expect tab.texts(css(".toolbar [aria-pressed=true]")) == ["Blue Pearmain"]
+  expect tab.attribute("Pause", "aria-pressed") == "true"
+  tab.click("How it works")
+  expect tab.is_visible("Plant Blue Pearmains")
+}
+
+test "the plus key zooms in" {
+  tab = open_tab("/")
+  expect tab.is_disabled("Zoom out")
+  tab.press("+")
+  expect tab.is_enabled("Zoom out")
+}
