@@ -44,3 +44,22 @@ main > header { position: fixed; inset: 0.6rem 0.6rem auto; display: flex; flex-
 
 .guide h2 { outline: none; }
 .guide > p, .guide > dl { margin-block: 0.7rem; }
+
+.toasts { --toasts-inset: auto 1rem 7rem auto; }
+
+@media (width < 980px) {
+  .zoom { bottom: 9rem; }
+}
+
+/* On a phone, the only tool that's named is the one in hand. */
+@media (width < 760px) {
+  .toolbar button { padding-inline: 0.45rem; }
+  .toolbar [aria-pressed=false] span { display: none; }
+  .toolbar [aria-pressed=false] { min-width: 2.3rem; }
+  .calendar, .tally { flex: 1; }
+  .calendar h1 { font-size: 1rem; }
+  .calendar .season { padding-inline: 0.2rem; font-size: 0.7rem; }
+  .line { flex-wrap: wrap; }
+  .figures { gap: 0.4rem; }
+  main > header > * { min-width: min(100%, 22rem); }
+}

@@ -1,5 +1,5 @@
 import shading { direction }
-import test_tabs { open_tab, wait }
+import test_tabs { css, open_tab, wait }
 import ./looking {
   close_in_on, color_at, is_dark, is_green, is_pale, look, open_orchard, twin_at, variety_shown,
 }
@@ -129,4 +129,14 @@ test "the orchard outlasts the loss of the GPU" {
   look(tab)
   straw = color_at(tab, alley)
   expect straw.r > straw.g > straw.b + 30
+}
+
+test "the panels fit a phone, and none is on top of another" {
+  tab = open_orchard(width: 390, height: 800)
+  tab.click("Blue Pearmain")
+  boxes = tab.bounding_boxes(css(".panel, .zoom button"))
+  for box in boxes {
+    expect box.x >= 0 and box.x + box.width <= 390
+    expect boxes.count(other => other.overlaps(box)) == 1
+  }
 }

@@ -18,7 +18,7 @@ pub const commands: List<Command<Order>> = [
   Command { id: :pick(:clear), label: "Clear trees and hives", keys: "c" },
   Command { id: :pause, label: "Pause or play", keys: "p" },
   Command { id: :another_grain, label: "Hop to another grain", keys: "n" },
-  Command { id: :let_go, label: "Let go, and show the whole field", keys: "escape" },
+  Command { id: :let_go, label: "Let go, and draw back", keys: "escape" },
 ]
 
 var listener = Listener()

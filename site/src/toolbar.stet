@@ -33,6 +33,7 @@ pub view Toolbar() {
 view ToolButton(tool: Tool, label: Str, tip: Str, children: view()) {
   <button
     class="ghost"
+    aria-label={label}
     aria-pressed={gardener.tool == tool}
     data-tip={tip}
     on.click={gardener.pick(tool)}

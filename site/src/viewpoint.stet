@@ -7,7 +7,7 @@ import ./picture/camera { Camera, Focus, field_size }
 type Autopilot = off | pans | pans_and_zooms
 
 pub var camera = Camera()
-var autopilot = Autopilot.off
+var autopilot = Autopilot.pans_and_zooms
 
 pub fn fit_window() {
   (width, height) = Window.size()
@@ -30,11 +30,14 @@ fn steer(pivot: Vec2, shift: Vec2, scale: F32) {
 
 pub fn take_over() { @autopilot = :pans_and_zooms }
 
-// With nothing to focus on, it draws back to the whole field.
+// With nothing to focus on, it draws back to where it rests.
 pub fn glide(focus: Focus?, seconds: F64) {
   share = F32(1 - (seconds * -3).exp())
   if @autopilot is :pans_and_zooms {
-    @camera.zoom_toward(focus.map(part => @camera.zoom_to_show(part.size)) else 1, share)
+    @camera.zoom_toward(
+      focus.map(part => @camera.zoom_to_show(part.size)) else @camera.resting_zoom(),
+      share,
+    )
     @camera.pan_toward(focus?.center else (field_size / 2), share)
   } else if @autopilot is :pans and focus is some(part) {
     @camera.pan_toward(part.center, share)

@@ -49,6 +49,9 @@ fn Camera.look_at(edit self, point: Vec2) {
   @center = point.max(field_size / 2 - slack).min(field_size / 2 + slack)
 }
 
+// The whole field would be tiny in a tall window, so that rests on the middle of it.
+pub fn Camera.resting_zoom(self) -> F32 { max(@zoom_to_show(vec2(1, field.height * 1.9)), 1) }
+
 pub fn Camera.closest_zoom(self) -> F32 { max(most_pixels_per_centimeter / @fitting_scale(), 1) }
 
 // A part of the field that the camera should show.
