@@ -12,7 +12,7 @@ import ./family
 import ./following
 import ./gardener
 import ./keys
-import ./picture/overlay { Stroke }
+import ./picture/overlay { Overlay }
 import ./picture/scene { Scene }
 import ./picture/setting { Setting }
 import ./rules/seasons
@@ -53,14 +53,14 @@ task play {
     viewpoint.fit_window()
     viewpoint.glide(following.focus(), seconds)
     graphics.resize_to_display(canvas)
-    scene.draw(canvas, session.world, strokes(), setting_for(canvas, F32(clock)))
+    scene.draw(canvas, session.world, markings(), setting_for(canvas, F32(clock)))
   }
 }
 
-fn strokes() -> List<Stroke> {
-  var all = following.trail() + family.rings()
-  if gardener.outline() is some(outline) { all.push(outline) }
-  all
+fn markings() -> Overlay {
+  var strokes = following.trail() + family.rings()
+  if gardener.outline() is some(outline) { strokes.push(outline) }
+  Overlay { strokes, spotlight: following.place() }
 }
 
 fn setting_for(canvas: HTMLCanvasElement, clock: F32) -> Setting {

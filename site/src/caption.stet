@@ -44,6 +44,7 @@ view Story(journey: Journey, has_bees: Bool) {
     <i class="swatch {variety.name}"></i>
     <b>" A {variety.title} grain. "</b>
     {journey.story()}
+    if session.is_autumn_waiting() { <span class="muted">" Autumn will wait for you."</span> }
   </p>
   if has_bees {
     <button class="small" on.click={following.start_another()}>"Another grain"</button>

@@ -33,7 +33,7 @@ pub fn stop() {
 
 pub fn journey() -> Journey? { Journey.of(session.world, try session.followed) }
 
-fn place() -> Vec2? {
+pub fn place() -> Vec2? {
   grains.place(session.world, try session.followed, session.exact_time())
 }
 

@@ -41,7 +41,8 @@ test "an apple's grain is traced back to its father, and autumn waits meanwhile"
   tab.click("Zoom in")
   tab.click("Show all")
   look(tab, after: 30s)
-  expect caption(tab) == "A {traced.parent.variety.title} grain. {traced.story()}"
+  expect caption(tab)
+    == "A {traced.parent.variety.title} grain. {traced.story()} Autumn will wait for you."
   for share in [0.3, 0.5, 0.7] {
     on_path = Point.nearest_to(traced.path[0].vector().mix(traced.path[1].vector(), F32(share)))
     expect variety_shown(color_at(tab, on_path)) == traced.parent.variety

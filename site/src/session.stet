@@ -49,11 +49,16 @@ pub fn hurry_to(season: Season) { @hurrying_to = season }
 
 pub fn follow(grain: GrainId?) { @followed = grain }
 
-// Time slows while a followed grain is on a bee, and autumn waits while an apple is being traced.
+// The apples don't drop while a grain is being traced.
+pub fn is_autumn_waiting() -> Bool {
+  @followed is not none and @world.now >= Season.autumn.in_full_swing()
+}
+
+// Time slows while a followed grain is on a bee, so that the eye can keep up.
 fn rate() -> F64 {
   if @hurrying_to is not none { return hurrying_rate }
   grain = @followed else return @pace.rate
-  if @world.now >= Season.autumn.in_full_swing() { return 0 }
+  if is_autumn_waiting() { return 0 }
   if @world.orchard.pollen.grains[grain].place is :coat(_) { @pace.rate / 2 } else { @pace.rate }
 }
 

@@ -1,7 +1,7 @@
 // Lines and rings that are drawn over the world, to point things out.
 import gpu
 import graphics { RenderPass }
-import shading { Quad, Rgb, Rgba, Vec2, black, saturate, smoothstep }
+import shading { Quad, Rgb, Rgba, Vec2, black, rgb, saturate, smoothstep, white }
 import ./quads
 import ./setting { Setting }
 
@@ -13,8 +13,18 @@ pub fn ring(center: Vec2, radius: F32, color: Rgb) -> Stroke {
   Stroke { from: center, to: center + 0.01, radius, color }
 }
 
-pub fn draw(edit pass: RenderPass, strokes: [Stroke], setting: Setting) {
-  buffer = gpu.Buffer.of(strokes)
+// The world is dimmed all around the `spotlight`, if there is one.
+pub data Overlay { strokes: List<Stroke>, spotlight: Vec2? }
+
+pub fn Overlay.draw(self, edit pass: RenderPass, setting: Setting) {
+  if @spotlight is some(center) {
+    pass.fill_with_alpha(:multiply, pixel => {
+      dimness = smoothstep(14, 110, (pixel.position_2d() - center).length())
+      white.mix(rgb(0.42, 0.46, 0.56), dimness).opaque()
+    })
+  }
+
+  buffer = gpu.Buffer.of(@strokes)
 
   // All the halos go first, so that none cuts across the stroke that it joins.
   for is_halo in [true, false] {

@@ -13,7 +13,7 @@ import ./grove { Grove }
 import ./hives
 import ./leaves { Leaf }
 import ./meadow
-import ./overlay { Stroke }
+import ./overlay { Overlay }
 import ./setting { Setting, long_ago }
 
 // The hedge was full grown before anyone came to look.
@@ -30,7 +30,7 @@ pub fn Scene.draw(
   edit self,
   canvas: HTMLCanvasElement,
   world: World,
-  strokes: [Stroke],
+  markings: Overlay,
   setting: Setting,
 ) {
   @grove.keep_up_with(world.orchard.canopy.trees, setting.clock)
@@ -59,7 +59,7 @@ pub fn Scene.draw(
     bees.draw(edit pass, world, setting)
     grains.draw_on_bees(edit pass, world, setting)
     pass.fill_with_alpha(:multiply, pixel => setting.daylight(pixel.position_2d()).opaque())
-    overlay.draw(edit pass, strokes, setting)
+    markings.draw(edit pass, setting)
   })
 }
 

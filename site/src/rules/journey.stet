@@ -6,7 +6,15 @@ import ./tree { BlossomId, Tree, Variety, tree_of }
 import ./world { World }
 
 // A grain is `wasted` on its own variety, and `too_late` if another had fertilized the blossom.
-pub type Fate = waiting | riding | fathered(mother: Variety) | too_late | wasted | eaten | felled
+pub type Fate =
+  | waiting
+  | withered
+  | riding
+  | fathered(mother: Variety)
+  | too_late
+  | wasted
+  | eaten
+  | felled
 
 // `path` begins at the grain's own blossom, and `stops` counts the ones that it was taken to.
 pub data Journey { parent: Tree, path: List<Point>, stops: Int, fate: Fate }
@@ -23,12 +31,14 @@ pub fn Journey.of(world: World, id: GrainId) -> Journey {
     if grain.place is :hive { path.push(bee.home) }
   }
 
-  Journey { parent: canopy.trees[grain.parent], path, stops, fate: fate_of(world.orchard, id) }
+  Journey { parent: canopy.trees[grain.parent], path, stops, fate: fate_of(world, id) }
 }
 
-fn fate_of(orchard: Orchard, id: GrainId) -> Fate {
+fn fate_of(world: World, id: GrainId) -> Fate {
+  orchard = world.orchard
   match orchard.pollen.grains[id].place {
-    :anther => if orchard.canopy.is_standing(birthplace(id)) { :waiting } else { :felled }
+    :anther if not orchard.canopy.is_standing(birthplace(id)) => :felled
+    :anther => if world.season() is :spring { :waiting } else { :withered }
     :coat(_) => :riding
     :stigma(blossom) => fate_on_stigma(orchard, id, blossom)
     :hive => :eaten
@@ -56,6 +66,7 @@ pub fn Journey.story(self) -> Text {
   trip = "{@stops.with_noun("stop", "stops")} and {@meters().to_fixed(1)} m"
   match @fate {
     :waiting => "It's on its anther, waiting for a bee."
+    :withered => "No bee took it, and it withered on its anther."
     :riding if @stops == 0 => "It has just rubbed onto a bee."
     :riding => "It's still aboard, after {trip}."
     :fathered(mother) => "After {trip}, it fathered an apple on a {mother.title}."

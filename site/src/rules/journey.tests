@@ -25,3 +25,14 @@ test "a story gives the distance along the path" {
   expect Journey { parent, path, stops: 2, fate: :fathered(:black_oxford) }.story()
     == "After 2 stops and 1.5 m, it fathered an apple on a Black Oxford."
 }
+
+test "a grain that no bee takes withers when spring ends, and is lost if its tree is felled" {
+  var world = World(:bare_field, 1)
+  _ = world.plant(:winesap, Point(500, 500))
+  for _ in 0..2999 { world.step() }
+  expect fate_of(world, 0) is :waiting
+  world.step()
+  expect fate_of(world, 0) is :withered
+  world.clear(Point(500, 500))
+  expect fate_of(world, 0) is :felled
+}
