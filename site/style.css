@@ -43,7 +43,7 @@ main > header { position: fixed; inset: 0.6rem 0.6rem auto; display: flex; flex-
 .caption { display: flex; flex-wrap: wrap; align-items: center; justify-content: center; gap: 0.3rem 0.6rem; padding-block: 0.3rem; text-align: center; }
 
 .guide h2 { outline: none; }
-.guide > p, .guide > dl { margin-block: 0.7rem; }
+.guide > p, .guide > dl { margin-block: 0.7rem; color: inherit; }
 
 .toasts { --toasts-inset: auto 1rem 7rem auto; }
 

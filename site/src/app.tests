@@ -1,5 +1,5 @@
 import shading { direction }
-import test_tabs { css, open_tab, wait }
+import test_tabs { BrowserTab, css, open_tab, wait }
 import ./looking {
   close_in_on, color_at, is_dark, is_green, is_pale, look, open_orchard, twin_at, variety_shown,
 }
@@ -27,13 +27,20 @@ test "the grass is green in spring, lies under snow in winter, and is green agai
   expect is_green(color_at(tab, alley))
 }
 
+// How many of 40 points on an arc just outside a crown are in a shadow on the snow.
+fn shadows_beside(tab: BrowserTab, trunk: Point, angle: F32) -> Int {
+  List
+    .filled_by(40, k => color_at(tab, trunk.moved(angle + F32(k) / 50, 195)))
+    .count(color => color.b > color.r + 25 and color.r < 185)
+}
+
 test "in winter a tree's trunk is dark against the snow, and its shadow falls to the lower right" {
   set_time_limit(8m)
   tab = open_orchard()
   look(tab, after: 84s)
   expect color_at(tab, Point(1685, 710)).b < 130
-  shadow = color_at(tab, Point(1739, 777))
-  expect shadow.b > shadow.r + 25 and not is_pale(shadow)
+  expect shadows_beside(tab, Point(1685, 710), 0.7) > 2
+  expect shadows_beside(tab, Point(1685, 710), 4.2) == 0
 }
 
 test "blossoms have their own variety's color" {

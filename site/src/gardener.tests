@@ -1,4 +1,4 @@
-import test_tabs { BrowserTab }
+import test_tabs { BrowserTab, wait }
 import ./looking { click_at, color_at, drag, is_green, look, open_orchard, point_at, variety_shown }
 
 with test_tabs
@@ -13,6 +13,13 @@ fn count_along(tab: BrowserTab, from: Point, length: Int, variety: Variety) -> I
 test "a drag clears a row, another plants one, and a click replaces a tree" {
   set_time_limit(8m)
   tab = open_orchard()
+
+  // A bee's colors could be taken for a blossom's, so this stops time before they've spread out.
+  tab.click("New orchard")
+  tab.click("The old orchard")
+  wait(1800ms)
+  tab.click("Pause")
+
   tab.click("Clear")
   drag(tab, Point(300, 230), Point(3400, 230))
   tab.click("Black Oxford")

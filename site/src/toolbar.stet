@@ -21,7 +21,7 @@ pub view Toolbar() {
         <i class="swatch {variety.name}"></i>
       </ToolButton>
     }
-    <ToolButton tool={:hive} label="Hive" tip="Click to release 500 bees">
+    <ToolButton tool={:hive} label="Hive" tip="Click to release 500 bees, which fly in spring">
       <Icon name={icons.hexagon}/>
     </ToolButton>
     <ToolButton tool={:clear} label="Clear" tip="Click or drag to take away trees and hives">

@@ -61,8 +61,10 @@ fn along_hedge(share: F32) -> Vec2 {
 
 // How far it has fallen, from 0.0 to 1.0.
 fn Leaf.fall(self, layer: Layer, setting: Setting) -> F32 {
+  // Most inner leaves hold on until the end of autumn, as a dark ground for the apples.
+  lets_go = min(2.1 + @chance * 6, 2.85 + @chance * 0.2)
   match layer {
-    :inner => setting.ramp(2.1 + @chance * 0.9, 2.25 + @chance * 0.95)
+    :inner => setting.ramp(lets_go, lets_go + 0.15)
     :outer => setting.ramp(1.8 + @chance * 0.2, 2.02 + @chance * 0.09)
     :hedge => 0
   }

@@ -3,21 +3,23 @@
 import shading { Rgb, fract, srgb }
 import ../rules/tree { Tree, Variety }
 
-table range_of(variety: Variety) -> (Rgb, Rgb) {
-  :winesap       => (srgb(0xee1458), srgb(0xff4430))
-  :golden_noble  => (srgb(0xffb414), srgb(0xf6ee46))
-  :blue_pearmain => (srgb(0x2f7dff), srgb(0x35d0f5))
-  :black_oxford  => (srgb(0x9a4dff), srgb(0xe85cf0))
+table hex_range(variety: Variety) -> (u32, u32) {
+  :winesap       => (0xee1458, 0xff4430)
+  :golden_noble  => (0xffb414, 0xf6ee46)
+  :blue_pearmain => (0x2f7dff, 0x35d0f5)
+  :black_oxford  => (0x9a4dff, 0xe85cf0)
 }
 
+const ranges = Variety.all.map(hex_range).map(((from, to)) => (srgb(from), srgb(to)))
+
 pub fn of_tree(tree: Tree) -> Rgb {
-  (from, to) = range_of(tree.variety)
+  (from, to) = ranges[Int(tree.variety)]
 
   // Steps of the golden ratio keep trees that were planted one after another from looking alike.
   from.mix(to, fract(F32(tree.seed) * 0.618))
 }
 
 pub fn of_variety(variety: Variety) -> Rgb {
-  (from, to) = range_of(variety)
+  (from, to) = ranges[Int(variety)]
   from.mix(to, 0.5)
 }

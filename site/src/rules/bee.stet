@@ -59,7 +59,7 @@ pub fn Bee.step(edit self, edit orchard: Orchard, edit rng: Rng, now: Tick, has_
 
 // It makes for the nearest of a few trees, so the trees near a hive get the most visitors.
 fn Bee.set_out(edit self, orchard: Orchard, edit rng: Rng, now: Tick) {
-  @energy = rng.between(12, 30)
+  @energy = rng.between(6, 30)
   @scout_nearest(rng.sample(orchard.canopy.trunks(), 3), edit rng, now)
 }
 
@@ -76,7 +76,7 @@ fn Bee.scout_nearest(edit self, trunks: [Point], edit rng: Rng, now: Tick) {
 }
 
 fn Bee.wander(edit self, edit rng: Rng, now: Tick) {
-  @fly(:scouting, @flight.to.moved(@heading, between(edit rng, 120, 320)), cruising_speed, now)
+  @fly(:scouting, @flight.to.moved(@heading, between(edit rng, 110, 250)), cruising_speed, now)
 }
 
 fn Bee.look_around(edit self, orchard: Orchard, edit rng: Rng, now: Tick) {

@@ -47,15 +47,15 @@ pub fn Tree.spur_offset(self, spur: Int) -> Vec2 {
   angle = F32(spur) * golden_angle + @chance(0) * tau
   lobes = 1 + sin(angle * 3 + @chance(1) * tau) * 0.06 + sin(angle * 5 + @chance(2) * tau) * 0.07
   distance = sqrt((F32(spur) + 1) / spurs_per_tree) * (146 + @chance(3) * 12) * lobes
-  direction(angle) * distance + direction(@chance(100 + spur) * tau) * 8
+  direction(angle) * distance + direction(@chance(100 + spur) * tau) * 4
 }
 
 pub fn Tree.blossom_at(self, index: Int) -> Point {
   claim result.is_in_square(crown_radius, @at)
 
   spur = index / blossoms_per_spur
-  turn = F32(index) / blossoms_per_spur + @chance(200 + spur) + @chance(300 + index) * 0.1
-  offset = @spur_offset(spur) + direction(turn * tau) * (9 + @chance(600 + index) * 8)
+  turn = F32(index) / blossoms_per_spur + @chance(200 + spur) + @chance(300 + index) * 0.06
+  offset = @spur_offset(spur) + direction(turn * tau) * (12 + @chance(600 + index) * 4)
   Point {
     x: @at.x + offset.x.to_int_clamped(-crown_radius, crown_radius),
     y: @at.y + offset.y.to_int_clamped(-crown_radius, crown_radius),
