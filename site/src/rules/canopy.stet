@@ -38,6 +38,13 @@ pub fn Canopy.is_standing(self, blossom: BlossomId) -> Bool {
 pub fn Canopy.mark(edit self, blossom: BlossomId, now: Tick) { @blossoms[blossom].last_visit = now }
 
 pub fn Canopy.is_marked(self, blossom: BlossomId, now: Tick) -> Bool {
+  // A mark lasts for three seconds.
+  claim if @blossoms[blossom].last_visit is some(visit) {
+    result == (now - visit < 180)
+  } else {
+    not result
+  }
+
   @blossoms[blossom].last_visit is some(visit) and now < visit + mark_ticks
 }
 

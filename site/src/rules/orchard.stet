@@ -86,7 +86,12 @@ pub fn Orchard.arrive(
     identical(self, old self) and before.is_in_reach(next, here) and not before.is_marked(next, now)
   }
 
-  claim if result is :landed { @canopy.is_marked(blossom, now) }
+  claim if result is :landed { @canopy.blossoms[blossom].last_visit == now }
+
+  // A visit changes no tree, wipes no other bee's mark, and gives no apple a new father.
+  claim @canopy.trees == before.trees
+  claim every id, was in before.blossoms { id == blossom or @canopy.blossoms[id] == was }
+  claim every id, seed in old @seeds { seed is none or @seeds[id] == seed }
 
   if @canopy.is_marked(blossom, now)
       and @canopy.choose(@canopy.blossoms[blossom].at, aim, now) is some(next)
@@ -117,6 +122,8 @@ fn Orchard.brush(edit self, blossom: BlossomId, hair: HairId, now: Tick) {
 
 // A bee that comes home combs all of its pollen into the hive.
 pub fn Orchard.unload(edit self, bee: BeeId, now: Tick) {
+  claim identical(@canopy, old @canopy) and @seeds == old @seeds
+
   for hair in bee * hairs_per_bee..(bee + 1) * hairs_per_bee { @comb(hair, now) }
 }
 
