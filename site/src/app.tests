@@ -1,11 +1,13 @@
 import shading { direction }
-import test_tabs { BrowserTab, css, open_tab, wait }
+import test_tabs { BrowserTab, TestColor, css, open_tab, wait }
 import ./looking {
-  close_in_on, color_at, is_dark, is_green, is_pale, look, open_orchard, twin_at, variety_shown,
+  Lens, click_at, close_in_on, color_at, is_dark, is_green, is_pale, look, open_orchard, twin_at,
+  variety_shown,
 }
 import ./picture/grains
 import ./picture/pose
 import ./rules/field { Point }
+import ./rules/tree { BlossomId }
 import ./rules/world { World }
 
 with test_tabs
@@ -129,7 +131,7 @@ test "the orchard outlasts the loss of the GPU" {
   set_time_limit(8m)
   tab = open_orchard()
   tab.click("Hive")
-  looking.click_at(tab, alley)
+  click_at(tab, alley)
   tab.click("Pause")
   tab.lose_gpu()
   wait(8s)
@@ -146,4 +148,69 @@ test "the panels fit a phone, and none is on top of another" {
     expect box.x >= 0 and box.x + box.width <= 390
     expect boxes.count(other => other.overlaps(box)) == 1
   }
+}
+
+fn saturation(color: TestColor) -> Int {
+  max(color.r, max(color.g, color.b)) - min(color.r, min(color.g, color.b))
+}
+
+fn colors_around(tab: BrowserTab, lens: Lens, at: Point, radius: F32) -> List<TestColor> {
+  List.filled_by(12, k => color_at(tab, at, lens: lens, offset: direction(F32(k) * 0.52) * radius))
+}
+
+fn expect_grains_on_anthers(tab: BrowserTab, lens: Lens, world: World, blossoms: [BlossomId]) {
+  var full = List<Bool>(), emptied = List<Bool>()
+  untouched = twin_at(0)
+  for blossom in blossoms {
+    id = blossom * 16 + 3
+    offset = grains.place(untouched, id, 0) - lens.center.vector()
+    is_vivid = saturation(color_at(tab, lens.center, lens: lens, offset: offset)) > 110
+    if world.orchard.pollen.grains[id].place is :anther {
+      full.push(is_vivid)
+    } else {
+      emptied.push(is_vivid)
+    }
+  }
+
+  expect full.count(is_so => is_so) > full.size * 2 / 3
+  expect emptied.count(is_so => is_so) < emptied.size / 3
+}
+
+// Its neighbors' rings cross a blossom's rim here and there, so this looks for half a ring or more.
+fn expect_scent_rings(tab: BrowserTab, lens: Lens, world: World, blossoms: [BlossomId]) {
+  canopy = world.orchard.canopy
+  ringed = blossoms.filter(id => [F32(9.3), 9.8, 10.3].any(radius => {
+    around = colors_around(tab, lens, canopy.blossoms[id].at, radius)
+    around.count(color => is_pale(color) and saturation(color) < 25) >= 6
+  }))
+
+  expect ringed.size > 3 and ringed.all(id => canopy.is_marked(id, world.now))
+}
+
+fn expect_ripples(tab: BrowserTab, lens: Lens, world: World, blossoms: [BlossomId]) {
+  var ripples = 0
+  for id in blossoms {
+    age = world.now - (world.orchard.fertilized_at(id) else continue)
+    if not (10 < age < 35) { continue }
+    father = world.orchard.canopy.trees[world.orchard.father_of(id) else continue]
+    radius = 9 + F32(age) * 0.39
+    around = colors_around(tab, lens, world.orchard.canopy.blossoms[id].at, radius)
+    expect around.count(color => variety_shown(color) == father.variety) >= 6
+    ripples += 1
+  }
+
+  expect ripples > 0
+}
+
+test "from close by, blossoms show their grains, their scent marks and a ripple as they set" {
+  set_time_limit(8m)
+  (tab, world) = (open_orchard(), twin_at(1140))
+  lens = close_in_on(tab, Point(1850, 710))
+  look(tab, after: 14s)
+  blossoms = List
+    .filled_by(8800, id => BlossomId(id))
+    .filter(id => lens.shows(world.orchard.canopy.blossoms[id].at, margin: 85))
+  expect_grains_on_anthers(tab, lens, world, blossoms)
+  expect_scent_rings(tab, lens, world, blossoms)
+  expect_ripples(tab, lens, world, blossoms)
 }

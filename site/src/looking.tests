@@ -44,9 +44,9 @@ fn in_window(at: Point, lens: Lens) -> (F64, F64) {
   (492.5 + F64(at.x - lens.center.x) * lens.scale, 350 + F64(at.y - lens.center.y) * lens.scale)
 }
 
-pub fn Lens.shows(self, at: Point) -> Bool {
+pub fn Lens.shows(self, at: Point, margin: F64 = 25) -> Bool {
   (x, y) = in_window(at, self)
-  25 < x < 960 and 25 < y < 675
+  margin < x < 985 - margin and margin < y < 700 - margin
 }
 
 pub fn point_at(tab: BrowserTab, at: Point, lens: Lens = whole_field) {
