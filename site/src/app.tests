@@ -80,8 +80,11 @@ test "autumn shows an apple wherever fruit set, in its father's color, and none 
 test "each hive is drawn in straw where it stands" {
   set_time_limit(8m)
   tab = open_orchard()
-  look(tab, after: 54s)
+  tab.click("New orchard")
+  tab.click("The old orchard")
+  look(tab)
   for hive in [Point(760, 470), Point(2640, 470), Point(1060, 1430), Point(2940, 1430)] {
+    expect is_green(color_at(tab, Point(hive.x - 70, hive.y)))
     straw = color_at(tab, hive)
     expect straw.r > straw.g > straw.b + 30
   }
@@ -158,6 +161,16 @@ fn colors_around(tab: BrowserTab, lens: Lens, at: Point, radius: F32) -> List<Te
   List.filled_by(12, k => color_at(tab, at, lens: lens, offset: direction(F32(k) * 0.52) * radius))
 }
 
+fn expect_tinted_petals(tab: BrowserTab, lens: Lens, world: World, blossoms: [BlossomId]) {
+  canopy = world.orchard.canopy
+  tinted = blossoms.count(id => {
+    petals = colors_around(tab, lens, canopy.blossoms[id].at, 7)
+    petals.count(color => variety_shown(color) == canopy.trees[id / 220].variety) >= 6
+  })
+
+  expect tinted > blossoms.size * 8 / 10
+}
+
 fn expect_grains_on_anthers(tab: BrowserTab, lens: Lens, world: World, blossoms: [BlossomId]) {
   var full = List<Bool>(), emptied = List<Bool>()
   untouched = twin_at(0)
@@ -202,7 +215,7 @@ fn expect_ripples(tab: BrowserTab, lens: Lens, world: World, blossoms: [BlossomI
   expect ripples > 0
 }
 
-test "from close by, blossoms show their grains, their scent marks and a ripple as they set" {
+test "from close by, blossoms show their petals, grains and scent marks, and a ripple as they set" {
   set_time_limit(8m)
   (tab, world) = (open_orchard(), twin_at(1140))
   lens = close_in_on(tab, Point(1850, 710))
@@ -210,6 +223,7 @@ test "from close by, blossoms show their grains, their scent marks and a ripple 
   blossoms = List
     .filled_by(8800, id => BlossomId(id))
     .filter(id => lens.shows(world.orchard.canopy.blossoms[id].at, margin: 85))
+  expect_tinted_petals(tab, lens, world, blossoms)
   expect_grains_on_anthers(tab, lens, world, blossoms)
   expect_scent_rings(tab, lens, world, blossoms)
   expect_ripples(tab, lens, world, blossoms)
