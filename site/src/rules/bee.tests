@@ -53,3 +53,17 @@ test "a bee doesn't land on a tree that's felled as it approaches" {
 
   expect orchard.canopy.trees[0].is_felled and bee.stops.is_empty()
 }
+
+test "a bee flies on if another marks its blossom while it's on the way" {
+  var orchard = one_tree(), bee = Bee(0, hive, 0), rng = random.new(1), taken: BlossomId? = none
+  for now in 0..1000 {
+    bee.step(edit orchard, edit rng, now, true)
+    if not bee.stops.is_empty() { break }
+    if taken is none and bee.errand is :approaching(blossom) {
+      expect orchard.arrive(blossom, [], hive, now) is :landed
+      taken = blossom
+    }
+  }
+
+  expect taken is some(marked) and bee.stops[0].blossom != marked
+}
