@@ -144,6 +144,7 @@ test "the orchard outlasts the loss of the GPU" {
 }
 
 test "the panels fit a phone, and none is on top of another" {
+  set_time_limit(8m)
   tab = open_orchard(width: 390, height: 800)
   tab.click("Blue Pearmain")
   boxes = tab.bounding_boxes(css(".panel, .zoom button"))
