@@ -1,6 +1,7 @@
 import test_tabs { BrowserTab, becomes_true, css, wait }
-import ./looking { click_at, color_at, look, open_orchard, twin_at, variety_shown }
+import ./looking { click_at, color_at, look, open_orchard, pause_in, twin_at, variety_shown }
 import ./rules/field { Point }
+import ./rules/plans { trunk_at }
 
 with test_tabs
 
@@ -51,4 +52,38 @@ test "an apple's grain is traced back to its father, and autumn waits meanwhile"
   tab.click("Spring")
   wait(8s)
   expect caption(tab).starts_with("A blossom needs")
+}
+
+test "a grain has still fathered its apple when that tree is felled in autumn" {
+  set_time_limit(8m)
+  tab = open_orchard()
+  pause_in(tab, :autumn)
+  click_at(tab, trunk_at(1, 6))
+  story = caption(tab)
+  expect story.ends_with("it fathered an apple on a Blue Pearmain. Autumn will wait for you.")
+
+  tab.click("Clear")
+  click_at(tab, trunk_at(1, 6))
+  expect caption(tab) == story
+}
+
+test "the apples of a tree that's felled in autumn aren't drawn, and can't be traced" {
+  set_time_limit(8m)
+  (tab, orchard) = (open_orchard(), twin_at(3000).orchard)
+  pause_in(tab, :autumn)
+  tab.click("Clear")
+  click_at(tab, trunk_at(1, 5))
+  tab.click("Follow")
+  click_at(tab, trunk_at(1, 5))
+  expect caption(tab).starts_with("Each apple has the tint of the tree that fathered it.")
+
+  // Nothing else in autumn is blue, and the neighbors' apples don't hang this near.
+  look(tab)
+  blue_apples = List
+    .filled_by(220, k => 15 * 220 + k)
+    .filter(id => orchard.father_of(id) is some(14 | 16))
+    .map(id => orchard.canopy.blossoms[id].at)
+    .filter(at => at.is_within(110, trunk_at(1, 5)))
+  expect blue_apples.size > 20
+  for at in blue_apples { expect variety_shown(color_at(tab, at)) != :blue_pearmain }
 }

@@ -1,7 +1,8 @@
 // Helpers for tests that look at the picture.
 import shading { Vec2 }
-import test_tabs { BrowserTab, TestColor, css, open_blank_tab, wait }
+import test_tabs { BrowserTab, TestColor, becomes_true, css, open_blank_tab, wait }
 import ./rules/field { Point }
+import ./rules/seasons { Season }
 import ./rules/tree { Variety }
 import ./rules/world { World }
 
@@ -16,6 +17,14 @@ pub fn open_orchard(width: Int = 985, height: Int = 700) -> BrowserTab {
   tab.set_gpu_drawing(false)
   tab.set_frame_rate(5)
   tab
+}
+
+// Leaves the year paused, three seconds into this season.
+pub fn pause_in(tab: BrowserTab, season: Season) {
+  tab.click("Pause")
+  tab.click(season.title)
+  expect becomes_true(20s, () => tab.texts(css("[aria-current]")) == [season.title])
+  wait(1200ms)
 }
 
 // Lets some time pass, and draws only the last frame of it.

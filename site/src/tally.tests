@@ -1,5 +1,6 @@
-import test_tabs { css, wait }
-import ./looking { open_orchard, twin_at }
+import test_tabs { BrowserTab, css, wait }
+import ./looking { click_at, drag, open_orchard, pause_in, twin_at }
+import ./rules/plans { trunk_at }
 
 with test_tabs
 
@@ -36,4 +37,80 @@ test "the tally says where the pollen is in spring, and who fathered the apples 
   tab.click("Spring")
   wait(8s)
   expect tab.texts(css(".tally p")) == ["0 of 8,800 blossoms have set fruit · {crop} last year"]
+}
+
+fn tally(tab: BrowserTab) -> List<Text> { tab.texts(css(".tally p, .figure")) }
+
+const full_harvest: List<Text> = [
+  "2,852 of 8,800 blossoms became apples",
+  "865 Winesap",
+  "841 Golden Noble",
+  "660 Blue Pearmain",
+  "486 Black Oxford",
+]
+
+test "replanting a row in winter leaves the harvest as it was" {
+  set_time_limit(8m)
+  tab = open_orchard()
+  pause_in(tab, :winter)
+  tab.click("Blue Pearmain")
+  drag(tab, trunk_at(2, 0), trunk_at(2, 9))
+  wait(1s)
+  expect tally(tab) == full_harvest
+
+  pause_in(tab, :spring)
+  expect tally(tab)[0] == "0 of 8,800 blossoms have set fruit · 2,852 last year"
+}
+
+test "clearing the field in winter costs next year's harvest, and not this year's" {
+  set_time_limit(8m)
+  tab = open_orchard()
+  pause_in(tab, :winter)
+  tab.click("Clear")
+  for row in 0..plans.rows { drag(tab, trunk_at(row, 0), trunk_at(row, 9)) }
+  tab.click("Play")
+  wait(6800ms)
+  expect tally(tab) == full_harvest
+
+  pause_in(tab, :spring)
+  expect tally(tab)[0] == "0 of 0 blossoms have set fruit · 2,852 last year"
+  pause_in(tab, :winter)
+  pause_in(tab, :spring)
+  expect tally(tab)[0] == "0 of 0 blossoms have set fruit · 0 last year"
+}
+
+test "a tree that's felled in autumn is still part of the harvest" {
+  set_time_limit(8m)
+  tab = open_orchard()
+  pause_in(tab, :autumn)
+  tab.click("Clear")
+  click_at(tab, trunk_at(1, 5))
+  wait(1s)
+  expect tally(tab) == full_harvest
+
+  pause_in(tab, :spring)
+  expect tally(tab)[0] == "0 of 8,580 blossoms have set fruit · 2,852 last year"
+}
+
+test "a tree that's felled in summer is no part of the harvest" {
+  set_time_limit(8m)
+  tab = open_orchard()
+  pause_in(tab, :summer)
+  tab.click("Clear")
+  click_at(tab, trunk_at(1, 5))
+  pause_in(tab, :autumn)
+  expect tally(tab)[0] == "2,653 of 8,580 blossoms became apples"
+
+  pause_in(tab, :spring)
+  expect tally(tab)[0] == "0 of 8,580 blossoms have set fruit · 2,653 last year"
+}
+
+test "a new orchard has no harvest behind it" {
+  set_time_limit(8m)
+  tab = open_orchard()
+  pause_in(tab, :winter)
+  tab.click("New orchard")
+  tab.click("Patchwork")
+  wait(1s)
+  expect tally(tab)[0] == "0 of 8,800 blossoms have set fruit"
 }
