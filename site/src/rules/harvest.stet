@@ -9,7 +9,7 @@ pub fn Harvest.of(orchard: Orchard) -> Harvest {
   trees = orchard.canopy.trees
   var harvest = Harvest {}
   for id, tree in trees {
-    if tree.is_felled or not tree.blooms() { continue }
+    if not tree.is_in_harvest() { continue }
     harvest.blossoms += blossoms_per_tree
     for father in fathers_on(orchard, id) { harvest.by_father[Int(trees[father].variety)] += 1 }
   }
@@ -39,4 +39,16 @@ pub fn offspring_of(orchard: Orchard, father: TreeId) -> List<BlossomId> {
   }
 
   offspring
+}
+
+// The same trees count, each keeps its variety, and each blossom has the same seed or still has
+// none.
+pub spec fn is_unchanged(before: Orchard, after: Orchard) -> Bool {
+  (were, are) = (before.canopy.trees, after.canopy.trees)
+  are.size >= were.size
+    and (every id, tree in are {
+      tree.is_in_harvest() == (id < were.size and were[id].is_in_harvest())
+    })
+    and (every id, was in were { are[id].variety == was.variety })
+    and every blossom, seed in before.seeds { after.seeds[blossom] == seed }
 }

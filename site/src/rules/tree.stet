@@ -39,6 +39,9 @@ pub data Tree {
 // A tree that's planted after spring has to wait for the next one.
 pub fn Tree.blooms(self) -> Bool { Season.at(@planted else 0) is :spring }
 
+// Whether its blossoms and apples count toward this year's harvest.
+pub fn Tree.is_in_harvest(self) -> Bool { @blooms() and not @is_felled }
+
 // A number from 0.0 to 1.0, which is always the same for this tree and this `feature` of it.
 pub fn Tree.chance(self, feature: Int) -> F32 { random(Int(@seed) * 8192 + feature) }
 

@@ -20,6 +20,20 @@ pub type World {
   pub readonly last_crop: Int? = none,
   rng: Rng,
 }
+  // Once autumn has begun, nothing changes that year's harvest.
+  claim every pub method {
+    if (old self).season() is :autumn | :winter and @year == old @year {
+      harvest.is_unchanged(old @orchard, @orchard)
+    }
+  }
+  // Last year's crop only changes as the year turns, and is then the harvest's count of apples.
+  claim every pub method {
+    if @year == old @year {
+      @last_crop == old @last_crop
+    } else {
+      @last_crop == Harvest.of(old @orchard).apples()
+    }
+  }
 
 pub fn World.new(plan: Plan, seed: Int) -> World {
   var world = World { rng: random.new(seed) }
@@ -39,10 +53,11 @@ pub fn World.season(self) -> Season { Season.at(@now) }
 
 pub fn World.step(edit self) {
   @now += 1
-  @apiary.step(edit @orchard, edit @rng, @now)
   if @now == Season.winter.end() {
     @last_crop = Harvest.of(@orchard).apples()
     @begin_year(@orchard.canopy.trees.filter(tree => not tree.is_felled), @apiary.open_hives())
+  } else {
+    @apiary.step(edit @orchard, edit @rng, @now)
   }
 }
 

@@ -1,3 +1,4 @@
+import ./journey { Journey }
 import ./tree { tree_of }
 
 fn run_until(edit world: World, season: Season) {
@@ -128,4 +129,102 @@ test "no gardening upsets the bees or crowds the trees" (chores: [(Chore, u8, u8
   expect trunks.all(trunk => trunks.count(other => other.is_within(290, trunk)) == 1)
   pollen = world.orchard.pollen
   expect pollen.census().on_bees == pollen.hairs.count(held => held is not none)
+}
+
+// Three trees have room to stand at the first of these, and the last is empty.
+const plots = [Point(500, 500), Point(800, 500), Point(650, 760), Point(950, 760)]
+
+// Each season's first and last moments, after some time for the bees to work.
+const moments: [Tick; 8] = [2800, 2999, 3000, 3539, 3540, 5039, 5040, 5639]
+
+type Job = plant(Variety) | fell | add_hive | remove_hive
+type Plot = Int where 0 <= it < plots.size
+type When = Int where 0 <= it < moments.size
+
+fn small_orchard() -> World {
+  var world = World(:bare_field, 1)
+  for k in 0..3 { _ = world.plant(Variety.all[k], plots[k]) }
+  while world.now < 2600 { world.step() }
+  _ = world.release_bees(Point(650, 590))
+  world
+}
+
+fn work(edit world: World, job: Job, plot: Plot, when: When) {
+  while world.now < moments[when] { world.step() }
+  match job {
+    :plant(variety) => _ = world.plant(variety, plots[plot])
+    :fell => world.clear(plots[plot])
+    :add_hive => _ = world.release_bees(Point(650, 590))
+    :remove_hive => world.clear(Point(650, 590))
+  }
+}
+
+data Apple { mother: TreeId, father: TreeId, seed: Size }
+
+// `ripe` is the same world as autumn began, and its harvest is what hung on its standing trees.
+fn apples_hanging(ripe: World) -> List<Apple> {
+  var apples = List<Apple>()
+  for blossom, held in ripe.orchard.seeds {
+    if held is some(seed) and ripe.orchard.canopy.is_standing(blossom) {
+      father = ripe.orchard.pollen.grains[seed].parent
+      apples.push(Apple { mother: tree_of(blossom), father, seed })
+    }
+  }
+
+  apples
+}
+
+fn expect_harvest_of(ripe: World, world: World) {
+  (apples, canopy) = (apples_hanging(ripe), ripe.orchard.canopy)
+  blossoms = List
+    .filled_by(canopy.blossoms.size, id => id)
+    .count(id => canopy.is_standing(id) and (canopy.trees[tree_of(id)].planted else 0) < 3000)
+  by_father =
+    Variety.all.map(kind => apples.count(apple => canopy.trees[apple.father].variety == kind))
+  expect Harvest.of(world.orchard) == Harvest { blossoms, by_father }
+
+  for id in plots.filter_map(plot => world.tree_at(plot)) {
+    expect harvest.fathers_on(world.orchard, id).size == apples.count(apple => apple.mother == id)
+    expect harvest.offspring_of(world.orchard, id).size == apples.count(apple => apple.father == id)
+  }
+
+  for apple in apples {
+    journey = Journey.of(world, apple.seed)
+    expect journey.fate == :fathered(canopy.trees[apple.mother].variety)
+    expect journey.story() == Journey.of(ripe, apple.seed).story()
+  }
+}
+
+test "whatever the gardener does, the harvest is what hung on the trees as autumn began" (
+  jobs: [(When, Job, Plot); 6],
+) {
+  set_time_limit(120s)
+  in_order = jobs.sorted_by(job => job.0)
+  var world = small_orchard()
+  for (when, job, plot) in in_order {
+    if moments[when] < 3540 { work(edit world, job, plot, when) }
+  }
+
+  run_until(edit world, :autumn)
+  ripe = copy world
+  expect_harvest_of(ripe, world)
+  for (when, job, plot) in in_order {
+    if moments[when] < 3540 { continue }
+    work(edit world, job, plot, when)
+    expect_harvest_of(ripe, world)
+  }
+
+  expect world.last_crop is none
+  run_until(edit world, :spring)
+  expect world.last_crop == apples_hanging(ripe).size
+}
+
+test "a tree's apples are lost if it's felled at summer's last moment, and kept at autumn's first" {
+  set_time_limit(120s)
+  (moment, crop) = each((3539, 2653), (3540, 2852))
+  var world = World(:old_orchard, 1)
+  while world.now < moment { world.step() }
+  world.clear(plans.trunk_at(1, 5))
+  run_until(edit world, :spring)
+  expect world.last_crop == crop
 }
