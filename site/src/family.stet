@@ -25,7 +25,8 @@ pub fn under_pointer() -> Family? {
   }
 }
 
-// A ring round the tree, and one round each blossom or apple that it fathered.
+// A ring round the tree, and one round each blossom or apple that it fathered and that's still
+// there.
 pub fn rings() -> List<Stroke> {
   id = pointed_tree() else return []
   canopy = session.world.orchard.canopy
@@ -34,6 +35,7 @@ pub fn rings() -> List<Stroke> {
   ]
   if session.world.season() is :winter { return strokes }
   for blossom in harvest.offspring_of(session.world.orchard, id) {
+    if not canopy.is_standing(blossom) { continue }
     strokes.push(Stroke { ..ring(canopy.blossoms[blossom].at.vector(), 12, white), weight: 1.2 })
   }
 

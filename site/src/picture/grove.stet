@@ -44,7 +44,7 @@ pub fn Grove.new(trees: [Tree]) -> Grove {
 pub fn Grove.keep_up_with(edit self, trees: [Tree], clock: F32) {
   var before = replace(edit @figures, [])
   for id, tree in trees {
-    if tree.is_felled { continue }
+    if tree.is_felled() { continue }
     found = before.find_where(figure => figure.tree.at == tree.at and figure.tree.seed == tree.seed)
     var figure = if found is some(k) { before.remove(k) } else { Figure(id, tree, clock) }
     figure.id = id

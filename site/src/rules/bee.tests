@@ -48,10 +48,10 @@ test "a bee doesn't land on a tree that's felled as it approaches" {
   var orchard = one_tree(), bee = Bee(0, hive, 0), rng = random.new(1)
   for now in 0..1000 {
     bee.step(edit orchard, edit rng, now, true)
-    if bee.errand is :approaching(_) { orchard.fell(0) }
+    if bee.errand is :approaching(_) { orchard.fell(0, now) }
   }
 
-  expect orchard.canopy.trees[0].is_felled and bee.stops.is_empty()
+  expect orchard.canopy.trees[0].is_felled() and bee.stops.is_empty()
 }
 
 test "a bee flies on if another marks its blossom while it's on the way" {

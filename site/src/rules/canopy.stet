@@ -24,15 +24,15 @@ pub fn Canopy.plant(edit self, tree: Tree) {
   @blossoms.append(List.filled_by(blossoms_per_tree, k => Blossom { at: tree.blossom_at(k) }))
 }
 
-pub fn Canopy.fell(edit self, tree: TreeId) { @trees[tree].is_felled = true }
+pub fn Canopy.fell(edit self, tree: TreeId, now: Tick) { @trees[tree].felled = now }
 
 // Where the trees that are still standing are.
 pub fn Canopy.trunks(self) -> List<Point> {
-  @trees.filter_map(tree => if tree.is_felled { none } else { tree.at })
+  @trees.filter_map(tree => if tree.is_felled() { none } else { tree.at })
 }
 
 pub fn Canopy.is_standing(self, blossom: BlossomId) -> Bool {
-  not @trees[tree_of(blossom)].is_felled
+  not @trees[tree_of(blossom)].is_felled()
 }
 
 pub fn Canopy.mark(edit self, blossom: BlossomId, now: Tick) { @blossoms[blossom].last_visit = now }
@@ -66,7 +66,7 @@ pub fn Canopy.choose(self, from: Point, aim: Point, now: Tick) -> BlossomId? {
     invariant every other in 0..first_blossom(id) { @is_as_good(best, other, from, aim, now) }
 
     // Most trees are too far away for any of their blossoms to be within reach.
-    if tree.is_felled or not tree.at.is_in_square(crown_radius + reach, from) {
+    if tree.is_felled() or not tree.at.is_in_square(crown_radius + reach, from) {
       prove every other in first_blossom(id)..first_blossom(id + 1) {
         not @is_in_reach(other, from)
       } by {

@@ -32,6 +32,6 @@ test "a bee sees nothing in a bare field, on a far tree or on a felled one" {
 
   var canopy = one_tree()
   expect canopy.choose(Point(800, 500), trunk, 0) is none
-  canopy.fell(0)
+  canopy.fell(0, 0)
   expect canopy.choose(trunk, trunk, 0) is none
 }

@@ -25,7 +25,7 @@ pub table Refusal | reason: Str {
 // The standing tree whose crown is over this point, or the nearest if there are two.
 pub fn tree_at(trees: [Tree], at: Point) -> TreeId? {
   nearest =
-    try trees.filter(tree => not tree.is_felled).min_by(tree => tree.at.squared_distance(at))
+    try trees.filter(tree => not tree.is_felled()).min_by(tree => tree.at.squared_distance(at))
   if nearest.at.is_within(165, at) { trees.find(nearest) } else { none }
 }
 
@@ -61,7 +61,7 @@ pub fn refusal_of_hive(trees: [Tree], hives: [Hive], at: Point) -> Refusal? {
 }
 
 fn is_near_tree(trees: [Tree], at: Point, distance: u16) -> Bool {
-  trees.any(tree => not tree.is_felled and tree.at.is_within(distance, at))
+  trees.any(tree => not tree.is_felled() and tree.at.is_within(distance, at))
 }
 
 fn is_near_hive(hives: [Hive], at: Point) -> Bool {

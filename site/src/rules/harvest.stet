@@ -1,6 +1,6 @@
-// Counts the fruit on the trees that are standing.
+// Counts the year's fruit: what's on the standing trees, and what's been picked since autumn began.
 import ./orchard { Orchard }
-import ./tree { BlossomId, TreeId, Variety, blossoms_per_tree, first_blossom }
+import ./tree { BlossomId, TreeId, Variety, blossoms_per_tree, first_blossom, tree_of }
 
 // `by_father` has a count for each variety, in the order of `Variety.all`.
 pub data Harvest { blossoms: Int = 0, by_father: List<Int> = List.filled(Variety.all.size, 0) }
@@ -29,11 +29,12 @@ pub fn fathers_on(orchard: Orchard, tree: TreeId) -> List<TreeId> {
   fathers
 }
 
-// The blossoms on standing trees that this tree has fertilized.
+// The blossoms in the harvest that this tree has fertilized.
 pub fn offspring_of(orchard: Orchard, father: TreeId) -> List<BlossomId> {
   var offspring = List<BlossomId>()
   for blossom in 0..orchard.seeds.size {
-    if orchard.father_of(blossom) == father and orchard.canopy.is_standing(blossom) {
+    if orchard.father_of(blossom) == father
+        and orchard.canopy.trees[tree_of(blossom)].is_in_harvest() {
       offspring.push(blossom)
     }
   }

@@ -48,8 +48,8 @@ fn fate_of(world: World, id: GrainId) -> Fate {
 fn fate_on_stigma(orchard: Orchard, id: GrainId, blossom: BlossomId) -> Fate {
   host = orchard.canopy.trees[tree_of(blossom)]
   parent = orchard.canopy.trees[orchard.pollen.grains[id].parent]
-  if host.is_felled { return :felled }
-  if orchard.seeds[blossom] == id { return :fathered(host.variety) }
+  if orchard.seeds[blossom] == id and host.is_in_harvest() { return :fathered(host.variety) }
+  if host.is_felled() { return :felled }
   if parent.variety == host.variety { :wasted } else { :too_late }
 }
 

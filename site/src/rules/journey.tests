@@ -36,3 +36,17 @@ test "a grain that no bee takes withers when spring ends, and is lost if its tre
   world.clear(Point(500, 500))
   expect fate_of(world, 0) is :felled
 }
+
+test "a grain on a felled tree's stigma is lost, unless its apple has been picked" {
+  set_time_limit(120s)
+  (moment, is_picked) = each((3539, false), (3540, true))
+  var world = World(:old_orchard, 1)
+  while world.now < moment { world.step() }
+  world.clear(world.orchard.canopy.trees[16].at)
+  for id, grain in world.orchard.pollen.grains {
+    if grain.place is :stigma(blossom) and tree_of(blossom) == 16 {
+      is_father = is_picked and world.orchard.seeds[blossom] == id
+      expect fate_of(world, id) == if is_father { :fathered(:blue_pearmain) } else { :felled }
+    }
+  }
+}

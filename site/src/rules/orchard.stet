@@ -40,13 +40,13 @@ pub fn Orchard.plant(edit self, tree: Tree) {
   @seeds.grow_by(blossoms_per_tree, none)
 }
 
-pub fn Orchard.fell(edit self, tree: TreeId) {
+pub fn Orchard.fell(edit self, tree: TreeId, now: Tick) {
   claim @canopy.trees.size == old @canopy.trees.size
   claim every id, was in old @canopy.trees {
-    @canopy.trees[id] == Tree { ..was, is_felled: was.is_felled or id == tree }
+    @canopy.trees[id] == Tree { ..was, felled: if id == tree { now } else { was.felled } }
   }
 
-  @canopy.fell(tree)
+  @canopy.fell(tree, now)
 }
 
 pub fn Orchard.add_bees(edit self, count: u16) { @pollen.add_bees(count) }

@@ -33,14 +33,20 @@ pub data Tree {
   at: Point,
   seed: u16 = 0,
   planted: Tick? = none,
-  is_felled: Bool = false,
+  felled: Tick? = none,
 }
+
+pub fn Tree.is_felled(self) -> Bool { @felled is not none }
 
 // A tree that's planted after spring has to wait for the next one.
 pub fn Tree.blooms(self) -> Bool { Season.at(@planted else 0) is :spring }
 
-// Whether its blossoms and apples count toward this year's harvest.
-pub fn Tree.is_in_harvest(self) -> Bool { @blooms() and not @is_felled }
+// Whether its blossoms and apples count toward this year's harvest. That's settled as autumn
+// begins, so if it's felled after that, its apples count as picked.
+pub fn Tree.is_in_harvest(self) -> Bool {
+  is_lost = @felled is some(time) and time < Season.autumn.start()
+  @blooms() and not is_lost
+}
 
 // A number from 0.0 to 1.0, which is always the same for this tree and this `feature` of it.
 pub fn Tree.chance(self, feature: Int) -> F32 { random(Int(@seed) * 8192 + feature) }

@@ -55,7 +55,7 @@ pub fn World.step(edit self) {
   @now += 1
   if @now == Season.winter.end() {
     @last_crop = Harvest.of(@orchard).apples()
-    @begin_year(@orchard.canopy.trees.filter(tree => not tree.is_felled), @apiary.open_hives())
+    @begin_year(@orchard.canopy.trees.filter(tree => not tree.is_felled()), @apiary.open_hives())
   } else {
     @apiary.step(edit @orchard, edit @rng, @now)
   }
@@ -68,7 +68,7 @@ pub fn World.plant(edit self, variety: Variety, at: Point) -> Refusal? {
     return refusal
   }
 
-  if site.replaces is some(tree) { @orchard.fell(tree) }
+  if site.replaces is some(tree) { @orchard.fell(tree, @now) }
   @orchard.plant(Tree { variety, at: site.at, seed: u16(@rng.below(65_536)), planted: @now })
   none
 }
@@ -85,7 +85,7 @@ pub fn World.clear(edit self, at: Point) {
   if garden.hive_at(@apiary.hives, at) is some(hive) {
     @apiary.close(hive)
   } else if @tree_at(at) is some(tree) {
-    @orchard.fell(tree)
+    @orchard.fell(tree, @now)
   }
 }
 
