@@ -114,3 +114,23 @@ test "a new orchard has no harvest behind it" {
   wait(1s)
   expect tally(tab)[0] == "0 of 8,800 blossoms have set fruit"
 }
+
+// Leaves the year playing, one frame before autumn. The tally counts on every other frame, so a
+// `delay` of one frame changes which of them that is.
+fn fell_as_summer_ends(tab: BrowserTab, delay: Duration) {
+  pause_in(tab, :summer)
+  wait(delay)
+  tab.click("Clear")
+  tab.click("Play")
+  wait(5800ms)
+  expect tab.texts(css("[aria-current]")) == ["Summer"]
+  click_at(tab, trunk_at(1, 5))
+}
+
+test "autumn's first tally leaves out a tree that was felled at summer's last moment" {
+  set_time_limit(8m)
+  tab = open_orchard()
+  fell_as_summer_ends(tab, each(0ms, 200ms))
+  wait(200ms)
+  expect tally(tab)[0] == "2,653 of 8,580 blossoms became apples"
+}
