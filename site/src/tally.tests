@@ -134,3 +134,40 @@ test "autumn's first tally leaves out a tree that was felled at summer's last mo
   wait(200ms)
   expect tally(tab)[0] == "2,653 of 8,580 blossoms became apples"
 }
+
+// `fresh_start` is what the tally should say early in spring, before any fruit has set.
+fn has_figures_for_its_season(tab: BrowserTab, fresh_start: Str) -> Bool {
+  line = tally(tab)[0]
+  match tab.texts(css("[aria-current]"))[0] {
+    "Spring" => line == fresh_start
+    "Summer" => line.ends_with("have set fruit")
+    else => line == "2,653 of 8,580 blossoms became apples"
+  }
+}
+
+test "on no frame does the tally carry its figures into the harvest, or out of it" {
+  set_time_limit(8m)
+  (delay, starts_over) = each((0ms, false), (200ms, false), (200ms, true))
+  fresh_start = if starts_over {
+    "0 of 8,800 blossoms have set fruit"
+  } else {
+    "0 of 8,580 blossoms have set fruit · 2,653 last year"
+  }
+
+  tab = open_orchard()
+  fell_as_summer_ends(tab, delay)
+  always(
+    () => has_figures_for_its_season(tab, fresh_start),
+    () => {
+      pause_in(tab, :winter)
+      if starts_over {
+        tab.click("New orchard")
+        tab.click("Patchwork")
+      } else {
+        pause_in(tab, :spring)
+      }
+    },
+  )
+
+  expect tally(tab)[0] == fresh_start
+}
