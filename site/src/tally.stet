@@ -10,8 +10,10 @@ pub view Tally() {
   live is_ripe = session.world.season() is :autumn | :winter
   live last_crop = session.world.last_crop
 
-  // There are too many grains to count on every frame.
+  // There are too many grains to count on every frame. But it counts again at once when the words
+  // change, so that summer's figures are never called the harvest, nor the harvest spring's fruit.
   task count {
+    restart on @is_ripe
     loop {
       (@census, @harvest) =
         (session.world.orchard.pollen.census(), Harvest.of(session.world.orchard))
