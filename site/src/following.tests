@@ -1,5 +1,7 @@
 import test_tabs { BrowserTab, becomes_true, css, wait }
-import ./looking { click_at, color_at, look, open_orchard, pause_in, twin_at, variety_shown }
+import ./looking {
+  click_at, color_at, is_pale, look, open_orchard, pause_in, twin_at, variety_shown,
+}
 import ./rules/field { Point }
 import ./rules/plans { trunk_at }
 
@@ -86,4 +88,23 @@ test "the apples of a tree that's felled in autumn aren't drawn, and can't be tr
     .filter(at => at.is_within(110, trunk_at(1, 5)))
   expect blue_apples.size > 20
   for at in blue_apples { expect variety_shown(color_at(tab, at)) != :blue_pearmain }
+}
+
+test "a traced apple loses its ring when its tree is felled" {
+  set_time_limit(8m)
+  tab = open_orchard()
+  pause_in(tab, :autumn)
+  click_at(tab, trunk_at(1, 6))
+  look(tab, after: 5s)
+
+  // The camera now frames the grain's path, which ends at (696, 362) in a ring of radius 23.
+  on_ring = [(719.0, 362.0), (696.0, 339.0), (696.0, 385.0)]
+  for (x, y) in on_ring { expect is_pale(tab.color_at(css("canvas"), x, y)) }
+
+  tab.click("Clear")
+  tab.point_at(css("canvas"), 696, 362)
+  tab.pointer_down()
+  tab.pointer_up()
+  look(tab)
+  for (x, y) in on_ring { expect not is_pale(tab.color_at(css("canvas"), x, y)) }
 }
