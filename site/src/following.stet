@@ -60,7 +60,15 @@ pub fn trail() -> List<Stroke> {
     strokes.push(ring(points[k - 1], 1.2, color))
   }
 
-  strokes.push(ring(at, 13, white))
+  if not is_in_picked_apple() { strokes.push(ring(at, 13, white)) }
   strokes.push(ring(at, 1.7, white))
   strokes
+}
+
+fn is_in_picked_apple() -> Bool {
+  (some(grain), some(so_far)) = (session.followed, journey()) else return false
+  orchard = session.world.orchard
+  so_far.fate is :fathered(_)
+    and orchard.pollen.grains[grain].place is :stigma(blossom)
+    and not orchard.canopy.is_standing(blossom)
 }
