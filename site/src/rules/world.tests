@@ -228,3 +228,21 @@ test "a tree's apples are lost if it's felled at summer's last moment, and kept 
   run_until(edit world, :spring)
   expect world.last_crop == crop
 }
+
+test "the harvest outlasts as much replanting as a year allows" {
+  set_time_limit(120s)
+  var world = World(:old_orchard, 1)
+  for k in 0..12 { _ = world.release_bees(Point(300 + k * 260, 950)) }
+  expect world.apiary.hives.size == 10
+  run_until(edit world, :autumn)
+  ripe = copy world
+
+  for variety in Variety.all[..] + Variety.all {
+    for at in ripe.orchard.canopy.trunks() { _ = world.plant(variety, at) }
+  }
+
+  expect world.orchard.canopy.trees.size == 200
+  expect_harvest_of(ripe, world)
+  run_until(edit world, :spring)
+  expect world.last_crop == apples_hanging(ripe).size
+}
