@@ -34,6 +34,7 @@ pub fn Orchard.new() -> Orchard { Orchard { canopy: Canopy(), pollen: Pollen(), 
 
 pub fn Orchard.plant(edit self, tree: Tree) {
   claim @canopy.trees == old @canopy.trees + [tree]
+  claim @is_undisturbed_since(old self)
 
   @canopy.plant(tree)
   @pollen.add_tree()
@@ -41,6 +42,7 @@ pub fn Orchard.plant(edit self, tree: Tree) {
 }
 
 pub fn Orchard.fell(edit self, tree: TreeId, now: Tick) {
+  claim @is_undisturbed_since(old self)
   claim @canopy.trees.size == old @canopy.trees.size
   claim every id, was in old @canopy.trees {
     @canopy.trees[id] == Tree { ..was, felled: if id == tree { now } else { was.felled } }
@@ -49,7 +51,30 @@ pub fn Orchard.fell(edit self, tree: TreeId, now: Tick) {
   @canopy.fell(tree, now)
 }
 
-pub fn Orchard.add_bees(edit self, count: u16) { @pollen.add_bees(count) }
+pub fn Orchard.add_bees(edit self, count: u16) {
+  claim @pollen.hairs.size == old @pollen.hairs.size + count * hairs_per_bee
+  claim @is_undisturbed_since(old self) and identical(@canopy, old @canopy)
+
+  @pollen.add_bees(count)
+}
+
+// Every grain, coat, mark and fruit that was there is as it was, and every tree keeps its variety,
+// its place and its tint. Any new grain is on its anther, and any new blossom is unmarked and bare.
+pub spec fn Orchard.is_undisturbed_since(self, before: Orchard) -> Bool {
+  before.pollen.grains.is_prefix_of(@pollen.grains)
+    and before.pollen.hairs.is_prefix_of(@pollen.hairs)
+    and before.canopy.blossoms.is_prefix_of(@canopy.blossoms)
+    and before.seeds.is_prefix_of(@seeds)
+    and (every id, was in before.canopy.trees {
+      Tree { ..@canopy.trees[id], felled: was.felled } == was
+    })
+    and (every id in before.pollen.grains.size..@pollen.grains.size {
+      @pollen.grains[id].place is :anther
+    })
+    and every id in before.seeds.size..@seeds.size {
+      @canopy.blossoms[id].last_visit is none and @seeds[id] is none
+    }
+}
 
 // The tree that fathered this blossom's apple, if it has set one.
 pub fn Orchard.father_of(self, blossom: BlossomId) -> TreeId? {

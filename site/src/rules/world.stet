@@ -1,6 +1,6 @@
 // The whole world, from one year to the next, and what the gardener can do to it.
 import random { Rng }
-import ./apiary { Apiary }
+import ./apiary { Apiary, Hive }
 import ./field { Point, Tick }
 import ./garden { Refusal }
 import ./harvest { Harvest }
@@ -20,6 +20,12 @@ pub type World {
   pub readonly last_crop: Int? = none,
   rng: Rng,
 }
+  // Gardening disturbs no grain, mark, fruit or bee, in any season, and takes no time.
+  claim every pub method except [step] {
+    @orchard.is_undisturbed_since(old @orchard)
+      and (old @apiary.bees).is_prefix_of(@apiary.bees)
+      and (@year, @now) == old (@year, @now)
+  }
   // Once autumn has begun, nothing changes that year's harvest.
   claim every pub method {
     if (old self).season() is :autumn | :winter and @year == old @year {
@@ -63,6 +69,15 @@ pub fn World.step(edit self) {
 
 // Plants a tree, or says why it can't. One of another variety that's there already is replaced.
 pub fn World.plant(edit self, variety: Variety, at: Point) -> Refusal? {
+  claim result is none or identical(self, old self)
+  claim if result is none {
+    @orchard.canopy.trees.size == old @orchard.canopy.trees.size + 1
+      and @orchard.canopy.trees.last() is some(sapling)
+      and sapling.variety == variety
+      and sapling.planted == @now
+      and not sapling.is_felled()
+  }
+
   site = garden.site_for(@orchard.canopy.trees, variety, at)
   if garden.refusal_of_tree(@orchard.canopy.trees, @apiary.hives, site) is some(refusal) {
     return refusal
@@ -75,6 +90,9 @@ pub fn World.plant(edit self, variety: Variety, at: Point) -> Refusal? {
 
 // Sets down a hive, or says why it can't. Its bees only come out in spring.
 pub fn World.release_bees(edit self, at: Point) -> Refusal? {
+  claim result is none or identical(self, old self)
+  claim if result is none { @apiary.hives == old @apiary.hives + [Hive { at }] }
+
   refusal = garden.refusal_of_hive(@orchard.canopy.trees, @apiary.hives, at)
   if refusal is none { @apiary.open(at, edit @orchard, max(@now, bees_wake)) }
   refusal
