@@ -31,6 +31,8 @@ pub fn Apiary.open(edit self, at: Point, edit orchard: Orchard, now: Tick) {
 pub fn Apiary.close(edit self, hive: Size) { @hives[hive].is_closed = true }
 
 pub fn Apiary.step(edit self, edit orchard: Orchard, edit rng: Rng, now: Tick) {
+  claim orchard.follows_from(old orchard) and orchard.canopy.trees == old orchard.canopy.trees
+
   // No fruit sets after spring.
   claim if Season.at(now) is not :spring {
     identical(orchard.canopy, old orchard.canopy) and orchard.seeds == old orchard.seeds

@@ -4,7 +4,7 @@ import math { tau }
 import random { Rng }
 import ./field { Point, Tick, ticks_per_second }
 import ./orchard { Orchard }
-import ./pollen { BeeId, HairId, hairs_per_bee }
+import ./pollen { BeeId, HairId, birthplace, hairs_per_bee }
 import ./tree { BlossomId }
 
 // This many hairs touch each blossom, so a grain stays aboard for five stops on average.
@@ -46,6 +46,20 @@ pub fn Bee.new(id: BeeId, home: Point, wakes: Tick) -> Bee {
 
 // A bee that has no work, because the bloom is over or its hive has been closed, goes home.
 pub fn Bee.step(edit self, edit orchard: Orchard, edit rng: Rng, now: Tick, has_work: Bool) {
+  // A bee only moves its own grains, to the blossom that it lands on or into the hive, and those
+  // that it picks up from that blossom.
+  claim every id, was in old orchard.pollen.grains {
+    grain = orchard.pollen.grains[id]
+    grain == was or match (old @errand, @errand) {
+      (:approaching(blossom), :feeding) if was.place is :anther =>
+        birthplace(id) == blossom and grain.place.is_aboard(@id)
+      (:approaching(blossom), :feeding) =>
+        was.place.is_aboard(@id) and grain.place == :stigma(blossom)
+      (:homing, :resting) => was.place.is_aboard(@id) and grain.place is :hive
+      else => false
+    }
+  }
+
   if now < @flight.end { return }
   match @errand {
     :homing => @come_home(edit orchard, edit rng, now)

@@ -1,7 +1,7 @@
 // One year of an orchard: bees visit its blossoms, pollen rubs on and off, and fruit sets.
 import ./canopy { Canopy }
 import ./field { Point, Tick }
-import ./pollen { BeeId, GrainId, HairId, Pollen, grains_per_tree, hairs_per_bee }
+import ./pollen { BeeId, GrainId, HairId, Pollen, birthplace, grains_per_tree, hairs_per_bee }
 import ./tree { BlossomId, Tree, TreeId, blossoms_per_tree, tree_of }
 
 // `seeds` has an entry for each blossom, which is the grain that made it set fruit.
@@ -29,6 +29,16 @@ pub type Orchard {
           or @canopy.trees[grain.parent].variety == @canopy.trees[tree_of(blossom)].variety)
     }
   }
+  // Nothing that's done to an orchard moves a grain that has come to rest, or changes a father.
+  claim every method { @follows_from(old self) }
+
+pub spec fn Orchard.follows_from(self, before: Orchard) -> Bool {
+  @canopy.trees.size >= before.canopy.trees.size
+    and (every id, was in before.pollen.grains {
+      if was.place is :stigma(_) | :hive { @pollen.grains[id] == was }
+    })
+    and every blossom, seed in before.seeds { seed is none or @seeds[blossom] == seed }
+}
 
 pub fn Orchard.new() -> Orchard { Orchard { canopy: Canopy(), pollen: Pollen(), seeds: [] } }
 
@@ -98,6 +108,10 @@ pub fn Orchard.arrive(
   now: Tick,
 ) -> Arrival {
   require blossom < @seeds.size
+  proved require every later in 0..hairs.size {
+    every earlier in 0..later { hairs[earlier] != hairs[later] }
+  }
+
   spec before = old @canopy
   spec here = before.blossoms[blossom].at
 
@@ -118,15 +132,35 @@ pub fn Orchard.arrive(
   claim every id, was in before.blossoms { id == blossom or @canopy.blossoms[id] == was }
   claim every id, seed in old @seeds { seed is none or @seeds[id] == seed }
 
+  // A landing leaves the grains from these hairs on this stigma. No other grain moves, except from
+  // this blossom's anthers to those hairs.
+  claim if result is :landed { @has_brushed(old self, blossom, hairs) }
+
   if @canopy.is_marked(blossom, now)
       and @canopy.choose(@canopy.blossoms[blossom].at, aim, now) is some(next)
       and not @canopy.is_marked(next, now) {
     return :passed_over(next)
   }
 
-  for hair in hairs { @brush(blossom, hair, now) }
+  for k, hair in hairs {
+    invariant @has_brushed(old self, blossom, hairs[..k])
+
+    @brush(blossom, hair, now)
+  }
+
   @canopy.mark(blossom, now)
   :landed
+}
+
+spec fn Orchard.has_brushed(self, before: Orchard, blossom: BlossomId, hairs: [HairId]) -> Bool {
+  every id, was in before.pollen.grains {
+    grain = @pollen.grains[id]
+    match was.place {
+      :coat(hair) if hairs.has(hair) => grain.place == :stigma(blossom)
+      :anther if birthplace(id) == blossom and grain.place is :coat(hair) => hairs.has(hair)
+      else => grain == was
+    }
+  }
 }
 
 // A hair leaves its grain on the stigma, and takes a new one from the anthers.
@@ -149,7 +183,23 @@ fn Orchard.brush(edit self, blossom: BlossomId, hair: HairId, now: Tick) {
 pub fn Orchard.unload(edit self, bee: BeeId, now: Tick) {
   claim identical(@canopy, old @canopy) and @seeds == old @seeds
 
-  for hair in bee * hairs_per_bee..(bee + 1) * hairs_per_bee { @comb(hair, now) }
+  // All of its grains go, and no others move.
+  claim every id, was in old @pollen.grains {
+    if was.place.is_aboard(bee) {
+      @pollen.grains[id].place is :hive
+    } else {
+      @pollen.grains[id] == was
+    }
+  }
+
+  for hair in bee * hairs_per_bee..(bee + 1) * hairs_per_bee {
+    invariant every id, was in old @pollen.grains {
+      is_combed = was.place is :coat(held) and bee * hairs_per_bee <= held < hair
+      if is_combed { @pollen.grains[id].place is :hive } else { @pollen.grains[id] == was }
+    }
+
+    @comb(hair, now)
+  }
 }
 
 fn Orchard.comb(edit self, hair: HairId, now: Tick) { _ = @pollen.put_down(hair, :hive, now) }

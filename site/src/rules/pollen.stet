@@ -22,6 +22,10 @@ pub fn bee_of(hair: HairId) -> BeeId { hair / hairs_per_bee }
 // on a blossom's stigma or carry it home. It never moves again after that.
 pub type Place = anther | coat(HairId) | stigma(BlossomId) | hive
 
+pub spec fn Place.is_aboard(self, bee: BeeId) -> Bool {
+  self is :coat(hair) and bee_of(hair) == bee
+}
+
 // A grain's one trip, on a bee. `end` is none while it's still aboard.
 pub data Ride { bee: BeeId, start: Tick, end: Tick? = none }
 
@@ -38,6 +42,14 @@ pub type Pollen { pub readonly grains: List<Grain>, pub readonly hairs: List<Gra
   // No grain goes missing from the bee that's said to have it.
   claim every id, grain in @grains {
     if grain.place is :coat(hair) { hair < @hairs.size and @hairs[hair] == id }
+  }
+  // A grain's ride agrees with its place, so its story names the bee that really has it.
+  claim every grain in @grains {
+    match grain.place {
+      :anther => grain.ride is none
+      :coat(hair) => grain.ride is some(ride) and ride.bee == bee_of(hair) and ride.end is none
+      :stigma(_) | :hive => grain.ride is some(ride) and ride.end is not none
+    }
   }
   claim @grains.size % grains_per_tree == 0
 

@@ -20,6 +20,10 @@ pub type World {
   pub readonly last_crop: Int? = none,
   rng: Rng,
 }
+  // Until the year turns, a grain that has come to rest stays there, and a fruit keeps its father.
+  claim every pub method {
+    if @year == old @year { @orchard.follows_from(old @orchard) }
+  }
   // Gardening disturbs no grain, mark, fruit or bee, in any season, and takes no time.
   claim every pub method except [step] {
     @orchard.is_undisturbed_since(old @orchard)
