@@ -13,6 +13,8 @@ pub data Hive { at: Point, is_closed: Bool = false }
 
 // Bees are numbered hive by hive.
 pub type Apiary { pub readonly hives: List<Hive>, pub readonly bees: List<Bee> }
+  claim @bees.size == @hives.size * bees_per_hive
+  claim every id, bee in @bees { bee.id == id and bee.home == @hives[id / bees_per_hive].at }
 
 pub fn Apiary.new() -> Apiary { Apiary { hives: [], bees: [] } }
 
@@ -31,7 +33,9 @@ pub fn Apiary.open(edit self, at: Point, edit orchard: Orchard, now: Tick) {
 pub fn Apiary.close(edit self, hive: Size) { @hives[hive].is_closed = true }
 
 pub fn Apiary.step(edit self, edit orchard: Orchard, edit rng: Rng, now: Tick) {
-  claim orchard.follows_from(old orchard) and orchard.canopy.trees == old orchard.canopy.trees
+  proved require every bee in @bees { bee.knows_its_way(orchard.canopy) }
+  claim every bee in @bees { bee.knows_its_way(orchard.canopy) }
+  claim orchard.follows_from(old orchard) and orchard.canopy.has_layout_of(old orchard.canopy)
 
   // No fruit sets after spring.
   claim if Season.at(now) is not :spring {

@@ -2,6 +2,7 @@
 // are cheap to run. It knows nothing of varieties, or of what pollen it carries.
 import math { tau }
 import random { Rng }
+import ./canopy { Canopy }
 import ./field { Point, Tick, ticks_per_second }
 import ./orchard { Orchard }
 import ./pollen { BeeId, HairId, birthplace, hairs_per_bee }
@@ -44,8 +45,20 @@ pub fn Bee.new(id: BeeId, home: Point, wakes: Tick) -> Bee {
   Bee { id, home, flight: Flight { from: home, to: home, start: 0, end: wakes } }
 }
 
+// The blossoms that it remembers all exist, and its flight ends at the one that it's approaching.
+pub spec fn Bee.knows_its_way(self, canopy: Canopy) -> Bool {
+  (every stop in @stops { stop.blossom < canopy.blossoms.size })
+    and if @errand is :approaching(blossom) {
+      blossom < canopy.blossoms.size and @flight.to == canopy.blossoms[blossom].at
+    }
+}
+
 // A bee that has no work, because the bloom is over or its hive has been closed, goes home.
 pub fn Bee.step(edit self, edit orchard: Orchard, edit rng: Rng, now: Tick, has_work: Bool) {
+  proved require @knows_its_way(orchard.canopy)
+  claim @knows_its_way(orchard.canopy) and (@id, @home) == old (@id, @home)
+  claim orchard.canopy.has_layout_of(old orchard.canopy)
+
   // A bee only moves its own grains, to the blossom that it lands on or into the hive, and those
   // that it picks up from that blossom.
   claim every id, was in old orchard.pollen.grains {

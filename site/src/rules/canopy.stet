@@ -26,6 +26,11 @@ pub fn Canopy.plant(edit self, tree: Tree) {
 
 pub fn Canopy.fell(edit self, tree: TreeId, now: Tick) { @trees[tree].felled = now }
 
+// It has the same trees, with their blossoms in the same places.
+pub spec fn Canopy.has_layout_of(self, other: Canopy) -> Bool {
+  @trees == other.trees and every id, blossom in other.blossoms { @blossoms[id].at == blossom.at }
+}
+
 // Where the trees that are still standing are.
 pub fn Canopy.trunks(self) -> List<Point> {
   @trees.filter_map(tree => if tree.is_felled() { none } else { tree.at })

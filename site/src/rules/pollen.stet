@@ -48,7 +48,8 @@ pub type Pollen { pub readonly grains: List<Grain>, pub readonly hairs: List<Gra
     match grain.place {
       :anther => grain.ride is none
       :coat(hair) => grain.ride is some(ride) and ride.bee == bee_of(hair) and ride.end is none
-      :stigma(_) | :hive => grain.ride is some(ride) and ride.end is not none
+      :stigma(_) | :hive =>
+        grain.ride is some(ride) and ride.bee * hairs_per_bee < @hairs.size and ride.end is not none
     }
   }
   claim @grains.size % grains_per_tree == 0

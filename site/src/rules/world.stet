@@ -6,6 +6,7 @@ import ./garden { Refusal }
 import ./harvest { Harvest }
 import ./orchard { Orchard }
 import ./plans { Plan }
+import ./pollen { hairs_per_bee }
 import ./seasons { Season }
 import ./tree { Tree, TreeId, Variety }
 
@@ -20,6 +21,9 @@ pub type World {
   pub readonly last_crop: Int? = none,
   rng: Rng,
 }
+  // There's one coat for each bee, so no two bees share one, and no grain rides on nobody.
+  claim @orchard.pollen.hairs.size == @apiary.bees.size * hairs_per_bee
+  claim every bee in @apiary.bees { bee.knows_its_way(@orchard.canopy) }
   // Until the year turns, a grain that has come to rest stays there, and a fruit keeps its father.
   claim every pub method {
     if @year == old @year { @orchard.follows_from(old @orchard) }
