@@ -1,8 +1,11 @@
 // The hives, and all the bees that live in them.
+must not panic
+
 import random { Rng }
 import ./bee { Bee }
 import ./field { Point, Tick, ticks_per_second }
 import ./orchard { Orchard }
+import ./pollen { hairs_per_bee }
 import ./seasons { Season }
 
 pub const bees_per_hive = 500
@@ -30,9 +33,14 @@ pub fn Apiary.open(edit self, at: Point, edit orchard: Orchard, now: Tick) {
   }
 }
 
-pub fn Apiary.close(edit self, hive: Size) { @hives[hive].is_closed = true }
+pub fn Apiary.close(edit self, hive: Size) {
+  require hive < @hives.size
+
+  @hives[hive].is_closed = true
+}
 
 pub fn Apiary.step(edit self, edit orchard: Orchard, edit rng: Rng, now: Tick) {
+  require orchard.pollen.hairs.size == @bees.size * hairs_per_bee
   proved require every bee in @bees { bee.knows_its_way(orchard.canopy) }
   claim every bee in @bees { bee.knows_its_way(orchard.canopy) }
   claim orchard.follows_from(old orchard) and orchard.canopy.has_layout_of(old orchard.canopy)

@@ -24,7 +24,7 @@ const longest_flight = 4 * ticks_per_second
 pub type Errand = resting | scouting | approaching(BlossomId) | feeding | homing
 
 // A bee that's sitting still has a flight that goes nowhere.
-pub data Flight { from: Point, to: Point, start: Tick, end: Tick }
+pub data Flight { from: Point, to: Point, start: Tick, end: Int }
 
 pub data Stop { blossom: BlossomId, time: Tick }
 
@@ -41,7 +41,7 @@ pub type Bee {
   pub readonly stops: List<Stop> = [],
 }
 
-pub fn Bee.new(id: BeeId, home: Point, wakes: Tick) -> Bee {
+pub fn Bee.new(id: BeeId, home: Point, wakes: Int) -> Bee {
   Bee { id, home, flight: Flight { from: home, to: home, start: 0, end: wakes } }
 }
 
@@ -55,6 +55,7 @@ pub spec fn Bee.knows_its_way(self, canopy: Canopy) -> Bool {
 
 // A bee that has no work, because the bloom is over or its hive has been closed, goes home.
 pub fn Bee.step(edit self, edit orchard: Orchard, edit rng: Rng, now: Tick, has_work: Bool) {
+  proved require orchard.pollen.has_coat(@id)
   proved require @knows_its_way(orchard.canopy)
   claim @knows_its_way(orchard.canopy) and (@id, @home) == old (@id, @home)
   claim orchard.canopy.has_layout_of(old orchard.canopy)
@@ -91,6 +92,8 @@ fn Bee.set_out(edit self, orchard: Orchard, edit rng: Rng, now: Tick) {
 }
 
 fn Bee.scout_nearest(edit self, trunks: [Point], edit rng: Rng, now: Tick) {
+  require @energy > 0
+
   here = @flight.to
   goal = trunks.min_by(trunk => trunk.squared_distance(here)) else @home
   @energy -= 1
@@ -107,6 +110,8 @@ fn Bee.wander(edit self, edit rng: Rng, now: Tick) {
 }
 
 fn Bee.look_around(edit self, orchard: Orchard, edit rng: Rng, now: Tick) {
+  require @energy > 0
+
   match orchard.canopy.choose(@flight.to, @aim(edit rng), now) {
     some(blossom) => @approach(orchard, blossom, now)
     none => @scout_nearest(orchard.canopy.trunks(), edit rng, now)
@@ -122,10 +127,14 @@ fn Bee.aim(self, edit rng: Rng) -> Point {
 }
 
 fn Bee.approach(edit self, orchard: Orchard, blossom: BlossomId, now: Tick) {
+  require blossom < orchard.seeds.size
+
   @fly(:approaching(blossom), orchard.canopy.blossoms[blossom].at, hopping_speed, now)
 }
 
 fn Bee.arrive(edit self, edit orchard: Orchard, blossom: BlossomId, edit rng: Rng, now: Tick) {
+  require blossom < orchard.seeds.size and orchard.pollen.has_coat(@id) and @energy > 0
+
   if not orchard.canopy.is_standing(blossom) { return @look_around(orchard, edit rng, now) }
   hairs = @some_hairs(edit rng)
   match orchard.arrive(blossom, hairs, @aim(edit rng), now) {
@@ -139,12 +148,14 @@ fn Bee.arrive(edit self, edit orchard: Orchard, blossom: BlossomId, edit rng: Rn
 }
 
 // A patch of its coat, which is different at each stop.
-fn Bee.some_hairs(self, edit rng: Rng) -> List<HairId> {
+inline fn Bee.some_hairs(self, edit rng: Rng) -> List<HairId> {
   first = rng.below(hairs_per_bee)
   List.filled_by(hairs_brushed, k => @id * hairs_per_bee + (first + k) % hairs_per_bee)
 }
 
 fn Bee.come_home(edit self, edit orchard: Orchard, edit rng: Rng, now: Tick) {
+  require orchard.pollen.has_coat(@id)
+
   orchard.unload(@id, now)
   @stay(:resting, rng.between(ticks_per_second, 5 * ticks_per_second), now)
 }
@@ -157,7 +168,7 @@ fn Bee.fly(edit self, errand: Errand, to: Point, speed: F32, now: Tick) {
   @errand = errand
 }
 
-fn Bee.stay(edit self, errand: Errand, ticks: Int, now: Tick) {
+fn Bee.stay(edit self, errand: Errand, ticks: Size, now: Tick) {
   @last_heading = @heading
   @flight = Flight { from: @flight.to, to: @flight.to, start: now, end: now + ticks }
   @errand = errand

@@ -24,7 +24,11 @@ pub fn Canopy.plant(edit self, tree: Tree) {
   @blossoms.append(List.filled_by(blossoms_per_tree, k => Blossom { at: tree.blossom_at(k) }))
 }
 
-pub fn Canopy.fell(edit self, tree: TreeId, now: Tick) { @trees[tree].felled = now }
+pub fn Canopy.fell(edit self, tree: TreeId, now: Tick) {
+  require tree < @trees.size
+
+  @trees[tree].felled = now
+}
 
 // It has the same trees, with their blossoms in the same places.
 pub spec fn Canopy.has_layout_of(self, other: Canopy) -> Bool {
@@ -37,12 +41,20 @@ pub fn Canopy.trunks(self) -> List<Point> {
 }
 
 pub fn Canopy.is_standing(self, blossom: BlossomId) -> Bool {
+  require blossom < @blossoms.size
+
   not @trees[tree_of(blossom)].is_felled()
 }
 
-pub fn Canopy.mark(edit self, blossom: BlossomId, now: Tick) { @blossoms[blossom].last_visit = now }
+pub fn Canopy.mark(edit self, blossom: BlossomId, now: Tick) {
+  require blossom < @blossoms.size
+
+  @blossoms[blossom].last_visit = now
+}
 
 pub fn Canopy.is_marked(self, blossom: BlossomId, now: Tick) -> Bool {
+  require blossom < @blossoms.size
+
   // A mark lasts for three seconds.
   claim if @blossoms[blossom].last_visit is some(visit) {
     result == (now - visit < 180)
@@ -96,6 +108,8 @@ pub fn Canopy.choose(self, from: Point, aim: Point, now: Tick) -> BlossomId? {
 
 // The mark comes first, so that it outweighs any distance.
 fn Canopy.cost(self, blossom: BlossomId, aim: Point, now: Tick) -> (Bool, Int) {
+  require blossom < @blossoms.size
+
   (@is_marked(blossom, now), @blossoms[blossom].at.squared_distance(aim))
 }
 

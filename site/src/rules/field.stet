@@ -7,7 +7,7 @@ pub const height = 1900
 pub const ticks_per_second = 60
 
 // How long it has been since the year began.
-pub type Tick = Int
+pub type Tick = Size
 
 // This is far more than the field needs, so that bees and the pointer can stray beyond its edges.
 const farthest = 100_000

@@ -1,4 +1,6 @@
 // Where a gardener may put a tree or a hive.
+must not panic
+
 import ./apiary { Hive }
 import ./field { Point }
 import ./tree { Tree, TreeId, Variety }

@@ -1,17 +1,26 @@
 // Counts the year's fruit: what's on the standing trees, and what's been picked since autumn began.
+must not panic
+
 import ./orchard { Orchard }
 import ./tree { BlossomId, TreeId, Variety, blossoms_per_tree, first_blossom, tree_of }
 
 // `by_father` has a count for each variety, in the order of `Variety.all`.
-pub data Harvest { blossoms: Int = 0, by_father: List<Int> = List.filled(Variety.all.size, 0) }
+pub data Harvest { blossoms: Int = 0, by_father: List<Size> = List.filled(Variety.all.size, 0) }
+  where by_father.size == Variety.all.size
 
 pub fn Harvest.of(orchard: Orchard) -> Harvest {
   trees = orchard.canopy.trees
   var harvest = Harvest {}
   for id, tree in trees {
+    invariant every count in harvest.by_father { count <= first_blossom(id) }
+
     if not tree.is_in_harvest() { continue }
     harvest.blossoms += blossoms_per_tree
-    for father in fathers_on(orchard, id) { harvest.by_father[Int(trees[father].variety)] += 1 }
+    for k, father in fathers_on(orchard, id) {
+      invariant every count in harvest.by_father { count <= first_blossom(id) + k }
+
+      harvest.by_father[Int(trees[father].variety)] += 1
+    }
   }
 
   harvest
@@ -21,6 +30,9 @@ pub fn Harvest.apples(self) -> Int { @by_father.sum() }
 
 // The father of each apple on this tree.
 pub fn fathers_on(orchard: Orchard, tree: TreeId) -> List<TreeId> {
+  require tree < orchard.canopy.trees.size
+  claim result.size <= blossoms_per_tree
+
   var fathers = List<TreeId>()
   for blossom in first_blossom(tree)..first_blossom(tree + 1) {
     if orchard.father_of(blossom) is some(father) { fathers.push(father) }

@@ -1,4 +1,8 @@
 // The story of one grain: where it has been, and what came of it.
+
+// `must not panic` would cover world.stet too.
+must only panic explicitly
+
 import ./field { Point }
 import ./orchard { Orchard }
 import ./pollen { GrainId, birthplace }
@@ -20,6 +24,8 @@ pub type Fate =
 pub data Journey { parent: Tree, path: List<Point>, stops: Int, fate: Fate }
 
 pub fn Journey.of(world: World, id: GrainId) -> Journey {
+  require id < world.orchard.pollen.grains.size
+
   canopy = world.orchard.canopy
   grain = world.orchard.pollen.grains[id]
   var path: List<Point> = [canopy.blossoms[birthplace(id)].at], stops = 0
@@ -35,6 +41,8 @@ pub fn Journey.of(world: World, id: GrainId) -> Journey {
 }
 
 fn fate_of(world: World, id: GrainId) -> Fate {
+  require id < world.orchard.pollen.grains.size
+
   orchard = world.orchard
   match orchard.pollen.grains[id].place {
     :anther if not orchard.canopy.is_standing(birthplace(id)) => :felled
@@ -46,6 +54,8 @@ fn fate_of(world: World, id: GrainId) -> Fate {
 }
 
 fn fate_on_stigma(orchard: Orchard, id: GrainId, blossom: BlossomId) -> Fate {
+  require id < orchard.pollen.grains.size and blossom < orchard.seeds.size
+
   host = orchard.canopy.trees[tree_of(blossom)]
   parent = orchard.canopy.trees[orchard.pollen.grains[id].parent]
   if orchard.seeds[blossom] == id and host.is_in_harvest() { return :fathered(host.variety) }

@@ -52,6 +52,7 @@ pub fn Orchard.plant(edit self, tree: Tree) {
 }
 
 pub fn Orchard.fell(edit self, tree: TreeId, now: Tick) {
+  require tree < @canopy.trees.size
   claim @is_undisturbed_since(old self)
   claim @canopy.trees.size == old @canopy.trees.size
   claim every id, was in old @canopy.trees {
@@ -88,10 +89,14 @@ pub spec fn Orchard.is_undisturbed_since(self, before: Orchard) -> Bool {
 
 // The tree that fathered this blossom's apple, if it has set one.
 pub fn Orchard.father_of(self, blossom: BlossomId) -> TreeId? {
+  require blossom < @seeds.size
+
   @pollen.grains[try @seeds[blossom]].parent
 }
 
 pub fn Orchard.fertilized_at(self, blossom: BlossomId) -> Tick? {
+  require blossom < @seeds.size
+
   @pollen.grains[try @seeds[blossom]].ride?.end
 }
 
@@ -107,7 +112,7 @@ pub fn Orchard.arrive(
   aim: Point,
   now: Tick,
 ) -> Arrival {
-  require blossom < @seeds.size
+  require blossom < @seeds.size and hairs.all(hair => hair < @pollen.hairs.size)
   proved require every later in 0..hairs.size {
     every earlier in 0..later { hairs[earlier] != hairs[later] }
   }
@@ -165,7 +170,7 @@ spec fn Orchard.has_brushed(self, before: Orchard, blossom: BlossomId, hairs: [H
 
 // A hair leaves its grain on the stigma, and takes a new one from the anthers.
 fn Orchard.brush(edit self, blossom: BlossomId, hair: HairId, now: Tick) {
-  require blossom < @seeds.size
+  require blossom < @seeds.size and hair < @pollen.hairs.size
   claim identical(@canopy, old @canopy)
 
   // The first useful grain to arrive is the father, and a later one can't take its place.
@@ -181,6 +186,7 @@ fn Orchard.brush(edit self, blossom: BlossomId, hair: HairId, now: Tick) {
 
 // A bee that comes home combs all of its pollen into the hive.
 pub fn Orchard.unload(edit self, bee: BeeId, now: Tick) {
+  require @pollen.has_coat(bee)
   claim identical(@canopy, old @canopy) and @seeds == old @seeds
 
   // All of its grains go, and no others move.
@@ -202,4 +208,8 @@ pub fn Orchard.unload(edit self, bee: BeeId, now: Tick) {
   }
 }
 
-fn Orchard.comb(edit self, hair: HairId, now: Tick) { _ = @pollen.put_down(hair, :hive, now) }
+fn Orchard.comb(edit self, hair: HairId, now: Tick) {
+  require hair < @pollen.hairs.size
+
+  _ = @pollen.put_down(hair, :hive, now)
+}

@@ -1,5 +1,7 @@
 // Ready-made orchards to start from. They have the same trunks and hives, so that their harvests
 // can be compared.
+must not panic
+
 import ./field { Point }
 import ./tree { Tree, Variety }
 
@@ -33,12 +35,17 @@ table variety_for(letter: u8) -> Variety {
 }
 
 // Crowns touch along a row, but there's an alley between one row and the next.
-pub fn trunk_at(row: Int, column: Int) -> Point { Point(365 + column * 330, 230 + row * 480) }
+pub fn trunk_at(row: Int, column: Int) -> Point {
+  require 0 <= row < rows and 0 <= column < columns
+
+  Point(365 + column * 330, 230 + row * 480)
+}
 
 pub fn Plan.trees(self) -> List<Tree> {
   var trees = List<Tree>()
-  for row, letters in layout(self).words().list() {
-    for column, letter in letters.bytes {
+  for row in 0..rows {
+    for column in 0..columns {
+      letter = layout(self).bytes.get(row * (columns + 1) + column) else break
       trees.push(Tree {
         variety: variety_for(letter),
         at: trunk_at(row, column),
@@ -56,3 +63,8 @@ pub fn Plan.hives(self) -> List<Point> {
 }
 
 expect Plan.all.all(plan => plan is :bare_field or plan.trees().size == rows * columns)
+
+expect Plan.all.all(
+  plan => plan is :bare_field
+    or layout(plan).words().list().map(row => row.size) == List.filled(rows, columns)
+)

@@ -63,8 +63,11 @@ pub fn Pollen.add_tree(edit self) {
 
 pub fn Pollen.add_bees(edit self, count: u16) { @hairs.grow_by(Int(count) * hairs_per_bee, none) }
 
+pub fn Pollen.has_coat(self, bee: BeeId) -> Bool { (bee + 1) * hairs_per_bee <= @hairs.size }
+
 // Moves a grain from a blossom's anthers to a hair, if the hair is bare and there's a grain left.
 pub fn Pollen.pick_up(edit self, blossom: BlossomId, hair: HairId, now: Tick) {
+  require hair < @hairs.size and (blossom + 1) * grains_per_blossom <= @grains.size
   claim @grains.size == old @grains.size
   claim every id, was in old @grains {
     @grains[id] == was
@@ -84,7 +87,7 @@ pub fn Pollen.pick_up(edit self, blossom: BlossomId, hair: HairId, now: Tick) {
 
 // Moves the grain on a hair, if there is one, to its last resting place. Returns that grain.
 pub fn Pollen.put_down(edit self, hair: HairId, place: Place, now: Tick) -> GrainId? {
-  require place is :stigma(_) | :hive
+  require hair < @hairs.size and place is :stigma(_) | :hive
   claim result == (old @hairs)[hair] and @hairs[hair] is none
   claim @grains.size == old @grains.size
   claim every id, was in old @grains {

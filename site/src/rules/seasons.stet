@@ -15,7 +15,7 @@ pub fn Season.end(self) -> Tick { @to_second * ticks_per_second }
 // By now the season looks like itself, and no longer like the one before.
 pub fn Season.in_full_swing(self) -> Tick { @start() + 3 * ticks_per_second }
 
-pub fn Season.at(now: Tick) -> Season {
+pub fn Season.at(now: Int) -> Season {
   Season.all.first_where(season => now < season.end()) else :winter
 }
 

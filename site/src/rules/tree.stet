@@ -25,7 +25,11 @@ pub type BlossomId = Size
 
 pub fn tree_of(blossom: BlossomId) -> TreeId { blossom / blossoms_per_tree }
 
-pub fn first_blossom(tree: TreeId) -> Int { tree * blossoms_per_tree }
+pub fn first_blossom(tree: TreeId) -> Int {
+  require tree <= Size.largest() / blossoms_per_tree
+
+  tree * blossoms_per_tree
+}
 
 // `seed` gives the tree its own shape and tint. `planted` is none for a tree from an earlier year.
 pub data Tree {
@@ -34,7 +38,7 @@ pub data Tree {
   seed: u16 = 0,
   planted: Tick? = none,
   felled: Tick? = none,
-}
+} where field.has(at, 0)
 
 pub fn Tree.is_felled(self) -> Bool { @felled is not none }
 
@@ -49,10 +53,12 @@ pub fn Tree.is_in_harvest(self) -> Bool {
 }
 
 // A number from 0.0 to 1.0, which is always the same for this tree and this `feature` of it.
-pub fn Tree.chance(self, feature: Int) -> F32 { random(Int(@seed) * 8192 + feature) }
+pub fn Tree.chance(self, feature: Size) -> F32 { random(Int(@seed) * 8192 + feature) }
 
 // Where a spur is, measured from the trunk. The spurs spiral outward, and fill a lobed crown.
 pub fn Tree.spur_offset(self, spur: Int) -> Vec2 {
+  require 0 <= spur < spurs_per_tree
+
   angle = F32(spur) * golden_angle + @chance(0) * tau
   lobes = 1 + sin(angle * 3 + @chance(1) * tau) * 0.06 + sin(angle * 5 + @chance(2) * tau) * 0.07
   distance = sqrt((F32(spur) + 1) / spurs_per_tree) * (146 + @chance(3) * 12) * lobes
@@ -60,6 +66,7 @@ pub fn Tree.spur_offset(self, spur: Int) -> Vec2 {
 }
 
 pub fn Tree.blossom_at(self, index: Int) -> Point {
+  require 0 <= index < blossoms_per_tree
   claim result.is_in_square(crown_radius, @at)
 
   spur = index / blossoms_per_spur

@@ -1,4 +1,8 @@
 // The whole world, from one year to the next, and what the gardener can do to it.
+
+// Nothing limits the count of years, so this can't say `must not panic`.
+must only panic explicitly
+
 import random { Rng }
 import ./apiary { Apiary, Hive }
 import ./field { Point, Tick }
@@ -24,6 +28,7 @@ pub type World {
   // There's one coat for each bee, so no two bees share one, and no grain rides on nobody.
   claim @orchard.pollen.hairs.size == @apiary.bees.size * hairs_per_bee
   claim every bee in @apiary.bees { bee.knows_its_way(@orchard.canopy) }
+  claim @now < Season.winter.end()
   // Until the year turns, a grain that has come to rest stays there, and a fruit keeps its father.
   claim every pub method {
     if @year == old @year { @orchard.follows_from(old @orchard) }
@@ -66,11 +71,11 @@ fn World.begin_year(edit self, trees: [Tree], hives: [Point]) {
 pub fn World.season(self) -> Season { Season.at(@now) }
 
 pub fn World.step(edit self) {
-  @now += 1
-  if @now == Season.winter.end() {
+  if @now + 1 == Season.winter.end() {
     @last_crop = Harvest.of(@orchard).apples()
     @begin_year(@orchard.canopy.trees.filter(tree => not tree.is_felled()), @apiary.open_hives())
   } else {
+    @now += 1
     @apiary.step(edit @orchard, edit @rng, @now)
   }
 }

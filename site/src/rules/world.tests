@@ -179,7 +179,7 @@ fn expect_harvest_of(ripe: World, world: World) {
   blossoms = List
     .filled_by(canopy.blossoms.size, id => id)
     .count(id => canopy.is_standing(id) and (canopy.trees[tree_of(id)].planted else 0) < 3000)
-  by_father =
+  by_father: List<Size> =
     Variety.all.map(kind => apples.count(apple => canopy.trees[apple.father].variety == kind))
   expect Harvest.of(world.orchard) == Harvest { blossoms, by_father }
 
