@@ -60,6 +60,12 @@ pub fn Bee.step(edit self, edit orchard: Orchard, edit rng: Rng, now: Tick, has_
   claim @knows_its_way(orchard.canopy) and (@id, @home) == old (@id, @home)
   claim orchard.canopy.has_layout_of(old orchard.canopy)
 
+  spec landing = (old self).landing(old orchard.canopy, now, has_work)
+
+  // A bee lands just when the rule on marks lets it, and then marks that blossom and no other.
+  claim @has_landed_on(landing, old self, now)
+    and orchard.canopy.has_marked(landing, old orchard.canopy, now)
+
   // A bee only moves its own grains, to the blossom that it lands on or into the hive, and those
   // that it picks up from that blossom.
   claim every id, was in old orchard.pollen.grains {
@@ -82,6 +88,23 @@ pub fn Bee.step(edit self, edit orchard: Orchard, edit rng: Rng, now: Tick, has_
     :approaching(blossom) => @arrive(edit orchard, blossom, edit rng, now)
     :feeding if rng.chance(restlessness) => @wander(edit rng, now)
     :scouting | :feeding => @look_around(orchard, edit rng, now)
+  }
+}
+
+// The blossom that it should land on at this moment, if there is one.
+spec fn Bee.landing(self, canopy: Canopy, now: Tick, has_work: Bool) -> BlossomId? {
+  :approaching(blossom) = @errand else return none
+  if now >= @flight.end and has_work and @energy > 0 {
+    canopy.landing_on(blossom, now)
+  } else {
+    none
+  }
+}
+
+spec fn Bee.has_landed_on(self, landing: BlossomId?, before: Bee, now: Tick) -> Bool {
+  match landing {
+    some(blossom) => @errand is :feeding and @stops == before.stops + [Stop { blossom, time: now }]
+    none => identical(self, before) or (@errand is not :feeding and @stops == before.stops)
   }
 }
 
@@ -134,6 +157,10 @@ fn Bee.approach(edit self, orchard: Orchard, blossom: BlossomId, now: Tick) {
 
 fn Bee.arrive(edit self, edit orchard: Orchard, blossom: BlossomId, edit rng: Rng, now: Tick) {
   require blossom < orchard.seeds.size and orchard.pollen.has_coat(@id) and @energy > 0
+
+  spec landing = (old orchard.canopy).landing_on(blossom, now)
+  claim @has_landed_on(landing, old self, now)
+  claim orchard.canopy.has_marked(landing, old orchard.canopy, now)
 
   if not orchard.canopy.is_standing(blossom) { return @look_around(orchard, edit rng, now) }
   hairs = @some_hairs(edit rng)

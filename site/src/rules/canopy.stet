@@ -65,10 +65,30 @@ pub fn Canopy.is_marked(self, blossom: BlossomId, now: Tick) -> Bool {
   @blossoms[blossom].last_visit is some(visit) and now < visit + mark_ticks
 }
 
+// The 90 cm are written out, so that a slip in `reach` can't change the rule too.
 pub spec fn Canopy.is_in_reach(self, blossom: BlossomId, from: Point) -> Bool {
   at = @blossoms[blossom].at
   @is_standing(blossom)
-    and (at.x - from.x) * (at.x - from.x) + (at.y - from.y) * (at.y - from.y) <= reach * reach
+    and (at.x - from.x) * (at.x - from.x) + (at.y - from.y) * (at.y - from.y) <= 90 * 90
+}
+
+// Whether this blossom is freshly marked, while one that's within reach of it isn't.
+pub spec fn Canopy.must_pass_over(self, blossom: BlossomId, now: Tick) -> Bool {
+  @is_marked(blossom, now) and any other in 0..@blossoms.size {
+    @is_in_reach(other, @blossoms[blossom].at) and not @is_marked(other, now)
+  }
+}
+
+// This blossom, if a bee that has reached it may land.
+pub spec fn Canopy.landing_on(self, blossom: BlossomId, now: Tick) -> BlossomId? {
+  if @is_standing(blossom) and not @must_pass_over(blossom, now) { blossom } else { none }
+}
+
+// The visited blossom, if there is one, has a new mark, and every other is as it was.
+pub spec fn Canopy.has_marked(self, visited: BlossomId?, before: Canopy, now: Tick) -> Bool {
+  every id, was in before.blossoms {
+    @blossoms[id] == if visited == id { Blossom { ..was, last_visit: now } } else { was }
+  }
 }
 
 // The blossom that a bee at `from` goes to next. It's the unmarked one that's nearest to where the

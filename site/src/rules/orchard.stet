@@ -121,16 +121,13 @@ pub fn Orchard.arrive(
   spec here = before.blossoms[blossom].at
 
   // A bee passes over a freshly marked blossom whenever an unmarked one is within its reach.
-  claim (result is :passed_over(_))
-    == (before.is_marked(blossom, now) and any other in 0..before.blossoms.size {
-      before.is_in_reach(other, here) and not before.is_marked(other, now)
-    })
+  claim (result is :passed_over(_)) == before.must_pass_over(blossom, now)
 
   claim if result is :passed_over(next) {
     identical(self, old self) and before.is_in_reach(next, here) and not before.is_marked(next, now)
   }
 
-  claim if result is :landed { @canopy.blossoms[blossom].last_visit == now }
+  claim if result is :landed { @canopy.has_marked(blossom, before, now) }
 
   // A visit changes no tree, wipes no other bee's mark, and gives no apple a new father.
   claim @canopy.trees == before.trees

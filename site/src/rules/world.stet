@@ -5,6 +5,7 @@ must only panic explicitly
 
 import random { Rng }
 import ./apiary { Apiary, Hive }
+import ./canopy { Canopy }
 import ./field { Point, Tick }
 import ./garden { Refusal }
 import ./harvest { Harvest }
@@ -71,6 +72,11 @@ fn World.begin_year(edit self, trees: [Tree], hives: [Point]) {
 pub fn World.season(self) -> Season { Season.at(@now) }
 
 pub fn World.step(edit self) {
+  // However many bees arrive at once, none lands on a fresh mark that it should pass over.
+  claim before Canopy.mark(canopy, blossom, time) {
+    time == old @now + 1 and not canopy.must_pass_over(blossom, time)
+  }
+
   if @now + 1 == Season.winter.end() {
     @last_crop = Harvest.of(@orchard).apples()
     @begin_year(@orchard.canopy.trees.filter(tree => not tree.is_felled()), @apiary.open_hives())
