@@ -1,0 +1,91 @@
+// Audits of a whole year, from the bees' own lists of stops. They share no code with the rules.
+import ./tree { Variety }
+import ./world { World }
+
+data Landing { time: Int, bee: Int, blossom: Int }
+
+// Within a tick, the bees take their turns in the order of their numbers.
+fn landings_in(world: World) -> List<Landing> {
+  world.apiary.bees
+    .flat_map(bee => bee.stops.map(stop => Landing {
+      time: stop.time,
+      bee: bee.id,
+      blossom: stop.blossom,
+    }))
+    .sorted_by(landing => (landing.time, landing.bee))
+}
+
+// The gardener works after the bees have had their turn at that tick.
+fn was_standing(world: World, blossom: Int, time: Int) -> Bool {
+  host = world.orchard.canopy.trees[blossom / 220]
+  (host.planted else 0) < time <= (host.felled else 9999)
+}
+
+// Replays every landing with marks of its own, and returns how many were on a fresh one.
+fn audit_marks(world: World) -> Int {
+  places = world.orchard.canopy.blossoms.map(blossom => blossom.at)
+  var fades_at = List.filled(places.size, 0), on_marks = 0
+  for Landing { time, blossom, .. } in landings_in(world) {
+    expect time < 3000 and was_standing(world, blossom, time)
+    if time < fades_at[blossom] {
+      on_marks += 1
+      for other, at in places {
+        if time < fades_at[other] or not was_standing(world, other, time) { continue }
+        expect (at.x - places[blossom].x).pow(2) + (at.y - places[blossom].y).pow(2) > 90 * 90
+      }
+    }
+
+    fades_at[blossom] = time + 180
+  }
+
+  on_marks
+}
+
+// Each grain that has moved was taken from its own blossom, and left where the same bee landed
+// later.
+fn audit_rides(world: World) {
+  for id, grain in world.orchard.pollen.grains {
+    ride = grain.ride else continue
+    stops = world.apiary.bees[ride.bee].stops
+    expect stops.any(stop => stop.blossom == id / 16 and stop.time == ride.start)
+    expect ride.end is some(end) and end > ride.start
+    if grain.place is :stigma(blossom) {
+      expect stops.any(stop => stop.blossom == blossom and stop.time == ride.end)
+    }
+  }
+}
+
+fn run_to(edit world: World, moment: Tick) {
+  while world.now < moment { world.step() }
+}
+
+test "5,000 bees on a few trees only land on a fresh mark when all in reach are marked" {
+  set_time_limit(120s)
+  trees = each(1, 3)
+  var world = World(:bare_field, trees)
+  for k in 0..trees {
+    expect world.plant(Variety.all[k], Point(600 + k * 295, 600)) is none
+  }
+
+  for k in 0..10 { expect world.release_bees(Point(300 + k * 120, 250)) is none }
+
+  // The crowns mingle, so these put unmarked blossoms within reach of marked ones, and take some
+  // away.
+  run_to(edit world, 1200)
+  expect world.plant(:black_oxford, Point(600, 895)) is none
+  run_to(edit world, 2000)
+  world.clear(Point(600, 600))
+  run_to(edit world, 3540)
+
+  on_marks = audit_marks(world)
+  expect on_marks > 1000 and landings_in(world).size - on_marks > 1000
+  audit_rides(world)
+}
+
+test "in the old orchard there's always room, so no bee lands on a fresh mark" {
+  set_time_limit(120s)
+  var world = World(:old_orchard, 1)
+  run_to(edit world, 3540)
+  expect audit_marks(world) == 0 and landings_in(world).size > 30_000
+  audit_rides(world)
+}
