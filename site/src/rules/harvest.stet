@@ -8,17 +8,43 @@ import ./tree { BlossomId, TreeId, Variety, blossoms_per_tree, first_blossom, tr
 pub data Harvest { blossoms: Int = 0, by_father: List<Size> = List.filled(Variety.all.size, 0) }
   where by_father.size == Variety.all.size
 
+// The father of this blossom's apple, if it has one that counts toward the harvest.
+pub spec fn counted_father(orchard: Orchard, blossom: Int) -> TreeId? {
+  seed = try try orchard.seeds.get(blossom)
+  if not orchard.canopy.trees[blossom / blossoms_per_tree].is_in_harvest() { return none }
+  orchard.pollen.grains[seed].parent
+}
+
+// How many of the first `blossoms` have an apple that counts, with a father of this variety.
+spec fn fathered_by(orchard: Orchard, variety: Variety, blossoms: Int) -> Int {
+  range_list(0, blossoms).count(
+    blossom => counted_father(orchard, blossom) is some(father)
+      and orchard.canopy.trees[father].variety == variety
+  )
+}
+
 pub fn Harvest.of(orchard: Orchard) -> Harvest {
+  claim result.blossoms
+    == orchard.canopy.trees.count(tree => tree.is_in_harvest()) * blossoms_per_tree
+  claim every variety: Variety {
+    result.by_father[Int(variety)] == fathered_by(orchard, variety, orchard.seeds.size)
+  }
+
+  claim result.apples() == range_list(0, orchard.seeds.size)
+    .count(blossom => counted_father(orchard, blossom) is not none)
+
   trees = orchard.canopy.trees
-  var harvest = Harvest {}
-  for id, tree in trees {
-    invariant every count in harvest.by_father { count <= first_blossom(id) }
+  var harvest = Harvest { blossoms: trees.count(tree => tree.is_in_harvest()) * blossoms_per_tree }
+  for blossom in 0..orchard.seeds.size {
+    invariant every variety: Variety {
+      harvest.by_father[Int(variety)] == fathered_by(orchard, variety, blossom)
+    }
 
-    if not tree.is_in_harvest() { continue }
-    harvest.blossoms += blossoms_per_tree
-    for k, father in fathers_on(orchard, id) {
-      invariant every count in harvest.by_father { count <= first_blossom(id) + k }
+    invariant harvest.by_father.sum()
+      == range_list(0, blossom).count(other => counted_father(orchard, other) is not none)
 
+    father = orchard.father_of(blossom) else continue
+    if trees[tree_of(blossom)].is_in_harvest() {
       harvest.by_father[Int(trees[father].variety)] += 1
     }
   }
@@ -31,7 +57,8 @@ pub fn Harvest.apples(self) -> Int { @by_father.sum() }
 // The father of each apple on this tree.
 pub fn fathers_on(orchard: Orchard, tree: TreeId) -> List<TreeId> {
   require tree < orchard.canopy.trees.size
-  claim result.size <= blossoms_per_tree
+  claim result.size == range_list(first_blossom(tree), first_blossom(tree + 1))
+    .count(blossom => orchard.seeds[blossom] is not none)
 
   var fathers = List<TreeId>()
   for blossom in first_blossom(tree)..first_blossom(tree + 1) {
@@ -43,6 +70,9 @@ pub fn fathers_on(orchard: Orchard, tree: TreeId) -> List<TreeId> {
 
 // The blossoms in the harvest that this tree has fertilized.
 pub fn offspring_of(orchard: Orchard, father: TreeId) -> List<BlossomId> {
+  claim result.map(id => Int(id)) == range_list(0, orchard.seeds.size)
+    .filter(blossom => counted_father(orchard, blossom) == father)
+
   var offspring = List<BlossomId>()
   for blossom in 0..orchard.seeds.size {
     if orchard.father_of(blossom) == father
