@@ -4,6 +4,8 @@ must not panic
 import ./orchard { Orchard }
 import ./tree { BlossomId, TreeId, Variety, blossoms_per_tree, first_blossom, tree_of }
 
+part proofs/harvest
+
 // `by_father` has a count for each variety, in the order of `Variety.all`.
 pub data Harvest { blossoms: Int = 0, by_father: List<Size> = List.filled(Variety.all.size, 0) }
   where by_father.size == Variety.all.size
@@ -94,4 +96,38 @@ pub spec fn is_unchanged(before: Orchard, after: Orchard) -> Bool {
     })
     and (every id, was in were { are[id].variety == was.variety })
     and every blossom, seed in before.seeds { after.seeds[blossom] == seed }
+}
+
+// The apples that count are just those that hang on the standing trees, each with its seed's
+// parent.
+pub spec fn is_what_hangs(orchard: Orchard) -> Bool {
+  every blossom, seed in orchard.seeds {
+    if seed is some(grain) and orchard.canopy.is_standing(blossom) {
+      counted_father(orchard, blossom) == orchard.pollen.grains[grain].parent
+    } else {
+      counted_father(orchard, blossom) is none
+    }
+  }
+}
+
+// A harvest that's unchanged has the same figures, however many trees have been added since.
+pub proof fn unchanged_counts_the_same(before: Orchard, after: Orchard, tree: TreeId) {
+  require is_unchanged(before, after)
+  claim Harvest.of(after) == Harvest.of(before)
+  claim offspring_of(after, tree).size == offspring_of(before, tree).size
+  claim if tree < before.canopy.trees.size {
+    fathers_on(after, tree).size == fathers_on(before, tree).size
+  }
+
+  prove every variety: Variety {
+    fathered_by(after, variety, after.seeds.size) == fathered_by(before, variety, before.seeds.size)
+  } by {
+    same_apples(before, after, variety, tree, after.seeds.size)
+  }
+
+  same_apples(before, after, :winesap, tree, after.seeds.size)
+  same_trees(before, after, after.canopy.trees.size)
+  prove every k, variety in Variety.all {
+    Int(variety) == k and Harvest.of(after).by_father[k] == Harvest.of(before).by_father[k]
+  }
 }

@@ -13,7 +13,7 @@ import ./orchard { Orchard }
 import ./plans { Plan }
 import ./pollen { hairs_per_bee }
 import ./seasons { Season }
-import ./tree { Tree, TreeId, Variety }
+import ./tree { Tree, TreeId, Variety, tree_of }
 
 // The bees wait for the buds to open.
 const bees_wake: Tick = 90
@@ -40,6 +40,15 @@ pub type World {
       and (old @apiary.bees).is_prefix_of(@apiary.bees)
       and (@year, @now) == old (@year, @now)
   }
+  // The trees' records are never ahead of the clock, and one that missed the bloom bears nothing.
+  claim every tree in @orchard.canopy.trees {
+    (tree.planted else 0) <= @now and (tree.felled else 0) <= @now
+  }
+  claim every blossom, seed in @orchard.seeds {
+    seed is none or @orchard.canopy.trees[tree_of(blossom)].blooms()
+  }
+  // Until autumn, the fruit that's counted is what's on the standing trees.
+  claim if @now < Season.autumn.start() { harvest.is_what_hangs(@orchard) }
   // Once autumn has begun, nothing changes that year's harvest.
   claim every pub method {
     if (old self).season() is :autumn | :winter and @year == old @year {
@@ -63,6 +72,8 @@ pub fn World.new(plan: Plan, seed: Int) -> World {
 
 // Only the trees and the hives last through the winter.
 fn World.begin_year(edit self, trees: [Tree], hives: [Point]) {
+  proved require every tree in trees { not tree.is_felled() }
+
   (@orchard, @apiary, @now) = (Orchard(), Apiary(), 0)
   @year += 1
   for tree in trees { @orchard.plant(Tree { ..tree, planted: none }) }
@@ -72,6 +83,16 @@ fn World.begin_year(edit self, trees: [Tree], hives: [Point]) {
 pub fn World.season(self) -> Season { Season.at(@now) }
 
 pub fn World.step(edit self) {
+  // The harvest is what hangs on the trees as autumn begins.
+  claim if @now == Season.autumn.start() { harvest.is_what_hangs(@orchard) }
+
+  // No tick is skipped, and the year only turns at the end of winter.
+  claim if old @now + 1 == Season.winter.end() {
+    @year == old @year + 1 and @now == 0
+  } else {
+    @year == old @year and @now == old @now + 1
+  }
+
   // However many bees arrive at once, none lands on a fresh mark that it should pass over.
   claim before Canopy.mark(canopy, blossom, time) {
     time == old @now + 1 and not canopy.must_pass_over(blossom, time)
