@@ -80,6 +80,11 @@ pub fn Bee.step(edit self, edit orchard: Orchard, edit rng: Rng, now: Tick, has_
     }
   }
 
+  // A bee that comes home keeps none.
+  claim if old @errand is :homing and now >= old @flight.end {
+    every grain in orchard.pollen.grains { not grain.place.is_aboard(@id) }
+  }
+
   if now < @flight.end { return }
   match @errand {
     :homing => @come_home(edit orchard, edit rng, now)

@@ -31,6 +31,8 @@ pub fn Point.moved(self, angle: F32, distance: F32) -> Point {
 }
 
 pub fn Point.squared_distance(self, other: Point) -> Int {
+  claim result == (@x - other.x).power(2) + (@y - other.y).power(2)
+
   (@x - other.x) * (@x - other.x) + (@y - other.y) * (@y - other.y)
 }
 

@@ -138,6 +138,13 @@ pub fn Orchard.arrive(
   // this blossom's anthers to those hairs.
   claim if result is :landed { @has_brushed(old self, blossom, hairs) }
 
+  // Each of them takes a new grain, unless there's none left.
+  claim if result is :landed {
+    every hair in hairs {
+      @pollen.hairs[hair] is not none or @pollen.is_stripped(blossom)
+    }
+  }
+
   if @canopy.is_marked(blossom, now)
       and @canopy.choose(@canopy.blossoms[blossom].at, aim, now) is some(next)
       and not @canopy.is_marked(next, now) {
@@ -146,6 +153,9 @@ pub fn Orchard.arrive(
 
   for k, hair in hairs {
     invariant @has_brushed(old self, blossom, hairs[..k])
+    invariant every brushed in hairs[..k] {
+      @pollen.hairs[brushed] is not none or @pollen.is_stripped(blossom)
+    }
 
     @brush(blossom, hair, now)
   }

@@ -14,9 +14,17 @@ pub type GrainId = Size
 pub type BeeId = Size
 pub type HairId = Size
 
-pub fn birthplace(grain: GrainId) -> BlossomId { grain / grains_per_blossom }
+pub fn birthplace(grain: GrainId) -> BlossomId {
+  claim result * grains_per_blossom <= grain < (result + 1) * grains_per_blossom
 
-pub fn bee_of(hair: HairId) -> BeeId { hair / hairs_per_bee }
+  grain / grains_per_blossom
+}
+
+pub fn bee_of(hair: HairId) -> BeeId {
+  claim result * hairs_per_bee <= hair < (result + 1) * hairs_per_bee
+
+  hair / hairs_per_bee
+}
 
 // A grain starts on an anther of its own blossom. A bee may pick it up, and then either rub it off
 // on a blossom's stigma or carry it home. It never moves again after that.
@@ -65,6 +73,10 @@ pub fn Pollen.add_bees(edit self, count: u16) { @hairs.grow_by(Int(count) * hair
 
 pub fn Pollen.has_coat(self, bee: BeeId) -> Bool { (bee + 1) * hairs_per_bee <= @hairs.size }
 
+pub spec fn Pollen.is_stripped(self, blossom: BlossomId) -> Bool {
+  every id, grain in @grains { birthplace(id) != blossom or grain.place is not :anther }
+}
+
 // Moves a grain from a blossom's anthers to a hair, if the hair is bare and there's a grain left.
 pub fn Pollen.pick_up(edit self, blossom: BlossomId, hair: HairId, now: Tick) {
   require hair < @hairs.size and (blossom + 1) * grains_per_blossom <= @grains.size
@@ -73,6 +85,9 @@ pub fn Pollen.pick_up(edit self, blossom: BlossomId, hair: HairId, now: Tick) {
     @grains[id] == was
       or (was.place is :anther and birthplace(id) == blossom and @grains[id].place == :coat(hair))
   }
+
+  // A hair is only left bare if the anthers are empty.
+  claim @hairs[hair] is not none or @is_stripped(blossom)
 
   if @hairs[hair] is not none { return }
   first = blossom * grains_per_blossom
@@ -106,6 +121,9 @@ pub data Census { on_anthers: Int = 0, on_bees: Int = 0, on_stigmas: Int = 0, in
 
 pub fn Pollen.census(self) -> Census {
   claim result.on_anthers + result.on_bees + result.on_stigmas + result.in_hives == @grains.size
+  claim result.on_anthers == @grains.count(grain => grain.place is :anther)
+  claim result.on_bees == @grains.count(grain => grain.place is :coat(_))
+  claim result.on_stigmas == @grains.count(grain => grain.place is :stigma(_))
 
   var census = Census {}
   for grain in @grains {

@@ -16,6 +16,10 @@ pub fn Season.end(self) -> Tick { @to_second * ticks_per_second }
 pub fn Season.in_full_swing(self) -> Tick { @start() + 3 * ticks_per_second }
 
 pub fn Season.at(now: Int) -> Season {
+  claim if 0 <= now < Season.winter.end() {
+    every season: Season { (result == season) == (season.start() <= now < season.end()) }
+  }
+
   Season.all.first_where(season => now < season.end()) else :winter
 }
 

@@ -23,7 +23,11 @@ pub table Variety | title: Str {
 pub type TreeId = Size
 pub type BlossomId = Size
 
-pub fn tree_of(blossom: BlossomId) -> TreeId { blossom / blossoms_per_tree }
+pub fn tree_of(blossom: BlossomId) -> TreeId {
+  claim result * blossoms_per_tree <= blossom < (result + 1) * blossoms_per_tree
+
+  blossom / blossoms_per_tree
+}
 
 pub fn first_blossom(tree: TreeId) -> Int {
   require tree <= Size.largest() / blossoms_per_tree
@@ -48,6 +52,10 @@ pub fn Tree.blooms(self) -> Bool { Season.at(@planted else 0) is :spring }
 // Whether its blossoms and apples count toward this year's harvest. That's settled as autumn
 // begins, so if it's felled after that, its apples count as picked.
 pub fn Tree.is_in_harvest(self) -> Bool {
+  claim result
+    == ((@planted else 0) < Season.spring.end()
+      and (@felled else Season.winter.end()) >= Season.summer.end())
+
   is_lost = @felled is some(time) and time < Season.autumn.start()
   @blooms() and not is_lost
 }
