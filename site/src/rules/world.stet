@@ -73,6 +73,7 @@ pub fn World.new(plan: Plan, seed: Int) -> World {
 // Only the trees and the hives last through the winter.
 fn World.begin_year(edit self, trees: [Tree], hives: [Point]) {
   proved require every tree in trees { not tree.is_felled() }
+  claim @is_new_year_of(trees, hives) and @year == old @year + 1 and @now == 0
 
   (@orchard, @apiary, @now) = (Orchard(), Apiary(), 0)
   @year += 1
@@ -80,9 +81,25 @@ fn World.begin_year(edit self, trees: [Tree], hives: [Point]) {
   for at in hives { @apiary.open(at, edit @orchard, bees_wake) }
 }
 
+spec fn World.is_new_year_of(self, trees: [Tree], hives: [Point]) -> Bool {
+  @orchard.canopy.trees == trees.map(tree => Tree { ..tree, planted: none })
+    and @apiary.hives == hives.map(at => Hive { at })
+    and (every grain in @orchard.pollen.grains { grain.place is :anther })
+    and (every blossom in @orchard.canopy.blossoms { blossom.last_visit is none })
+    and every seed in @orchard.seeds { seed is none }
+}
+
 pub fn World.season(self) -> Season { Season.at(@now) }
 
 pub fn World.step(edit self) {
+  // The standing trees and the open hives last through the winter, and nothing else does.
+  claim if @year != old @year {
+    @is_new_year_of(
+      (old @orchard.canopy.trees).filter(tree => not tree.is_felled()),
+      (old @apiary).open_hives(),
+    )
+  }
+
   // The harvest is what hangs on the trees as autumn begins.
   claim if @now == Season.autumn.start() { harvest.is_what_hangs(@orchard) }
 
