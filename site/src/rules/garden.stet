@@ -24,8 +24,20 @@ pub table Refusal | reason: Str {
   too_many_hives  | "The field can't feed any more hives."
 }
 
+// No two standing trees are too close together.
+pub spec fn is_roomy(trees: [Tree]) -> Bool {
+  every later, a in trees {
+    every earlier in 0..later {
+      b = trees[earlier]
+      a.is_felled() or b.is_felled() or not b.at.is_within(trunk_spacing, a.at)
+    }
+  }
+}
+
 // The standing tree whose crown is over this point, or the nearest if there are two.
 pub fn tree_at(trees: [Tree], at: Point) -> TreeId? {
+  claim if result is some(id) { id < trees.size and not trees[id].is_felled() }
+
   nearest =
     try trees.filter(tree => not tree.is_felled()).min_by(tree => tree.at.squared_distance(at))
   if nearest.at.is_within(165, at) { trees.find(nearest) } else { none }

@@ -30,6 +30,10 @@ pub type World {
   claim @orchard.pollen.hairs.size == @apiary.bees.size * hairs_per_bee
   claim every bee in @apiary.bees { bee.knows_its_way(@orchard.canopy) }
   claim @now < Season.winter.end()
+  // The trees have room, and a year stays within its limits, which are written out here.
+  claim garden.is_roomy(@orchard.canopy.trees)
+  claim @orchard.canopy.trees.size <= 200 and @apiary.hives.size <= 30
+  claim @apiary.hives.count(hive => not hive.is_closed) <= 10
   // Until the year turns, a grain that has come to rest stays there, and a fruit keeps its father.
   claim every pub method {
     if @year == old @year { @orchard.follows_from(old @orchard) }
@@ -73,6 +77,7 @@ pub fn World.new(plan: Plan, seed: Int) -> World {
 // Only the trees and the hives last through the winter.
 fn World.begin_year(edit self, trees: [Tree], hives: [Point]) {
   proved require every tree in trees { not tree.is_felled() }
+  proved require garden.is_roomy(trees) and trees.size <= 200 and hives.size <= 10
   claim @is_new_year_of(trees, hives) and @year == old @year + 1 and @now == 0
 
   (@orchard, @apiary, @now) = (Orchard(), Apiary(), 0)
