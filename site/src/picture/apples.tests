@@ -1,0 +1,62 @@
+import shading { Camera2d }
+import ../rules/plans { trunk_at }
+import ../rules/seasons
+import ../rules/world { World }
+import ./grove { Grove }
+
+const everywhere = Camera2d { top_left: vec2(-1000, -1000), size: vec2(6000, 4000) }
+
+// The father is worked out from the seed's number, since each tree makes 3,520 grains.
+fn hanging(world: World) -> List<(Vec2, Rgb)> {
+  canopy = world.orchard.canopy
+  var apples = List<(Vec2, Rgb)>()
+  for blossom, seed in world.orchard.seeds {
+    if seed is some(grain) and canopy.trees[blossom / 220].felled is none {
+      apples.push((canopy.blossoms[blossom].at.vector(), tints.of_tree(canopy.trees[grain / 3520])))
+    }
+  }
+
+  apples
+}
+
+fn drawn(edit grove: Grove, world: World, shown: Camera2d) -> List<(Vec2, Rgb)> {
+  now = F32(world.now)
+  setting = Setting { shown, pixel: 1, page_pixel: 1, season: seasons.passed(now), now, clock: 0 }
+  grove.keep_up_with(world.orchard.canopy.trees, 0)
+  in_view(world.orchard, grove.figures, setting).map(apple => (apple.at, apple.father))
+}
+
+fn run_to(edit world: World, moment: Int) {
+  while world.now != moment { world.step() }
+}
+
+test "all autumn, every apple is drawn once in its own father's tint, whatever was replanted" {
+  set_time_limit(120s)
+  var world = World(:old_orchard, 1)
+  var grove = Grove(world.orchard.canopy.trees)
+
+  // The felled trees have fathered apples, and their going renumbers the rest next year.
+  for column in [5, 2] {
+    run_to(edit world, 1500)
+    world.clear(trunk_at(2, column))
+    expect world.plant(:black_oxford, trunk_at(1, column)) is none
+    run_to(edit world, 3540)
+    expect drawn(edit grove, world, everywhere) == hanging(world)
+
+    world.clear(trunk_at(1, column + 1))
+    run_to(edit world, 5039)
+    expect drawn(edit grove, world, everywhere) == hanging(world)
+    expect hanging(world).size > 2000
+  }
+}
+
+test "an apple in the window is drawn, even if its trunk is outside it" {
+  set_time_limit(120s)
+  var world = World(:patchwork, 1)
+  var grove = Grove(world.orchard.canopy.trees)
+  run_to(edit world, 3540)
+  for k, apple in hanging(world) {
+    if k % 7 != 0 { continue }
+    expect drawn(edit grove, world, Camera2d { top_left: apple.0, size: vec2(1, 1) }).has(apple)
+  }
+}
