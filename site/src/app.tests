@@ -1,4 +1,4 @@
-import shading { direction }
+import shading { Camera2d, Rgb, Vec2, direction }
 import test_tabs { BrowserTab, TestColor, css, open_tab, wait }
 import ./looking {
   Lens, click_at, close_in_on, color_at, is_dark, is_green, is_pale, look, open_orchard, twin_at,
@@ -6,8 +6,10 @@ import ./looking {
 }
 import ./picture/grains
 import ./picture/pose
+import ./picture/setting { Setting }
+import ./picture/tints
 import ./rules/field { Point }
-import ./rules/tree { BlossomId }
+import ./rules/tree { BlossomId, TreeId }
 import ./rules/world { World }
 
 with test_tabs
@@ -75,6 +77,61 @@ test "autumn shows an apple wherever fruit set, in its father's color, and none 
 
   expect are_tinted.count(is_so => is_so) > are_tinted.size * 8 / 10
   expect are_bare.count(is_so => is_so) > are_bare.size * 9 / 10
+}
+
+// Streaks and shadows only make a skin lighter or darker. So this matches the color's brightness to
+// the pixel's, and then allows for rounding.
+fn is_shade_of(seen: TestColor, color: Rgb) -> Bool {
+  brightest = shading.srgb(u32(max(seen.r, max(seen.g, seen.b)))).b
+  shade = (color * (brightest / max(color.r, max(color.g, color.b)))).to_srgb() * 255
+  [shade.r - F32(seen.r), shade.g - F32(seen.g), shade.b - F32(seen.b)].all(gap => gap.abs() < 2)
+}
+
+// A point of an apple's skin that's clear of its stalk, its gleam and the apples drawn after it.
+fn bare_skin(at: Point, later: [(Point, TreeId)]) -> Vec2? {
+  List
+    .filled_by(7, k => direction(F32(k) / 2 - 0.6) * 6.5)
+    .first_where(
+      offset => later.all(((other, _)) => (at.vector() + offset - other.vector()).length() > 12)
+    )
+}
+
+test "from close by, each apple has the tint of its very father, and not just of the variety" {
+  set_time_limit(8m)
+  (tab, orchard) = (open_orchard(), twin_at(3000).orchard)
+  for button in ["Zoom in", "Zoom in", "Autumn"] { tab.click(button) }
+  look(tab, after: 15s)
+  lens = Lens { center: alley, scale: 1 }
+  sky = Setting {
+    shown: Camera2d { top_left: Vec2.zero(), size: Vec2.zero() },
+    pixel: 1,
+    page_pixel: 1,
+    season: 2.3,
+    now: 0,
+    clock: 15,
+  }
+
+  var apples = List<(Point, TreeId)>()
+  for id, blossom in orchard.canopy.blossoms {
+    if orchard.father_of(id) is some(father) { apples.push((blossom.at, father)) }
+  }
+
+  trees = orchard.canopy.trees
+  var in_window = 0, seen = 0, told_apart = 0
+  for k, (at, father) in apples {
+    if not lens.shows(at, margin: 85) { continue }
+    in_window += 1
+    offset = bare_skin(at, apples[k + 1..]) else continue
+    (color, light) =
+      (color_at(tab, at, lens: lens, offset: offset), sky.daylight(at.vector() + offset))
+    expect is_shade_of(color, tints.of_tree(trees[father]) * light)
+    seen += 1
+    if trees.count(tree => is_shade_of(color, tints.of_tree(tree) * light)) == 1 { told_apart += 1 }
+  }
+
+  // Few apples were too hidden to look at, and most had a color that fits only one of the 40 trees.
+  expect seen > in_window * 95 / 100 > 250
+  expect told_apart > seen / 2
 }
 
 test "each hive is drawn in straw where it stands" {
