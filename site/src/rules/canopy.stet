@@ -99,6 +99,7 @@ pub fn Canopy.choose(self, from: Point, aim: Point, now: Tick) -> BlossomId? {
 
   var best: BlossomId? = none
   for id, tree in @trees {
+    // `best` is the right choice among the trees so far.
     invariant if best is some(chosen) { chosen < @blossoms.size and @is_in_reach(chosen, from) }
     invariant every other in 0..first_blossom(id) { @is_as_good(best, other, from, aim, now) }
 

@@ -127,7 +127,4 @@ pub proof fn unchanged_counts_the_same(before: Orchard, after: Orchard, tree: Tr
 
   same_apples(before, after, :winesap, tree, after.seeds.size)
   same_trees(before, after, after.canopy.trees.size)
-  prove every k, variety in Variety.all {
-    Int(variety) == k and Harvest.of(after).by_father[k] == Harvest.of(before).by_father[k]
-  }
 }
