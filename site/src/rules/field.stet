@@ -37,6 +37,7 @@ pub fn Point.squared_distance(self, other: Point) -> Int {
 }
 
 pub fn Point.is_within(self, distance: u16, other: Point) -> Bool {
+  claim result == (@squared_distance(other) <= distance * distance)
   claim if result { @is_in_square(distance, other) }
 
   @squared_distance(other) <= Int(distance) * distance

@@ -3,7 +3,7 @@ must not panic
 
 import ./apiary { Hive }
 import ./field { Point }
-import ./tree { Tree, TreeId, Variety }
+import ./tree { Tree, TreeId, Variety, crown_radius }
 
 // Two crowns may mingle a little, but no more than this allows.
 pub const trunk_spacing = 290
@@ -31,6 +31,13 @@ pub spec fn is_roomy(trees: [Tree]) -> Bool {
       b = trees[earlier]
       a.is_felled() or b.is_felled() or not b.at.is_within(trunk_spacing, a.at)
     }
+  }
+}
+
+// Each tree is as it was, unless it's the standing one that the gardener pointed at.
+pub spec fn spares_the_rest(before: [Tree], after: [Tree], at: Point) -> Bool {
+  every id, was in before {
+    after.get(id) == was or (tree_at(before, at) == id and was.at.is_within(crown_radius, at))
   }
 }
 

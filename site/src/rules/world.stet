@@ -131,6 +131,7 @@ pub fn World.step(edit self) {
 
 // Plants a tree, or says why it can't. One of another variety that's there already is replaced.
 pub fn World.plant(edit self, variety: Variety, at: Point) -> Refusal? {
+  claim garden.spares_the_rest(old @orchard.canopy.trees, @orchard.canopy.trees, at)
   claim result is none or identical(self, old self)
   claim if result is none {
     @orchard.canopy.trees.size == old @orchard.canopy.trees.size + 1
@@ -152,6 +153,7 @@ pub fn World.plant(edit self, variety: Variety, at: Point) -> Refusal? {
 
 // Sets down a hive, or says why it can't. Its bees only come out in spring.
 pub fn World.release_bees(edit self, at: Point) -> Refusal? {
+  claim @orchard.canopy.trees == old @orchard.canopy.trees
   claim result is none or identical(self, old self)
   claim if result is none { @apiary.hives == old @apiary.hives + [Hive { at }] }
 
@@ -162,6 +164,8 @@ pub fn World.release_bees(edit self, at: Point) -> Refusal? {
 
 // Takes away the hive that's here, or else the tree.
 pub fn World.clear(edit self, at: Point) {
+  claim garden.spares_the_rest(old @orchard.canopy.trees, @orchard.canopy.trees, at)
+
   if garden.hive_at(@apiary.hives, at) is some(hive) {
     @apiary.close(hive)
   } else if @tree_at(at) is some(tree) {
