@@ -246,3 +246,39 @@ test "the harvest outlasts as much replanting as a year allows" {
   run_until(edit world, :spring)
   expect world.last_crop == apples_hanging(ripe).size
 }
+
+test "every bee works, and those of a hive that's taken away go home and are gone next spring" {
+  set_time_limit(120s)
+  var world = World(:old_orchard, 1)
+  while world.now < 1500 { world.step() }
+  expect world.apiary.bees.all(bee => not bee.stops.is_empty())
+
+  hives = Plan.old_orchard.hives()
+  world.clear(hives[1])
+  while world.now < 2100 { world.step() }
+  expect world.apiary.bees[500..1000].all(
+    bee => bee.errand is :resting and bee.flight.to == hives[1]
+  )
+  expect world.orchard.pollen.hairs[5000..10_000].all(held => held is none)
+
+  run_until(edit world, :summer)
+  for bee in world.apiary.bees {
+    expect bee.stops.any(stop => stop.time > 1500) == (bee.home != hives[1])
+  }
+
+  run_until(edit world, :spring)
+  expect world.apiary.hives.map(hive => hive.at) == [hives[0], hives[2], hives[3]]
+}
+
+test "trees and a hive that are added after spring wait for the next one" {
+  var world = World(:bare_field, 1)
+  run_until(edit world, :summer)
+  for k in 0..3 { expect world.plant(Variety.all[k], plots[k]) is none }
+  expect world.release_bees(Point(650, 590)) is none
+  run_until(edit world, :winter)
+  expect world.orchard.pollen.census().on_anthers == 3 * 3520
+  expect Harvest.of(world.orchard) == Harvest {}
+
+  run_until(edit world, :summer)
+  expect Harvest.of(world.orchard).blossoms == 660 and Harvest.of(world.orchard).apples() > 330
+}
