@@ -15,7 +15,7 @@ const ranges = Variety.all.map(hex_range).map(((from, to)) => (srgb(from), srgb(
 pub fn of_tree(tree: Tree) -> Rgb {
   (from, to) = ranges[Int(tree.variety)]
 
-  // Steps of the golden ratio keep trees that were planted one after another from looking alike.
+  // Steps of the golden ratio keep neighbors in a ready-made row from looking alike.
   from.mix(to, fract(F32(tree.seed) * 0.618))
 }
 
