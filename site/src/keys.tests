@@ -18,3 +18,10 @@ test "the plus key zooms in" {
   tab.press("+")
   expect tab.is_enabled("Zoom out")
 }
+
+test "the plus key still zooms in after a button has been pressed" {
+  tab = open_tab("/")
+  tab.click("Pause")
+  tab.press("+")
+  expect tab.is_enabled("Zoom out")
+}
