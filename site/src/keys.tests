@@ -25,3 +25,30 @@ test "the plus key still zooms in after a button has been pressed" {
   tab.press("+")
   expect tab.is_enabled("Zoom out")
 }
+
+test "the keys work wherever Tab has left the focus" {
+  tab = open_tab("/")
+  for _ in 0..tab.count(css("button")) {
+    tab.press("tab")
+    for zoom_out in ["-", "0"] {
+      tab.press("+")
+      expect tab.is_enabled("Zoom out")
+      tab.press(zoom_out)
+      expect tab.is_disabled("Zoom out")
+    }
+
+    for (letter, tool) in [("h", "Hive"), ("f", "Follow")] {
+      tab.press(letter)
+      expect tab.texts(css(".toolbar [aria-pressed=true]")) == [tool]
+    }
+  }
+}
+
+test "the menu and the guide keep their keys to themselves" {
+  tab = open_tab("/")
+  tab.click(each("New orchard", "How it works"))
+  tab.press("+")
+  tab.press("p")
+  tab.press("escape")
+  expect tab.is_disabled("Zoom out") and tab.attribute("Play", "aria-pressed") == "true"
+}
