@@ -25,7 +25,10 @@ var listener = Listener()
 
 pub fn press(event: KeyEvent) {
   window = viewpoint.camera.window.to_f64()
-  if gestures.key(event, window.x, window.y) is some(motion) { return viewpoint.move(motion) }
+
+  // `gestures.key` leaves a key to whatever has the focus, but no button has a use for these.
+  unclaimed = KeyEvent { ..event, target_is_self: true }
+  if gestures.key(unclaimed, window.x, window.y) is some(motion) { return viewpoint.move(motion) }
   order = @listener.press(event, commands) else return
   match order {
     :pick(tool) => gardener.pick(tool)
