@@ -1,4 +1,4 @@
-import test_tabs { css, open_tab }
+import test_tabs { BrowserTab, css, open_tab, wait }
 
 with test_tabs
 
@@ -51,4 +51,19 @@ test "the menu and the guide keep their keys to themselves" {
   tab.press("p")
   tab.press("escape")
   expect tab.is_disabled("Zoom out") and tab.attribute("Play", "aria-pressed") == "true"
+}
+
+fn press_each(tab: BrowserTab, letters: Str) {
+  for letter in letters.chars { tab.press("{letter}") }
+}
+
+test "a keyboard alone can ask about a tree, follow its grain and fell it" {
+  tab = open_tab("/")
+  press_each(tab, "dddwwwww")
+  expect tab.texts(css(".caption b")) == ["A Winesap tree."]
+  press_each(tab, "e")
+  expect tab.texts(css(".caption b")) == ["A Winesap grain."]
+  press_each(tab, "ce")
+  wait(1s)
+  expect tab.texts(css(".tally p")) == ["0 of 8,580 blossoms have set fruit"]
 }
