@@ -67,3 +67,30 @@ test "a keyboard alone can ask about a tree, follow its grain and fell it" {
   wait(1s)
   expect tab.texts(css(".tally p")) == ["0 of 8,580 blossoms have set fruit"]
 }
+
+fn report(tab: BrowserTab) -> List<Text> { tab.texts(css(".tally p, .caption p, .toasts")) }
+
+// With no GPU the world stands still, so the two tabs differ only in what's done to them.
+test "each tool does by keyboard what it does by mouse" {
+  set_time_limit(8m)
+  (by_mouse, by_keys) = (open_tab("/"), open_tab("/"))
+  var x = 640.0, y = 400.0
+  for tool in by_mouse.texts(css(".toolbar button")).reversed() {
+    before = report(by_keys)
+    by_keys.press_in(tool, "enter")
+
+    // Each tool is used on the next tree of the second row, and a key moves 16 pixels.
+    steps = if y == 400 { "wwwwwwsddddddddd" } else { "aaaaaa" }
+    press_each(by_keys, steps + "e")
+    x += F64(steps.bytes.count(key => key == 'd') - steps.bytes.count(key => key == 'a')) * 16
+    y += F64(steps.bytes.count(key => key == 's') - steps.bytes.count(key => key == 'w')) * 16
+
+    by_mouse.click(tool)
+    by_mouse.point_at(css("canvas"), x, y)
+    by_mouse.pointer_down()
+    by_mouse.pointer_up()
+    for tab in [by_mouse, by_keys] { tab.press("f") }
+    wait(500ms)
+    expect report(by_keys) == report(by_mouse) and report(by_keys) != before
+  }
+}
