@@ -42,7 +42,9 @@ main > header { position: fixed; inset: 0.6rem 0.6rem auto; display: flex; flex-
 
 .caption { display: flex; flex-wrap: wrap; align-items: center; justify-content: center; gap: 0.3rem 0.6rem; padding-block: 0.3rem; text-align: center; }
 
+.guide { width: 42rem; max-width: calc(100vw - 2rem); }
 .guide h2 { outline: none; }
+.guide > dl { display: block; columns: 16rem; column-gap: 2rem; }
 .guide > p, .guide > dl { margin-block: 0.7rem; color: inherit; }
 
 .toasts { --toasts-inset: auto 1rem 7rem auto; }

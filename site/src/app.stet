@@ -60,6 +60,7 @@ task play {
 fn markings() -> Overlay {
   var strokes = following.trail() + family.rings()
   if gardener.outline() is some(outline) { strokes.push(outline) }
+  if gardener.key_pointer() is some(pointer) { strokes.push(pointer) }
   Overlay { strokes, spotlight: following.place() }
 }
 

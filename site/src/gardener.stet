@@ -16,12 +16,15 @@ pub type Tool = follow | plant(Variety) | hive | clear
 // A drag uses its tool this many centimeters apart.
 const stride: F32 = 20
 
+const pixels_per_key: F32 = 16
+
 pub var tool = Tool.follow
 var pointers = Pointers.new()
 var is_sweeping = false
 
-// Where the pointer is in the window, while it's over the picture.
+// Where the pointer is in the window, while it's over the picture. The keys can move it too.
 var cursor: Vec2? = none
+var is_moved_by_keys = false
 
 pub fn pick(chosen: Tool) { @tool = chosen }
 
@@ -32,19 +35,35 @@ pub fn press(event: PointerEvent) {
 }
 
 pub fn move(event: PointerEvent) {
-  @cursor = vec2(F32(event.x), F32(event.y))
+  (@cursor, @is_moved_by_keys) = (vec2(F32(event.x), F32(event.y)), false)
   motion = @pointers.move(event) else return
   if @is_sweeping { sweep(motion) } else { viewpoint.move(motion) }
 }
 
 pub fn lift(event: PointerEvent) {
   if not @pointers.lift(event) or event.button != 0 { return }
-  if use_tool(in_field(event.x, event.y)) is some(refusal) { toasts.show(refusal.reason) }
+  click(in_field(event.x, event.y))
 }
 
 pub fn cancel(event: PointerEvent) { @pointers.cancel(event) }
 
 pub fn leave() { @cursor = none }
+
+// If the pointer isn't over the picture, it starts from the middle.
+pub fn move_by_key(way: Vec2) {
+  window = viewpoint.camera.window
+  @cursor = ((@cursor else (window / 2)) + way * pixels_per_key).max(Vec2.zero()).min(window)
+  @is_moved_by_keys = true
+}
+
+// With no pointer in sight this only shows it, so that no tree is felled unseen.
+pub fn click_by_key() {
+  if @cursor is some(at) { click(viewpoint.camera.to_field(at)) } else { move_by_key(Vec2.zero()) }
+}
+
+fn click(place: Vec2) {
+  if use_tool(place) is some(refusal) { toasts.show(refusal.reason) }
+}
 
 fn in_field(x: F64, y: F64) -> Vec2 { viewpoint.camera.to_field(vec2(F32(x), F32(y))) }
 
@@ -68,6 +87,12 @@ fn use_tool(place: Vec2) -> Refusal? {
 }
 
 pub fn pointed_at() -> Point? { Point.nearest_to(viewpoint.camera.to_field(try @cursor)) }
+
+// The mouse's arrow stays behind when the keys move the pointer, so this stands in for it.
+pub fn key_pointer() -> Stroke? {
+  if not @is_moved_by_keys { return none }
+  ring(viewpoint.camera.to_field(try @cursor), viewpoint.camera.page_pixel() * 6, white)
+}
 
 // A ring that shows what a click would do. It's gray where the click would be refused.
 pub fn outline() -> Stroke? {

@@ -1,5 +1,7 @@
-import test_tabs { BrowserTab, wait }
-import ./looking { click_at, color_at, drag, is_green, look, open_orchard, point_at, variety_shown }
+import test_tabs { BrowserTab, css, wait }
+import ./looking {
+  click_at, color_at, drag, is_green, is_pale, look, open_orchard, point_at, variety_shown,
+}
 
 with test_tabs
 
@@ -46,4 +48,14 @@ test "a hive goes where it's put, unless there's no room" {
   look(tab)
   straw = color_at(tab, Point(1850, 950))
   expect straw.r > straw.g > straw.b + 30
+}
+
+test "the pointer is drawn where the keys have put it" {
+  set_time_limit(8m)
+  tab = open_orchard()
+  tab.press("d")
+  look(tab)
+  for (x, y) in [(502.5, 350.0), (514.5, 350.0), (508.5, 344.0), (508.5, 356.0)] {
+    expect is_pale(tab.color_at(css("canvas"), x, y))
+  }
 }

@@ -22,7 +22,10 @@ pub view Guide() {
         "Two grains rub off at each stop, and two more rub on, so a bee's useful pollen soon runs "
         "out in a row of one variety. How few strangers does such an orchard need to bear well?"
       </p>
-      <p>"Scroll or pinch to zoom. Drag with the right button or two fingers to move around."</p>
+      <p>
+        "To zoom, scroll, pinch or press + and −. To move around, drag with the right button or "
+        "two fingers, or press the arrows."
+      </p>
       <shortcuts.Sheet commands={keys.commands}/>
       <button on.click={@is_open = false}>"Back to the orchard"</button>
     </Dialog>

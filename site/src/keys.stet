@@ -1,4 +1,5 @@
 // The keyboard's shortcuts.
+import shading { Vec2, vec2 }
 import extra/gestures
 import widgets/shortcuts { Command, Listener }
 import ./following
@@ -6,7 +7,7 @@ import ./gardener { Tool }
 import ./session
 import ./viewpoint
 
-pub type Order = pick(Tool) | pause | another_grain | let_go
+pub type Order = pick(Tool) | point(Vec2) | click | pause | another_grain | let_go
 
 pub const commands: List<Command<Order>> = [
   Command { id: :pick(:follow), label: "Follow a grain", keys: "f" },
@@ -16,6 +17,11 @@ pub const commands: List<Command<Order>> = [
   Command { id: :pick(:plant(:black_oxford)), label: "Plant Black Oxfords", keys: "4" },
   Command { id: :pick(:hive), label: "Set down hives", keys: "h" },
   Command { id: :pick(:clear), label: "Clear trees and hives", keys: "c" },
+  Command { id: :point(vec2(0, -1)), label: "Move the pointer up", keys: "w" },
+  Command { id: :point(vec2(-1, 0)), label: "Move the pointer left", keys: "a" },
+  Command { id: :point(vec2(0, 1)), label: "Move the pointer down", keys: "s" },
+  Command { id: :point(vec2(1, 0)), label: "Move the pointer right", keys: "d" },
+  Command { id: :click, label: "Use the tool at the pointer", keys: "e" },
   Command { id: :pause, label: "Pause or play", keys: "p" },
   Command { id: :another_grain, label: "Hop to another grain", keys: "n" },
   Command { id: :let_go, label: "Let go, and draw back", keys: "escape" },
@@ -32,6 +38,8 @@ pub fn press(event: KeyEvent) {
   order = @listener.press(event, commands) else return
   match order {
     :pick(tool) => gardener.pick(tool)
+    :point(way) => gardener.move_by_key(way)
+    :click => gardener.click_by_key()
     :pause => session.set_pace(if session.pace is :paused { :normal } else { :paused })
     :another_grain => following.start_another()
     :let_go => following.stop()

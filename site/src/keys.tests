@@ -68,6 +68,22 @@ test "a keyboard alone can ask about a tree, follow its grain and fell it" {
   expect tab.texts(css(".tally p")) == ["0 of 8,580 blossoms have set fruit"]
 }
 
+test "a key that's held keeps the pointer moving" {
+  tab = open_tab("/")
+  press_each(tab, "ddd")
+  tab.key_down("w")
+  for _ in 0..4 { tab.key_repeat("w") }
+  expect tab.texts(css(".caption b")) == ["A Winesap tree."]
+}
+
+test "the key that clicks does nothing until the pointer is in sight" {
+  tab = open_tab("/")
+  press_each(tab, "hee")
+  expect not tab.is_visible("There isn't room there.")
+  press_each(tab, "e")
+  expect tab.is_visible("There isn't room there.")
+}
+
 fn report(tab: BrowserTab) -> List<Text> { tab.texts(css(".tally p, .caption p, .toasts")) }
 
 // With no GPU the world stands still, so the two tabs differ only in what's done to them.
