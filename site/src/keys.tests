@@ -1,4 +1,5 @@
 import test_tabs { BrowserTab, css, open_tab, wait }
+import ./looking { press_each }
 
 with test_tabs
 
@@ -51,10 +52,6 @@ test "the menu and the guide keep their keys to themselves" {
   tab.press("p")
   tab.press("escape")
   expect tab.is_disabled("Zoom out") and tab.attribute("Play", "aria-pressed") == "true"
-}
-
-fn press_each(tab: BrowserTab, letters: Str) {
-  for letter in letters.chars { tab.press("{letter}") }
 }
 
 test "a keyboard alone can ask about a tree, follow its grain and fell it" {

@@ -76,6 +76,10 @@ pub fn drag(tab: BrowserTab, from: Point, to: Point) {
   tab.pointer_up()
 }
 
+pub fn press_each(tab: BrowserTab, letters: Str) {
+  for letter in letters.chars { tab.press("{letter}") }
+}
+
 // `offset` is for places between one whole centimeter and the next.
 pub fn color_at(
   tab: BrowserTab,
