@@ -28,3 +28,39 @@ test "a new orchard only replaces a planted one if the gardener agrees" {
   tab.click("Start over")
   expect has_blossoms(tab, "8,800")
 }
+
+// An orchard can be lost in two ways: by leaving the page, or by starting over.
+fn asks_first(tab: BrowserTab, by_reloading: Bool) -> Bool {
+  if by_reloading {
+    tab.reload()
+    tab.browser_messages() == ["Leave site?"]
+  } else {
+    choose_plan(tab, :patchwork)
+    tab.is_visible(question)
+  }
+}
+
+test "the page asks before it loses any kind of gardening, and not otherwise" {
+  set_time_limit(8m)
+  (on_grass, on_tree, on_hive) = ("d", "dddwwwww", "d".repeat(16) + "w".repeat(9))
+  (letters, is_changed) = each(
+    (on_grass + "he", true),
+    (on_tree + "2e", true),
+    (on_tree + "ce", true),
+    (on_hive + "ce", true),
+    (on_grass + "hece", false),
+    (on_grass + "ce", false),
+    (on_tree + "1e", false),
+    (on_tree + "fe", false),
+  )
+
+  tab = open_tab("/")
+  press_each(tab, letters)
+  expect asks_first(tab, each(true, false)) == is_changed
+}
+
+test "a ready-made orchard is given up with no question" {
+  tab = open_tab("/")
+  for plan in Plan.all { choose_plan(tab, plan) }
+  expect not asks_first(tab, each(true, false))
+}
