@@ -4,6 +4,7 @@ import gpu
 import graphics
 import extra/gestures
 import extra/zoomable/buttons { Buttons }
+import widgets/dialog
 import widgets/toasts
 import widgets/tooltips
 import ./calendar { Calendar }
@@ -97,6 +98,7 @@ view Page() {
     if @has_gpu == false {
       <p class="panel apology">"This page needs a browser that has WebGPU."</p>
     }
+    <dialog.ConfirmDialog/>
     <toasts.ToastList/>
     <tooltips.Tooltips/>
   </main>

@@ -1,5 +1,7 @@
 // The world that this page shows, and how time passes in it. It lives on the CPU, so it outlasts
 // the loss of a GPU.
+import router
+import widgets/dialog
 import ./rules/field { Point, ticks_per_second }
 import ./rules/garden { Refusal }
 import ./rules/plans { Plan }
@@ -20,7 +22,13 @@ const hurrying_rate = 20.0
 // A slow computer falls behind, rather than taking longer and longer over each frame.
 const most_ticks_in_a_frame = 60.0
 
+const opening_plan = Plan.old_orchard
+const question = "Give up this orchard?"
+
 pub var world = opening_world()
+var ready_made = opening_plan
+live is_gardeners_own = not @world.is_laid_out_as(@ready_made)
+
 pub var pace = Pace.normal
 var hurrying_to: Season? = none
 
@@ -32,13 +40,33 @@ var spare_ticks = 0.0
 
 // The page opens a few seconds into spring, with the blossoms out and the bees on their way.
 fn opening_world() -> World {
-  var opening = World(:old_orchard, 1)
+  var opening = World(opening_plan, 1)
   for _ in 0..5 * ticks_per_second { opening.step() }
   opening
 }
 
-pub fn start_over(plan: Plan) {
-  @world = World(plan, Random.below(1_000_000))
+// Nothing is saved, so the page asks before the gardener's work is lost.
+task ask_before_leaving {
+  run while @is_gardeners_own
+
+  await router.ask_before_leaving(question)
+}
+
+pub action start_over(plan: Plan) {
+  skip if running
+
+  if @is_gardeners_own {
+    is_sure = await dialog.confirm(
+      question,
+      detail: "Your planting will be lost.",
+      accept: "Start over",
+      decline: "Keep it",
+      is_destructive: true,
+    )
+    if not is_sure { return }
+  }
+
+  (@world, @ready_made) = (World(plan, Random.below(1_000_000)), plan)
   (@hurrying_to, @followed) = (none, none)
 }
 

@@ -3,8 +3,6 @@ import ./looking { press_each }
 
 with test_tabs
 
-const question = "Give up this orchard?"
-
 fn choose_plan(tab: BrowserTab, plan: Plan) {
   tab.click("New orchard")
   tab.click(plan.title)

@@ -163,6 +163,7 @@ test "on no frame does the tally carry its figures into the harvest, or out of i
       if starts_over {
         tab.click("New orchard")
         tab.click("Patchwork")
+        tab.click("Start over")
       } else {
         pause_in(tab, :spring)
       }

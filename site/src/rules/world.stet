@@ -174,3 +174,8 @@ pub fn World.clear(edit self, at: Point) {
 }
 
 pub fn World.tree_at(self, at: Point) -> TreeId? { garden.tree_at(@orchard.canopy.trees, at) }
+
+pub fn World.is_laid_out_as(self, plan: Plan) -> Bool {
+  @orchard.canopy.trees.filter(tree => not tree.is_felled()) == plan.trees()
+    and @apiary.open_hives() == plan.hives()
+}
