@@ -1,4 +1,4 @@
-import test_tabs { BrowserTab, css, wait }
+import test_tabs { BrowserTab, css, open_tab, wait }
 import ./looking {
   click_at, color_at, drag, is_green, is_pale, look, open_orchard, point_at, variety_shown,
 }
@@ -57,5 +57,31 @@ test "the pointer is drawn where the keys have put it" {
   look(tab)
   for (x, y) in [(502.5, 350.0), (514.5, 350.0), (508.5, 344.0), (508.5, 356.0)] {
     expect is_pale(tab.color_at(css("canvas"), x, y))
+  }
+}
+
+// With no GPU, the field keeps its place in the window. This drags along the second row.
+fn drag_along_row(tab: BrowserTab, tool: Str) {
+  tab.click(tool)
+  tab.point_at(css("canvas"), 20, 324)
+  tab.pointer_down()
+  for x in [400.0, 800.0, 1260.0] { tab.point_at(css("canvas"), x, 324) }
+  tab.pointer_up()
+}
+
+test "a drag says once that the nursery has run out, and nothing about want of room" {
+  set_time_limit(8m)
+  tab = open_tab("/")
+
+  // Each of these replaces ten trees, and the orchard began with 40 of the year's 200.
+  for k in 0..16 {
+    expect tab.texts(css(".toasts")) == [""]
+    drag_along_row(tab, ["Golden Noble", "Black Oxford"][k % 2])
+  }
+
+  for tool in ["Winesap", "Blue Pearmain"] {
+    wait(10s)
+    drag_along_row(tab, tool)
+    expect tab.screen().split_text(Refusal.no_saplings.reason).list().size == 2
   }
 }
