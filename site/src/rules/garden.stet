@@ -16,12 +16,13 @@ pub const most_hives = 10
 const most_trees_in_a_year = 200
 const most_hives_in_a_year = 30
 
-pub table Refusal | reason: Str {
-  outside         | "That's too near the hedge, or beyond it."
-  crowded         | "There isn't room there."
-  no_saplings     | "The nursery has no more trees until next spring."
-  no_swarms       | "The beekeeper has no more swarms until next spring."
-  too_many_hives  | "The field can't feed any more hives."
+// A refusal `is_local` if another spot might do. Otherwise the gardener always has to be told.
+pub table Refusal | is_local: Bool | reason: Str {
+  outside         | true           | "That's too near the hedge, or beyond it."
+  crowded         | true           | "There isn't room there."
+  no_saplings     | false          | "The nursery has no more trees until next spring."
+  no_swarms       | false          | "The beekeeper has no more swarms until next spring."
+  too_many_hives  | false          | "The field can't feed any more hives."
 }
 
 // No two standing trees are too close together.
