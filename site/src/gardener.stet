@@ -21,6 +21,7 @@ const pixels_per_key: F32 = 16
 pub var tool = Tool.follow
 var pointers = Pointers.new()
 var is_sweeping = false
+var has_run_out = false
 
 // Where the pointer is in the window, while it's over the picture. The keys can move it too.
 var cursor: Vec2? = none
@@ -32,6 +33,7 @@ pub fn pick(chosen: Tool) { @tool = chosen }
 pub fn press(event: PointerEvent) {
   @pointers.press(event)
   @is_sweeping = @tool is :plant(_) | :clear and event.button == 0 and @pointers.count() == 1
+  @has_run_out = false
 }
 
 pub fn move(event: PointerEvent) {
@@ -71,7 +73,12 @@ fn in_field(x: F64, y: F64) -> Vec2 { viewpoint.camera.to_field(vec2(F32(x), F32
 fn sweep(motion: Motion) {
   (from, to) = (in_field(motion.x - motion.dx, motion.y - motion.dy), in_field(motion.x, motion.y))
   strides = ((to - from).length() / stride).to_int_clamped(1, 1000)
-  for k in 0..=strides { _ = use_tool(from.mix(to, F32(k) / F32(strides))) }
+  for k in 0..=strides {
+    refusal = use_tool(from.mix(to, F32(k) / F32(strides))) else continue
+    if refusal.is_local or @has_run_out { continue }
+    @has_run_out = true
+    toasts.show(refusal.reason)
+  }
 }
 
 fn use_tool(place: Vec2) -> Refusal? {
