@@ -13,3 +13,34 @@ test "a click on a bee that's flying home in summer follows its grain" {
   picked = grain_near(world, pose.place(world.apiary.bees[hair / 10], 3060), 9)
   expect picked is some(grain) and pollen.grains[grain].place is :coat(_)
 }
+
+// Two bees may share a blossom, so these go by the place of the one that's picked.
+fn expect_each_bee_is_picked(world: World) {
+  (pollen, bees, now) = (world.orchard.pollen, world.apiary.bees, F32(world.now))
+  for id in 0..bees.size by 7 {
+    if pollen.hairs[id * 10..id * 10 + 10].all(held => held is none) { continue }
+    at = pose.place(bees[id], now)
+    expect grain_near(world, at, 9) is some(grain)
+      and pollen.grains[grain].place is :coat(hair)
+      and pose.place(bees[hair / 10], now) == at
+  }
+}
+
+fn expect_each_blossom_is_picked(world: World) {
+  (orchard, blossoms) = (world.orchard, world.orchard.canopy.blossoms)
+  for id in 0..blossoms.size by 13 {
+    picked = grain_near(world, blossoms[id].at.vector(), 0)
+    if world.season() is :spring {
+      expect picked is some(grain) and grain / 16 == id
+    } else if orchard.seeds[id] is some(seed) {
+      expect picked == seed
+    }
+  }
+}
+
+test "a click on a laden bee, a blossom or an apple follows a grain of that very one" {
+  set_time_limit(120s)
+  world = old_orchard_at(each(300, 1500, 2999, 3000, 3150, 3540))
+  expect_each_bee_is_picked(world)
+  expect_each_blossom_is_picked(world)
+}
