@@ -10,12 +10,7 @@ const blossom_range: F32 = 70
 
 // A bee within `bee_range` comes before any blossom, since its grain is already on the move.
 pub fn grain_near(world: World, at: Vec2, bee_range: F32) -> GrainId? {
-  match world.season() {
-    :spring => on_nearest_bee(world, at, bee_range)
-      else on_nearest_blossom(world, at, blossom => next_to_leave(world.orchard.pollen, blossom))
-    :summer | :autumn => on_nearest_blossom(world, at, blossom => world.orchard.seeds[blossom])
-    :winter => none
-  }
+  on_nearest_bee(world, at, bee_range) else on_nearest_blossom(world, at)
 }
 
 fn on_nearest_bee(world: World, at: Vec2, range: F32) -> GrainId? {
@@ -30,12 +25,12 @@ fn on_nearest_bee(world: World, at: Vec2, range: F32) -> GrainId? {
   found
 }
 
-fn on_nearest_blossom(world: World, at: Vec2, grain_of: fn(BlossomId) -> GrainId?) -> GrainId? {
+fn on_nearest_blossom(world: World, at: Vec2) -> GrainId? {
   canopy = world.orchard.canopy
   var found: GrainId? = none, least = blossom_range
   for id, blossom in canopy.blossoms {
     distance = (blossom.at.vector() - at).length()
-    if distance < least and canopy.is_standing(id) and grain_of(id) is some(grain) {
+    if distance < least and canopy.is_standing(id) and grain_of(world, id) is some(grain) {
       (found, least) = (grain, distance)
     }
   }
@@ -48,9 +43,17 @@ fn newest_aboard(pollen: Pollen, bee: Int) -> GrainId? {
   coat.filter_map(held => held).max_by(id => pollen.grains[id].ride?.start else 0)
 }
 
-fn next_to_leave(pollen: Pollen, blossom: BlossomId) -> GrainId? {
+fn grain_of(world: World, blossom: BlossomId) -> GrainId? {
+  match world.season() {
+    :spring => next_to_leave(world.orchard.pollen, blossom)
+    :summer | :autumn => world.orchard.seeds[blossom]
+    :winter => none
+  }
+}
+
+// If the anthers are empty, it's the last grain that left them.
+fn next_to_leave(pollen: Pollen, blossom: BlossomId) -> GrainId {
   first = blossom * grains_per_blossom
-  first + try pollen.grains[first..first + grains_per_blossom].find_where(
-    grain => grain.place is :anther
-  )
+  own = pollen.grains[first..first + grains_per_blossom]
+  first + (own.find_where(grain => grain.place is :anther) else (grains_per_blossom - 1))
 }
