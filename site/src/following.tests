@@ -108,3 +108,13 @@ test "a traced apple loses its ring when its tree is felled" {
   look(tab)
   for (x, y) in on_ring { expect not is_pale(tab.color_at(css("canvas"), x, y)) }
 }
+
+test "asking for another grain leaves the one that's being followed" {
+  set_time_limit(8m)
+  tab = open_orchard()
+  pause_in(tab, :autumn)
+  click_at(tab, trunk_at(1, 6))
+  story = caption(tab)
+  tab.press("n")
+  expect caption(tab) != story and caption(tab).contains("it fathered an apple")
+}
