@@ -5,23 +5,24 @@ import ./picture/grains
 import ./picture/overlay { Stroke, ring }
 import ./picture/picking
 import ./picture/tints
-import ./rules/field
 import ./rules/journey { Journey }
+import ./rules/pollen { GrainId }
 import ./session
 import ./viewpoint
 
 // The camera shows this many centimeters around what it's following.
 const elbow_room: F32 = 260
 
-pub fn start_near(at: Vec2) { start(at, max(viewpoint.camera.page_pixel() * 24, 9)) }
-
-// Hops to the nearest bee, however far away that is.
-pub fn start_another() {
-  if place() is some(at) { start(at, field.width) }
+pub fn start_near(at: Vec2) {
+  start(picking.grain_near(session.world, at, max(viewpoint.camera.page_pixel() * 24, 9)))
 }
 
-fn start(at: Vec2, bee_range: F32) {
-  grain = picking.grain_near(session.world, at, bee_range) else return
+pub fn start_another() {
+  if session.followed is some(last) { start(picking.grain_after(session.world, last)) }
+}
+
+fn start(grain: GrainId?) {
+  if grain is none { return }
   session.follow(grain)
   viewpoint.take_over()
 }

@@ -1,8 +1,10 @@
 // Finds the grain that a click was meant for.
 import shading { Vec2 }
+import ../rules/field
 import ../rules/pollen { GrainId, Pollen, grains_per_blossom, hairs_per_bee }
 import ../rules/tree { BlossomId }
 import ../rules/world { World }
+import ./grains
 import ./pose
 
 // A click that's farther than this from any blossom or apple is on the grass.
@@ -11,6 +13,13 @@ const blossom_range: F32 = 70
 // A bee within `bee_range` comes before any blossom, since its grain is already on the move.
 pub fn grain_near(world: World, at: Vec2, bee_range: F32) -> GrainId? {
   on_nearest_bee(world, at, bee_range) else on_nearest_blossom(world, at)
+}
+
+// Hops to the nearest bee, however far away that is.
+pub fn grain_after(world: World, last: GrainId) -> GrainId? {
+  claim result != last
+
+  grain_near(world, grains.place(world, last, F32(world.now)), field.width)
 }
 
 fn on_nearest_bee(world: World, at: Vec2, range: F32) -> GrainId? {

@@ -44,3 +44,18 @@ test "a click on a laden bee, a blossom or an apple follows a grain of that very
   expect_each_bee_is_picked(world)
   expect_each_blossom_is_picked(world)
 }
+
+test "from any grain there's another to hop to, on a different bee while any are out" {
+  set_time_limit(120s)
+  world = old_orchard_at(each(300, 1500, 3060, 3540))
+  pollen = world.orchard.pollen
+  for last in 0..pollen.grains.size by 397 {
+    next = grain_after(world, last) else panic("there was no other")
+    if world.season() is :autumn {
+      expect next != last and world.orchard.seeds.has(next)
+    } else {
+      expect pollen.grains[next].place is :coat(hair)
+        and not (pollen.grains[last].place is :coat(held) and held / 10 == hair / 10)
+    }
+  }
+}
