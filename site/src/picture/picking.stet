@@ -12,21 +12,23 @@ const blossom_range: F32 = 70
 
 // A bee within `bee_range` comes before any blossom, since its grain is already on the move.
 pub fn grain_near(world: World, at: Vec2, bee_range: F32) -> GrainId? {
-  on_nearest_bee(world, at, bee_range) else on_nearest_blossom(world, at)
+  on_nearest_bee(world, at, bee_range) else on_nearest_blossom(world, at, blossom_range)
 }
 
-// Hops to the nearest bee, however far away that is.
+// Hops to the nearest other bee, or else blossom, however far away that is.
 pub fn grain_after(world: World, last: GrainId) -> GrainId? {
   claim result != last
 
-  grain_near(world, grains.place(world, last, F32(world.now)), field.width)
+  at = grains.place(world, last, F32(world.now))
+  on_nearest_bee(world, at, field.width, passing: last)
+    else on_nearest_blossom(world, at, field.width, passing: last)
 }
 
-fn on_nearest_bee(world: World, at: Vec2, range: F32) -> GrainId? {
+fn on_nearest_bee(world: World, at: Vec2, range: F32, passing: GrainId? = none) -> GrainId? {
   var found: GrainId? = none, least = range
   for bee in world.apiary.bees {
     distance = (pose.place(bee, F32(world.now)) - at).length()
-    if distance < least and newest_aboard(world.orchard.pollen, bee.id) is some(grain) {
+    if distance < least and newest_aboard(world.orchard.pollen, bee.id, passing) is some(grain) {
       (found, least) = (grain, distance)
     }
   }
@@ -34,12 +36,15 @@ fn on_nearest_bee(world: World, at: Vec2, range: F32) -> GrainId? {
   found
 }
 
-fn on_nearest_blossom(world: World, at: Vec2) -> GrainId? {
+fn on_nearest_blossom(world: World, at: Vec2, range: F32, passing: GrainId? = none) -> GrainId? {
   canopy = world.orchard.canopy
-  var found: GrainId? = none, least = blossom_range
+  var found: GrainId? = none, least = range
   for id, blossom in canopy.blossoms {
     distance = (blossom.at.vector() - at).length()
-    if distance < least and canopy.is_standing(id) and grain_of(world, id) is some(grain) {
+    if distance < least
+        and canopy.is_standing(id)
+        and grain_of(world, id) is some(grain)
+        and passing != grain {
       (found, least) = (grain, distance)
     }
   }
@@ -47,9 +52,12 @@ fn on_nearest_blossom(world: World, at: Vec2) -> GrainId? {
   found
 }
 
-fn newest_aboard(pollen: Pollen, bee: Int) -> GrainId? {
+// It's none for a bee that's clean, or that has the grain which is being passed by.
+fn newest_aboard(pollen: Pollen, bee: Int, passing: GrainId?) -> GrainId? {
   coat = pollen.hairs[bee * hairs_per_bee..(bee + 1) * hairs_per_bee]
-  coat.filter_map(held => held).max_by(id => pollen.grains[id].ride?.start else 0)
+  aboard = coat.filter_map(held => held)
+  if passing is some(grain) and aboard.has(grain) { return none }
+  aboard.max_by(id => pollen.grains[id].ride?.start else 0)
 }
 
 fn grain_of(world: World, blossom: BlossomId) -> GrainId? {
