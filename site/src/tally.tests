@@ -1,5 +1,5 @@
-import test_tabs { BrowserTab, css, wait }
-import ./looking { click_at, drag, open_orchard, pause_in, twin_at }
+import test_tabs { BrowserTab, css, open_tab, wait }
+import ./looking { click_at, drag, open_orchard, pause_in, press_each, twin_at }
 import ./rules/plans { trunk_at }
 
 with test_tabs
@@ -171,4 +171,14 @@ test "on no frame does the tally carry its figures into the harvest, or out of i
   )
 
   expect tally(tab)[0] == fresh_start
+}
+
+test "the pollen of a tree that's felled is lost, and no longer on anthers" {
+  tab = open_tab("/")
+  tab.click("New orchard")
+  tab.click("Patchwork")
+  press_each(tab, "dddwwwwwce")
+  wait(1s)
+  expect tally(tab)[1..]
+    == ["137,280 on anthers", "0 on bees", "0 on stigmas", "0 in hives", "3,520 lost"]
 }
