@@ -1,4 +1,6 @@
 import shading { Camera2d }
+import ../rules/field { Point, Tick }
+import ../rules/tree { Variety }
 
 test "every grain outside the hives is drawn once, beside the blossom or the bee that has it" {
   var world = World(:old_orchard, 1)
@@ -37,4 +39,46 @@ test "each grain is drawn in the tint of the very tree that made it" {
 
 fn speck_for(world: World, id: GrainId) -> Speck {
   Speck { at: place(world, id, 1800), tint: tints.of_tree(world.orchard.canopy.trees[id / 3520]) }
+}
+
+const plots = [Point(500, 500), Point(800, 500), Point(650, 760)]
+const moments: [Tick; 4] = [2600, 2800, 2999, 3000]
+
+type Plot = Int where 0 <= it < plots.size
+
+fn is_in_flower(world: World, blossom: Int) -> Bool {
+  host = world.orchard.canopy.trees[blossom / 220]
+  host.felled is none and (host.planted else 0) < 3000
+}
+
+// A job plants its variety, or clears the plot if it has none.
+test "the grains that are drawn and counted on blossoms are those on blossoms that are there" (
+  jobs: [(Variety?, Plot); 4],
+) {
+  set_time_limit(120s)
+  var world = World(:bare_field, 1)
+  for k in 0..2 { _ = world.plant(Variety.all[k], plots[k]) }
+  while world.now < 2400 { world.step() }
+  _ = world.release_bees(Point(650, 590))
+
+  everywhere = Camera2d { top_left: vec2(-1000, -1000), size: vec2(6000, 4000) }
+  setting = Setting { shown: everywhere, pixel: 1, page_pixel: 1, season: 1, now: 3000, clock: 0 }
+  for k, (variety, plot) in jobs {
+    while world.now < moments[k] { world.step() }
+    if variety is some(kind) {
+      _ = world.plant(kind, plots[plot])
+    } else {
+      world.clear(plots[plot])
+    }
+
+    var on_anthers = 0, on_stigmas = 0
+    for id, grain in world.orchard.pollen.grains {
+      if grain.place is :anther and is_in_flower(world, id / 16) { on_anthers += 1 }
+      if grain.place is :stigma(blossom) and is_in_flower(world, blossom) { on_stigmas += 1 }
+    }
+
+    expect on_blossoms(world, setting).size == on_anthers + on_stigmas
+    census = world.orchard.pollen.census()
+    expect (census.on_anthers, census.on_stigmas) == (on_anthers, on_stigmas)
+  }
 }
