@@ -36,7 +36,7 @@ main > header { position: fixed; inset: 0.6rem 0.6rem auto; display: flex; flex-
 .panel p { margin: 0; }
 .tally { padding-block: 0.35rem; font-variant-numeric: tabular-nums; }
 .tally strong { color: #f3cb6b; font-size: 1.1rem; }
-.figures { display: grid; grid-template-columns: min-content repeat(4, minmax(4rem, auto)); gap: 0.7rem; line-height: 1.15; }
+.figures { display: grid; grid-template-columns: min-content repeat(4, minmax(4rem, auto)); grid-auto-flow: column; gap: 0.7rem; line-height: 1.15; }
 .figures > span, .figure small { font-size: 0.75rem; }
 .figure b { display: block; }
 
@@ -62,6 +62,6 @@ main > header { position: fixed; inset: 0.6rem 0.6rem auto; display: flex; flex-
   .calendar h1 { font-size: 1rem; }
   .calendar .season { padding-inline: 0.2rem; font-size: 0.7rem; }
   .line { flex-wrap: wrap; }
-  .figures { gap: 0.4rem; }
+  .figures { grid-template-columns: min-content; gap: 0.4rem; }
   main > header > * { min-width: min(100%, 22rem); }
 }

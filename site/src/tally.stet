@@ -1,6 +1,6 @@
 // The panel in the top right. It follows the pollen until autumn, and then counts the apples.
+import ./rules/census { Census }
 import ./rules/harvest { Harvest }
-import ./rules/pollen { Census }
 import ./rules/tree { Variety }
 import ./session
 
@@ -15,8 +15,7 @@ pub view Tally() {
   task count {
     restart on @is_ripe
     loop {
-      (@census, @harvest) =
-        (session.world.orchard.pollen.census(), Harvest.of(session.world.orchard))
+      (@census, @harvest) = (Census.of(session.world.orchard), Harvest.of(session.world.orchard))
       await sleep(400ms)
     }
   }
@@ -43,6 +42,7 @@ view Whereabouts(census: Census) {
     <Figure count={census.on_bees}>"on bees"</Figure>
     <Figure count={census.on_stigmas}>"on stigmas"</Figure>
     <Figure count={census.in_hives}>"in hives"</Figure>
+    if census.lost > 0 { <Figure count={census.lost}>"lost"</Figure> }
   </div>
 }
 

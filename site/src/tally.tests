@@ -13,7 +13,7 @@ test "the tally says where the pollen is in spring, and who fathered the apples 
   wait(25s)
   tab.click("Pause")
   wait(1s)
-  census = twin_at(1800).orchard.pollen.census()
+  census = Census.of(twin_at(1800).orchard)
   expect tab.texts(css(".figure")) == [
     "{census.on_anthers.with_commas()} on anthers",
     "{census.on_bees.with_commas()} on bees",
@@ -181,4 +181,14 @@ test "the pollen of a tree that's felled is lost, and no longer on anthers" {
   wait(1s)
   expect tally(tab)[1..]
     == ["137,280 on anthers", "0 on bees", "0 on stigmas", "0 in hives", "3,520 lost"]
+}
+
+test "the tally fits a phone, with its lost grains too" {
+  set_time_limit(8m)
+  tab = open_tab("/")
+  tab.resize(360, 640)
+  press_each(tab, "dddwwwwwce")
+  wait(1s)
+  boxes = tab.bounding_boxes(css(".figure"))
+  expect boxes.size == 5 and boxes.all(box => box.x + box.width <= 350)
 }

@@ -5,7 +5,7 @@ import graphics { RenderPass }
 import math { tau }
 import shading { Quad, Rgb, Rgba, Vec2, direction, smoothstep, sqrt, vec2, white }
 import ../rules/pollen { GrainId, birthplace, grains_per_blossom, hairs_per_bee }
-import ../rules/tree { golden_angle }
+import ../rules/tree { golden_angle, tree_of }
 import ../rules/world { World }
 import ./pose { Pose }
 import ./quads { Spot }
@@ -55,7 +55,9 @@ fn on_blossoms(world: World, setting: Setting) -> List<Speck> {
   palette = canopy.trees.map(tints.of_tree)
   are_shown = List.filled_by(
     canopy.blossoms.size,
-    id => setting.shows(canopy.blossoms[id].at.vector(), 10) and canopy.is_standing(id),
+    id => setting.shows(canopy.blossoms[id].at.vector(), 10)
+      and canopy.is_standing(id)
+      and canopy.trees[tree_of(id)].blooms(),
   )
 
   var specks = List<Speck>()

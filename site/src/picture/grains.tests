@@ -1,4 +1,5 @@
 import shading { Camera2d }
+import ../rules/census { Census }
 import ../rules/field { Point, Tick }
 import ../rules/tree { Variety }
 
@@ -7,7 +8,7 @@ test "every grain outside the hives is drawn once, beside the blossom or the bee
   for _ in 0..1800 { world.step() }
   everywhere = Camera2d { top_left: vec2(-1000, -1000), size: vec2(6000, 4000) }
   setting = Setting { shown: everywhere, pixel: 1, page_pixel: 1, season: 0.6, now: 1800, clock: 0 }
-  census = world.orchard.pollen.census()
+  census = Census.of(world.orchard)
   expect on_blossoms(world, setting).size == census.on_anthers + census.on_stigmas
   expect on_bees(world, setting).size == census.on_bees
 
@@ -78,7 +79,7 @@ test "the grains that are drawn and counted on blossoms are those on blossoms th
     }
 
     expect on_blossoms(world, setting).size == on_anthers + on_stigmas
-    census = world.orchard.pollen.census()
+    census = Census.of(world.orchard)
     expect (census.on_anthers, census.on_stigmas) == (on_anthers, on_stigmas)
   }
 }

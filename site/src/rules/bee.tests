@@ -1,3 +1,4 @@
+import ./census { Census }
 import ./tree { Tree }
 
 const hive = Point(100, 100)
@@ -38,10 +39,10 @@ test "a bee favors short hops" {
 test "a bee with no more work combs its pollen into the hive, and stays there" {
   var orchard = one_tree(), bee = Bee(0, hive, 0), rng = random.new(1)
   turned = forage(edit bee, edit orchard, edit rng)
-  carried = orchard.pollen.census().on_bees
+  carried = Census.of(orchard).on_bees
   for now in turned..turned + 2000 { bee.step(edit orchard, edit rng, now, false) }
   expect bee.errand is :resting and bee.flight.to == hive
-  expect orchard.pollen.census().in_hives == carried > 0
+  expect Census.of(orchard).in_hives == carried > 0
 }
 
 test "a bee doesn't land on a tree that's felled as it approaches" {

@@ -1,3 +1,4 @@
+import ./census { Census }
 import ./tree { Variety, first_blossom }
 
 const anywhere = Point(0, 0)
@@ -22,7 +23,7 @@ fn tour(edit orchard: Orchard, trees: [TreeId]) {
 test "pollen from another variety sets fruit, and from another tree of the same one doesn't" {
   var orchard = row_of([:winesap, :winesap, :golden_noble])
   tour(edit orchard, [0, 1, 2])
-  expect orchard.pollen.census().on_stigmas == 2
+  expect Census.of(orchard).on_stigmas == 2
   expect orchard.father_of(first_blossom(1)) is none
   expect orchard.father_of(first_blossom(2)) == 1
 }
@@ -38,7 +39,7 @@ test "a grain that has been carried home sets no fruit" {
   tour(edit orchard, [0])
   orchard.unload(0, 10)
   tour(edit orchard, [1])
-  expect orchard.pollen.census().in_hives == 1
+  expect Census.of(orchard).in_hives == 1
   expect orchard.father_of(first_blossom(1)) is none
 }
 
@@ -46,5 +47,5 @@ test "when two bees reach a blossom at the same moment, the second passes over i
   var orchard = row_of([:winesap])
   expect orchard.arrive(5, [0, 1], anywhere, 100) is :landed
   expect orchard.arrive(5, [10, 11], anywhere, 100) is :passed_over(next) and next != 5
-  expect orchard.pollen.census().on_bees == 2
+  expect Census.of(orchard).on_bees == 2
 }

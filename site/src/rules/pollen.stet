@@ -115,25 +115,3 @@ pub fn Pollen.put_down(edit self, hair: HairId, place: Place, now: Tick) -> Grai
   if edit grain.ride is some(ride) { ride.end = now }
   id
 }
-
-// How many grains are in each kind of place.
-pub data Census { on_anthers: Int = 0, on_bees: Int = 0, on_stigmas: Int = 0, in_hives: Int = 0 }
-
-pub fn Pollen.census(self) -> Census {
-  claim result.on_anthers + result.on_bees + result.on_stigmas + result.in_hives == @grains.size
-  claim result.on_anthers == @grains.count(grain => grain.place is :anther)
-  claim result.on_bees == @grains.count(grain => grain.place is :coat(_))
-  claim result.on_stigmas == @grains.count(grain => grain.place is :stigma(_))
-
-  var census = Census {}
-  for grain in @grains {
-    match grain.place {
-      :anther => census.on_anthers += 1
-      :coat(_) => census.on_bees += 1
-      :stigma(_) => census.on_stigmas += 1
-      :hive => census.in_hives += 1
-    }
-  }
-
-  census
-}

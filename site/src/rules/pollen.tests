@@ -19,17 +19,8 @@ test "a hair holds one grain, and a blossom's anthers run out" {
   var pollen = two_trees_and_two_bees()
   pollen.pick_up(0, 0, 1)
   pollen.pick_up(0, 0, 2)
-  expect pollen.census().on_bees == 1
+  expect pollen.grains.count(grain => grain.place is :coat(_)) == 1
 
   for hair in 0..20 { pollen.pick_up(0, hair, 3) }
-  expect pollen.census().on_bees == 16
-}
-
-test "the census counts each kind of place" {
-  var pollen = two_trees_and_two_bees()
-  for hair in 0..6 { pollen.pick_up(0, hair, 1) }
-  _ = pollen.put_down(0, :hive, 2)
-  _ = pollen.put_down(1, :stigma(1), 2)
-  _ = pollen.put_down(2, :stigma(1), 2)
-  expect pollen.census() == Census { on_anthers: 7034, on_bees: 3, on_stigmas: 2, in_hives: 1 }
+  expect pollen.grains.count(grain => grain.place is :coat(_)) == 16
 }

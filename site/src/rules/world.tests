@@ -1,3 +1,4 @@
+import ./census { Census }
 import ./journey { Journey }
 import ./tree { tree_of }
 
@@ -22,7 +23,7 @@ fn apples_by_column(world: World) -> List<Int> {
 
 test "an orchard of one variety bears nothing, however much pollen the bees move" {
   world = after_spring(:one_variety)
-  expect world.orchard.pollen.census().on_stigmas > 50_000
+  expect Census.of(world.orchard).on_stigmas > 50_000
   expect apples_by_column(world).sum() == 0
 }
 
@@ -41,7 +42,7 @@ test "every bee is home by autumn, and has combed its coat" {
   var world = World(:old_orchard, 1)
   run_until(edit world, :autumn)
   expect world.apiary.bees.all(bee => bee.errand is :resting)
-  expect world.orchard.pollen.census().on_bees == 0
+  expect Census.of(world.orchard).on_bees == 0
 }
 
 test "the next spring has the same trees and hives, with fresh pollen and no fruit" {
@@ -50,7 +51,7 @@ test "the next spring has the same trees and hives, with fresh pollen and no fru
   expect world.year == 2 and world.apiary.bees.size == 2000
   expect world.orchard.canopy.trees == Plan.old_orchard.trees()
   expect world.is_laid_out_as(:old_orchard) and not world.is_laid_out_as(:patchwork)
-  expect world.orchard.pollen.census().on_anthers == 140_800
+  expect Census.of(world.orchard).on_anthers == 140_800
   expect apples_by_column(world).sum() == 0
 }
 
@@ -129,7 +130,7 @@ test "no gardening upsets the bees or crowds the trees" (chores: [(Chore, u8, u8
   trunks = world.orchard.canopy.trunks()
   expect trunks.all(trunk => trunks.count(other => other.is_within(290, trunk)) == 1)
   pollen = world.orchard.pollen
-  expect pollen.census().on_bees == pollen.hairs.count(held => held is not none)
+  expect Census.of(world.orchard).on_bees == pollen.hairs.count(held => held is not none)
 }
 
 // Three trees have room to stand at the first of these, and the last is empty.
@@ -277,7 +278,7 @@ test "trees and a hive that are added after spring wait for the next one" {
   for k in 0..3 { expect world.plant(Variety.all[k], plots[k]) is none }
   expect world.release_bees(Point(650, 590)) is none
   run_until(edit world, :winter)
-  expect world.orchard.pollen.census().on_anthers == 3 * 3520
+  expect Census.of(world.orchard).on_anthers == 3 * 3520
   expect Harvest.of(world.orchard) == Harvest {}
 
   run_until(edit world, :summer)
