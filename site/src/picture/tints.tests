@@ -1,5 +1,5 @@
 import ../rules/field { Point }
-import ../rules/plans { Plan }
+import ../rules/plans { Plan, trunk_at }
 import ../rules/world { World }
 
 fn difference(a: Rgb, b: Rgb) -> F32 { (a.r - b.r).abs() + (a.g - b.g).abs() + (a.b - b.b).abs() }
@@ -29,4 +29,23 @@ test "no two trees of a planted row share a tint" {
 
   row = world.orchard.canopy.trees.map(of_tree)
   expect row.all(tint => row.count(other => other == tint) == 1)
+}
+
+// Among n tints of a range, there's always room for one that's 1/2n of the range from them all.
+test "a sapling's tint stands clear of the year's other trees, felled or not" (
+  plan: Plan,
+  saplings: [(Variety, u8); 12],
+) {
+  set_time_limit(120s)
+  var world = World(plan, 1)
+  for (variety, place) in saplings {
+    kin = world.orchard.canopy.trees.filter(tree => tree.variety == variety)
+    if world.plant(variety, trunk_at(place % 4, place % 10)) is not none { continue }
+    sapling = world.orchard.canopy.trees.last() else panic("it was planted")
+    (from, to) = ranges[Int(variety)]
+    for other in kin {
+      share = difference(of_tree(sapling), of_tree(other)) / difference(from, to)
+      expect share > 0.9 / F32(2 * kin.size)
+    }
+  }
 }
