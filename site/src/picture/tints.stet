@@ -1,7 +1,7 @@
 // Each variety has a range of colors, and each tree has its own tint from that range. Its pollen
 // has that tint, and so do the apples that it fathers.
-import shading { Rgb, fract, srgb }
-import ../rules/tree { Tree, Variety }
+import shading { Rgb, srgb }
+import ../rules/tree { Tree, Variety, shade_of, shades }
 
 table hex_range(variety: Variety) -> (u32, u32) {
   :winesap       => (0xee1458, 0xff4430)
@@ -14,9 +14,7 @@ const ranges = Variety.all.map(hex_range).map(((from, to)) => (srgb(from), srgb(
 
 pub fn of_tree(tree: Tree) -> Rgb {
   (from, to) = ranges[Int(tree.variety)]
-
-  // Steps of the golden ratio keep neighbors in a ready-made row from looking alike.
-  from.mix(to, fract(F32(tree.seed) * 0.618))
+  from.mix(to, F32(shade_of(tree.seed)) / shades)
 }
 
 pub fn of_variety(variety: Variety) -> Rgb {

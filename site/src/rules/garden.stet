@@ -3,7 +3,7 @@ must not panic
 
 import ./apiary { Hive }
 import ./field { Point }
-import ./tree { Tree, TreeId, Variety, crown_radius }
+import ./tree { Tree, TreeId, Variety, crown_radius, shade_of, shades }
 
 // Two crowns may mingle a little, but no more than this allows.
 pub const trunk_spacing = 290
@@ -65,6 +65,21 @@ pub fn site_for(trees: [Tree], variety: Variety, at: Point) -> Site {
   }
 
   Site { at }
+}
+
+// The seed that gives a sapling the shade that's least like those of its variety's other trees.
+// Any run of `shades` seeds has every shade once, so `lot` only decides its shape.
+pub fn seed_for(trees: [Tree], variety: Variety, lot: u8) -> u16 {
+  taken = trees.filter(tree => tree.variety == variety).map(tree => shade_of(tree.seed))
+  first = u16(lot) * 250
+  var best = first, widest = 0
+  for seed in first..first + shades {
+    var gap = shades
+    for shade in taken { gap = min(gap, (shade - shade_of(seed)).abs()) }
+    if gap > widest { (best, widest) = (seed, gap) }
+  }
+
+  best
 }
 
 pub fn refusal_of_tree(trees: [Tree], hives: [Hive], site: Site) -> Refusal? {

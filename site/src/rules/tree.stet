@@ -44,6 +44,12 @@ pub data Tree {
   felled: Tick? = none,
 } where field.has(at, 0)
 
+// Each variety has this many shades to tint its trees with.
+pub const shades = 500
+
+// Steps of the golden ratio keep neighbors in a ready-made row from looking alike.
+pub fn shade_of(seed: u16) -> Int { Int(seed) * 309 % shades }
+
 pub fn Tree.is_felled(self) -> Bool { @felled is not none }
 
 // A tree that's planted after spring has to wait for the next one.

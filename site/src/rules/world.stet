@@ -146,8 +146,9 @@ pub fn World.plant(edit self, variety: Variety, at: Point) -> Refusal? {
     return refusal
   }
 
+  seed = garden.seed_for(@orchard.canopy.trees, variety, u8(@rng.below(256)))
   if site.replaces is some(tree) { @orchard.fell(tree, @now) }
-  @orchard.plant(Tree { variety, at: site.at, seed: u16(@rng.below(65_536)), planted: @now })
+  @orchard.plant(Tree { variety, at: site.at, seed, planted: @now })
   none
 }
 
