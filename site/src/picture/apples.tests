@@ -19,9 +19,13 @@ fn hanging(world: World) -> List<(Vec2, Rgb)> {
   apples
 }
 
-fn drawn(edit grove: Grove, world: World, shown: Camera2d) -> List<(Vec2, Rgb)> {
+fn setting_for(world: World, shown: Camera2d) -> Setting {
   now = F32(world.now)
-  setting = Setting { shown, pixel: 1, page_pixel: 1, season: seasons.passed(now), now, clock: 0 }
+  Setting { shown, pixel: 1, page_pixel: 1, season: seasons.passed(now), now, clock: 0 }
+}
+
+fn drawn(edit grove: Grove, world: World, shown: Camera2d) -> List<(Vec2, Rgb)> {
+  setting = setting_for(world, shown)
   grove.keep_up_with(world.orchard.canopy.trees, 0)
   in_view(world.orchard, grove.figures, setting).map(apple => (apple.at, apple.father))
 }
@@ -59,4 +63,28 @@ test "an apple in the window is drawn, even if its trunk is outside it" {
     if k % 7 != 0 { continue }
     expect drawn(edit grove, world, Camera2d { top_left: apple.0, size: vec2(1, 1) }).has(apple)
   }
+}
+
+// The percentage that shows of the apple which is most hidden by those that are drawn after it.
+fn least_showing(world: World) -> Int {
+  setting = setting_for(world, everywhere)
+  apples = in_view(world.orchard, Grove(world.orchard.canopy.trees).figures, setting)
+  disc = List.filled_by(100, k => direction(F32(k) * 2.4) * ((F32(k) + 0.5) / 100).sqrt())
+  var least = 100
+  for k, apple in apples {
+    above = apples[k + 1..].filter(other => (other.at - apple.at).length() < 20)
+    showing = disc
+      .map(spot => apple.at + spot * apple.radius(setting))
+      .count(at => above.all(other => (at - other.at).length() > other.radius(setting)))
+    least = min(least, showing)
+  }
+
+  least
+}
+
+test "no apple of the first orchard is hidden behind another" {
+  set_time_limit(120s)
+  var world = World(:old_orchard, 1)
+  run_to(edit world, 3720)
+  expect least_showing(world) > 0
 }
