@@ -1,6 +1,8 @@
 import shading { Camera2d }
+import ../rules/field { Point }
 import ../rules/plans { trunk_at }
 import ../rules/seasons
+import ../rules/tree { Variety }
 import ../rules/world { World }
 import ./grove { Grove }
 
@@ -87,4 +89,21 @@ test "no apple of the first orchard is hidden behind another" {
   var world = World(:old_orchard, 1)
   run_to(edit world, 3720)
   expect least_showing(world) > 0
+}
+
+test "a tenth of every apple shows, however closely the trees are planted" (seed: u16, turn: u8) {
+  set_time_limit(120s)
+  var world = World(:bare_field, seed)
+
+  // Six trees round a seventh are as tight as the gardener can pack them.
+  middle = Point(900, 900)
+  for k in 0..6 {
+    at = middle.moved(F32(turn) + F32(k) * 1.0472, 293)
+    expect world.plant(Variety.all[k % 3], at) is none
+  }
+
+  expect world.plant(:black_oxford, middle) is none
+  expect world.release_bees(middle.moved(F32(turn), 146)) is none
+  run_to(edit world, 3720)
+  expect hanging(world).size > 1200 and least_showing(world) >= 10
 }
