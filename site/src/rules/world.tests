@@ -278,7 +278,7 @@ test "trees and a hive that are added after spring wait for the next one" {
   for k in 0..3 { expect world.plant(Variety.all[k], plots[k]) is none }
   expect world.release_bees(Point(650, 590)) is none
   run_until(edit world, :winter)
-  expect Census.of(world.orchard).on_anthers == 3 * 3520
+  expect Census.of(world.orchard) == Census { in_bud: 3 * 3520 }
   expect Harvest.of(world.orchard) == Harvest {}
 
   run_until(edit world, :summer)
