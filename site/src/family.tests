@@ -48,7 +48,7 @@ test "apples that left with a tree felled in autumn still count for their father
   point_at(tab, Point(1950, 710), lens: lens)
   look(tab)
   expect tab.texts(css(".caption p"))
-    == ["A Winesap tree. It has set 199 apples, and fathered 334 on other trees."]
+    == ["A Winesap tree. It has set 181 apples, and fathered 345 on other trees."]
 
   picked = List
     .filled_by(220, k => 14 * 220 + k)

@@ -97,12 +97,12 @@ test "a traced apple loses its ring when its tree is felled" {
   click_at(tab, trunk_at(1, 6))
   look(tab, after: 5s)
 
-  // The camera now frames the grain's path, which ends at (696, 362) in a ring of radius 23.
-  on_ring = [(719.0, 362.0), (696.0, 339.0), (696.0, 385.0)]
+  // The camera now frames the grain's path, which ends at (454, 156) in a ring of radius 10.
+  on_ring = [(464.0, 156.0), (454.0, 146.0), (454.0, 165.0)]
   for (x, y) in on_ring { expect is_pale(tab.color_at(css("canvas"), x, y)) }
 
   tab.click("Clear")
-  tab.point_at(css("canvas"), 696, 362)
+  tab.point_at(css("canvas"), 454, 156)
   tab.pointer_down()
   tab.pointer_up()
   look(tab)

@@ -42,11 +42,11 @@ test "the tally says where the pollen is in spring, and who fathered the apples 
 fn tally(tab: BrowserTab) -> List<Text> { tab.texts(css(".tally p, .figure")) }
 
 const full_harvest: List<Text> = [
-  "2,852 of 8,800 blossoms became apples",
-  "865 Winesap",
-  "841 Golden Noble",
-  "660 Blue Pearmain",
-  "486 Black Oxford",
+  "2,800 of 8,800 blossoms became apples",
+  "873 Winesap",
+  "825 Golden Noble",
+  "632 Blue Pearmain",
+  "470 Black Oxford",
 ]
 
 test "replanting a row in winter leaves the harvest as it was" {
@@ -59,7 +59,7 @@ test "replanting a row in winter leaves the harvest as it was" {
   expect tally(tab) == full_harvest
 
   pause_in(tab, :spring)
-  expect tally(tab)[0] == "0 of 8,800 blossoms have set fruit · 2,852 last year"
+  expect tally(tab)[0] == "0 of 8,800 blossoms have set fruit · 2,800 last year"
 }
 
 test "clearing the field in winter costs next year's harvest, and not this year's" {
@@ -73,7 +73,7 @@ test "clearing the field in winter costs next year's harvest, and not this year'
   expect tally(tab) == full_harvest
 
   pause_in(tab, :spring)
-  expect tally(tab)[0] == "0 of 0 blossoms have set fruit · 2,852 last year"
+  expect tally(tab)[0] == "0 of 0 blossoms have set fruit · 2,800 last year"
   pause_in(tab, :winter)
   pause_in(tab, :spring)
   expect tally(tab)[0] == "0 of 0 blossoms have set fruit · 0 last year"
@@ -89,7 +89,7 @@ test "a tree that's felled in autumn is still part of the harvest" {
   expect tally(tab) == full_harvest
 
   pause_in(tab, :spring)
-  expect tally(tab)[0] == "0 of 8,580 blossoms have set fruit · 2,852 last year"
+  expect tally(tab)[0] == "0 of 8,580 blossoms have set fruit · 2,800 last year"
 }
 
 test "a tree that's felled in summer is no part of the harvest" {
@@ -99,10 +99,10 @@ test "a tree that's felled in summer is no part of the harvest" {
   tab.click("Clear")
   click_at(tab, trunk_at(1, 5))
   pause_in(tab, :autumn)
-  expect tally(tab)[0] == "2,653 of 8,580 blossoms became apples"
+  expect tally(tab)[0] == "2,619 of 8,580 blossoms became apples"
 
   pause_in(tab, :spring)
-  expect tally(tab)[0] == "0 of 8,580 blossoms have set fruit · 2,653 last year"
+  expect tally(tab)[0] == "0 of 8,580 blossoms have set fruit · 2,619 last year"
 }
 
 test "a new orchard has no harvest behind it" {
@@ -132,7 +132,7 @@ test "autumn's first tally leaves out a tree that was felled at summer's last mo
   tab = open_orchard()
   fell_as_summer_ends(tab, each(0ms, 200ms))
   wait(200ms)
-  expect tally(tab)[0] == "2,653 of 8,580 blossoms became apples"
+  expect tally(tab)[0] == "2,619 of 8,580 blossoms became apples"
 }
 
 // `fresh_start` is what the tally should say early in spring, before any fruit has set.
@@ -141,7 +141,7 @@ fn has_figures_for_its_season(tab: BrowserTab, fresh_start: Str) -> Bool {
   match tab.texts(css("[aria-current]"))[0] {
     "Spring" => line == fresh_start
     "Summer" => line.ends_with("have set fruit")
-    else => line == "2,653 of 8,580 blossoms became apples"
+    else => line == "2,619 of 8,580 blossoms became apples"
   }
 }
 
@@ -151,7 +151,7 @@ test "on no frame does the tally carry its figures into the harvest, or out of i
   fresh_start = if starts_over {
     "0 of 8,800 blossoms have set fruit"
   } else {
-    "0 of 8,580 blossoms have set fruit · 2,653 last year"
+    "0 of 8,580 blossoms have set fruit · 2,619 last year"
   }
 
   tab = open_orchard()

@@ -28,7 +28,7 @@ fn setting_for(world: World, shown: Camera2d) -> Setting {
 
 fn drawn(edit grove: Grove, world: World, shown: Camera2d) -> List<(Vec2, Rgb)> {
   setting = setting_for(world, shown)
-  grove.keep_up_with(world.orchard.canopy.trees, 0)
+  grove.keep_up_with(world.orchard.canopy, 0)
   in_view(world.orchard, grove.figures, setting).map(apple => (apple.at, apple.father))
 }
 
@@ -39,7 +39,7 @@ fn run_to(edit world: World, moment: Int) {
 test "all autumn, every apple is drawn once in its own father's tint, whatever was replanted" {
   set_time_limit(120s)
   var world = World(:old_orchard, 1)
-  var grove = Grove(world.orchard.canopy.trees)
+  var grove = Grove(world.orchard.canopy)
 
   // The felled trees have fathered apples, and their going renumbers the rest next year.
   for column in [5, 2] {
@@ -59,7 +59,7 @@ test "all autumn, every apple is drawn once in its own father's tint, whatever w
 test "an apple in the window is drawn, even if its trunk is outside it" {
   set_time_limit(120s)
   var world = World(:patchwork, 1)
-  var grove = Grove(world.orchard.canopy.trees)
+  var grove = Grove(world.orchard.canopy)
   run_to(edit world, 3540)
   for k, apple in hanging(world) {
     if k % 7 != 0 { continue }
@@ -70,7 +70,7 @@ test "an apple in the window is drawn, even if its trunk is outside it" {
 // The percentage that shows of the apple which is most hidden by those that are drawn after it.
 fn least_showing(world: World) -> Int {
   setting = setting_for(world, everywhere)
-  apples = in_view(world.orchard, Grove(world.orchard.canopy.trees).figures, setting)
+  apples = in_view(world.orchard, Grove(world.orchard.canopy).figures, setting)
   disc = List.filled_by(100, k => direction(F32(k) * 2.4) * ((F32(k) + 0.5) / 100).sqrt())
   var least = 100
   for k, apple in apples {

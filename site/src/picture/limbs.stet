@@ -1,6 +1,7 @@
 // A tree's wood, from its trunk out to the stalk of each blossom.
 import math { pi }
 import shading { Quad, Rgba, Vec2, mix, noise, saturate, sin, smoothstep, sqrt, srgb, vec2, white }
+import ../rules/field { Point }
 import ../rules/tree { Tree, blossoms_per_spur, blossoms_per_tree, spurs_per_tree }
 import ./crown { Crown }
 import ./setting { Setting }
@@ -12,10 +13,10 @@ const light_bark = srgb(0x8a6a4e)
 pub data Limb { from: Vec2, to: Vec2, base_radius: F32, tip_radius: F32, bow: F32 }
 
 // They're listed from the outside in, so that each bough covers the roots of its own branches.
-pub fn of_tree(tree: Tree) -> List<Limb> {
+pub fn of_tree(tree: Tree, blossoms: [Point]) -> List<Limb> {
   spurs = List.filled_by(spurs_per_tree, spur => tree.spur_offset(spur))
   var limbs = List.filled_by(blossoms_per_tree, index => {
-    to = tree.blossom_at(index).vector() - tree.at.vector()
+    to = blossoms[index].vector() - tree.at.vector()
     Limb { from: spurs[index / blossoms_per_spur], to, base_radius: 1, tip_radius: 0.5, bow: 1 }
   })
 

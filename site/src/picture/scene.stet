@@ -23,7 +23,7 @@ const hedge_crown = Crown { trunk: Vec2.zero(), sprouted: long_ago }
 pub type Scene { grove: Grove, hedge: gpu.Buffer<Leaf> }
 
 pub fn Scene.new(world: World) -> Scene {
-  Scene { grove: Grove(world.orchard.canopy.trees), hedge: gpu.Buffer.of(leaves.of_hedge()) }
+  Scene { grove: Grove(world.orchard.canopy), hedge: gpu.Buffer.of(leaves.of_hedge()) }
 }
 
 pub fn Scene.draw(
@@ -33,7 +33,7 @@ pub fn Scene.draw(
   markings: Overlay,
   setting: Setting,
 ) {
-  @grove.keep_up_with(world.orchard.canopy.trees, setting.clock)
+  @grove.keep_up_with(world.orchard.canopy, setting.clock)
 
   var frame = Frame.new(canvas)
   shadows = frame.render_to_texture(

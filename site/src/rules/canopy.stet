@@ -20,8 +20,19 @@ pub type Canopy { pub readonly trees: List<Tree>, pub readonly blossoms: List<Bl
 pub fn Canopy.new() -> Canopy { Canopy { trees: [], blossoms: [] } }
 
 pub fn Canopy.plant(edit self, tree: Tree) {
+  places = tree.blossoms_among(@blossoms_around(tree.at))
   @trees.push(tree)
-  @blossoms.append(List.filled_by(blossoms_per_tree, k => Blossom { at: tree.blossom_at(k) }))
+  @blossoms.append(places.map(at => Blossom { at }))
+}
+
+// Where the blossoms are that a crown here might mingle with.
+fn Canopy.blossoms_around(self, trunk: Point) -> List<Point> {
+  var places = List<Point>()
+  for id, blossom in @blossoms {
+    if blossom.at.is_in_square(crown_radius, trunk) and @is_standing(id) { places.push(blossom.at) }
+  }
+
+  places
 }
 
 pub fn Canopy.fell(edit self, tree: TreeId, now: Tick) {

@@ -12,6 +12,14 @@ pub const crown_radius = 200
 // Turning by this much each time spreads things evenly around a point.
 pub const golden_angle: F32 = 2.39996
 
+// Blossoms try to keep this far apart, so that no apple hides another.
+const blossom_spacing = 12
+const farthest_lean = 24
+
+// The ways that a crowded blossom can lean, which spiral out from not at all.
+const leans =
+  List.filled_by(144, k => direction(F32(k) * golden_angle) * (sqrt(F32(k) / 144) * farthest_lean))
+
 pub table Variety | title: Str {
   winesap         | "Winesap"
   golden_noble    | "Golden Noble"
@@ -79,15 +87,50 @@ pub fn Tree.spur_offset(self, spur: Int) -> Vec2 {
   direction(angle) * distance + direction(@chance(100 + spur) * tau) * 4
 }
 
-pub fn Tree.blossom_at(self, index: Int) -> Point {
+// Where a blossom is, if it leans this far from its place in the cluster.
+pub fn Tree.blossom_at(self, index: Int, lean: Vec2 = Vec2.zero()) -> Point {
   require 0 <= index < blossoms_per_tree
   claim result.is_in_square(crown_radius, @at)
 
   spur = index / blossoms_per_spur
   turn = F32(index) / blossoms_per_spur + @chance(200 + spur) + @chance(300 + index) * 0.06
-  offset = @spur_offset(spur) + direction(turn * tau) * (12 + @chance(600 + index) * 4)
+  offset = @spur_offset(spur) + direction(turn * tau) * (12 + @chance(600 + index) * 4) + lean
   Point {
     x: @at.x + offset.x.to_int_clamped(-crown_radius, crown_radius),
     y: @at.y + offset.y.to_int_clamped(-crown_radius, crown_radius),
   }
+}
+
+// Where all of its blossoms are. Each leans clear of the earlier ones, and of the places `taken` by
+// other trees'.
+pub fn Tree.blossoms_among(self, take taken: List<Point>) -> List<Point> {
+  claim result.size == blossoms_per_tree
+  claim every place in result { place.is_in_square(crown_radius, @at) }
+
+  var places = List<Point>()
+  for index in 0..blossoms_per_tree {
+    place = @roomiest_place(index, taken)
+    taken.push(place)
+    places.push(place)
+  }
+
+  places
+}
+
+fn Tree.roomiest_place(self, index: Int, taken: [Point]) -> Point {
+  require 0 <= index < blossoms_per_tree
+  claim result.is_in_square(crown_radius, @at)
+
+  enough = blossom_spacing * blossom_spacing
+  var best = @blossom_at(index), most = 0
+  near = taken.filter(other => other.is_in_square(farthest_lean + blossom_spacing, best))
+  for lean in leans {
+    place = @blossom_at(index, lean: lean)
+    var room = enough
+    for other in near { room = min(room, other.squared_distance(place)) }
+    if room == enough { return place }
+    if room > most { (best, most) = (place, room) }
+  }
+
+  best
 }

@@ -223,7 +223,7 @@ test "whatever the gardener does, the harvest is what hung on the trees as autum
 
 test "a tree's apples are lost if it's felled at summer's last moment, and kept at autumn's first" {
   set_time_limit(120s)
-  (moment, crop) = each((3539, 2653), (3540, 2852))
+  (moment, crop) = each((3539, 2619), (3540, 2800))
   var world = World(:old_orchard, 1)
   while world.now < moment { world.step() }
   world.clear(plans.trunk_at(1, 5))
