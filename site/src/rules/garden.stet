@@ -42,6 +42,24 @@ pub spec fn spares_the_rest(before: [Tree], after: [Tree], at: Point) -> Bool {
   }
 }
 
+// These write their numbers out, so that a slip in a constant can't change the rule too.
+pub spec fn has_room_for_tree(trees: [Tree], hives: [Hive], at: Point) -> Bool {
+  is_open_ground(trees, hives, at, 290) and trees.size < 200
+}
+
+pub spec fn has_room_for_hive(trees: [Tree], hives: [Hive], at: Point) -> Bool {
+  is_open_ground(trees, hives, at, 110)
+    and hives.count(hive => not hive.is_closed) < 10
+    and hives.size < 30
+}
+
+spec fn is_open_ground(trees: [Tree], hives: [Hive], at: Point, from_trunks: u16) -> Bool {
+  100 <= at.x <= 3600
+    and 100 <= at.y <= 1800
+    and (every tree in trees { tree.is_felled() or not tree.at.is_within(from_trunks, at) })
+    and every hive in hives { hive.is_closed or not hive.at.is_within(110, at) }
+}
+
 // The standing tree whose crown is over this point, or the nearest if there are two.
 pub fn tree_at(trees: [Tree], at: Point) -> TreeId? {
   claim if result is some(id) { id < trees.size and not trees[id].is_felled() }

@@ -105,6 +105,11 @@ pub fn World.step(edit self) {
     )
   }
 
+  // Until then, only the gardener changes them.
+  claim if @year == old @year {
+    @orchard.canopy.has_layout_of(old @orchard.canopy) and @apiary.hives == old @apiary.hives
+  }
+
   // The harvest is what hangs on the trees as autumn begins.
   claim if @now == Season.autumn.start() { harvest.is_what_hangs(@orchard) }
 
@@ -141,6 +146,19 @@ pub fn World.plant(edit self, variety: Variety, at: Point) -> Refusal? {
       and not sapling.is_felled()
   }
 
+  // Where there's room, it's planted just where the gardener pointed.
+  claim if old garden.has_room_for_tree(@orchard.canopy.trees, @apiary.hives, at) {
+    result is none and @orchard.canopy.trees.last()?.at == at
+  }
+
+  // A tree only makes way for a sapling of another variety, in its very place. No hive does.
+  claim every id, was in old @orchard.canopy.trees {
+    @orchard.canopy.trees[id] == was
+      or (was.variety != variety and @orchard.canopy.trees.last()?.at == was.at)
+  }
+
+  claim identical(@apiary, old @apiary)
+
   site = garden.site_for(@orchard.canopy.trees, variety, at)
   if garden.refusal_of_tree(@orchard.canopy.trees, @apiary.hives, site) is some(refusal) {
     return refusal
@@ -157,6 +175,7 @@ pub fn World.release_bees(edit self, at: Point) -> Refusal? {
   claim @orchard.canopy.trees == old @orchard.canopy.trees
   claim result is none or identical(self, old self)
   claim if result is none { @apiary.hives == old @apiary.hives + [Hive { at }] }
+  claim (result is none) == old garden.has_room_for_hive(@orchard.canopy.trees, @apiary.hives, at)
 
   refusal = garden.refusal_of_hive(@orchard.canopy.trees, @apiary.hives, at)
   if refusal is none { @apiary.open(at, edit @orchard, max(@now, bees_wake)) }
@@ -166,6 +185,24 @@ pub fn World.release_bees(edit self, at: Point) -> Refusal? {
 // Takes away the hive that's here, or else the tree.
 pub fn World.clear(edit self, at: Point) {
   claim garden.spares_the_rest(old @orchard.canopy.trees, @orchard.canopy.trees, at)
+  claim @orchard.canopy.trees.size == old @orchard.canopy.trees.size
+  claim @apiary.hives.size == old @apiary.hives.size
+
+  // Only the hive that was pointed at is closed, and then no tree is felled.
+  spec pointed_hive = garden.hive_at(old @apiary.hives, at)
+  claim every id, was in old @apiary.hives {
+    if pointed_hive == id {
+      was.at.is_within(60, at) and @apiary.hives[id].is_closed
+    } else {
+      @apiary.hives[id] == was
+    }
+  }
+
+  claim if pointed_hive is not none {
+    @orchard.canopy.trees == old @orchard.canopy.trees
+  } else if (old self).tree_at(at) is some(id) {
+    @orchard.canopy.trees[id].is_felled()
+  }
 
   if garden.hive_at(@apiary.hives, at) is some(hive) {
     @apiary.close(hive)
