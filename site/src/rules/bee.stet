@@ -66,6 +66,11 @@ pub fn Bee.step(edit self, edit orchard: Orchard, edit rng: Rng, now: Tick, has_
   claim @has_landed_on(landing, old self, now)
     and orchard.canopy.has_marked(landing, old orchard.canopy, now)
 
+  // It only hops to a blossom within its reach, and only to a marked one if all of those are.
+  claim if now >= old @flight.end and @errand is :approaching(next) {
+    (old orchard.canopy).is_fair_choice(next, old @flight.to, now)
+  }
+
   // A bee only moves its own grains, to the blossom that it lands on or into the hive, and those
   // that it picks up from that blossom.
   claim every id, was in old orchard.pollen.grains {

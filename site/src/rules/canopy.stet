@@ -90,6 +90,13 @@ pub spec fn Canopy.must_pass_over(self, blossom: BlossomId, now: Tick) -> Bool {
   }
 }
 
+pub spec fn Canopy.is_fair_choice(self, chosen: BlossomId, from: Point, now: Tick) -> Bool {
+  @is_in_reach(chosen, from)
+    and if @is_marked(chosen, now) {
+      every other in 0..@blossoms.size { not @is_in_reach(other, from) or @is_marked(other, now) }
+    }
+}
+
 // This blossom, if a bee that has reached it may land.
 pub spec fn Canopy.landing_on(self, blossom: BlossomId, now: Tick) -> BlossomId? {
   if @is_standing(blossom) and not @must_pass_over(blossom, now) { blossom } else { none }
