@@ -25,6 +25,7 @@ pub data Journey { parent: Tree, path: List<Point>, stops: Int, fate: Fate }
 
 pub fn Journey.of(world: World, id: GrainId) -> Journey {
   require id < world.orchard.pollen.grains.size
+  claim never panics
 
   canopy = world.orchard.canopy
   grain = world.orchard.pollen.grains[id]

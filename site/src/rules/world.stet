@@ -81,10 +81,12 @@ fn World.begin_year(edit self, trees: [Tree], hives: [Point]) {
   claim @is_new_year_of(trees, hives) and @year == old @year + 1 and @now == 0
 
   (@orchard, @apiary, @now) = (Orchard(), Apiary(), 0)
-  @year += 1
+  @year = @year.checked_add(1) else out_of_years()
   for tree in trees { @orchard.plant(Tree { ..tree, planted: none }) }
   for at in hives { @apiary.open(at, edit @orchard, bees_wake) }
 }
+
+fn out_of_years() -> never { panic("the count of years is full") }
 
 spec fn World.is_new_year_of(self, trees: [Tree], hives: [Point]) -> Bool {
   @orchard.canopy.trees == trees.map(tree => Tree { ..tree, planted: none })
@@ -97,6 +99,8 @@ spec fn World.is_new_year_of(self, trees: [Tree], hives: [Point]) -> Bool {
 pub fn World.season(self) -> Season { Season.at(@now) }
 
 pub fn World.step(edit self) {
+  claim never panics except [out_of_years]
+
   // The standing trees and the open hives last through the winter, and nothing else does.
   claim if @year != old @year {
     @is_new_year_of(
@@ -136,6 +140,7 @@ pub fn World.step(edit self) {
 
 // Plants a tree, or says why it can't. One of another variety that's there already is replaced.
 pub fn World.plant(edit self, variety: Variety, at: Point) -> Refusal? {
+  claim never panics
   claim garden.spares_the_rest(old @orchard.canopy.trees, @orchard.canopy.trees, at)
   claim result is none or identical(self, old self)
   claim if result is none {
@@ -172,6 +177,7 @@ pub fn World.plant(edit self, variety: Variety, at: Point) -> Refusal? {
 
 // Sets down a hive, or says why it can't. Its bees only come out in spring.
 pub fn World.release_bees(edit self, at: Point) -> Refusal? {
+  claim never panics
   claim @orchard.canopy.trees == old @orchard.canopy.trees
   claim result is none or identical(self, old self)
   claim if result is none { @apiary.hives == old @apiary.hives + [Hive { at }] }
@@ -184,6 +190,7 @@ pub fn World.release_bees(edit self, at: Point) -> Refusal? {
 
 // Takes away the hive that's here, or else the tree.
 pub fn World.clear(edit self, at: Point) {
+  claim never panics
   claim garden.spares_the_rest(old @orchard.canopy.trees, @orchard.canopy.trees, at)
   claim @orchard.canopy.trees.size == old @orchard.canopy.trees.size
   claim @apiary.hives.size == old @apiary.hives.size
