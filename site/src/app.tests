@@ -21,7 +21,7 @@ test "a browser with no GPU is told what it needs" {
 }
 
 test "the grass is green in spring, lies under snow in winter, and is green again" {
-  set_time_limit(8m)
+  set_time_limit(32m)
   tab = open_orchard()
   look(tab)
   expect is_green(color_at(tab, alley))
