@@ -19,8 +19,9 @@ pub view Guide() {
         "of a visitor, which you can see from close up as an unwinding ring."
       </p>
       <p>
-        "Two grains rub off at each stop, and two more rub on, so a bee's useful pollen soon runs "
-        "out in a row of one variety. How few strangers does such an orchard need to bear well?"
+        "Up to two grains rub off at each stop, and new ones rub on, so a bee's useful pollen soon "
+        "runs out in a row of one variety. How few strangers does such an orchard need to bear "
+        "well?"
       </p>
       <p>
         "To zoom, scroll, pinch or press + and −. To move around, drag with the right button or "
