@@ -89,3 +89,85 @@ test "in the old orchard there's always room, so no bee lands on a fresh mark" {
   expect audit_marks(world) == 0 and landings_in(world).size > 30_000
   audit_rides(world)
 }
+
+fn grains_aboard(world: World, first_bee: Int, bees: Int) -> List<Size> {
+  world.orchard.pollen.hairs[first_bee * 10..(first_bee + bees) * 10].filter_map(held => held)
+}
+
+test "when a hive is cleared, each grain on its bees reaches it just as its own bee does" {
+  set_time_limit(120s)
+  var world = World(:old_orchard, 1)
+  run_to(edit world, 1500)
+  hive = Point(2640, 470)
+  world.clear(hive)
+  carried = grains_aboard(world, 500, 500)
+  expect carried.size == 3779
+  loads = List.filled_by(500, k => grains_aboard(world, 500 + k, 1))
+  world.step()
+  expect grains_aboard(world, 500, 500) == carried
+
+  while world.now < 2100 {
+    world.step()
+    for k, load in loads {
+      bee = world.apiary.bees[500 + k]
+      is_home = bee.errand is :resting and bee.flight.from == hive
+      expect load.all(id => (world.orchard.pollen.grains[id].place is :hive) == is_home)
+    }
+  }
+
+  expect carried.all(id => world.orchard.pollen.grains[id].place is :hive)
+}
+
+// What a viewer would see of a bee at a tick: the place that it has just reached and stopped at.
+fn alights_at(before: Bee, after: Bee, now: Int) -> Point? {
+  is_there = before.flight.end == now and after.flight.from == before.flight.to
+  if is_there and after.flight.to == after.flight.from { after.flight.to } else { none }
+}
+
+// Takes one step, and returns how many grains moved. Each has to have done so where its bee is.
+fn audit_step(edit world: World) -> Int {
+  (grains, bees) = (copy world.orchard.pollen.grains, copy world.apiary.bees)
+  world.step()
+  var moves = 0
+  for id, grain in world.orchard.pollen.grains {
+    if grain.place == grains[id].place { continue }
+    moves += 1
+    (hair, spot) = match (grains[id].place, grain.place) {
+      (:anther, :coat(hair)) => (hair, world.orchard.canopy.blossoms[id / 16].at)
+      (:coat(hair), :stigma(blossom)) => (hair, world.orchard.canopy.blossoms[blossom].at)
+      (:coat(hair), :hive) => (hair, world.apiary.hives[hair / 5000].at)
+      else => panic("grain {id} moved with no bee")
+    }
+
+    expect alights_at(bees[hair / 10], world.apiary.bees[hair / 10], world.now) == spot
+  }
+
+  moves
+}
+
+type Upset = close_hive | fell_tree | replace_tree | end_of_bloom
+
+test "whatever upsets the bees, a grain only moves where and when its bee alights" {
+  set_time_limit(120s)
+  upset = each(Upset.close_hive, :fell_tree, :replace_tree, :end_of_bloom)
+  (hive, trunk) = (Point(1500, 300), Point(600, 600))
+  var world = World(:bare_field, 1)
+  expect world.plant(:winesap, trunk) is none
+  expect world.plant(:golden_noble, Point(900, 600)) is none
+  if upset is :end_of_bloom { run_to(edit world, 2500) }
+  expect world.release_bees(hive) is none
+
+  var moves = 0
+  for _ in 0..500 { moves += audit_step(edit world) }
+  expect moves > 500 and grains_aboard(world, 0, 500).size > 100
+  match upset {
+    :close_hive => world.clear(hive)
+    :fell_tree => world.clear(trunk)
+    :replace_tree => expect world.plant(:black_oxford, trunk) is none
+    :end_of_bloom => expect world.season() is :summer
+  }
+
+  moves = 0
+  for _ in 0..540 { moves += audit_step(edit world) }
+  expect moves > 100
+}
