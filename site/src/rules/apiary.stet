@@ -5,7 +5,7 @@ import random { Rng }
 import ./bee { Bee }
 import ./field { Point, Tick, ticks_per_second }
 import ./orchard { Orchard }
-import ./pollen { hairs_per_bee }
+import ./pollen { Grain, bee_of, birthplace, hairs_per_bee }
 import ./seasons { Season }
 
 pub const bees_per_hive = 500
@@ -39,11 +39,44 @@ pub fn Apiary.close(edit self, hive: Size) {
   @hives[hive].is_closed = true
 }
 
+// Between one tick and the next, a grain moves only when its bee lands on a blossom or arrives
+// home, and no bee jumps ahead to get there. A bee that does arrive home keeps none.
+pub spec fn is_carried_by_bees(
+  grains: [Grain],
+  bees: [Bee],
+  grains_before: [Grain],
+  bees_before: [Bee],
+  now: Tick,
+) -> Bool {
+  grains.size == grains_before.size
+    and bees.size == bees_before.size
+    and (every id, was in bees_before { bees[id].carries_on_from(was, now) })
+    and every id, was in grains_before {
+      grain = grains[id]
+      match (was.place, grain.place) {
+        (:anther, :coat(hair)) => {
+          bee = bee_of(hair)
+          bee < bees.size and bees[bee].has_reached(birthplace(id), bees_before[bee], now)
+        }
+        (:coat(hair), place) => {
+          bee = bee_of(hair)
+          bee < bees.size and match place {
+            :stigma(blossom) => bees[bee].has_reached(blossom, bees_before[bee], now)
+            :hive => bees[bee].has_come_home(bees_before[bee], now)
+            else => grain == was and not bees[bee].has_come_home(bees_before[bee], now)
+          }
+        }
+        else => grain == was
+      }
+    }
+}
+
 pub fn Apiary.step(edit self, edit orchard: Orchard, edit rng: Rng, now: Tick) {
   require orchard.pollen.hairs.size == @bees.size * hairs_per_bee
   proved require every bee in @bees { bee.knows_its_way(orchard.canopy) }
   claim every bee in @bees { bee.knows_its_way(orchard.canopy) }
   claim orchard.follows_from(old orchard) and orchard.canopy.has_layout_of(old orchard.canopy)
+  claim is_carried_by_bees(orchard.pollen.grains, @bees, old orchard.pollen.grains, old @bees, now)
 
   // No fruit sets after spring.
   claim if Season.at(now) is not :spring {

@@ -5,7 +5,7 @@ import random { Rng }
 import ./canopy { Canopy }
 import ./field { Point, Tick, ticks_per_second }
 import ./orchard { Orchard }
-import ./pollen { BeeId, HairId, birthplace, hairs_per_bee }
+import ./pollen { BeeId, HairId, bee_of, birthplace, hairs_per_bee }
 import ./tree { BlossomId }
 
 // This many hairs touch each blossom, so a grain stays aboard for five stops on average.
@@ -45,12 +45,32 @@ pub fn Bee.new(id: BeeId, home: Point, wakes: Int) -> Bee {
   Bee { id, home, flight: Flight { from: home, to: home, start: 0, end: wakes } }
 }
 
-// The blossoms that it remembers all exist, and its flight ends at the one that it's approaching.
+// The blossoms that it remembers all exist, and its flight ends at the one that it's approaching,
+// or at its hive if it's going home.
 pub spec fn Bee.knows_its_way(self, canopy: Canopy) -> Bool {
   (every stop in @stops { stop.blossom < canopy.blossoms.size })
+    and (if @errand is :homing { @flight.to == @home })
     and if @errand is :approaching(blossom) {
       blossom < canopy.blossoms.size and @flight.to == canopy.blossoms[blossom].at
     }
+}
+
+// Whether it has just flown all the way to this blossom, and is now sitting on it.
+pub spec fn Bee.has_reached(self, blossom: BlossomId, before: Bee, now: Tick) -> Bool {
+  before.errand == :approaching(blossom) and @errand is :feeding and @has_alighted(before, now)
+}
+
+pub spec fn Bee.has_come_home(self, before: Bee, now: Tick) -> Bool {
+  before.errand is :homing and @errand is :resting and @has_alighted(before, now)
+}
+
+spec fn Bee.has_alighted(self, before: Bee, now: Tick) -> Bool {
+  now >= before.flight.end and @flight.from == before.flight.to and @flight.to == before.flight.to
+}
+
+pub spec fn Bee.carries_on_from(self, before: Bee, now: Tick) -> Bool {
+  identical(self, before)
+    or (now >= before.flight.end and @flight.from == before.flight.to and @flight.start == now)
 }
 
 // A bee that has no work, because the bloom is over or its hive has been closed, goes home.
@@ -75,15 +95,17 @@ pub fn Bee.step(edit self, edit orchard: Orchard, edit rng: Rng, now: Tick, has_
   // that it picks up from that blossom.
   claim every id, was in old orchard.pollen.grains {
     grain = orchard.pollen.grains[id]
-    grain == was or match (old @errand, @errand) {
-      (:approaching(blossom), :feeding) if was.place is :anther =>
-        birthplace(id) == blossom and grain.place.is_aboard(@id)
-      (:approaching(blossom), :feeding) =>
-        was.place.is_aboard(@id) and grain.place == :stigma(blossom)
-      (:homing, :resting) => was.place.is_aboard(@id) and grain.place is :hive
+    grain == was or match (was.place, grain.place) {
+      (:anther, :coat(hair)) => bee_of(hair) == @id and @has_reached(birthplace(id), old self, now)
+      (:coat(hair), :stigma(blossom)) =>
+        bee_of(hair) == @id and @has_reached(blossom, old self, now)
+      (:coat(hair), :hive) => bee_of(hair) == @id and @has_come_home(old self, now)
       else => false
     }
   }
+
+  // Nothing cuts a flight short, and the next one starts where it ended.
+  claim @carries_on_from(old self, now)
 
   // A bee that comes home keeps none.
   claim if old @errand is :homing and now >= old @flight.end {

@@ -114,6 +114,17 @@ pub fn World.step(edit self) {
     @orchard.canopy.has_layout_of(old @orchard.canopy) and @apiary.hives == old @apiary.hives
   }
 
+  // A grain moves only when its bee lands on a blossom or arrives home.
+  claim if @year == old @year {
+    apiary.is_carried_by_bees(
+      @orchard.pollen.grains,
+      @apiary.bees,
+      old @orchard.pollen.grains,
+      old @apiary.bees,
+      @now,
+    )
+  }
+
   // The harvest is what hangs on the trees as autumn begins.
   claim if @now == Season.autumn.start() { harvest.is_what_hangs(@orchard) }
 
