@@ -31,6 +31,7 @@ main > header { position: fixed; inset: 0.6rem 0.6rem auto; display: flex; flex-
 .year { margin-right: auto; padding-right: 0.4rem; white-space: nowrap; }
 .season { position: relative; opacity: 0.65; }
 .season[aria-current] { opacity: 1; }
+.season span { position: absolute; inset: 0; }
 .season i { position: absolute; left: 0; bottom: 0; height: 2px; background: #e9b949; }
 
 .panel p { margin: 0; }

@@ -31,19 +31,28 @@ pub view Calendar() {
   </section>
 }
 
+fn tip_for(season: Season) -> Text {
+  if session.hurries_into_next_year(season) { return "Hurry on to next year's {season.name}" }
+  "Hurry on to {season.name}"
+}
+
 view SeasonButton(season: Season) {
   live is_current = session.world.season() == season
+  live tip = tip_for(season)
   live percent =
     ((session.world.now - season.start()) * 100 / (season.end() - season.start())).clamp(0, 100)
 
   <button
     class="ghost small season"
     aria-current={if @is_current { "time" } else { none }}
-    data-tip="Hurry on to {season.name}"
+    data-tip={@tip}
     on.click={session.hurry_to(season)}
   >
     {season.title}
     <i style.width="{@percent}%"></i>
+
+    // This covers the button, so that a pointer that's resting there comes upon each new tip.
+    <span key={@tip} data-tip={@tip}></span>
   </button>
 }
 

@@ -75,6 +75,9 @@ pub fn set_pace(chosen: Pace) { (@pace, @hurrying_to) = (chosen, none) }
 // No tick is skipped, so hurrying doesn't change the harvest.
 pub fn hurry_to(season: Season) { @hurrying_to = season }
 
+// Hurrying stops once the season is in full swing, so from then on it has to go round the year.
+pub fn hurries_into_next_year(season: Season) -> Bool { @world.now >= season.in_full_swing() }
+
 pub fn follow(grain: GrainId?) { @followed = grain }
 
 // The apples don't drop while a grain is being traced.
