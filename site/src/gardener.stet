@@ -85,12 +85,22 @@ fn use_tool(place: Vec2) -> Refusal? {
   at = Point.nearest_to(place)
   match @tool {
     :plant(variety) => return session.plant(variety, at)
-    :hive => return session.release_bees(at)
+    :hive => return set_down_hive(at)
     :clear => session.clear(at)
     :follow => following.start_near(place)
   }
 
   none
+}
+
+// A hive whose bees stay in would look broken, if nothing said why.
+fn set_down_hive(at: Point) -> Refusal? {
+  refusal = session.release_bees(at)
+  if refusal is none and session.world.season() is not :spring {
+    toasts.show("These bees will come out next spring.")
+  }
+
+  refusal
 }
 
 pub fn pointed_at() -> Point? { Point.nearest_to(viewpoint.camera.to_field(try @cursor)) }

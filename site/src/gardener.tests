@@ -1,7 +1,9 @@
 import test_tabs { BrowserTab, css, open_tab, wait }
 import ./looking {
-  click_at, color_at, drag, is_green, is_pale, look, open_orchard, point_at, variety_shown,
+  click_at, color_at, drag, is_green, is_pale, look, open_orchard, pause_in, point_at,
+  variety_shown,
 }
+import ./rules/seasons { Season }
 
 with test_tabs
 
@@ -48,6 +50,27 @@ test "a hive goes where it's put, unless there's no room" {
   look(tab)
   straw = color_at(tab, Point(1850, 950))
   expect straw.r > straw.g > straw.b + 30
+}
+
+const next_spring = "These bees will come out next spring."
+const no_room = "There isn't room there."
+
+test "a hive that's accepted after spring says when its bees will come out" {
+  set_time_limit(8m)
+  tab = open_orchard()
+  tab.click("Hive")
+  for season in Season.all {
+    if season is :spring { tab.click("Pause") } else { pause_in(tab, season) }
+    click_at(tab, Point(1850, 950))
+    expect tab.is_visible(next_spring) == (season is not :spring) and not tab.is_visible(no_room)
+    wait(6s)
+    click_at(tab, Point(1850, 950))
+    expect tab.is_visible(no_room) and not tab.is_visible(next_spring)
+    wait(6s)
+    tab.click("Clear")
+    click_at(tab, Point(1850, 950))
+    tab.click("Hive")
+  }
 }
 
 test "the pointer is drawn where the keys have put it" {
