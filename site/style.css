@@ -7,6 +7,9 @@ html, body { margin: 0; height: 100%; overflow: hidden; background: #1d3a28; }
 main { height: 100%; color: #f4efe0; background: none; }
 canvas { position: fixed; inset: 0; width: 100%; height: 100%; touch-action: none; }
 
+/* A finger that's held on the picture mustn't start to select it. */
+canvas { -webkit-user-select: none; user-select: none; -webkit-touch-callout: none; }
+
 .panel { padding: 0.5rem 0.9rem; border-radius: 12px; background: rgb(17 27 20 / 0.88); }
 .apology { position: fixed; top: 45%; left: 50%; translate: -50%; }
 .zoom { position: fixed; right: 0.3rem; bottom: 0.3rem; }

@@ -5,18 +5,13 @@ import ./gardener
 import ./picture/overlay { Stroke, ring }
 import ./picture/tints
 import ./rules/harvest
-import ./rules/tree { TreeId, Variety }
+import ./rules/tree { Variety }
 import ./session
 
 pub data Family { variety: Variety, borne: Int, fathered: Int }
 
-fn pointed_tree() -> TreeId? {
-  if gardener.tool is not :follow or session.followed is not none { return none }
-  session.world.tree_at(try gardener.pointed_at())
-}
-
 pub fn under_pointer() -> Family? {
-  id = try pointed_tree()
+  id = try gardener.asked_tree()
   orchard = session.world.orchard
   Family {
     variety: orchard.canopy.trees[id].variety,
@@ -28,7 +23,7 @@ pub fn under_pointer() -> Family? {
 // A ring round the tree, and one round each blossom or apple that it fathered and that's still
 // there.
 pub fn rings() -> List<Stroke> {
-  id = pointed_tree() else return []
+  id = gardener.asked_tree() else return []
   canopy = session.world.orchard.canopy
   var strokes: List<Stroke> = [
     ring(canopy.trees[id].at.vector(), 175, tints.of_tree(canopy.trees[id])),

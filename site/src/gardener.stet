@@ -7,16 +7,18 @@ import ./picture/overlay { Stroke, ring }
 import ./picture/tints
 import ./rules/field { Point }
 import ./rules/garden { Refusal }
-import ./rules/tree { Variety }
+import ./rules/tree { TreeId, Variety }
 import ./session
 import ./viewpoint
 
 pub type Tool = follow | plant(Variety) | hive | clear
+type Device = mouse | keys | finger
 
 // A drag uses its tool this many centimeters apart.
 const stride: F32 = 20
 
 const pixels_per_key: F32 = 16
+const time_to_hold = 500ms
 
 pub var tool = Tool.follow
 var pointers = Pointers.new()
@@ -25,7 +27,10 @@ var has_run_out = false
 
 // Where the pointer is in the window, while it's over the picture. The keys can move it too.
 var cursor: Vec2? = none
-var is_moved_by_keys = false
+var device = Device.mouse
+
+// The place on a tree that a finger is asking about, once it has been held there for long enough.
+var held_at: Point? = none
 
 pub fn pick(chosen: Tool) { @tool = chosen }
 
@@ -34,20 +39,45 @@ pub fn press(event: PointerEvent) {
   @pointers.press(event)
   @is_sweeping = @tool is :plant(_) | :clear and event.button == 0 and @pointers.count() == 1
   @has_run_out = false
+  end_hold()
+  if not event.touch { return }
+  @device = :finger
+  if @pointers.count() == 1 { hold(event.x, event.y) }
+}
+
+// A finger can't hover, so it asks about a tree by keeping still.
+action hold(x: F64, y: F64) {
+  restart if running
+
+  await sleep(time_to_hold)
+  at = Point.nearest_to(in_field(x, y))
+  if tree_to_ask_about(at) is not none { @held_at = at }
+}
+
+fn end_hold() {
+  hold.stop()
+  @held_at = none
 }
 
 pub fn move(event: PointerEvent) {
-  (@cursor, @is_moved_by_keys) = (vec2(F32(event.x), F32(event.y)), false)
+  @cursor = vec2(F32(event.x), F32(event.y))
+  @device = if event.touch { :finger } else { :mouse }
   motion = @pointers.move(event) else return
+  end_hold()
   if @is_sweeping { sweep(motion) } else { viewpoint.move(motion) }
 }
 
 pub fn lift(event: PointerEvent) {
-  if not @pointers.lift(event) or event.button != 0 { return }
+  was_asking = @held_at is not none
+  end_hold()
+  if not @pointers.lift(event) or event.button != 0 or was_asking { return }
   click(in_field(event.x, event.y))
 }
 
-pub fn cancel(event: PointerEvent) { @pointers.cancel(event) }
+pub fn cancel(event: PointerEvent) {
+  @pointers.cancel(event)
+  end_hold()
+}
 
 pub fn leave() { @cursor = none }
 
@@ -55,7 +85,7 @@ pub fn leave() { @cursor = none }
 pub fn move_by_key(way: Vec2) {
   window = viewpoint.camera.window
   @cursor = ((@cursor else (window / 2)) + way * pixels_per_key).max(Vec2.zero()).min(window)
-  @is_moved_by_keys = true
+  @device = :keys
 }
 
 // With no pointer in sight this only shows it, so that no tree is felled unseen.
@@ -103,11 +133,21 @@ fn set_down_hive(at: Point) -> Refusal? {
   refusal
 }
 
-pub fn pointed_at() -> Point? { Point.nearest_to(viewpoint.camera.to_field(try @cursor)) }
+fn pointed_at() -> Point? { Point.nearest_to(viewpoint.camera.to_field(try @cursor)) }
+
+// The tree whose family should be shown.
+pub fn asked_tree() -> TreeId? {
+  tree_to_ask_about(try (if @device is :finger { @held_at } else { pointed_at() }))
+}
+
+fn tree_to_ask_about(at: Point) -> TreeId? {
+  if @tool is not :follow or session.followed is not none { return none }
+  session.world.tree_at(at)
+}
 
 // The mouse's arrow stays behind when the keys move the pointer, so this stands in for it.
 pub fn key_pointer() -> Stroke? {
-  if not @is_moved_by_keys { return none }
+  if @device is not :keys { return none }
   ring(viewpoint.camera.to_field(try @cursor), viewpoint.camera.page_pixel() * 6, white)
 }
 

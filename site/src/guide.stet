@@ -24,6 +24,9 @@ pub view Guide() {
         "well?"
       </p>
       <p>
+        "To see a tree's family, point at it with Follow in hand, or hold a finger still on it."
+      </p>
+      <p>
         "To zoom, scroll, pinch or press + and −. To move around, drag with the right button or "
         "two fingers, or press the arrows."
       </p>

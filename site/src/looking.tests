@@ -9,8 +9,9 @@ import ./rules/world { World }
 const frame = 200ms
 
 // Nothing is drawn until `look`, since the tests' GPU is slow.
-pub fn open_orchard(width: Int = 985, height: Int = 700) -> BrowserTab {
+pub fn open_orchard(width: Int = 985, height: Int = 700, has_touch: Bool = false) -> BrowserTab {
   tab = open_blank_tab()
+  if has_touch { tab.add_touch_screen() }
   tab.add_gpu()
   tab.resize(width, height)
   tab.visit("/")
@@ -67,6 +68,16 @@ pub fn click_at(tab: BrowserTab, at: Point) {
   point_at(tab, at)
   tab.pointer_down()
   tab.pointer_up()
+}
+
+pub fn touch_at(tab: BrowserTab, at: Point, finger: Int = 1) {
+  (x, y) = in_window(at, whole_field)
+  tab.finger_down(css("canvas"), x, y, finger: finger)
+}
+
+pub fn slide_to(tab: BrowserTab, at: Point) {
+  (x, y) = in_window(at, whole_field)
+  tab.finger_move(css("canvas"), x, y)
 }
 
 pub fn drag(tab: BrowserTab, from: Point, to: Point) {
