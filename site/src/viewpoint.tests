@@ -1,0 +1,153 @@
+// Whether the panels leave the trees in view. These find the trees by pointing at them, so they
+// share no sums with the camera.
+import test_tabs { BoundingBox, BrowserTab, css, wait }
+import ./looking { open_orchard, pause_in }
+import ./rules/field { Point }
+import ./rules/plans { Plan, trunk_at }
+import ./rules/seasons { Season }
+
+with test_tabs
+
+// No leaf of a ready-made tree is farther than this from its trunk, up or down.
+const crown_reach = 210.0
+
+// Where the middle of the field is in the window, and how many pixels there are to a centimeter.
+data Framing { x: F64, y: F64, scale: F64 }
+
+fn Framing.place(self, at: Point) -> (F64, F64) {
+  (@x + F64(at.x - 1850) * @scale, @y + F64(at.y - 950) * @scale)
+}
+
+fn Framing.crowns(self) -> List<BoundingBox> {
+  reach = crown_reach * @scale
+  Plan.old_orchard.trees().map(tree => {
+    (x, y) = @place(tree.at)
+    BoundingBox { x: x - reach, y: y - reach, width: reach * 2, height: reach * 2 }
+  })
+}
+
+fn panels(tab: BrowserTab) -> List<BoundingBox> { tab.bounding_boxes(css(".panel, button")) }
+
+fn tree_named_at(tab: BrowserTab, x: F64, y: F64) -> Text {
+  tab.point_at(css("canvas"), x, y)
+  tab.texts(css(".caption b")).join("")
+}
+
+// The edge of the crown that's at `inside`, on the way to `outside`.
+fn edge_between(tab: BrowserTab, x: F64, inside: F64, outside: F64) -> F64 {
+  var near = inside, far = outside
+  while (far - near).abs() > 0.5 {
+    halfway = (near + far) / 2
+    if tree_named_at(tab, x, halfway).is_empty() { far = halfway } else { near = halfway }
+  }
+
+  (near + far) / 2
+}
+
+// Runs the pointer down the fifth column of trees, which has a different variety in each row.
+fn find_framing(tab: BrowserTab) -> Framing {
+  window = tab.bounding_box(css("canvas"))
+  x = window.width / 2 - 12
+  top = tab.bounding_boxes(css("header .panel")).map(box => box.y + box.height).max() else 0
+  bottom = tab.bounding_box(css(".caption")).y
+  stops = List.filled_by(25, k => top + 1 + (bottom - top - 2) * F64(k) / 24)
+  names = stops.map(y => tree_named_at(tab, x, y))
+  middles = ["A Winesap tree.", "A Black Oxford tree."].map(name => {
+    first = names.find_where(seen => seen == name) else panic("a whole row is hidden")
+    last = names.find_last_where(seen => seen == name) else first
+    if first == 0 or last == 24 { panic("a row runs under a panel") }
+    upper = edge_between(tab, x, stops[first], stops[first - 1])
+    (upper + edge_between(tab, x, stops[last], stops[last + 1])) / 2
+  })
+
+  framing = Framing {
+    x: window.width / 2,
+    y: (middles[0] + middles[1]) / 2,
+    scale: (middles[1] - middles[0]) / 1440,
+  }
+
+  // The pointer is left in the alley, so that the hint is back.
+  expect tree_named_at(tab, x, framing.y).is_empty()
+  framing
+}
+
+fn is_in_window(box: BoundingBox, tab: BrowserTab) -> Bool {
+  window = tab.bounding_box(css("canvas"))
+  box.x >= 0
+    and box.y >= 0
+    and box.x + box.width <= window.width
+    and box.y + box.height <= window.height
+}
+
+fn expect_clear_view(tab: BrowserTab) -> Framing {
+  (framing, boxes) = (find_framing(tab), panels(tab))
+  crowns = framing.crowns()
+  expect boxes.filter(box => crowns.any(crown => crown.overlaps(box))) == []
+  framing
+}
+
+// This is what "Let go" does.
+fn come_to_rest(tab: BrowserTab) {
+  tab.press("escape")
+  wait(3s)
+}
+
+fn show_all(tab: BrowserTab) {
+  tab.click("Zoom in")
+  tab.click("Show all")
+}
+
+test "on a phone, no panel covers a tree in spring or autumn, at rest or with all on show" {
+  set_time_limit(8m)
+  (width, height) = each((360, 640), (375, 667), (390, 800), (667, 375), (844, 390))
+  tab = open_orchard(width: width, height: height)
+  tab.click("Pause")
+  for season in [Season.spring, :autumn] {
+    if season is :autumn {
+      come_to_rest(tab)
+      pause_in(tab, :autumn)
+    }
+
+    wait(3s)
+    _ = expect_clear_view(tab)
+    show_all(tab)
+    crowns = expect_clear_view(tab).crowns()
+    expect crowns[0].x >= 0 and crowns[39].x + crowns[39].width <= F64(width)
+  }
+
+  expect tab.texts(css(".year, [aria-current], .tally strong, .figure b"))
+    == ["Year 1", "Autumn", "2,800", "873", "825", "632", "470"]
+  expect tab.bounding_boxes(css(".year, .tally strong, .figure, button"))
+    .all(box => is_in_window(box, tab))
+}
+
+// Leaves the year paused in the second spring, when the tally has the most to say.
+fn fill_the_tally(tab: BrowserTab) {
+  tab.click("Pause")
+  tab.click("Spring")
+  wait(20s)
+  (x, y) = find_framing(tab).place(trunk_at(1, 5))
+  tab.click("Clear")
+  tab.point_at(css("canvas"), x, y)
+  tab.pointer_down()
+  tab.pointer_up()
+  tab.click("Follow")
+  wait(1s)
+  expect tab.has_text(css(".tally"), "2,800 last year") and tab.has_text(css(".tally"), "lost")
+}
+
+test "on a phone, the fullest tally covers no tree" {
+  set_time_limit(8m)
+  (width, height) = each((360, 640), (667, 375))
+  tab = open_orchard(width: width, height: height)
+  fill_the_tally(tab)
+  _ = expect_clear_view(tab)
+  show_all(tab)
+  _ = expect_clear_view(tab)
+}
+
+test "the four pace buttons stay together on a phone" {
+  set_time_limit(8m)
+  tab = open_orchard(width: 360, height: 640)
+  expect tab.bounding_box("Fast").y == tab.bounding_box("Pause").y
+}
