@@ -16,7 +16,7 @@ import ./keys
 import ./picture/overlay { Overlay }
 import ./picture/scene { Scene }
 import ./picture/setting { Setting }
-import ./rules/seasons { Season }
+import ./rules/seasons
 import ./session
 import ./tally { Tally }
 import ./toolbar { Toolbar }
@@ -73,8 +73,6 @@ fn setting_for(canvas: HTMLCanvasElement, clock: F32) -> Setting {
 }
 
 view Page() {
-  live seasons_gone_by = Season.all.count(season => session.hurries_into_next_year(season))
-
   <main class="dark" on.keydown={keys.press(event)}>
     <canvas
       role="img"
@@ -102,8 +100,6 @@ view Page() {
     }
     <dialog.ConfirmDialog/>
     <toasts.ToastList/>
-
-    // A tooltip keeps the words that it opened with, so it's closed when a season's tip changes.
-    <tooltips.Tooltips key={@seasons_gone_by}/>
+    <tooltips.Tooltips key={calendar.tip_renewals}/>
   </main>
 }

@@ -1,10 +1,22 @@
 // The panel in the top left: which orchard this is, the time of year, and how fast it passes.
 import icons { Icon }
+import page
 import widgets/menus { Menu, MenuItem }
 import ./guide { Guide }
 import ./rules/plans { Plan }
 import ./rules/seasons { Season }
 import ./session { Pace }
+
+// A tooltip keeps the words that it opened with. So if a season's is showing as the tips change, a
+// new key closes it.
+pub var tip_renewals = 0
+live all_tips = Season.all.map(tip_for)
+
+task renew_tip {
+  restart on @all_tips
+
+  if page.exists(".season[aria-describedby], .season [aria-describedby]") { @tip_renewals += 1 }
+}
 
 pub view Calendar() {
   live year = session.world.year
@@ -51,8 +63,8 @@ view SeasonButton(season: Season) {
     {season.title}
     <i style.width="{@percent}%"></i>
 
-    // This covers the button, so that a pointer that's resting there comes upon each new tip.
-    <span key={@tip} data-tip={@tip}></span>
+    // This covers the button, so that a pointer that's resting there comes upon the new tip.
+    <span key={@tip_renewals} data-tip={@tip}></span>
   </button>
 }
 

@@ -49,6 +49,9 @@ test "a season's tip says when a click would go round to next year" {
   ]
 
   pause_in(tab, :autumn)
+
+  // The click put the tip away, and its new words don't bring it back.
+  expect tab.count(role(:tooltip)) == 0
   expect tips(tab) == [
     "Hurry on to next year's spring",
     "Hurry on to next year's summer",
