@@ -44,20 +44,22 @@ fn edge_between(tab: BrowserTab, x: F64, inside: F64, outside: F64) -> F64 {
   (near + far) / 2
 }
 
-// Runs the pointer down the fifth column of trees, which has a different variety in each row.
+// Runs the pointer up the fifth column of trees, which has a different variety in each row. It
+// starts beside the hint, since a tree's family may take more room.
 fn find_framing(tab: BrowserTab) -> Framing {
+  tab.hover(css(".year"))
   window = tab.bounding_box(css("canvas"))
   x = window.width / 2 - 12
   top = tab.bounding_boxes(css("header .panel")).map(box => box.y + box.height).max() else 0
   bottom = tab.bounding_box(css(".caption")).y
-  stops = List.filled_by(25, k => top + 1 + (bottom - top - 2) * F64(k) / 24)
+  stops = List.filled_by(25, k => bottom - 1 - (bottom - top - 2) * F64(k) / 24)
   names = stops.map(y => tree_named_at(tab, x, y))
   middles = ["A Winesap tree.", "A Black Oxford tree."].map(name => {
     first = names.find_where(seen => seen == name) else panic("a whole row is hidden")
     last = names.find_last_where(seen => seen == name) else first
     if first == 0 or last == 24 { panic("a row runs under a panel") }
-    upper = edge_between(tab, x, stops[first], stops[first - 1])
-    (upper + edge_between(tab, x, stops[last], stops[last + 1])) / 2
+    lower = edge_between(tab, x, stops[first], stops[first - 1])
+    (lower + edge_between(tab, x, stops[last], stops[last + 1])) / 2
   })
 
   framing = Framing {
@@ -150,4 +152,44 @@ test "the four pace buttons stay together on a phone" {
   set_time_limit(8m)
   tab = open_orchard(width: 360, height: 640)
   expect tab.bounding_box("Fast").y == tab.bounding_box("Pause").y
+}
+
+// Phones, tablets and laptops, and windows on each side of where the layout changes.
+const windows = [
+  (320, 480), (412, 915), (559, 400), (560, 320), (640, 300), (759, 600), (760, 500), (768, 1024),
+  (932, 430), (980, 400), (985, 700), (1280, 700),
+]
+
+fn expect_tidy_panels(tab: BrowserTab) {
+  boxes = tab.bounding_boxes(css(".panel, .zoom button"))
+  expect boxes.all(box => is_in_window(box, tab))
+  expect not tab.overflows_horizontally(css(".panel"))
+  paces = ["Pause", "Slow motion", "Play", "Fast"].map(pace => tab.bounding_box(pace))
+  expect paces.all(box => box.y == paces[0].y)
+}
+
+fn expect_clear_in_every_window(season: Season, has_touch: Bool) {
+  tab = open_orchard(has_touch: has_touch)
+  fill_the_tally(tab)
+  if season is not :spring { pause_in(tab, season) }
+  for (width, height) in windows {
+    tab.resize(width, height)
+    come_to_rest(tab)
+    framing = expect_clear_view(tab)
+    expect_tidy_panels(tab)
+
+    // Nor may the trees get clear by shrinking to specks.
+    expect framing.scale * 1860 > min(F64(height) / 4, F64(width) / 3)
+  }
+}
+
+// Between them, these two have each season's hint, and each kind of tally with each size of button.
+test "with a mouse, no panel covers a tree in a window of any shape" {
+  set_time_limit(16m)
+  expect_clear_in_every_window(each(Season.spring, :winter), false)
+}
+
+test "with a touch screen, no panel covers a tree in a window of any shape" {
+  set_time_limit(16m)
+  expect_clear_in_every_window(each(Season.summer, :autumn), true)
 }
