@@ -22,13 +22,13 @@ canvas { -webkit-user-select: none; user-select: none; -webkit-touch-callout: no
 .swatch { display: inline-block; flex: none; width: 0.85em; height: 0.85em; border-radius: 50%; background: var(--variety); }
 
 main > footer { position: fixed; inset: auto 0.6rem 0.6rem; display: grid; gap: 0.5rem; justify-items: center; pointer-events: none; }
-.panel { pointer-events: auto; }
+.panel, .zoom { pointer-events: auto; }
 .panel button { color: inherit; }
 .panel button[aria-pressed=true] { color: #1b2418; background: #f4efe0; }
 .toolbar { display: flex; flex-wrap: wrap; justify-content: center; gap: 2px; padding: 0.35rem; }
 
 main > header { position: fixed; inset: 0.6rem 0.6rem auto; display: flex; flex-wrap: wrap; gap: 0.4rem; justify-content: space-between; align-items: start; pointer-events: none; }
-.line { display: flex; align-items: center; gap: 2px; }
+.line, .paces { display: flex; align-items: center; gap: 2px; }
 .calendar { padding: 0.3rem 0.4rem 0.4rem 0.9rem; }
 .calendar h1 { margin: 0 auto 0 0; font-size: 1.2rem; font-weight: 500; }
 .year { margin-right: auto; padding-right: 0.4rem; white-space: nowrap; }
@@ -44,7 +44,10 @@ main > header { position: fixed; inset: 0.6rem 0.6rem auto; display: flex; flex-
 .figures > span, .figure small { font-size: 0.75rem; }
 .figure b { display: block; }
 
-.caption { display: flex; flex-wrap: wrap; align-items: center; justify-content: center; gap: 0.3rem 0.6rem; padding-block: 0.3rem; text-align: center; }
+.caption { display: flex; flex-wrap: wrap; align-items: center; justify-content: center; gap: 0.3rem 0.6rem; text-align: center; }
+.caption, .hint-room { grid-row: 1; grid-column: 1; align-self: end; padding: 0.3rem 0.9rem; }
+.hint-room { visibility: hidden; }
+.hint-room::before { content: attr(data-longest); }
 
 .guide { width: 42rem; max-width: calc(100vw - 2rem); }
 .guide h2 { outline: none; }
@@ -53,19 +56,55 @@ main > header { position: fixed; inset: 0.6rem 0.6rem auto; display: flex; flex-
 
 .toasts { --toasts-inset: auto 1rem 7rem auto; }
 
+/* The camera fits the trees between the header and the footer, so in a small window those shrink. */
 @media (width < 980px) {
-  .zoom { bottom: 9rem; }
+  main > header { inset: 0.3rem 0.3rem auto; flex-wrap: nowrap; gap: 0.3rem; padding-bottom: 0.3rem; }
+
+  .calendar { flex: none; padding: 0.2rem 0.3rem; }
+  .calendar h1, .year { padding-left: 0.4rem; }
+  .calendar h1 { font-size: 1rem; }
+  .calendar button:not(.icon) { padding-inline: 0.3rem; font-size: 0.75rem; }
+
+  .tally { padding: 0.3rem 0.5rem; font-size: 0.75rem; }
+  .tally strong { font-size: 1rem; line-height: 1; }
+  .figures { display: flex; flex-wrap: wrap; justify-content: space-between; gap: 0.1rem 0.4rem; margin-top: 0.15rem; }
+  .figures > span { width: min-content; }
+  .figures > span, .figure small { font-size: 0.7rem; }
+  .figure { position: relative; }
+  .figure .swatch { position: absolute; top: 0.15em; left: 0; }
+  .figure:has(.swatch) b { padding-left: 1em; }
+
+  main > footer { inset: auto 0.3rem 0.3rem; grid-template-columns: minmax(0, 1fr) auto 1fr; gap: 0.3rem 0; }
+  .caption, .hint-room { grid-column: 2; padding-inline: 0.5rem; font-size: 0.75rem; }
+  .hint-room { padding-top: 0.6rem; }
+  .zoom { position: static; grid-area: 1 / 3; place-self: end; padding: 0.3rem 0 0 0.3rem; }
+  .zoom > * { position: static; }
+  .toolbar { grid-column: 1 / -1; flex-wrap: nowrap; max-width: 100%; padding: 0.2rem; }
+  .toolbar button { font-size: 0.875rem; }
+
+  /* A notice lies over the hint, and not over the trees. */
+  .toasts { --toasts-inset: auto 7.3rem 3rem 0.3rem; width: auto; }
+  .toast { padding-block: 0; min-height: 2rem; font-size: 0.75rem; }
 }
 
-/* On a phone, the only tool that's named is the one in hand. */
+@media (width < 980px) and (pointer: coarse) {
+  .toasts { --toasts-inset: auto 7.3rem 3.75rem 0.3rem; }
+}
+
 @media (width < 760px) {
+  /* The pace buttons go beside the menu, where the title leaves room for them. */
+  .calendar { display: flex; flex-wrap: wrap; align-items: center; column-gap: 2px; width: 19.2rem; }
+  .calendar h1 { position: absolute; clip-path: inset(50%); }
+  .calendar .line:first-child { order: 1; margin-left: auto; }
+  .calendar .line:last-child { display: contents; }
+
+  /* The only tool that's named is the one in hand. */
   .toolbar button { padding-inline: 0.45rem; }
   .toolbar [aria-pressed=false] span { display: none; }
-  .toolbar [aria-pressed=false] { min-width: 2.3rem; }
-  .calendar, .tally { flex: 1; }
-  .calendar h1 { font-size: 1rem; }
-  .calendar .season { padding-inline: 0.2rem; font-size: 0.7rem; }
-  .line { flex-wrap: wrap; }
-  .figures { grid-template-columns: min-content; gap: 0.4rem; }
-  main > header > * { min-width: min(100%, 22rem); }
+  .toolbar [aria-pressed=false] { flex: 0 1 2.3rem; width: 2.3rem; min-width: 0; padding-inline: 0; }
+}
+
+@media (width < 560px) {
+  main > header { flex-direction: column; align-items: stretch; }
+  .calendar { width: auto; }
 }

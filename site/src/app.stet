@@ -87,14 +87,17 @@ view Page() {
       on.wheel.prevent={viewpoint.move(gestures.wheel(event, always_zooms: true))}
     ></canvas>
     <header><Calendar/><Tally/></header>
-    <footer><Caption/><Toolbar/></footer>
-    <div class="zoom">
-      <Buttons
-        can_zoom_in={viewpoint.camera.zoom < viewpoint.camera.closest_zoom()}
-        can_zoom_out={viewpoint.camera.zoom > 1}
-        on.zoom={viewpoint.zoom_by(value)}
-      />
-    </div>
+    <footer>
+      <Caption/>
+      <Toolbar/>
+      <div class="zoom">
+        <Buttons
+          can_zoom_in={viewpoint.camera.zoom < viewpoint.camera.closest_zoom()}
+          can_zoom_out={viewpoint.camera.zoom > 1}
+          on.zoom={viewpoint.zoom_by(value)}
+        />
+      </div>
+    </footer>
     if @has_gpu == false {
       <p class="panel apology">"This page needs a browser that has WebGPU."</p>
     }

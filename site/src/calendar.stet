@@ -35,10 +35,12 @@ pub view Calendar() {
     <div class="line">
       <span class="year">"Year {@year}"</span>
       for season in Season.all { <SeasonButton season={season}/> }
-      <PaceButton pace={:paused}><Icon name={icons.pause}/></PaceButton>
-      <PaceButton pace={:slow}><Icon name={icons.snail}/></PaceButton>
-      <PaceButton pace={:normal}><Icon name={icons.play}/></PaceButton>
-      <PaceButton pace={:fast}><Icon name={icons.fast_forward}/></PaceButton>
+      <div class="paces">
+        <PaceButton pace={:paused}><Icon name={icons.pause}/></PaceButton>
+        <PaceButton pace={:slow}><Icon name={icons.snail}/></PaceButton>
+        <PaceButton pace={:normal}><Icon name={icons.play}/></PaceButton>
+        <PaceButton pace={:fast}><Icon name={icons.fast_forward}/></PaceButton>
+      </div>
     </div>
   </section>
 }

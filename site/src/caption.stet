@@ -17,6 +17,8 @@ pub view Caption() {
   live journey = following.journey()
   live pointed = family.under_pointer()
 
+  // The camera keeps clear of this unseen box, so it doesn't stir when the caption changes.
+  <div class="hint-room" data-longest={Season.all.map(hint).max_by(words => words.size)}></div>
   <div class="panel caption">
     if @journey is some(journey) {
       <Story journey={journey} has_bees={@season is :spring}/>

@@ -1,7 +1,7 @@
 // Whether the panels leave the trees in view. These find the trees by pointing at them, so they
 // share no sums with the camera.
 import test_tabs { BoundingBox, BrowserTab, css, wait }
-import ./looking { open_orchard, pause_in }
+import ./looking { look, open_orchard, pause_in }
 import ./rules/field { Point }
 import ./rules/plans { Plan, trunk_at }
 import ./rules/seasons { Season }
@@ -192,4 +192,34 @@ test "with a mouse, no panel covers a tree in a window of any shape" {
 test "with a touch screen, no panel covers a tree in a window of any shape" {
   set_time_limit(16m)
   expect_clear_in_every_window(each(Season.summer, :autumn), true)
+}
+
+fn expect_hives_at(tab: BrowserTab, framing: Framing) {
+  look(tab)
+  for hive in Plan.old_orchard.hives() {
+    (x, y) = framing.place(hive)
+    straw = tab.color_at(css("canvas"), x, y)
+    expect straw.r > straw.g > straw.b + 30
+  }
+}
+
+test "the picture is where the pointer finds it, and a change of hint or tool doesn't move it" {
+  set_time_limit(8m)
+  (width, height) = each((320, 480), (667, 375))
+  tab = open_orchard(width: width, height: height, has_touch: true)
+  tab.click("Pause")
+
+  // Starting over gives a view of the hives before any bee is in the way.
+  tab.click("New orchard")
+  tab.click("The old orchard")
+  wait(1s)
+  show_all(tab)
+  framing = find_framing(tab)
+  tab.click("Blue Pearmain")
+  expect_hives_at(tab, framing)
+
+  tab.click("Follow")
+  pause_in(tab, :summer)
+  later = find_framing(tab)
+  expect (later.y - framing.y).abs() < 0.5 and (later.scale - framing.scale).abs() * 1440 < 1
 }

@@ -1,6 +1,7 @@
 // Which part of the field the window shows.
 import shading { Camera2d, Vec2, clamp, mix, vec2 }
 import ../rules/field
+import ../rules/plans { trunk_at }
 
 pub const field_size = vec2(field.width, field.height)
 
@@ -8,11 +9,18 @@ pub const field_size = vec2(field.width, field.height)
 const hedge_room = vec2(240, 160)
 const bar_room = vec2(0, 150)
 
+// The ready-made rows take up this many centimeters, from their topmost leaf to their lowest.
+const rows_height = F32(trunk_at(plans.rows - 1, 0).y - trunk_at(0, 0).y + 2 * 210)
+
 const most_pixels_per_centimeter: F32 = 8
 
-// `window` is in the page's pixels. At a `zoom` of 1.0, the whole field is in view.
+// How far the page's panels reach into the window, from its top and from its bottom.
+pub data Bars { top: F32 = 0, bottom: F32 = 0 }
+
+// `window` and `bars` are in the page's pixels. At a `zoom` of 1.0, the whole field is in view.
 pub type Camera {
   pub window: Vec2 = vec2(1280, 800),
+  pub bars: Bars = Bars {},
   center: Vec2 = field_size / 2,
   pub readonly zoom: F32 = 1,
 }
@@ -21,19 +29,35 @@ pub fn Camera.new() -> Camera { Camera {} }
 
 fn Camera.fitting_scale(self) -> F32 {
   fit = (@window - bar_room).max(vec2(100, 100)) / (field_size + hedge_room)
-  min(fit.x, fit.y)
+  min(min(fit.x, fit.y), @scale_between_bars())
+}
+
+// The whole field would be tiny in a tall window, so that rests on the middle of it.
+fn Camera.resting_scale(self) -> F32 {
+  max(min(@window.y / (field.height * 1.9), @scale_between_bars()), @fitting_scale())
+}
+
+// Any larger, and the rows would run under a panel. The panels may fill a tiny window altogether.
+fn Camera.scale_between_bars(self) -> F32 {
+  max(@window.y - @bars.top - @bars.bottom, 20) / rows_height
+}
+
+// Where `center` is shown. That's the middle of the window, unless the rows have to move up or down
+// to rest between the bars.
+pub fn Camera.middle(self) -> Vec2 {
+  half = rows_height * @resting_scale() / 2
+  vec2(@window.x / 2, max(min(@window.y / 2, @window.y - @bars.bottom - half), @bars.top + half))
 }
 
 // The width of one of the page's pixels, in centimeters.
 pub fn Camera.page_pixel(self) -> F32 { 1 / (@fitting_scale() * @zoom) }
 
 pub fn Camera.shown(self) -> Camera2d {
-  size = @window * @page_pixel()
-  Camera2d { top_left: @center - size / 2, size }
+  Camera2d { top_left: @to_field(Vec2.zero()), size: @window * @page_pixel() }
 }
 
 pub fn Camera.to_field(self, in_window: Vec2) -> Vec2 {
-  @center + (in_window - @window / 2) * @page_pixel()
+  @center + (in_window - @middle()) * @page_pixel()
 }
 
 // Drags the picture by `shift`, and scales it so that what's under `pivot` stays there.
@@ -49,8 +73,7 @@ fn Camera.look_at(edit self, point: Vec2) {
   @center = point.max(field_size / 2 - slack).min(field_size / 2 + slack)
 }
 
-// The whole field would be tiny in a tall window, so that rests on the middle of it.
-pub fn Camera.resting_zoom(self) -> F32 { max(@zoom_to_show(vec2(1, field.height * 1.9)), 1) }
+pub fn Camera.resting_zoom(self) -> F32 { @resting_scale() / @fitting_scale() }
 
 pub fn Camera.closest_zoom(self) -> F32 { max(most_pixels_per_centimeter / @fitting_scale(), 1) }
 
