@@ -4,6 +4,7 @@ import router
 import widgets/dialog
 import ./rules/field { Point, ticks_per_second }
 import ./rules/garden { Refusal }
+import ./rules/planting { Planting }
 import ./rules/plans { Plan }
 import ./rules/pollen { GrainId }
 import ./rules/seasons { Season }
@@ -26,8 +27,8 @@ const opening_plan = Plan.old_orchard
 const question = "Give up this orchard?"
 
 pub var world = opening_world()
-var ready_made = opening_plan
-live is_gardeners_own = not @world.is_laid_out_as(@ready_made)
+pub live planting = @world.planting()
+live is_gardeners_own = Plan.of(@planting) is none
 
 pub var pace = Pace.normal
 var hurrying_to: Season? = none
@@ -52,7 +53,7 @@ task ask_before_leaving {
   await router.ask_before_leaving(question)
 }
 
-pub action start_over(plan: Plan) {
+pub action start_over(chosen: Planting) {
   skip if running
 
   if @is_gardeners_own {
@@ -66,7 +67,7 @@ pub action start_over(plan: Plan) {
     if not is_sure { return }
   }
 
-  (@world, @ready_made) = (World(plan, Random.below(1_000_000)), plan)
+  @world = World.of(chosen, Random.below(1_000_000))
   (@hurrying_to, @followed) = (none, none)
 }
 

@@ -47,6 +47,7 @@ test "the page asks before it loses any kind of gardening, and not otherwise" {
     (on_tree + "ce", true),
     (on_hive + "ce", true),
     (on_grass + "hece", false),
+    (on_tree + "2e1e", false),
     (on_grass + "ce", false),
     (on_tree + "1e", false),
     (on_tree + "fe", false),

@@ -3,6 +3,7 @@
 must not panic
 
 import ./field { Point }
+import ./planting { Planting }
 import ./tree { Tree, Variety }
 
 pub const rows = 4
@@ -62,6 +63,14 @@ pub fn Plan.hives(self) -> List<Point> {
   [Point(760, 470), Point(2640, 470), Point(1060, 1430), Point(2940, 1430)]
 }
 
+pub fn Plan.planting(self) -> Planting { Planting(@trees(), @hives()) }
+
+// The plan that has this planting, if it's ready-made.
+pub fn Plan.of(planting: Planting) -> Plan? {
+  Plan.all.first_where(plan => plan.planting().is_same_as(planting))
+}
+
+expect Plan.all.all(plan => Plan.of(plan.planting()) == plan)
 expect Plan.all.all(plan => plan is :bare_field or plan.trees().size == rows * columns)
 
 expect Plan.all.all(

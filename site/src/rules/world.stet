@@ -10,6 +10,7 @@ import ./field { Point, Tick }
 import ./garden { Refusal }
 import ./harvest { Harvest }
 import ./orchard { Orchard }
+import ./planting { Planting }
 import ./plans { Plan }
 import ./pollen { hairs_per_bee }
 import ./seasons { Season }
@@ -68,9 +69,11 @@ pub type World {
     }
   }
 
-pub fn World.new(plan: Plan, seed: Int) -> World {
+pub fn World.new(plan: Plan, seed: Int) -> World { World.of(plan.planting(), seed) }
+
+pub fn World.of(planting: Planting, seed: Int) -> World {
   var world = World { rng: random.new(seed) }
-  world.begin_year(plan.trees(), plan.hives())
+  world.begin_year(planting.trees, planting.hives)
   world
 }
 
@@ -231,7 +234,8 @@ pub fn World.clear(edit self, at: Point) {
 
 pub fn World.tree_at(self, at: Point) -> TreeId? { garden.tree_at(@orchard.canopy.trees, at) }
 
-pub fn World.is_laid_out_as(self, plan: Plan) -> Bool {
-  @orchard.canopy.trees.filter(tree => not tree.is_felled()) == plan.trees()
-    and @apiary.open_hives() == plan.hives()
+// What's in the field now.
+pub fn World.planting(self) -> Planting {
+  standing = @orchard.canopy.trees.filter(tree => not tree.is_felled())
+  Planting(standing.map(tree => Tree { ..tree, planted: none }), @apiary.open_hives())
 }

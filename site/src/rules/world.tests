@@ -50,7 +50,8 @@ test "the next spring has the same trees and hives, with fresh pollen and no fru
   run_until(edit world, :spring)
   expect world.year == 2 and world.apiary.bees.size == 2000
   expect world.orchard.canopy.trees == Plan.old_orchard.trees()
-  expect world.is_laid_out_as(:old_orchard) and not world.is_laid_out_as(:patchwork)
+  expect world.planting() == Plan.old_orchard.planting()
+  expect not world.planting().is_same_as(Plan.patchwork.planting())
   expect Census.of(world.orchard).on_anthers == 140_800
   expect apples_by_column(world).sum() == 0
 }

@@ -1,0 +1,44 @@
+// What a gardener has put in the field, apart from any one year of it.
+must not panic
+
+import ./field { Point }
+import ./garden
+import ./tree { Tree }
+
+// The trees keep their order and their seeds, so that they can be planted again just as they were.
+pub type Planting { pub readonly trees: List<Tree>, pub readonly hives: List<Point> }
+  claim could_be_made(@trees, @hives)
+
+// Whether a gardener could have these trees and hives standing as a year begins.
+pub spec fn could_be_made(trees: [Tree], hives: [Point]) -> Bool {
+  trees.size <= 200
+    and hives.size <= 10
+    and garden.is_roomy(trees)
+    and (every tree in trees {
+      tree.planted is none and not tree.is_felled() and field.has(tree.at, 100)
+    })
+    and (every hive in hives {
+      field.has(hive, 100) and every tree in trees { not tree.at.is_within(110, hive) }
+    })
+    and every later in 0..hives.size {
+      every earlier in 0..later { not hives[earlier].is_within(110, hives[later]) }
+    }
+}
+
+pub fn Planting.new(take trees: List<Tree>, take hives: List<Point>) -> Planting {
+  proved require could_be_made(trees, hives)
+
+  Planting { trees, hives }
+}
+
+// Tints, shapes and the order of planting don't matter.
+pub fn Planting.is_same_as(self, other: Planting) -> Bool {
+  @is_part_of(other) and other.is_part_of(self)
+}
+
+fn Planting.is_part_of(self, whole: Planting) -> Bool {
+  @hives.all(hive => whole.hives.has(hive))
+    and @trees.all(
+      tree => whole.trees.any(twin => twin.at == tree.at and twin.variety == tree.variety)
+    )
+}
