@@ -15,6 +15,7 @@ import ./plans { Plan }
 import ./pollen { hairs_per_bee }
 import ./seasons { Season }
 import ./tree { Tree, TreeId, Variety, tree_of }
+import ./trial { Trial }
 
 // The bees wait for the buds to open.
 const bees_wake: Tick = 90
@@ -25,6 +26,7 @@ pub type World {
   pub readonly year: Int = 0,
   pub readonly now: Tick = 0,
   pub readonly last_crop: Int? = none,
+  pub readonly trial: Trial = :awaited,
   rng: Rng,
 }
   // There's one coat for each bee, so no two bees share one, and no grain rides on nobody.
@@ -68,6 +70,32 @@ pub type World {
       @last_crop == Harvest.of(old @orchard).apples()
     }
   }
+  // The trial begins as the bees wake. Gardening spoils it just when the rule says, and otherwise
+  // leaves it alone.
+  claim (@trial is :awaited) == (@now < 90)
+  claim every pub method except [step] {
+    if trial.is_spoiled_by(
+      old @orchard.canopy.trees,
+      @orchard.canopy.trees,
+      old @apiary.hives,
+      @apiary.hives,
+      @now,
+    ) {
+      @trial is :spoiled
+    } else {
+      @trial == old @trial
+    }
+  }
+  // A harvest is never put down to a planting that didn't bear it. The planting on trial has just
+  // the trees that make up the harvest, and just the hives that are open while the bees work.
+  claim if @trial is :of(planting) {
+    planting.trees == @orchard.canopy.trees
+      .filter(tree => tree.is_in_harvest())
+      .map(tree => Tree { ..tree, planted: none })
+  }
+  claim if @trial is :of(planting) and @now < Season.spring.end() {
+    planting.hives == @apiary.open_hives()
+  }
 
 pub fn World.new(plan: Plan, seed: Int) -> World { World.of(plan.planting(), seed) }
 
@@ -83,7 +111,7 @@ fn World.begin_year(edit self, trees: [Tree], hives: [Point]) {
   proved require garden.is_roomy(trees) and trees.size <= 200 and hives.size <= 10
   claim @is_new_year_of(trees, hives) and @year == old @year + 1 and @now == 0
 
-  (@orchard, @apiary, @now) = (Orchard(), Apiary(), 0)
+  (@orchard, @apiary, @now, @trial) = (Orchard(), Apiary(), 0, :awaited)
   @year = @year.checked_add(1) else out_of_years()
   for tree in trees { @orchard.plant(Tree { ..tree, planted: none }) }
   for at in hives { @apiary.open(at, edit @orchard, bees_wake) }
@@ -131,6 +159,9 @@ pub fn World.step(edit self) {
   // The harvest is what hangs on the trees as autumn begins.
   claim if @now == Season.autumn.start() { harvest.is_what_hangs(@orchard) }
 
+  // The year is a trial of the planting that stands when the bees wake, and time never spoils it.
+  claim if @now == 90 { @trial == :of(@planting()) } else if @now > 90 { @trial == old @trial }
+
   // No tick is skipped, and the year only turns at the end of winter.
   claim if old @now + 1 == Season.winter.end() {
     @year == old @year + 1 and @now == 0
@@ -147,6 +178,7 @@ pub fn World.step(edit self) {
     @last_crop = Harvest.of(@orchard).apples()
     @begin_year(@orchard.canopy.trees.filter(tree => not tree.is_felled()), @apiary.open_hives())
   } else {
+    if @now + 1 == bees_wake { @trial = :of(@planting()) }
     @now += 1
     @apiary.step(edit @orchard, edit @rng, @now)
   }
@@ -184,6 +216,7 @@ pub fn World.plant(edit self, variety: Variety, at: Point) -> Refusal? {
   }
 
   seed = garden.seed_for(@orchard.canopy.trees, variety, u8(@rng.below(256)))
+  @trial.disturb(@now, felled: site.replaces.map(tree => @orchard.canopy.trees[tree]))
   if site.replaces is some(tree) { @orchard.fell(tree, @now) }
   @orchard.plant(Tree { variety, at: site.at, seed, planted: @now })
   none
@@ -198,7 +231,11 @@ pub fn World.release_bees(edit self, at: Point) -> Refusal? {
   claim (result is none) == old garden.has_room_for_hive(@orchard.canopy.trees, @apiary.hives, at)
 
   refusal = garden.refusal_of_hive(@orchard.canopy.trees, @apiary.hives, at)
-  if refusal is none { @apiary.open(at, edit @orchard, max(@now, bees_wake)) }
+  if refusal is none {
+    @trial.disturb(@now)
+    @apiary.open(at, edit @orchard, max(@now, bees_wake))
+  }
+
   refusal
 }
 
@@ -226,8 +263,10 @@ pub fn World.clear(edit self, at: Point) {
   }
 
   if garden.hive_at(@apiary.hives, at) is some(hive) {
+    @trial.disturb(@now)
     @apiary.close(hive)
   } else if @tree_at(at) is some(tree) {
+    @trial.disturb(@now, felled: @orchard.canopy.trees[tree])
     @orchard.fell(tree, @now)
   }
 }
