@@ -1,0 +1,133 @@
+// The orchard book, which lists each planting that has been tried with the harvests that it bore.
+import ./planting { Planting }
+import ./plans { Plan }
+import ./trial { Trial }
+
+const most_plantings = 50
+
+// The planting is as it was first entered. A ready-made one has no `number`.
+pub type Entry {
+  pub readonly planting: Planting,
+  pub readonly number: Int?,
+  pub readonly harvests: List<Size>,
+}
+  claim not @planting.trees.is_empty() and not @harvests.is_empty()
+
+pub fn Entry.name(self) -> Text {
+  if @number is some(number) { return "Planting {number}" }
+  Plan.of(@planting)?.title else panic("only a ready-made planting has no number")
+}
+
+pub fn Entry.average(self) -> Int {
+  // It's to the nearest apple, and halves go up.
+  claim (2 * result - 1) * @harvests.size <= 2 * @harvests.sum() < (2 * result + 1) * @harvests.size
+
+  (2 * @harvests.sum() + @harvests.size) / (2 * @harvests.size)
+}
+
+pub fn Entry.least(self) -> Int {
+  claim @harvests.has(result) and every apples in @harvests { result <= apples }
+
+  @harvests.min() else panic("an entry has a harvest")
+}
+
+pub fn Entry.most(self) -> Int {
+  claim @harvests.has(result) and every apples in @harvests { result >= apples }
+
+  @harvests.max() else panic("an entry has a harvest")
+}
+
+// The entries are in order of entry.
+pub type Book { pub readonly entries: List<Entry> = [], last_number: Int = 0 }
+  claim @entries.size <= 50
+  // No planting is listed twice, and no two have the same number.
+  claim every later, entry in @entries {
+    every earlier in 0..later {
+      not @entries[earlier].planting.is_same_as(entry.planting)
+        and (entry.number is none or @entries[earlier].number != entry.number)
+    }
+  }
+  // A new number is above every one that's been used, even by a planting that has been removed.
+  claim every entry in @entries { entry.number is not some(number) or number <= @last_number }
+  claim every pub method { @last_number >= old @last_number }
+
+pub fn Book.new() -> Book { Book {} }
+
+pub fn Book.has(self, planting: Planting) -> Bool { @find(planting) is not none }
+
+fn Book.find(self, planting: Planting) -> Size? {
+  @entries.find_where(entry => entry.planting.is_same_as(planting))
+}
+
+// Why a harvest was left out, where the gardener would look for it in vain.
+pub table Omission | reason: Str {
+  spoiled          | "The planting changed this year, so this harvest isn't in the book."
+  full             | "The book is full, so this harvest isn't in it."
+}
+
+pub fn Book.enter(edit self, trial: Trial, apples: Size) -> Omission? {
+  claim (result == :spoiled) == (trial is :spoiled)
+  claim (result == :full)
+    == (trial is :of(planting)
+      and not planting.trees.is_empty()
+      and not (old self).has(planting)
+      and old @entries.size == 50)
+
+  claim if result is none and trial is :of(planting) and not planting.trees.is_empty() {
+    @has_gained(planting, apples, old self)
+  } else {
+    identical(self, old self)
+  }
+
+  if trial is :spoiled { return :spoiled }
+  :of(planting) = trial else return none
+  if planting.trees.is_empty() { return none }
+  if @find(planting) is some(at) {
+    @entries[at].harvests.push(apples)
+    return none
+  }
+
+  if @entries.size == most_plantings { return :full }
+  is_ready_made = Plan.of(planting) is not none
+  if not is_ready_made { @last_number += 1 }
+  number = if is_ready_made { none } else { some(@last_number) }
+  @entries.push(Entry { planting, number, harvests: [apples] })
+  none
+}
+
+// The harvest has gone once under its own planting, which is added if it's new, and under no other.
+spec fn Book.has_gained(self, planting: Planting, apples: Size, before: Book) -> Bool {
+  (every at, was in before.entries {
+    @entries.get(at) is some(entry)
+      and (entry.planting, entry.number) == (was.planting, was.number)
+      and if was.planting.is_same_as(planting) {
+        entry.harvests == was.harvests + [apples]
+      } else {
+        entry.harvests == was.harvests
+      }
+  })
+    and if before.has(planting) {
+      @entries.size == before.entries.size
+    } else {
+      @entries.size == before.entries.size + 1
+        and @entries.last() is some(entry)
+        and entry.planting == planting
+        and entry.harvests == [apples]
+        and entry.number
+          == if Plan.of(planting) is none { some(before.last_number + 1) } else { none }
+    }
+}
+
+pub fn Book.remove(edit self, planting: Planting) {
+  claim @entries == (old @entries).filter(entry => not entry.planting.is_same_as(planting))
+
+  @entries.retain(entry => not entry.planting.is_same_as(planting))
+}
+
+// The highest average comes first. The sort is stable, so ties stay in order of entry.
+pub fn Book.ranked(self) -> List<Entry> {
+  claim is_permutation(result, @entries)
+  claim every at in 1..result.size { result[at - 1].average() >= result[at].average() }
+
+  @entries.sorted_by(entry => -entry.average())
+}

@@ -1,0 +1,91 @@
+import ./field { Point }
+import ./tree { Variety }
+import ./world { World }
+
+const old_orchard = Plan.old_orchard.planting()
+
+// Each `step` to the right is another planting. The luck only changes the tree's shape.
+pub fn lone_tree(step: Int, luck: Int = 1) -> Planting {
+  var world = World(:bare_field, luck)
+  _ = world.plant(:winesap, Point(500 + step, 500))
+  world.planting()
+}
+
+pub fn book_of(trials: [(Planting, Size)]) -> Book {
+  var book = Book()
+  for (planting, apples) in trials { expect book.enter(:of(planting), apples) is none }
+  book
+}
+
+fn names(book: Book) -> List<Text> { book.ranked().map(entry => entry.name()) }
+
+test "an average is to the nearest apple, with halves up" {
+  (harvests, figures): (List<Size>, (Int, Int, Int)) = each(
+    ([0], (0, 0, 0)),
+    ([2800, 2757], (2779, 2757, 2800)),
+    ([2800, 2757, 2769], (2775, 2757, 2800)),
+    ([0, 1, 1], (1, 0, 1)),
+  )
+
+  entry = book_of(harvests.map(apples => (old_orchard, apples))).entries[0]
+  expect (entry.average(), entry.least(), entry.most()) == figures
+}
+
+test "plantings are ranked by the average that's shown, and then in order of entry" {
+  (a, b, c) = (lone_tree(1), lone_tree(2), lone_tree(3))
+  book = book_of([(a, 9), (old_orchard, 10), (b, 10), (c, 11), (a, 10), (b, 10), (b, 11)])
+  expect names(book) == ["Planting 3", "Planting 1", "The old orchard", "Planting 2"]
+}
+
+test "a planting keeps the tints and shapes that it was first entered with" {
+  (first, second) = (lone_tree(0), lone_tree(0, luck: 2))
+  expect first != second
+  expect book_of([(first, 1), (second, 2)]).entries
+    == [Entry { planting: first, number: 1, harvests: [1, 2] }]
+}
+
+test "a spoiled year and a planting with no trees are left out" {
+  var book = Book(), world = World(:bare_field, 1)
+  _ = world.release_bees(Point(500, 500))
+  expect book.enter(:spoiled, 5) == :spoiled and book.enter(:of(world.planting()), 0) is none
+  expect book == Book()
+}
+
+test "a full book only takes harvests of its own plantings, until one is removed" {
+  var book = book_of(List.filled_by(50, k => (lone_tree(k), Size(0))))
+  expect book.enter(:of(lone_tree(50)), 9) == :full and book.enter(:of(old_orchard), 9) == :full
+  expect book.enter(:of(Plan.bare_field.planting()), 0) is none
+  expect book.enter(:of(lone_tree(7)), 4) is none and names(book)[0] == "Planting 8"
+  book.remove(lone_tree(49))
+  expect book.enter(:of(lone_tree(49)), 9) is none and names(book)[0] == "Planting 51"
+}
+
+data Line { choice: Int, name: Text, harvests: List<Size> }
+type Choice = Int where 0 <= it < 4
+
+// Here a planting is just a number, and 0 is the old orchard. A step with no apples is a removal.
+test "the book agrees with one that's kept by hand" (steps: List<(Choice, u8?)>) {
+  plantings = [old_orchard, lone_tree(1), lone_tree(2), lone_tree(3)]
+  var book = Book(), lines = List<Line>(), numbered = 0
+  for (choice, crop) in steps {
+    apples = crop else {
+      book.remove(plantings[choice])
+      lines.retain(line => line.choice != choice)
+      continue
+    }
+
+    expect book.enter(:of(plantings[choice]), apples) is none
+    if not lines.any(line => line.choice == choice) {
+      if choice > 0 { numbered += 1 }
+      name = if choice > 0 { "Planting {numbered}" } else { "The old orchard" }
+      lines.push(Line { choice, name, harvests: [] })
+    }
+
+    for edit line in lines {
+      if line.choice == choice { line.harvests.push(apples) }
+    }
+  }
+
+  expect book.entries.map(entry => (entry.name(), entry.planting, entry.harvests))
+    == lines.map(line => (line.name, plantings[line.choice], line.harvests))
+}
