@@ -54,6 +54,13 @@ main > header { position: fixed; inset: 0.6rem 0.6rem auto; display: flex; flex-
 .guide > dl { display: block; columns: 16rem; column-gap: 2rem; }
 .guide > p, .guide > dl { margin-block: 0.7rem; color: inherit; }
 
+.book { width: 58rem; max-width: calc(100vw - 1rem); }
+.book > header { display: flex; align-items: center; justify-content: space-between; gap: 0.5rem; margin-bottom: 0.7rem; }
+.book h2 { margin: 0; outline: none; }
+.map { display: block; width: 8.5rem; border-radius: 4px; background: #1d3a28; }
+.map circle { fill: var(--variety); }
+.map rect { fill: #f4efe0; }
+
 .toasts { --toasts-inset: auto 1rem 7rem auto; }
 
 /* The camera fits the trees between the header and the footer, so in a small window those shrink. */

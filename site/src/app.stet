@@ -7,6 +7,7 @@ import extra/zoomable/buttons { Buttons }
 import widgets/dialog
 import widgets/toasts
 import widgets/tooltips
+import ./book_pages { BookPages }
 import ./calendar { Calendar }
 import ./caption { Caption }
 import ./family
@@ -101,6 +102,7 @@ view Page() {
     if @has_gpu == false {
       <p class="panel apology">"This page needs a browser that has WebGPU."</p>
     }
+    <BookPages/>
     <dialog.ConfirmDialog/>
     <toasts.ToastList/>
     <tooltips.Tooltips key={calendar.tip_renewals}/>

@@ -2,6 +2,7 @@
 import icons { Icon }
 import page
 import widgets/menus { Menu, MenuItem }
+import ./book_pages { BookButton }
 import ./guide { Guide }
 import ./rules/plans { Plan }
 import ./rules/seasons { Season }
@@ -24,6 +25,7 @@ pub view Calendar() {
   <section class="panel calendar" aria-label="Calendar">
     <div class="line">
       <h1>"Pollen Between the Rows"</h1>
+      <BookButton/>
       <Menu class="ghost small">
         view label() { "New orchard" <Icon name={icons.chevron_down}/> }
         for plan in Plan.all {

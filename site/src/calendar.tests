@@ -1,10 +1,8 @@
 import test_tabs { BrowserTab, css, role, wait }
-import ./looking { color_at, is_green, look, open_orchard, pause_in }
+import ./looking { color_at, date, is_green, look, open_orchard, pause_in }
 import ./rules/field { Point }
 
 with test_tabs
-
-fn date(tab: BrowserTab) -> List<Text> { tab.texts(css(".year, [aria-current]")) }
 
 test "the year can be paused, sped up and hurried on" {
   set_time_limit(8m)

@@ -2,12 +2,13 @@
 import shading { Vec2, vec2 }
 import extra/gestures
 import widgets/shortcuts { Command, Listener }
+import ./book_pages
 import ./following
 import ./gardener { Tool }
 import ./session
 import ./viewpoint
 
-pub type Order = pick(Tool) | point(Vec2) | click | pause | another_grain | let_go
+pub type Order = pick(Tool) | point(Vec2) | click | pause | open_book | another_grain | let_go
 
 pub const commands: List<Command<Order>> = [
   Command { id: :pick(:follow), label: "Follow a grain", keys: "f" },
@@ -23,6 +24,7 @@ pub const commands: List<Command<Order>> = [
   Command { id: :point(vec2(1, 0)), label: "Move the pointer right", keys: "d" },
   Command { id: :click, label: "Use the tool at the pointer", keys: "e" },
   Command { id: :pause, label: "Pause or play", keys: "p" },
+  Command { id: :open_book, label: "Open the book", keys: "b" },
   Command { id: :another_grain, label: "Hop to another grain", keys: "n" },
   Command { id: :let_go, label: "Let go, and draw back", keys: "escape" },
 ]
@@ -41,6 +43,7 @@ pub fn press(event: KeyEvent) {
     :point(way) => gardener.move_by_key(way)
     :click => gardener.click_by_key()
     :pause => session.set_pace(if session.pace is :paused { :normal } else { :paused })
+    :open_book => book_pages.open()
     :another_grain => following.start_another()
     :let_go => following.stop()
   }

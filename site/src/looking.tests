@@ -28,6 +28,35 @@ pub fn pause_in(tab: BrowserTab, season: Season) {
   wait(1200ms)
 }
 
+pub fn date(tab: BrowserTab) -> List<Text> { tab.texts(css(".year, [aria-current=time]")) }
+
+pub fn open_paused(width: Int = 985, height: Int = 700, has_touch: Bool = false) -> BrowserTab {
+  tab = open_orchard(width: width, height: height, has_touch: has_touch)
+  tab.click("Pause")
+  tab
+}
+
+// Clicks a season, even the one that it is already, and waits until the hurrying is over.
+pub fn go_to(tab: BrowserTab, season: Season) {
+  tab.click(season.title)
+  has_arrived = "Hurry on to next year's {season.name}"
+  expect becomes_true(20s, () => tab.attribute(season.title, "data-tip") != has_arrived)
+  expect becomes_true(20s, () => tab.attribute(season.title, "data-tip") == has_arrived)
+}
+
+// Opens the book, and shuts it again. A line has the trees, the hives and the harvests, and then the
+// average, the least and the most.
+pub fn read_book(tab: BrowserTab) -> List<Text> {
+  tab.click("Book")
+  lines = tab.texts(css(".book tbody tr"))
+  tab.press("escape")
+  lines
+}
+
+pub fn notices(tab: BrowserTab) -> List<Text> {
+  tab.texts(css(".toast")).map(notice => notice.replace(" ×", ""))
+}
+
 // Lets some time pass, and draws only the last frame of it.
 pub fn look(tab: BrowserTab, after: Duration = frame) {
   wait(after - frame)
@@ -68,6 +97,11 @@ pub fn click_at(tab: BrowserTab, at: Point) {
   point_at(tab, at)
   tab.pointer_down()
   tab.pointer_up()
+}
+
+pub fn use_tool(tab: BrowserTab, tool: Str, at: Point) {
+  tab.click(tool)
+  click_at(tab, at)
 }
 
 pub fn touch_at(tab: BrowserTab, at: Point, finger: Int = 1) {

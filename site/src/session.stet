@@ -2,6 +2,7 @@
 // the loss of a GPU.
 import router
 import widgets/dialog
+import ./bookkeeper
 import ./rules/field { Point, ticks_per_second }
 import ./rules/garden { Refusal }
 import ./rules/planting { Planting }
@@ -99,6 +100,7 @@ pub fn pass_time(seconds: F64) {
   while @spare_ticks >= 1 {
     @world.step()
     @spare_ticks -= 1
+    if @world.now == Season.autumn.start() { bookkeeper.enter_harvest(@world) }
     if @world.season() is :winter { @followed = none }
     if @world.now == @hurrying_to?.in_full_swing() { (@hurrying_to, @spare_ticks) = (none, 0) }
   }

@@ -1,5 +1,4 @@
 import ./field { Point }
-import ./tree { Variety }
 import ./world { World }
 
 const old_orchard = Plan.old_orchard.planting()
