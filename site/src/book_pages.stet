@@ -14,6 +14,12 @@ var is_open = false
 
 pub fn open() { @is_open = true }
 
+action plant_again(planting: Planting) {
+  skip if running
+
+  if await session.start_orchard_of(planting) { @is_open = false }
+}
+
 pub view BookButton() {
   <button class="ghost small open-book" on.click={open()}>
     <Icon name={icons.book_open}/>
@@ -78,6 +84,7 @@ view Plantings(entries: [Entry]) {
     column("average", "Average", sortable: false),
     column("least", "Least", sortable: false),
     column("most", "Most", sortable: false),
+    data_table.actions_column("Actions", width: 190),
   ]
 
   live table = data_table.table(@lines, line => line.name, @columns, Query { page_size: 50 })
@@ -92,6 +99,7 @@ view Plantings(entries: [Entry]) {
         "average" => <strong>{line.average.with_commas()}</strong>
         "least" => "{line.least.with_commas()}"
         "most" => "{line.most.with_commas()}"
+        "actions" => <Actions entry={entry}/>
         else => "{@table.cell_text(line, field)}"
       }
     }
@@ -101,6 +109,13 @@ view Plantings(entries: [Entry]) {
 view Name(name: Str, planting: Planting) {
   <b>{name}</b>
   if planting.is_same_as(session.planting) { " " <span class="badge primary">"In the field"</span> }
+}
+
+view Actions(entry: Entry) {
+  <div class="row">
+    <button class="small" on.click={plant_again(entry.planting)}>"Plant again"</button>
+    <button class="ghost small" on.click={bookkeeper.ask_to_remove(entry)}>"Remove"</button>
+  </div>
 }
 
 fn varieties_in(planting: Planting) -> Text {

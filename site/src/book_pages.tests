@@ -1,5 +1,6 @@
-import test_tabs { BrowserTab, css, open_tab }
-import ./looking { go_to, open_paused, read_book, use_tool }
+import test_tabs { BrowserTab, css, in_row, open_tab, wait }
+import ./looking { date, go_to, point_at, open_paused, read_book, use_tool }
+import ./rules/field { Point }
 import ./rules/plans { Plan, trunk_at }
 import ./rules/world { World }
 
@@ -32,13 +33,19 @@ fn with_golden_noble() -> Planting {
   world.planting()
 }
 
-test "a better planting comes first, with a map of its own" {
-  set_time_limit(8m)
+// Leaves the page in its third autumn, with the fifth tree of the top row a Golden Noble.
+pub fn try_a_golden_noble() -> BrowserTab {
   tab = open_paused()
   go_to(tab, :autumn)
   use_tool(tab, "Golden Noble", trunk_at(0, 4))
   expect read_book(tab) == ["The old orchard 40 4 1 2,800 2,800 2,800"]
   for _ in 0..2 { go_to(tab, :autumn) }
+  tab
+}
+
+test "a better planting comes first, with a map of its own" {
+  set_time_limit(8m)
+  tab = try_a_golden_noble()
   expect read_book(tab) == [
     "Planting 1 In the field 40 4 2 3,128 3,123 3,133",
     "The old orchard 40 4 1 2,800 2,800 2,800",
@@ -46,7 +53,47 @@ test "a better planting comes first, with a map of its own" {
 
   tab.click("Book")
   expect tab.texts(css(".book th")).join(" ")
-    == "Planting Map Trees Hives Harvests Average Least Most"
+    == "Planting Map Trees Hives Harvests Average Least Most Actions"
   expect_map(tab, 1, with_golden_noble())
   expect_map(tab, 2, Plan.old_orchard.planting())
+}
+
+const question = "Give up this orchard?"
+
+pub fn tree_named_at(tab: BrowserTab, at: Point) -> List<Text> {
+  tab.click("Follow")
+  point_at(tab, at)
+  tab.texts(css(".caption b"))
+}
+
+test "a planting can be planted again or removed, and its number isn't used twice" {
+  set_time_limit(8m)
+  tab = try_a_golden_noble()
+  tab.click("Book")
+  tab.click(in_row("The old orchard", "Plant again"))
+  wait(1s)
+  expect not tab.is_visible(question) and tab.count(css(".book")) == 0
+  expect date(tab) == ["Year 1", "Spring"]
+  expect tab.texts(css(".tally p")) == ["0 of 8,800 blossoms have set fruit"]
+  expect tree_named_at(tab, trunk_at(0, 4)) == ["A Winesap tree."]
+
+  use_tool(tab, "Clear", trunk_at(2, 2))
+  tab.click("Book")
+  tab.click(in_row("Planting 1", "Plant again"))
+  expect tab.is_visible(question)
+  tab.click("Keep it")
+  for (answer, lines) in [("Keep it", 2), ("Remove it", 1)] {
+    tab.click(in_row("Planting 1", "Remove"))
+    expect tab.is_visible("Remove “Planting 1” from the book?")
+    tab.click(answer)
+    expect tab.count(css(".book tbody tr")) == lines
+  }
+
+  tab.press("escape")
+  expect tree_named_at(tab, trunk_at(0, 4)) == ["A Winesap tree."]
+  expect tree_named_at(tab, trunk_at(2, 2)) == []
+  go_to(tab, :autumn)
+  lines = read_book(tab)
+  expect lines.size == 2 and lines.has("The old orchard 40 4 1 2,800 2,800 2,800")
+  expect lines.any(line => line.starts_with("Planting 2 In the field 39 4 1 "))
 }

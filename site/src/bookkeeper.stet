@@ -1,6 +1,7 @@
 // Keeps the orchard book. It only ever reads the world, so it can't change a flight or a harvest.
+import widgets/dialog
 import widgets/toasts
-import ./rules/book { Book }
+import ./rules/book { Book, Entry }
 import ./rules/harvest { Harvest }
 import ./rules/world { World }
 
@@ -14,4 +15,17 @@ pub fn enter_harvest(world: World) {
   if @book.enter(world.trial, apples) is some(omission) {
     toasts.show(omission.reason, duration: time_to_notice)
   }
+}
+
+pub action ask_to_remove(entry: Entry) {
+  skip if running
+
+  is_sure = await dialog.confirm(
+    "Remove “{entry.name()}” from the book?",
+    detail: "Its harvests will be lost. The field stays as it is.",
+    accept: "Remove it",
+    decline: "Keep it",
+    is_destructive: true,
+  )
+  if is_sure { @book.remove(entry.planting) }
 }

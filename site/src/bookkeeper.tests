@@ -1,6 +1,6 @@
 // Which harvests the page enters in the book.
 import test_tabs { BrowserTab, css, wait }
-import ./looking { go_to, notices, open_paused, read_book, use_tool }
+import ./looking { go_to, lines_of_book, notices, open_paused, read_book, use_tool }
 import ./rules/field { Point }
 import ./rules/plans { trunk_at }
 
@@ -26,7 +26,7 @@ test "each autumn enters the untouched orchard's harvest, and reading the book c
   tab.click("Autumn")
   tab.press("b")
   wait(21s)
-  expect tab.texts(css(".book tbody tr"))
+  expect lines_of_book(tab)
     == ["The old orchard In the field 40 4 3 2,775 2,757 2,800"]
   tab.press("escape")
   expect tab.texts(css(".tally p")) == ["2,769 of 8,800 blossoms became apples · 2,757 last year"]

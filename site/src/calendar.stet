@@ -29,7 +29,7 @@ pub view Calendar() {
       <Menu class="ghost small">
         view label() { "New orchard" <Icon name={icons.chevron_down}/> }
         for plan in Plan.all {
-          <MenuItem on.click={session.start_over(plan.planting())}>{plan.title}</MenuItem>
+          <MenuItem on.click={session.start_over(plan)}>{plan.title}</MenuItem>
         }
       </Menu>
       <Guide/>

@@ -48,9 +48,13 @@ pub fn go_to(tab: BrowserTab, season: Season) {
 // average, the least and the most.
 pub fn read_book(tab: BrowserTab) -> List<Text> {
   tab.click("Book")
-  lines = tab.texts(css(".book tbody tr"))
+  lines = lines_of_book(tab)
   tab.press("escape")
   lines
+}
+
+pub fn lines_of_book(tab: BrowserTab) -> List<Text> {
+  tab.texts(css(".book tbody tr")).map(line => line.replace(" Plant again Remove", ""))
 }
 
 pub fn notices(tab: BrowserTab) -> List<Text> {

@@ -29,7 +29,7 @@ const question = "Give up this orchard?"
 
 pub var world = opening_world()
 pub live planting = @world.planting()
-live is_gardeners_own = Plan.of(@planting) is none
+live is_irreplaceable = Plan.of(@planting) is none and not bookkeeper.book.has(@planting)
 
 pub var pace = Pace.normal
 var hurrying_to: Season? = none
@@ -49,15 +49,20 @@ fn opening_world() -> World {
 
 // Nothing is saved, so the page asks before the gardener's work is lost.
 task ask_before_leaving {
-  run while @is_gardeners_own
+  run while @is_irreplaceable
 
   await router.ask_before_leaving(question)
 }
 
-pub action start_over(chosen: Planting) {
+pub action start_over(plan: Plan) {
   skip if running
 
-  if @is_gardeners_own {
+  _ = await start_orchard_of(plan.planting())
+}
+
+// Returns false if the gardener would rather keep the one that's there.
+pub fn start_orchard_of(chosen: Planting) -> Bool {
+  if @is_irreplaceable {
     is_sure = await dialog.confirm(
       question,
       detail: "Your planting will be lost.",
@@ -65,11 +70,12 @@ pub action start_over(chosen: Planting) {
       decline: "Keep it",
       is_destructive: true,
     )
-    if not is_sure { return }
+    if not is_sure { return false }
   }
 
   @world = World.of(chosen, Random.below(1_000_000))
   (@hurrying_to, @followed) = (none, none)
+  true
 }
 
 pub fn set_pace(chosen: Pace) { (@pace, @hurrying_to) = (chosen, none) }
