@@ -1,6 +1,8 @@
 // The orchard book, which lists each planting that has been tried with the harvests that it bore.
+import json { Json }
 import ./planting { Planting }
 import ./plans { Plan }
+import ./tree { blossoms_per_tree }
 import ./trial { Trial }
 
 const most_plantings = 50
@@ -12,6 +14,9 @@ pub type Entry {
   pub readonly harvests: List<Size>,
 }
   claim not @planting.trees.is_empty() and not @harvests.is_empty()
+  claim (@number is none) == (Plan.of(@planting) is not none)
+
+pub Entry is Json
 
 pub fn Entry.name(self) -> Text {
   if @number is some(number) { return "Planting {number}" }
@@ -37,10 +42,15 @@ pub fn Entry.most(self) -> Int {
   @harvests.max() else panic("an entry has a harvest")
 }
 
-// The entries are in order of entry.
-pub type Book { pub readonly entries: List<Entry> = [], last_number: Int = 0 }
+// The entries are in order of entry. A book `has_gaps` if part of what was saved couldn't be read.
+pub type Book {
+  pub readonly entries: List<Entry> = [],
+  last_number: Int = 0,
+  pub readonly has_gaps: Bool = false,
+}
   claim @entries.size <= 50
   // No planting is listed twice, and no two have the same number.
+  // allow(slow-guard): there are at most 50.
   claim every later, entry in @entries {
     every earlier in 0..later {
       not @entries[earlier].planting.is_same_as(entry.planting)
@@ -50,6 +60,8 @@ pub type Book { pub readonly entries: List<Entry> = [], last_number: Int = 0 }
   // A new number is above every one that's been used, even by a planting that has been removed.
   claim every entry in @entries { entry.number is not some(number) or number <= @last_number }
   claim every pub method { @last_number >= old @last_number }
+
+pub Book is Json { skip has_gaps }
 
 pub fn Book.new() -> Book { Book {} }
 
@@ -130,4 +142,34 @@ pub fn Book.ranked(self) -> List<Entry> {
   claim every at in 1..result.size { result[at - 1].average() >= result[at].average() }
 
   @entries.sorted_by(entry => -entry.average())
+}
+
+// A saved book, before its entries have been read.
+data Unread { entries: List<json.RawJson>, last_number: u32 }
+Unread is Json
+
+// Each entry is read by itself, so that a bad one doesn't take the others with it.
+pub fn Book.read(text: Str) -> Book? {
+  saved = try json.try_decode<Unread>(text)
+  var book = Book { last_number: saved.last_number }
+  for unread in saved.entries {
+    if json.try_decode<Entry>(unread.text()) is some(entry) and book.could_have(entry) {
+      book.entries.push(entry)
+    } else {
+      book.has_gaps = true
+    }
+  }
+
+  book
+}
+
+// Whether this might really have been the book's next entry.
+fn Book.could_have(self, entry: Entry) -> Bool {
+  is_number_free = entry.number is not some(number)
+    or (1 <= number <= @last_number and @entries.all(other => other.number != number))
+
+  is_number_free
+    and @entries.size < most_plantings
+    and not @has(entry.planting)
+    and entry.harvests.all(apples => apples <= entry.planting.trees.size * blossoms_per_tree)
 }

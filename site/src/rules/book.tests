@@ -62,8 +62,11 @@ test "a full book only takes harvests of its own plantings, until one is removed
 data Line { choice: Int, name: Text, harvests: List<Size> }
 type Choice = Int where 0 <= it < 4
 
+// A lone tree has 220 blossoms.
+type Crop = Int where 0 <= it <= 220
+
 // Here a planting is just a number, and 0 is the old orchard. A step with no apples is a removal.
-test "the book agrees with one that's kept by hand" (steps: List<(Choice, u8?)>) {
+test "the book agrees with one that's kept by hand" (steps: List<(Choice, Crop?)>) {
   plantings = [old_orchard, lone_tree(1), lone_tree(2), lone_tree(3)]
   var book = Book(), lines = List<Line>(), numbered = 0
   for (choice, crop) in steps {
@@ -87,4 +90,35 @@ test "the book agrees with one that's kept by hand" (steps: List<(Choice, u8?)>)
 
   expect book.entries.map(entry => (entry.name(), entry.planting, entry.harvests))
     == lines.map(line => (line.name, plantings[line.choice], line.harvests))
+  expect Book.read(json.encode(book)) == book
+}
+
+test "a damaged entry is left out, and the rest of the book is kept" {
+  saved = json.encode(book_of([(lone_tree(1), 7), (lone_tree(2), 8), (old_orchard, 9)]))
+  (good, bad) = each(
+    (`"x":502`, `"x":50`),
+    (`"x":502`, `"x":501`),
+    (`"x":502`, `"x":"far"`),
+    (`"number":2`, `"number":1`),
+    (`"number":2`, `"number":3`),
+    (`"number":2`, `"number":0`),
+    (`"number":2`, `"number":null`),
+    ("[8]", "[]"),
+    ("[8]", "[8,-1]"),
+    ("[8]", "[8,221]"),
+  )
+
+  var book = Book.read(saved.replace(good, bad)) else panic("the whole book was lost")
+  expect book.has_gaps and names(book) == ["The old orchard", "Planting 1"]
+  expect book.enter(:of(lone_tree(2)), 10) is none and names(book)[0] == "Planting 3"
+}
+
+test "rubbish isn't a book" {
+  expect Book.read(each("", "rubbish", "null", "[]", `{}`, `{"entries":3,"last_number":0}`)) is none
+}
+
+test "only 50 of a saved book's plantings are read" {
+  entries = List.filled_by(51, k => Entry { planting: lone_tree(k), number: k + 1, harvests: [0] })
+  book = Book.read(json.fill(`{"entries":?,"last_number":51}`, entries)) else panic("it was lost")
+  expect book.has_gaps and book.entries == entries[..50]
 }

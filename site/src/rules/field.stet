@@ -1,5 +1,6 @@
 // The field that the orchard stands in. The rules measure it in whole centimeters from its top left
 // corner, and count time in whole ticks, so that they can be proved.
+import json { Json }
 import shading { Vec2, direction, vec2 }
 
 pub const width = 3700
@@ -14,6 +15,7 @@ const farthest = 100_000
 pub type Coordinate = Int where -farthest <= it <= farthest
 
 pub data Point { x: Coordinate, y: Coordinate }
+pub Point is Json
 
 pub fn Point.new(x: Coordinate, y: Coordinate) -> Point { Point { x, y } }
 

@@ -1,13 +1,18 @@
 // What a gardener has put in the field, apart from any one year of it.
 must not panic
 
+import json { Json }
 import ./field { Point }
 import ./garden
 import ./tree { Tree }
 
 // The trees keep their order and their seeds, so that they can be planted again just as they were.
 pub type Planting { pub readonly trees: List<Tree>, pub readonly hives: List<Point> }
+  // allow(slow-guard): the sizes are tested first.
   claim could_be_made(@trees, @hives)
+
+// That claim is tested as a planting is read, so one that no gardener could make is unreadable.
+pub Planting is Json
 
 // Whether a gardener could have these trees and hives standing as a year begins.
 pub spec fn could_be_made(trees: [Tree], hives: [Point]) -> Bool {

@@ -1,4 +1,5 @@
 // An apple tree, seen from above. Its blossoms grow in clusters, on short shoots called spurs.
+import json { Json }
 import math { tau }
 import shading { Vec2, direction, random, sin, sqrt }
 import ./field { Point, Tick }
@@ -51,6 +52,8 @@ pub data Tree {
   planted: Tick? = none,
   felled: Tick? = none,
 } where field.has(at, 0)
+
+pub Tree is Json
 
 // Each variety has this many shades to tint its trees with.
 pub const shades = 500
