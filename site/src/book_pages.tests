@@ -1,6 +1,5 @@
 import test_tabs { BrowserTab, css, in_row, open_tab, wait }
-import ./looking { date, go_to, point_at, open_paused, read_book, use_tool }
-import ./rules/field { Point }
+import ./looking { date, go_to, read_book, tree_named_at, try_a_golden_noble, use_tool }
 import ./rules/plans { Plan, trunk_at }
 import ./rules/world { World }
 
@@ -33,16 +32,6 @@ fn with_golden_noble() -> Planting {
   world.planting()
 }
 
-// Leaves the page in its third autumn, with the fifth tree of the top row a Golden Noble.
-pub fn try_a_golden_noble() -> BrowserTab {
-  tab = open_paused()
-  go_to(tab, :autumn)
-  use_tool(tab, "Golden Noble", trunk_at(0, 4))
-  expect read_book(tab) == ["The old orchard 40 4 1 2,800 2,800 2,800"]
-  for _ in 0..2 { go_to(tab, :autumn) }
-  tab
-}
-
 test "a better planting comes first, with a map of its own" {
   set_time_limit(8m)
   tab = try_a_golden_noble()
@@ -59,12 +48,6 @@ test "a better planting comes first, with a map of its own" {
 }
 
 const question = "Give up this orchard?"
-
-pub fn tree_named_at(tab: BrowserTab, at: Point) -> List<Text> {
-  tab.click("Follow")
-  point_at(tab, at)
-  tab.texts(css(".caption b"))
-}
 
 test "a planting can be planted again or removed, and its number isn't used twice" {
   set_time_limit(8m)

@@ -1,18 +1,60 @@
-// Keeps the orchard book. It only ever reads the world, so it can't change a flight or a harvest.
+// Keeps the orchard book, and has the browser save it and the planting in the field. It only ever
+// reads the world, so it can't change a flight or a harvest.
+import router
+import storage
 import widgets/dialog
 import widgets/toasts
 import ./rules/book { Book, Entry }
 import ./rules/harvest { Harvest }
+import ./rules/planting { Planting }
+import ./rules/plans { Plan }
 import ./rules/world { World }
 
 // The gardener didn't ask for these notices, so they stay longer than a refusal does.
 const time_to_notice = 10s
 
-pub var book = Book()
+live saved_book = storage.slot("book", Book(), from_text: Book.read, shows_notice: false)
 
+// A slot only replaces rubbish with a value that isn't its default, so that isn't the old orchard.
+live saved_field = storage.slot("field", Plan.bare_field.planting(), shows_notice: false)
+
+pub live book = @saved_book.value
+pub live last_planting = @saved_field.found
+
+live is_damaged = @saved_book.is_unreadable or @book.has_gaps or @saved_field.is_unreadable
+
+pub live has_anything_saved =
+  @saved_book.found is not none or @saved_field.found is not none or @is_damaged
+
+var has_said_unsaved = false
+
+task report_damage {
+  run while @is_damaged
+
+  toasts.show("Some of what was saved couldn't be read.", kind: :warning, duration: time_to_notice)
+}
+
+task guard_what_is_unsaved {
+  run while @saved_book.has_failed or @saved_field.has_failed
+
+  if not @has_said_unsaved {
+    @has_said_unsaved = true
+    toasts.show(
+      "This browser can't save, so the book only lasts for this visit.",
+      kind: :warning,
+      duration: time_to_notice,
+    )
+  }
+
+  await router.ask_before_leaving("Leave without saving the book and the orchard?")
+}
+
+pub fn save_field(planting: Planting) { @saved_field.set(planting) }
+
+// The change is made to the newest saved book, which may have another tab's harvests in it.
 pub fn enter_harvest(world: World) {
-  apples = Size(Harvest.of(world.orchard).apples())
-  if @book.enter(world.trial, apples) is some(omission) {
+  (trial, apples) = (world.trial, Size(Harvest.of(world.orchard).apples()))
+  if @saved_book.change(book => book.enter(trial, apples)) is some(omission) {
     toasts.show(omission.reason, duration: time_to_notice)
   }
 }
@@ -27,5 +69,5 @@ pub action ask_to_remove(entry: Entry) {
     decline: "Keep it",
     is_destructive: true,
   )
-  if is_sure { @book.remove(entry.planting) }
+  if is_sure { @saved_book.change(book => book.remove(entry.planting)) }
 }

@@ -1,6 +1,12 @@
-// Which harvests the page enters in the book.
-import test_tabs { BrowserTab, css, wait }
-import ./looking { go_to, lines_of_book, notices, open_paused, read_book, use_tool }
+// Which harvests the page enters in the book, and what the browser keeps.
+import json
+import test_tabs { BrowserTab, css, open_blank_tab, open_tab, wait }
+import ./looking {
+  date, go_to, lines_of_book, notices, open_blank_orchard, open_paused, press_each, read_book,
+  reload_paused, tree_named_at, try_a_golden_noble, use_tool, visit_orchard,
+}
+import ./rules/book { book_of, lone_tree }
+import ./rules/planting { row_of, saved_planting }
 import ./rules/field { Point }
 import ./rules/plans { trunk_at }
 
@@ -8,6 +14,8 @@ with test_tabs
 
 const spoiled = "The planting changed this year, so this harvest isn't in the book."
 const first_harvest = "The old orchard In the field 40 4 1 2,800 2,800 2,800"
+const second_harvest = "The old orchard In the field 40 4 2 2,779 2,757 2,800"
+const third_harvest = "The old orchard In the field 40 4 3 2,775 2,757 2,800"
 const upper_right_hive = Point(2640, 470)
 const alley = Point(1850, 950)
 
@@ -20,14 +28,13 @@ test "each autumn enters the untouched orchard's harvest, and reading the book c
   go_to(tab, :autumn)
   expect read_book(tab) == [first_harvest]
   go_to(tab, :autumn)
-  expect read_book(tab) == ["The old orchard In the field 40 4 2 2,779 2,757 2,800"]
+  expect read_book(tab) == [second_harvest]
 
   // The book lies open all through the third year.
   tab.click("Autumn")
   tab.press("b")
   wait(21s)
-  expect lines_of_book(tab)
-    == ["The old orchard In the field 40 4 3 2,775 2,757 2,800"]
+  expect lines_of_book(tab) == [third_harvest]
   tab.press("escape")
   expect tab.texts(css(".tally p")) == ["2,769 of 8,800 blossoms became apples · 2,757 last year"]
   expect notices(tab) == []
@@ -110,4 +117,149 @@ test "a harvest of nothing is entered, unless there were no trees" {
   expect read_book(tab).join("")
     == if is_planted { "Planting 1 In the field 1 1 1 0 0 0" } else { "" }
   expect notices(tab) == []
+}
+
+const unreadable = "Some of what was saved couldn't be read."
+const cannot_save = "This browser can't save, so the book only lasts for this visit."
+const old_orchard = Plan.old_orchard.planting()
+
+fn field_saved_by(tab: BrowserTab) -> Planting? {
+  json.try_decode<Planting>(try tab.stored(:local, "field"))
+}
+
+fn harvests_saved_by(tab: BrowserTab) -> List<List<Size>> {
+  saved = Book.read(tab.stored(:local, "book") else "") else return []
+  saved.entries.map(entry => entry.harvests)
+}
+
+test "a reload keeps the book and the field, and two tabs keep each other's harvests" {
+  set_time_limit(12m)
+  tab = try_a_golden_noble()
+  use_tool(tab, "Clear", upper_right_hive)
+  (lines, planting) = (read_book(tab), field_saved_by(tab))
+  reload_paused(tab)
+  expect tab.browser_messages() == [] and notices(tab) == []
+  expect date(tab) == ["Year 1", "Spring"] and read_book(tab) == lines and lines.size == 2
+  expect tree_named_at(tab, trunk_at(0, 4)) == ["A Golden Noble tree."]
+  expect field_saved_by(tab) == planting and planting?.hives.size == 3
+
+  // No time passes between these clicks, so autumn begins in both tabs on the same frame.
+  second = open_paused()
+  for either in [tab, second] { either.click("Autumn") }
+  wait(14s)
+  crops = [tab, second].map(either => either.texts(css(".tally strong"))[0].replace(",", ""))
+  reload_paused(tab)
+  expect read_book(tab).count(line => line.starts_with("Planting 2 In the field 40 3 2 ")) == 1
+  expect read_book(second) == read_book(tab)
+  expect harvests_saved_by(tab)[2].map(apples => "{apples}").sorted() == crops.sorted()
+}
+
+test "neither a second tab nor a reload replays the first harvest" {
+  set_time_limit(8m)
+  (first, second) = (open_paused(), open_paused())
+  first.close()
+  go_to(second, :autumn)
+  reload_paused(second)
+  go_to(second, :autumn)
+  [harvests] = harvests_saved_by(second) else panic("the book should have one planting")
+  expect harvests.size == 2 and harvests[0] != harvests[1] and not harvests.has(2800)
+}
+
+test "a full book turns another planting away, and still takes one of its own" {
+  set_time_limit(8m)
+  tab = open_paused()
+  tab.store(:local, "book", json.encode(book_of(List.filled_by(50, k => (lone_tree(k), Size(9))))))
+  for step in [50, 7] {
+    tab.store(:local, "field", json.encode(lone_tree(step)))
+    reload_paused(tab)
+    go_to(tab, :autumn)
+    lines = read_book(tab)
+    expect lines.size == 50
+    if step == 50 {
+      expect notices(tab) == ["The book is full, so this harvest isn't in it."]
+      expect lines.all(line => line.ends_with(" 1 0 1 9 9 9"))
+    } else {
+      expect notices(tab) == [] and lines.last() == "Planting 8 In the field 1 0 2 5 0 9"
+    }
+  }
+}
+
+fn open_with(key: Str, saved: Str) -> BrowserTab {
+  tab = open_blank_tab()
+  tab.store(:local, key, saved)
+  tab.visit("/")
+  wait(1s)
+  tab
+}
+
+test "a saved field that's rubbish or impossible gives way to the old orchard" {
+  saved = each(
+    "rubbish",
+    "",
+    "null",
+    saved_planting([(500, 500), (600, 500)], []),
+    saved_planting([(500, 500)], row_of(11)),
+  )
+
+  tab = open_with("field", saved)
+  expect notices(tab) == [unreadable] and field_saved_by(tab) == old_orchard
+  expect tab.texts(css(".tally p")) == ["0 of 8,800 blossoms have set fruit"]
+  tab.reload()
+  expect notices(tab) == []
+}
+
+test "what can't be read of a saved book isn't listed, and the page says so" {
+  whole = json.encode(book_of([(lone_tree(1), 7), (lone_tree(2), 8)]))
+  (saved, names, said): (Text, List<Text>, List<Text>) = each(
+    (whole, ["Planting 2", "Planting 1"], []),
+    (whole.replace(`"x":501`, `"x":50`), ["Planting 2"], [unreadable]),
+    (whole.first_bytes(60), [], [unreadable]),
+  )
+
+  tab = open_with("book", saved)
+  tab.click("Book")
+  expect notices(tab) == said and tab.texts(css(".book td b")) == names
+}
+
+test "if the browser won't save, the page says so once, keeps the book and asks before closing" {
+  set_time_limit(8m)
+  tab = open_blank_orchard()
+  tab.set_storage_full(true)
+  visit_orchard(tab)
+  tab.click("Pause")
+  expect notices(tab) == [cannot_save]
+  for line in [first_harvest, second_harvest, third_harvest] {
+    go_to(tab, :autumn)
+    expect read_book(tab) == [line] and notices(tab) == []
+  }
+
+  tab.reload()
+  expect tab.browser_messages() == ["Leave site?"]
+}
+
+test "closing stops asking once the browser has saved again" {
+  tab = open_tab("/")
+  tab.set_storage_full(true)
+  press_each(tab, "dhe")
+  expect notices(tab) == [cannot_save]
+  wait(11s)
+  tab.set_storage_full(false)
+  press_each(tab, "ce")
+  is_full_again = each(true, false)
+  tab.set_storage_full(is_full_again)
+  press_each(tab, "he")
+  expect notices(tab) == []
+  tab.reload()
+  expect tab.browser_messages().size == if is_full_again { 1 } else { 0 }
+}
+
+test "of two tabs' fields, the one that was last changed or started afresh is saved" {
+  (first, second) = (open_tab("/"), open_tab("/"))
+  press_each(second, "dhe")
+  wait(1s)
+  expect field_saved_by(first)?.hives.size == 5
+  first.click("New orchard")
+  first.click("The old orchard")
+  wait(1s)
+  expect field_saved_by(second) == old_orchard
 }

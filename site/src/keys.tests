@@ -86,7 +86,7 @@ fn report(tab: BrowserTab) -> List<Text> { tab.texts(css(".tally p, .caption p, 
 // With no GPU the world stands still, so the two tabs differ only in what's done to them.
 test "each tool does by keyboard what it does by mouse" {
   set_time_limit(8m)
-  (by_mouse, by_keys) = (open_tab("/"), open_tab("/"))
+  (by_mouse, by_keys) = (open_tab("/"), open_tab("/", browser: "another"))
   var x = 640.0, y = 400.0
   for tool in by_mouse.texts(css(".toolbar button")).reversed() {
     before = report(by_keys)

@@ -2,6 +2,7 @@
 import shading { Vec2 }
 import test_tabs { BrowserTab, TestColor, becomes_true, css, open_blank_tab, wait }
 import ./rules/field { Point }
+import ./rules/plans { trunk_at }
 import ./rules/seasons { Season }
 import ./rules/tree { Variety }
 import ./rules/world { World }
@@ -10,14 +11,34 @@ const frame = 200ms
 
 // Nothing is drawn until `look`, since the tests' GPU is slow.
 pub fn open_orchard(width: Int = 985, height: Int = 700, has_touch: Bool = false) -> BrowserTab {
+  tab = open_blank_orchard(width: width, height: height, has_touch: has_touch)
+  visit_orchard(tab)
+  tab
+}
+
+pub fn open_blank_orchard(
+  width: Int = 985,
+  height: Int = 700,
+  has_touch: Bool = false,
+) -> BrowserTab {
   tab = open_blank_tab()
   if has_touch { tab.add_touch_screen() }
   tab.add_gpu()
   tab.resize(width, height)
+  tab
+}
+
+pub fn visit_orchard(tab: BrowserTab) {
   tab.visit("/")
   tab.set_gpu_drawing(false)
   tab.set_frame_rate(5)
-  tab
+}
+
+pub fn reload_paused(tab: BrowserTab) {
+  tab.reload()
+  tab.set_gpu_drawing(false)
+  tab.set_frame_rate(5)
+  tab.click("Pause")
 }
 
 // Leaves the year paused, three seconds into this season.
@@ -44,8 +65,8 @@ pub fn go_to(tab: BrowserTab, season: Season) {
   expect becomes_true(20s, () => tab.attribute(season.title, "data-tip") == has_arrived)
 }
 
-// Opens the book, and shuts it again. A line has the trees, the hives and the harvests, and then the
-// average, the least and the most.
+// Opens the book, and shuts it again. A line has the trees, the hives and the harvests, and then
+// the average, the least and the most.
 pub fn read_book(tab: BrowserTab) -> List<Text> {
   tab.click("Book")
   lines = lines_of_book(tab)
@@ -55,6 +76,22 @@ pub fn read_book(tab: BrowserTab) -> List<Text> {
 
 pub fn lines_of_book(tab: BrowserTab) -> List<Text> {
   tab.texts(css(".book tbody tr")).map(line => line.replace(" Plant again Remove", ""))
+}
+
+// Leaves the page in its third autumn, with the fifth tree of the top row a Golden Noble.
+pub fn try_a_golden_noble() -> BrowserTab {
+  tab = open_paused()
+  go_to(tab, :autumn)
+  use_tool(tab, "Golden Noble", trunk_at(0, 4))
+  expect read_book(tab) == ["The old orchard 40 4 1 2,800 2,800 2,800"]
+  for _ in 0..2 { go_to(tab, :autumn) }
+  tab
+}
+
+pub fn tree_named_at(tab: BrowserTab, at: Point) -> List<Text> {
+  tab.click("Follow")
+  point_at(tab, at)
+  tab.texts(css(".caption b"))
 }
 
 pub fn notices(tab: BrowserTab) -> List<Text> {

@@ -1,6 +1,5 @@
 // The world that this page shows, and how time passes in it. It lives on the CPU, so it outlasts
 // the loss of a GPU.
-import router
 import widgets/dialog
 import ./bookkeeper
 import ./rules/field { Point, ticks_per_second }
@@ -24,7 +23,6 @@ const hurrying_rate = 20.0
 // A slow computer falls behind, rather than taking longer and longer over each frame.
 const most_ticks_in_a_frame = 60.0
 
-const opening_plan = Plan.old_orchard
 const question = "Give up this orchard?"
 
 pub var world = opening_world()
@@ -40,18 +38,23 @@ pub var followed: GrainId? = none
 // The part of a tick that has passed since the last one, so that slow motion is smooth.
 var spare_ticks = 0.0
 
-// The page opens a few seconds into spring, with the blossoms out and the bees on their way.
+// A first visit opens a few seconds into spring, with the blossoms out and the bees on their way.
+// Any other has fresh luck, so that no harvest is replayed.
 fn opening_world() -> World {
-  var opening = World(opening_plan, 1)
+  last = bookkeeper.last_planting else Plan.old_orchard.planting()
+  if bookkeeper.has_anything_saved { return with_fresh_luck(last) }
+  var opening = World.of(last, 1)
   for _ in 0..5 * ticks_per_second { opening.step() }
   opening
 }
 
-// Nothing is saved, so the page asks before the gardener's work is lost.
-task ask_before_leaving {
-  run while @is_irreplaceable
+fn with_fresh_luck(chosen: Planting) -> World { World.of(chosen, Random.below(1_000_000)) }
 
-  await router.ask_before_leaving(question)
+// This also saves the opening orchard, so that a second tab doesn't share the first one's luck.
+task save_field {
+  restart on @planting
+
+  bookkeeper.save_field(@planting)
 }
 
 pub action start_over(plan: Plan) {
@@ -73,8 +76,11 @@ pub fn start_orchard_of(chosen: Planting) -> Bool {
     if not is_sure { return false }
   }
 
-  @world = World.of(chosen, Random.below(1_000_000))
+  @world = with_fresh_luck(chosen)
   (@hurrying_to, @followed) = (none, none)
+
+  // Even if it's the planting that was here already, another tab may have saved its own since.
+  bookkeeper.save_field(chosen)
   true
 }
 

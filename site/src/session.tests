@@ -1,3 +1,4 @@
+import json
 import test_tabs { BrowserTab, css, open_tab, wait }
 import ./looking { press_each }
 
@@ -27,15 +28,9 @@ test "a new orchard only replaces a planted one if the gardener agrees" {
   expect has_blossoms(tab, "8,800")
 }
 
-// An orchard can be lost in two ways: by leaving the page, or by starting over.
-fn asks_first(tab: BrowserTab, by_reloading: Bool) -> Bool {
-  if by_reloading {
-    tab.reload()
-    tab.browser_messages() == ["Leave site?"]
-  } else {
-    choose_plan(tab, :patchwork)
-    tab.is_visible(question)
-  }
+fn asks_before_starting_over(tab: BrowserTab) -> Bool {
+  choose_plan(tab, :patchwork)
+  tab.is_visible(question)
 }
 
 test "the page asks before it loses any kind of gardening, and not otherwise" {
@@ -55,11 +50,24 @@ test "the page asks before it loses any kind of gardening, and not otherwise" {
 
   tab = open_tab("/")
   press_each(tab, letters)
-  expect asks_first(tab, each(true, false)) == is_changed
+
+  // A reload loses nothing, so it doesn't ask, and leaves just as much to lose.
+  if each(true, false) { tab.reload() }
+  expect tab.browser_messages() == [] and asks_before_starting_over(tab) == is_changed
 }
 
 test "a ready-made orchard is given up with no question" {
   tab = open_tab("/")
   for plan in Plan.all { choose_plan(tab, plan) }
-  expect not asks_first(tab, each(true, false))
+  if each(true, false) { tab.reload() }
+  expect tab.browser_messages() == [] and not asks_before_starting_over(tab)
+}
+
+test "a reload opens on the last orchard, even if that's a bare field" {
+  (plan, blossoms) = each((Plan.bare_field, "0"), (Plan.patchwork, "8,800"))
+  tab = open_tab("/")
+  choose_plan(tab, plan)
+  tab.reload()
+  expect has_blossoms(tab, blossoms)
+  expect tab.stored(:local, "field") == json.encode(plan.planting())
 }
