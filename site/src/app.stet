@@ -63,7 +63,7 @@ fn markings() -> Overlay {
   var strokes = following.trail() + family.rings()
   if gardener.outline() is some(outline) { strokes.push(outline) }
   if gardener.key_pointer() is some(pointer) { strokes.push(pointer) }
-  Overlay { strokes, spotlight: following.place() }
+  Overlay { strokes, spotlight: following.place(), badged: gardener.trees_to_badge() }
 }
 
 fn setting_for(canvas: HTMLCanvasElement, clock: F32) -> Setting {

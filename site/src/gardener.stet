@@ -7,7 +7,7 @@ import ./picture/overlay { Stroke, ring }
 import ./picture/tints
 import ./rules/field { Point }
 import ./rules/garden { Refusal }
-import ./rules/tree { TreeId, Variety }
+import ./rules/tree { Tree, TreeId, Variety }
 import ./session
 import ./viewpoint
 
@@ -143,6 +143,11 @@ pub fn asked_tree() -> TreeId? {
 fn tree_to_ask_about(at: Point) -> TreeId? {
   if @tool is not :follow or session.followed is not none { return none }
   session.world.tree_at(at)
+}
+
+// A gardener who's about to replant has to see what each tree is.
+pub fn trees_to_badge() -> List<Tree> {
+  if @tool is :plant(_) | :clear { session.world.orchard.canopy.trees } else { [] }
 }
 
 // The mouse's arrow stays behind when the keys move the pointer, so this stands in for it.

@@ -1,8 +1,9 @@
 import test_tabs { BrowserTab, css, open_tab, wait }
 import ./looking {
-  click_at, color_at, drag, is_green, is_pale, look, open_orchard, pause_in, point_at,
-  variety_shown,
+  click_at, color_at, drag, go_to, is_green, is_pale, look, open_orchard, open_paused, pause_in,
+  point_at, variety_shown,
 }
+import ./rules/plans { Plan, trunk_at }
 import ./rules/seasons { Season }
 
 with test_tabs
@@ -29,6 +30,9 @@ test "a drag clears a row, another plants one, and a click replaces a tree" {
   tab.click("Black Oxford")
   drag(tab, Point(400, 230), Point(1700, 230))
   click_at(tab, Point(1360, 700))
+
+  // This puts the badges away, so that the colors are the blossoms' own.
+  tab.click("Hive")
   look(tab, after: 2s)
   expect count_along(tab, Point(300, 230), 1400, :black_oxford) > 30
   expect count_along(tab, Point(2000, 230), 1400, :black_oxford) == 0
@@ -107,4 +111,35 @@ test "a drag says once that the nursery has run out, and nothing about want of r
     drag_along_row(tab, tool)
     expect tab.screen().split_text(Refusal.no_saplings.reason).list().size == 2
   }
+}
+
+// The variety of the badge on this trunk. No blossoms or apples are one color over so wide a patch.
+fn badge_at(tab: BrowserTab, trunk: Point) -> Variety? {
+  colors = [(0, 0), (40, 0), (-40, 0), (0, 40), (0, -40)].map(
+    ((x, y)) => color_at(tab, Point(trunk.x + x, trunk.y + y))
+  )
+  if colors.all(color => color == colors[0]) { variety_shown(colors[0]) } else { none }
+}
+
+test "with a variety or Clear in hand, every tree shows its own variety, in every season" {
+  set_time_limit(12m)
+  (tab, trees) = (open_paused(), Plan.old_orchard.trees())
+  for season in Season.all {
+    if season is not :spring { go_to(tab, season) }
+    tab.click("Winesap")
+    look(tab)
+    expect trees.all(tree => badge_at(tab, tree.at) == tree.variety)
+    tab.click("Follow")
+    look(tab)
+    expect [4, 5, 6].all(column => badge_at(tab, trunk_at(1, column)) is none)
+  }
+
+  tab.click("Clear")
+  click_at(tab, trunk_at(1, 5))
+  look(tab)
+  expect [4, 5, 6].map(column => badge_at(tab, trunk_at(1, column)))
+    == [some(Variety.blue_pearmain), none, :blue_pearmain]
+  tab.click("Hive")
+  look(tab)
+  expect badge_at(tab, trunk_at(1, 4)) is none
 }

@@ -2,6 +2,8 @@
 import gpu
 import graphics { RenderPass }
 import shading { Quad, Rgb, Rgba, Vec2, black, rgb, saturate, smoothstep, white }
+import ../rules/tree { Tree }
+import ./badges
 import ./quads
 import ./setting { Setting }
 
@@ -13,8 +15,9 @@ pub fn ring(center: Vec2, radius: F32, color: Rgb) -> Stroke {
   Stroke { from: center, to: center + 0.01, radius, color }
 }
 
-// The world is dimmed all around the `spotlight`, if there is one.
-pub data Overlay { strokes: List<Stroke>, spotlight: Vec2? }
+// The world is dimmed all around the `spotlight`, if there is one. The `badged` trees show their
+// own varieties.
+pub data Overlay { strokes: List<Stroke>, spotlight: Vec2?, badged: List<Tree> }
 
 pub fn Overlay.draw(self, edit pass: RenderPass, setting: Setting) {
   if @spotlight is some(center) {
@@ -24,6 +27,7 @@ pub fn Overlay.draw(self, edit pass: RenderPass, setting: Setting) {
     })
   }
 
+  badges.draw(edit pass, @badged, setting)
   buffer = gpu.Buffer.of(@strokes)
 
   // All the halos go first, so that none cuts across the stroke that it joins.
