@@ -54,12 +54,31 @@ main > header { position: fixed; inset: 0.6rem 0.6rem auto; display: flex; flex-
 .guide > dl { display: block; columns: 16rem; column-gap: 2rem; }
 .guide > p, .guide > dl { margin-block: 0.7rem; color: inherit; }
 
-.book { width: 58rem; max-width: calc(100vw - 1rem); }
-.book > header { display: flex; align-items: center; justify-content: space-between; gap: 0.5rem; margin-bottom: 0.7rem; }
+.book { width: 60rem; max-width: calc(100vw - 1rem); padding: 0 0.75rem 0.75rem; scroll-padding-top: 4rem; }
+.book > header { position: sticky; top: 0; z-index: 5; display: flex; align-items: center; justify-content: space-between; gap: 0.5rem; margin: 0; padding-block: 0.6rem; background: inherit; }
 .book h2 { margin: 0; outline: none; }
-.map { display: block; width: 8.5rem; border-radius: 4px; background: #1d3a28; }
+.book td:first-child { white-space: normal; }
+.book td small { display: none; }
+.book .row { flex-wrap: nowrap; justify-content: end; gap: 0.2rem; }
+.map { display: block; width: 8.5rem; max-width: 100%; border-radius: 4px; background: #1d3a28; }
 .map circle { fill: var(--variety); }
 .map rect { fill: #f4efe0; }
+
+/* The table's own cards give each figure a line, so that a phone would show one planting at a time. */
+@media (width < 900px) {
+  .book table, .book tbody { display: block; }
+  .book thead { display: none; }
+  .book tr { display: grid; grid-template-columns: 8.5rem repeat(6, 1fr); gap: 0.2rem 0.4rem; align-items: center; padding-block: 0.5rem; border-top: 1px solid rgb(255 255 255 / 0.12); }
+  .book td { display: block; width: auto; min-width: 0; max-width: none; height: auto; padding: 0; border: 0; background: none; line-height: 1.2; }
+  .book td:first-child { grid-area: 1 / 1 / 2 / -4; }
+  .book td:last-child { grid-area: 1 / -4 / 2 / -1; }
+  .book td small { display: block; font-size: 0.7rem; }
+}
+
+@media (width < 560px) {
+  .book tr { grid-template-columns: minmax(0, 8.5rem) repeat(3, minmax(3.3rem, 1fr)); }
+  .book td:has(.map) { grid-row: span 2; }
+}
 
 .toasts { --toasts-inset: auto 1rem 7rem auto; }
 
@@ -104,11 +123,17 @@ main > header { position: fixed; inset: 0.6rem 0.6rem auto; display: flex; flex-
   .calendar h1 { position: absolute; clip-path: inset(50%); }
   .calendar .line:first-child { order: 1; margin-left: auto; }
   .calendar .line:last-child { display: contents; }
+  .open-book svg { display: none; }
 
   /* The only tool that's named is the one in hand. */
   .toolbar button { padding-inline: 0.45rem; }
   .toolbar [aria-pressed=false] span { display: none; }
   .toolbar [aria-pressed=false] { flex: 0 1 2.3rem; width: 2.3rem; min-width: 0; padding-inline: 0; }
+}
+
+/* Here the pace buttons and the menu have to squeeze up, to share a line with the book's button. */
+@media (pointer: coarse) and ((width < 360px) or (560px <= width < 760px)) {
+  .calendar button.icon { width: 1.9rem; min-width: 0; }
 }
 
 @media (width < 560px) {

@@ -89,18 +89,19 @@ view Plantings(entries: [Entry]) {
 
   live table = data_table.table(@lines, line => line.name, @columns, Query { page_size: 50 })
 
-  <data_table.Table table={@table} label="Plantings" class="in-pane">
+  <data_table.Table table={@table} label="Plantings" cards={false}>
     view cell(line, field) {
       entry = entries.get(line.rank) else return
       match field {
         "name" => <Name name={line.name} planting={entry.planting}/>
         "map" => <LittleMap planting={entry.planting}/>
-        "harvests" => "{line.harvests.with_commas()}"
-        "average" => <strong>{line.average.with_commas()}</strong>
-        "least" => "{line.least.with_commas()}"
-        "most" => "{line.most.with_commas()}"
-        "actions" => <Actions entry={entry}/>
-        else => "{@table.cell_text(line, field)}"
+        "trees" => <Figure label="Trees" count={line.trees}/>
+        "hives" => <Figure label="Hives" count={line.hives}/>
+        "harvests" => <Figure label="Harvests" count={line.harvests}/>
+        "average" => <strong><Figure label="Average" count={line.average}/></strong>
+        "least" => <Figure label="Least" count={line.least}/>
+        "most" => <Figure label="Most" count={line.most}/>
+        else => <Actions entry={entry}/>
       }
     }
   </data_table.Table>
@@ -109,6 +110,12 @@ view Plantings(entries: [Entry]) {
 view Name(name: Str, planting: Planting) {
   <b>{name}</b>
   if planting.is_same_as(session.planting) { " " <span class="badge primary">"In the field"</span> }
+}
+
+// The label only shows in a narrow window, where the table has no header.
+view Figure(label: Str, count: Int) {
+  <small class="muted">"{label} "</small>
+  "{count.with_commas()}"
 }
 
 view Actions(entry: Entry) {

@@ -61,7 +61,10 @@ pub type Book {
   claim every entry in @entries { entry.number is not some(number) or number <= @last_number }
   claim every pub method { @last_number >= old @last_number }
 
-pub Book is Json { is_saved = true; skip has_gaps }
+pub Book is Json {
+  is_saved = true
+  skip has_gaps
+}
 
 pub fn Book.new() -> Book { Book {} }
 
