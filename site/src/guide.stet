@@ -24,7 +24,15 @@ pub view Guide() {
         "well?"
       </p>
       <p>
-        "To see a tree's family, point at it with Follow in hand, or hold a finger still on it."
+        "The book compares plantings. Each autumn, it enters the harvest under the trees and hives "
+        "that stood when the bees woke, a second and a half into spring. A year doesn't count if "
+        "you change those later that spring, or if in summer you fell a tree that bloomed. So "
+        "replant in autumn or winter. The book holds 50 plantings, and can plant any of them "
+        "again. This browser keeps it, along with what's in the field."
+      </p>
+      <p>
+        "With a variety or Clear in hand, each tree wears a badge in its own variety's color. To "
+        "see a tree's family, point at it with Follow in hand, or hold a finger still on it."
       </p>
       <p>
         "To zoom, scroll, pinch or press + and −. To move around, drag with the right button or "

@@ -10,7 +10,8 @@ test "keys pick a tool and pause, and the guide lists them" {
   expect tab.texts(css(".toolbar [aria-pressed=true]")) == ["Blue Pearmain"]
   expect tab.attribute("Pause", "aria-pressed") == "true"
   tab.click("How it works")
-  expect tab.is_visible("Plant Blue Pearmains")
+  expect tab.is_visible("Plant Blue Pearmains") and tab.is_visible("Open the book")
+  expect tab.has_text(css(".guide"), "The book compares plantings.")
 }
 
 test "the plus key zooms in" {
