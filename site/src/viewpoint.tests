@@ -172,6 +172,9 @@ fn expect_clear_in_every_window(season: Season, has_touch: Bool) {
   tab = open_orchard(has_touch: has_touch)
   fill_the_tally(tab)
   if season is not :spring { pause_in(tab, season) }
+
+  // The felling spoiled the year, and the notice that says so is allowed to cover trees.
+  if season is :autumn | :winter { tab.click("Dismiss") }
   for (width, height) in windows {
     tab.resize(width, height)
     come_to_rest(tab)
