@@ -22,7 +22,7 @@ pub type Apiary { pub readonly hives: List<Hive>, pub readonly bees: List<Bee> }
 pub fn Apiary.new() -> Apiary { Apiary { hives: [], bees: [] } }
 
 pub fn Apiary.open_hives(self) -> List<Point> {
-  @hives.filter_map(hive => if hive.is_closed { none } else { hive.at })
+  @hives.filter(hive => not hive.is_closed).map(hive => hive.at)
 }
 
 pub fn Apiary.open(edit self, at: Point, edit orchard: Orchard, now: Tick) {

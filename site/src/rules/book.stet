@@ -139,10 +139,11 @@ pub fn Book.remove(edit self, planting: Planting) {
   @entries.retain(entry => not entry.planting.is_same_as(planting))
 }
 
-// The highest average comes first. The sort is stable, so ties stay in order of entry.
+// The highest average comes first, and ties stay in order of entry.
 pub fn Book.ranked(self) -> List<Entry> {
   claim is_permutation(result, @entries)
   claim every at in 1..result.size { result[at - 1].average() >= result[at].average() }
+  claim keeps_ties(result, @entries, (a, b) => a.average() > b.average())
 
   @entries.sorted_by(entry => -entry.average())
 }

@@ -35,6 +35,20 @@ pub spec fn is_roomy(trees: [Tree]) -> Bool {
   }
 }
 
+// Nothing that's standing is too near the hedge, and no open hive is too near a trunk or another.
+pub spec fn is_orderly(trees: [Tree], hives: [Hive]) -> Bool {
+  (every tree in trees { tree.is_felled() or field.has(tree.at, 100) })
+    and every later, hive in hives {
+      if not hive.is_closed {
+        field.has(hive.at, 100)
+          and (every tree in trees { tree.is_felled() or not tree.at.is_within(110, hive.at) })
+          and every earlier in 0..later {
+            hives[earlier].is_closed or not hives[earlier].at.is_within(110, hive.at)
+          }
+      }
+    }
+}
+
 // Each tree is as it was, unless it's the standing one that the gardener pointed at.
 pub spec fn spares_the_rest(before: [Tree], after: [Tree], at: Point) -> Bool {
   every id, was in before {

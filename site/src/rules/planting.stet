@@ -4,7 +4,7 @@ must not panic
 import json { Json }
 import ./field { Point }
 import ./garden
-import ./tree { Tree }
+import ./tree { Tree, Variety }
 
 // The trees keep their order and their seeds, so that they can be planted again just as they were.
 pub type Planting { pub readonly trees: List<Tree>, pub readonly hives: List<Point> }
@@ -38,6 +38,13 @@ pub fn Planting.new(take trees: List<Tree>, take hives: List<Point>) -> Planting
 
 // Tints, shapes and the order of planting don't matter.
 pub fn Planting.is_same_as(self, other: Planting) -> Bool {
+  claim result == (every variety: Variety {
+    every at: Point {
+      @has_tree(variety, at) == other.has_tree(variety, at)
+        and @hives.has(at) == other.hives.has(at)
+    }
+  })
+
   @is_part_of(other) and other.is_part_of(self)
 }
 
@@ -46,4 +53,8 @@ fn Planting.is_part_of(self, whole: Planting) -> Bool {
     and @trees.all(
       tree => whole.trees.any(twin => twin.at == tree.at and twin.variety == tree.variety)
     )
+}
+
+spec fn Planting.has_tree(self, variety: Variety, at: Point) -> Bool {
+  any tree in @trees { (tree.variety, tree.at) == (variety, at) }
 }

@@ -32,3 +32,28 @@ pub spec fn is_spoiled_by(
     (was.planted else 0) < 3000 and not was.is_felled() and trees[id].is_felled()
   }
 }
+
+// The trees that make up the harvest, as a planting would list them.
+pub spec fn bearers(trees: [Tree]) -> [Tree] {
+  trees
+    .filter(tree => tree.is_in_harvest())
+    .map(tree => Tree { ..tree, planted: none, felled: none })
+}
+
+// Neither a sapling that misses the bloom nor a felling that loses no apple changes them.
+pub proof fn same_bearers(before: [Tree], after: [Tree]) {
+  require before.size <= after.size
+  require every id, tree in after {
+    if before.get(id) is some(was) {
+      tree.is_in_harvest() == was.is_in_harvest() and Tree { ..tree, felled: was.felled } == was
+    } else {
+      not tree.is_in_harvest()
+    }
+  }
+
+  claim bearers(after) == bearers(before)
+
+  if after.is_empty() { return }
+  last = after.size - 1
+  same_bearers(before[..min(last, before.size)], after[..last])
+}

@@ -35,6 +35,7 @@ pub type World {
   claim @now < Season.winter.end()
   // The trees have room, and a year stays within its limits, which are written out here.
   claim garden.is_roomy(@orchard.canopy.trees)
+  claim garden.is_orderly(@orchard.canopy.trees, @apiary.hives)
   claim @orchard.canopy.trees.size <= 200 and @apiary.hives.size <= 30
   claim @apiary.hives.count(hive => not hive.is_closed) <= 10
   // Until the year turns, a grain that has come to rest stays there, and a fruit keeps its father.
@@ -88,11 +89,7 @@ pub type World {
   }
   // A harvest is never put down to a planting that didn't bear it. The planting on trial has just
   // the trees that make up the harvest, and just the hives that are open while the bees work.
-  claim if @trial is :of(planting) {
-    planting.trees == @orchard.canopy.trees
-      .filter(tree => tree.is_in_harvest())
-      .map(tree => Tree { ..tree, planted: none })
-  }
+  claim if @trial is :of(planting) { planting.trees == trial.bearers(@orchard.canopy.trees) }
   claim if @trial is :of(planting) and @now < Season.spring.end() {
     planting.hives == @apiary.open_hives()
   }
@@ -100,21 +97,27 @@ pub type World {
 pub fn World.new(plan: Plan, seed: Int) -> World { World.of(plan.planting(), seed) }
 
 pub fn World.of(planting: Planting, seed: Int) -> World {
+  claim result.is_new_year_of(planting.trees, planting.hives)
+  claim result.year == 1 and result.now == 0 and result.last_crop is none
+
   var world = World { rng: random.new(seed) }
-  world.begin_year(planting.trees, planting.hives)
+  world.begin_year(planting)
   world
 }
 
 // Only the trees and the hives last through the winter.
-fn World.begin_year(edit self, trees: [Tree], hives: [Point]) {
-  proved require every tree in trees { not tree.is_felled() }
-  proved require garden.is_roomy(trees) and trees.size <= 200 and hives.size <= 10
-  claim @is_new_year_of(trees, hives) and @year == old @year + 1 and @now == 0
+fn World.begin_year(edit self, planting: Planting) {
+  claim @is_new_year_of(planting.trees, planting.hives) and @year == old @year + 1 and @now == 0
 
   (@orchard, @apiary, @now, @trial) = (Orchard(), Apiary(), 0, :awaited)
   @year = @year.checked_add(1) else out_of_years()
-  for tree in trees { @orchard.plant(Tree { ..tree, planted: none }) }
-  for at in hives { @apiary.open(at, edit @orchard, bees_wake) }
+  for tree in planting.trees { @orchard.plant(tree) }
+  for k, at in planting.hives {
+    invariant @orchard.pollen.hairs.size == @apiary.bees.size * hairs_per_bee
+    invariant @is_new_year_of(planting.trees, planting.hives[..k])
+
+    @apiary.open(at, edit @orchard, bees_wake)
+  }
 }
 
 fn out_of_years() -> never { panic("the count of years is full") }
@@ -176,7 +179,7 @@ pub fn World.step(edit self) {
 
   if @now + 1 == Season.winter.end() {
     @last_crop = Harvest.of(@orchard).apples()
-    @begin_year(@orchard.canopy.trees.filter(tree => not tree.is_felled()), @apiary.open_hives())
+    @begin_year(@planting())
   } else {
     if @now + 1 == bees_wake { @trial = :of(@planting()) }
     @now += 1
@@ -219,6 +222,10 @@ pub fn World.plant(edit self, variety: Variety, at: Point) -> Refusal? {
   @trial.disturb(@now, felled: site.replaces.map(tree => @orchard.canopy.trees[tree]))
   if site.replaces is some(tree) { @orchard.fell(tree, @now) }
   @orchard.plant(Tree { variety, at: site.at, seed, planted: @now })
+  proof if @trial is :of(_) {
+    trial.same_bearers(old @orchard.canopy.trees, @orchard.canopy.trees)
+  }
+
   none
 }
 
@@ -268,6 +275,9 @@ pub fn World.clear(edit self, at: Point) {
   } else if @tree_at(at) is some(tree) {
     @trial.disturb(@now, felled: @orchard.canopy.trees[tree])
     @orchard.fell(tree, @now)
+    proof if @trial is :of(_) {
+      trial.same_bearers(old @orchard.canopy.trees, @orchard.canopy.trees)
+    }
   }
 }
 
