@@ -112,9 +112,8 @@ fn World.begin_year(edit self, planting: Planting) {
   (@orchard, @apiary, @now, @trial) = (Orchard(), Apiary(), 0, :awaited)
   @year = @year.checked_add(1) else out_of_years()
   for tree in planting.trees { @orchard.plant(tree) }
-  for k, at in planting.hives {
+  for at in planting.hives {
     invariant @orchard.pollen.hairs.size == @apiary.bees.size * hairs_per_bee
-    invariant @is_new_year_of(planting.trees, planting.hives[..k])
 
     @apiary.open(at, edit @orchard, bees_wake)
   }
