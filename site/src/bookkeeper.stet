@@ -1,14 +1,13 @@
-// Keeps the orchard book, and has the browser save it and the planting in the field. It only ever
-// reads the world, so it can't change a flight or a harvest.
+// Keeps the orchard book, and has the browser save it and the planting in the field. It never sees
+// the world, so it can't change a flight or a harvest.
 import router
 import storage
 import widgets/dialog
 import widgets/toasts
 import ./rules/book { Book, Entry }
-import ./rules/harvest { Harvest }
 import ./rules/planting { Planting }
 import ./rules/plans { Plan }
-import ./rules/world { World }
+import ./rules/trial { Trial }
 
 // The gardener didn't ask for these notices, so they stay longer than a refusal does.
 const time_to_notice = 10s
@@ -52,8 +51,7 @@ task guard_what_is_unsaved {
 pub fn save_field(planting: Planting) { @saved_field.set(planting) }
 
 // The change is made to the newest saved book, which may have another tab's harvests in it.
-pub fn enter_harvest(world: World) {
-  (trial, apples) = (world.trial, Size(Harvest.of(world.orchard).apples()))
+pub fn enter_harvest(trial: Trial, apples: Size) {
   if @saved_book.change(book => book.enter(trial, apples)) is some(omission) {
     toasts.show(omission.reason, duration: time_to_notice)
   }

@@ -4,6 +4,7 @@ import widgets/dialog
 import ./bookkeeper
 import ./rules/field { Point, ticks_per_second }
 import ./rules/garden { Refusal }
+import ./rules/harvest { Harvest }
 import ./rules/planting { Planting }
 import ./rules/plans { Plan }
 import ./rules/pollen { GrainId }
@@ -112,7 +113,10 @@ pub fn pass_time(seconds: F64) {
   while @spare_ticks >= 1 {
     @world.step()
     @spare_ticks -= 1
-    if @world.now == Season.autumn.start() { bookkeeper.enter_harvest(@world) }
+    if @world.now == Season.autumn.start() {
+      bookkeeper.enter_harvest(@world.trial, Size(Harvest.of(@world.orchard).apples()))
+    }
+
     if @world.season() is :winter { @followed = none }
     if @world.now == @hurrying_to?.in_full_swing() { (@hurrying_to, @spare_ticks) = (none, 0) }
   }
