@@ -1,5 +1,6 @@
 // Keeps the orchard book, and has the browser save it and the planting in the field. It never sees
 // the world, so it can't change a flight or a harvest.
+import page
 import router
 import storage
 import widgets/dialog
@@ -12,7 +13,18 @@ import ./rules/trial { Trial }
 // The gardener didn't ask for these notices, so they stay longer than a refusal does.
 const time_to_notice = 10s
 
-live saved_book = storage.slot("book", Book(), from_text: Book.read, shows_notice: false)
+// Two tabs' saves can only cross within this time of each other.
+const time_to_cross = 5s
+
+data Offer { receipt: Text, trial: Trial, apples: Size, time: Moment }
+
+live saved_book = storage.slot(
+  "book",
+  Book(),
+  from_text: Book.read,
+  shows_notice: false,
+  on.outside_change: restore_harvest(),
+)
 
 // A slot only replaces rubbish with a value that isn't its default, so that isn't the old orchard.
 live saved_field = storage.slot("field", Plan.bare_field.planting(), shows_notice: false)
@@ -26,6 +38,7 @@ pub live has_anything_saved =
   @saved_book.found is not none or @saved_field.found is not none or @is_damaged
 
 var has_said_unsaved = false
+var last_offer: Offer? = none
 
 task report_damage {
   run while @is_damaged
@@ -50,10 +63,25 @@ task guard_what_is_unsaved {
 
 pub fn save_field(planting: Planting) { @saved_field.set(planting) }
 
-// The change is made to the newest saved book, which may have another tab's harvests in it.
 pub fn enter_harvest(trial: Trial, apples: Size) {
-  if @saved_book.change(book => book.enter(trial, apples)) is some(omission) {
-    toasts.show(omission.reason, duration: time_to_notice)
+  make_offer(Offer { receipt: page.uuid(), trial, apples, time: Clock.now() })
+}
+
+// The change is made to the newest saved book, which may have another tab's harvests in it.
+fn make_offer(offer: Offer) {
+  @last_offer = offer
+  omission = @saved_book.change(book => book.enter_once(offer.receipt, offer.trial, offer.apples))
+    else return
+  @last_offer = none
+  toasts.show(omission.reason, duration: time_to_notice)
+}
+
+// A browser has no lock on what it saves, so another tab may have saved over this one's harvest
+// before hearing of it.
+fn restore_harvest() {
+  offer = copy (@last_offer else return)
+  if Clock.now() - offer.time < time_to_cross and not @book.has_receipt(offer.receipt) {
+    make_offer(offer)
   }
 }
 

@@ -263,3 +263,24 @@ test "of two tabs' fields, the one that was last changed or started afresh is sa
   wait(1s)
   expect field_saved_by(second) == old_orchard
 }
+
+// A tab that's busy with a frame doesn't hear another's save, and so may save over it.
+test "a harvest that another tab saves over at the same moment is entered again, and only once" {
+  set_time_limit(8m)
+  tab = open_paused()
+  go_to(tab, :autumn)
+  tab.store(:local, "book", json.encode(book_of([(old_orchard, 2700)])))
+  wait(200ms)
+  expect harvests_saved_by(tab) == [[2700, 2800]]
+
+  // This time the other tab had heard, so the harvest is already there.
+  tab.store(:local, "book", (tab.stored(:local, "book") else "").replace("2800]", "2800,2900]"))
+  wait(200ms)
+  expect harvests_saved_by(tab) == [[2700, 2800, 2900]]
+
+  // A book that's wiped later on stays wiped.
+  wait(6s)
+  tab.store(:local, "book", none)
+  wait(200ms)
+  expect read_book(tab) == []
+}

@@ -6,6 +6,7 @@ import ./tree { blossoms_per_tree }
 import ./trial { Trial }
 
 const most_plantings = 50
+const most_receipts = 50
 
 // The planting is as it was first entered. A ready-made one has no `number`.
 pub type Entry {
@@ -42,10 +43,12 @@ pub fn Entry.most(self) -> Int {
   @harvests.max() else panic("an entry has a harvest")
 }
 
-// The entries are in order of entry. A book `has_gaps` if part of what was saved couldn't be read.
+// The entries are in order of entry, and the `receipts` are those of the latest harvests. A book
+// `has_gaps` if part of what was saved couldn't be read.
 pub type Book {
   pub readonly entries: List<Entry> = [],
   last_number: Int = 0,
+  receipts: List<Text> = [],
   pub readonly has_gaps: Bool = false,
 }
   claim @entries.size <= 50
@@ -70,6 +73,8 @@ pub fn Book.new() -> Book { Book {} }
 
 pub fn Book.has(self, planting: Planting) -> Bool { @find(planting) is not none }
 
+pub fn Book.has_receipt(self, receipt: Str) -> Bool { @receipts.has(receipt) }
+
 fn Book.find(self, planting: Planting) -> Size? {
   @entries.find_where(entry => entry.planting.is_same_as(planting))
 }
@@ -80,19 +85,21 @@ pub table Omission | reason: Str {
   full             | "The book is full, so this harvest isn't in it."
 }
 
-pub fn Book.enter(edit self, trial: Trial, apples: Size) -> Omission? {
-  claim (result == :spoiled) == (trial is :spoiled)
-  claim (result == :full)
-    == (trial is :of(planting)
-      and not planting.trees.is_empty()
-      and not (old self).has(planting)
-      and old @entries.size == 50)
+// A harvest has a receipt of its own, so it's safe to offer it again if it may have been lost.
+pub fn Book.enter_once(edit self, receipt: Str, trial: Trial, apples: Size) -> Omission? {
+  claim if (old self).has_receipt(receipt) { result is none and identical(self, old self) }
+  claim (result is none) == @has_receipt(receipt)
+  claim if not (old self).has_receipt(receipt) { @has_entered(trial, apples, result, old self) }
 
-  claim if result is none and trial is :of(planting) and not planting.trees.is_empty() {
-    @has_gained(planting, apples, old self)
-  } else {
-    identical(self, old self)
-  }
+  if @has_receipt(receipt) { return none }
+  if @enter(trial, apples) is some(omission) { return omission }
+  if @receipts.size >= most_receipts { _ = @receipts.remove(0) }
+  @receipts.push(receipt)
+  none
+}
+
+fn Book.enter(edit self, trial: Trial, apples: Size) -> Omission? {
+  claim @has_entered(trial, apples, result, old self) and @receipts == old @receipts
 
   if trial is :spoiled { return :spoiled }
   :of(planting) = trial else return none
@@ -108,6 +115,26 @@ pub fn Book.enter(edit self, trial: Trial, apples: Size) -> Omission? {
   number = if is_ready_made { none } else { some(@last_number) }
   @entries.push(Entry { planting, number, harvests: [apples] })
   none
+}
+
+spec fn Book.has_entered(
+  self,
+  trial: Trial,
+  apples: Size,
+  omission: Omission?,
+  before: Book,
+) -> Bool {
+  match trial {
+    :of(planting) if not planting.trees.is_empty() => {
+      if before.has(planting) or before.entries.size < 50 {
+        omission is none and @has_gained(planting, apples, before)
+      } else {
+        omission == :full and @entries == before.entries
+      }
+    }
+    :spoiled => omission == :spoiled and @entries == before.entries
+    else => omission is none and @entries == before.entries
+  }
 }
 
 // The harvest has gone once under its own planting, which is added if it's new, and under no other.
@@ -149,13 +176,13 @@ pub fn Book.ranked(self) -> List<Entry> {
 }
 
 // A saved book, before its entries have been read.
-data Unread { entries: List<json.RawJson>, last_number: u32 }
+data Unread { entries: List<json.RawJson>, last_number: u32, receipts: List<Text> = [] }
 Unread is Json
 
 // Each entry is read by itself, so that a bad one doesn't take the others with it.
 pub fn Book.read(text: Str) -> Book? {
   saved = try json.try_decode<Unread>(text)
-  var book = Book { last_number: saved.last_number }
+  var book = Book { last_number: saved.last_number, receipts: saved.receipts }
   for unread in saved.entries {
     if json.try_decode<Entry>(unread.text()) is some(entry) and book.could_have(entry) {
       book.entries.push(entry)

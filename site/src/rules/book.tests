@@ -43,6 +43,17 @@ test "a planting keeps the tints and shapes that it was first entered with" {
     == [Entry { planting: first, number: 1, harvests: [1, 2] }]
 }
 
+test "a harvest that's offered again still counts once, even if its planting has been removed" {
+  var book = Book()
+  for receipt in ["a", "b", "a"] { expect book.enter_once(receipt, :of(old_orchard), 7) is none }
+  expect book.entries[0].harvests == [7, 7] and Book.read(json.encode(book)) == book
+  book.remove(old_orchard)
+  expect book.enter_once("b", :of(old_orchard), 7) is none and book.entries == []
+
+  for k in 0..200 { _ = book.enter_once("{k}", :of(old_orchard), 7) }
+  expect book.entries[0].harvests.size == 200 and book.receipts.size == 50
+}
+
 test "a spoiled year and a planting with no trees are left out" {
   var book = Book(), world = World(:bare_field, 1)
   _ = world.release_bees(Point(500, 500))
