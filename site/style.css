@@ -54,8 +54,9 @@ main > header { position: fixed; inset: 0.6rem 0.6rem auto; display: flex; flex-
 .guide > dl { display: block; columns: 16rem; column-gap: 2rem; }
 .guide > p, .guide > dl { margin-block: 0.7rem; color: inherit; }
 
-.book { width: 60rem; max-width: calc(100vw - 1rem); padding: 0 0.75rem 0.75rem; scroll-padding-top: 4rem; }
-.book > header { position: sticky; top: 0; z-index: 5; display: flex; align-items: center; justify-content: space-between; gap: 0.5rem; margin: 0; padding-block: 0.6rem; background: inherit; }
+.book { width: 60rem; max-width: calc(100vw - 1rem); padding: 0 0.75rem 0.75rem; }
+.book > header { display: flex; align-items: center; justify-content: space-between; gap: 0.5rem; margin: 0; padding-block: 0.6rem; }
+.plantings { max-height: calc(100dvh - 7rem); }
 .book h2 { margin: 0; outline: none; }
 .book td:first-child { white-space: normal; }
 .book td small { display: none; }

@@ -89,7 +89,7 @@ view Plantings(entries: [Entry]) {
 
   live table = data_table.table(@lines, line => line.name, @columns, Query { page_size: 50 })
 
-  <data_table.Table table={@table} label="Plantings" cards={false}>
+  <data_table.Table table={@table} label="Plantings" class="plantings" cards={false}>
     view cell(line, field) {
       entry = entries.get(line.rank) else return
       match field {

@@ -150,8 +150,10 @@ test "the fullest book can be read and used on a phone, without scrolling sidewa
   tab.tap("Remove it")
   expect lines_of_book(tab) == lines[..49]
 
-  // The way out is still in sight at the end of the book.
+  // The way out is still in sight at the end of the book, and so are a wide table's headings.
   expect 0 < tab.bounding_box("Back to the orchard").y < 100
+  tab.resize(985, height)
+  expect 0 < tab.bounding_box(css("th", text: "Average")).y < 150
   tab.tap("Back to the orchard")
   expect tab.count(css(".book")) == 0
 }
