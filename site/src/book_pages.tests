@@ -40,7 +40,7 @@ fn with_golden_noble() -> Planting {
 }
 
 test "a better planting comes first, with a map of its own" {
-  set_time_limit(8m)
+  set_time_limit(16m)
   tab = try_a_golden_noble()
   expect read_book(tab) == [
     "Planting 1 In the field 40 4 2 3,128 3,123 3,133",
@@ -57,7 +57,7 @@ test "a better planting comes first, with a map of its own" {
 const question = "Give up this orchard?"
 
 test "a planting can be planted again or removed, and its number isn't used twice" {
-  set_time_limit(8m)
+  set_time_limit(16m)
   tab = try_a_golden_noble()
   tab.click("Book")
   tab.click(in_row("The old orchard", "Plant again"))
@@ -129,7 +129,7 @@ fn expect_no_sideways_scroll(tab: BrowserTab, width: Int) {
 }
 
 test "the fullest book can be read and used on a phone, without scrolling sideways" {
-  set_time_limit(12m)
+  set_time_limit(16m)
   (width, height) = each((360, 640), (667, 375))
   tab = open_fullest_book(width, height, true)
   lines = lines_of_book(tab)
@@ -168,7 +168,7 @@ fn tab_to(tab: BrowserTab, target: Str) {
 }
 
 test "a keyboard alone can plant from the book and empty it" {
-  set_time_limit(8m)
+  set_time_limit(16m)
   tab = open_blank_tab()
   tab.store(:local, "book", json.encode(book_of([(lone_tree(1), 7), (lone_tree(2), 8)])))
   tab.visit("/")

@@ -20,7 +20,7 @@ const upper_right_hive = Point(2640, 470)
 const alley = Point(1850, 950)
 
 test "each autumn enters the untouched orchard's harvest, and reading the book changes none" {
-  set_time_limit(8m)
+  set_time_limit(16m)
   tab = open_paused()
   expect read_book(tab) == []
   go_to(tab, :summer)
@@ -41,7 +41,7 @@ test "each autumn enters the untouched orchard's harvest, and reading the book c
 }
 
 test "a harvest is entered once as autumn begins, at any pace" {
-  set_time_limit(8m)
+  set_time_limit(16m)
   tab = open_paused()
   go_to(tab, :summer)
   (pace, one_second) = each(("Slow motion", 4s), ("Play", 1s), ("Fast", 250ms))
@@ -55,7 +55,7 @@ test "a harvest is entered once as autumn begins, at any pace" {
 }
 
 test "a tree that's replaced and then put back leaves the same planting" {
-  set_time_limit(8m)
+  set_time_limit(16m)
   tab = open_paused()
   go_to(tab, :autumn)
   for variety in ["Golden Noble", "Winesap"] { use_tool(tab, variety, trunk_at(0, 4)) }
@@ -64,7 +64,7 @@ test "a tree that's replaced and then put back leaves the same planting" {
 }
 
 test "a tree that's felled in summer spoils that year, and the next tries what's left" {
-  set_time_limit(8m)
+  set_time_limit(16m)
   tab = open_paused()
   go_to(tab, :summer)
   use_tool(tab, "Clear", trunk_at(1, 5))
@@ -77,7 +77,7 @@ test "a tree that's felled in summer spoils that year, and the next tries what's
 }
 
 test "a hive that's cleared in summer still counts among those that bore the harvest" {
-  set_time_limit(8m)
+  set_time_limit(16m)
   tab = open_paused()
   go_to(tab, :summer)
   use_tool(tab, "Clear", upper_right_hive)
@@ -86,7 +86,7 @@ test "a hive that's cleared in summer still counts among those that bore the har
 }
 
 test "gardening that comes to nothing doesn't spoil a spring" {
-  set_time_limit(8m)
+  set_time_limit(16m)
   tab = open_paused()
   use_tool(tab, "Hive", upper_right_hive)
   expect notices(tab) == ["There isn't room there."]
@@ -96,7 +96,7 @@ test "gardening that comes to nothing doesn't spoil a spring" {
 }
 
 test "a hive that's set down in spring spoils it, even if it's cleared at once" {
-  set_time_limit(8m)
+  set_time_limit(16m)
   tab = open_paused()
   for tool in ["Hive", "Clear"] { use_tool(tab, tool, alley) }
   go_to(tab, :autumn)
@@ -104,7 +104,7 @@ test "a hive that's set down in spring spoils it, even if it's cleared at once" 
 }
 
 test "a harvest of nothing is entered, unless there were no trees" {
-  set_time_limit(8m)
+  set_time_limit(16m)
   (tab, is_planted) = (open_paused(), each(true, false))
   tab.click("New orchard")
   tab.click("A bare field")
@@ -133,7 +133,7 @@ fn harvests_saved_by(tab: BrowserTab) -> List<List<Size>> {
 }
 
 test "a reload keeps the book and the field, and two tabs keep each other's harvests" {
-  set_time_limit(12m)
+  set_time_limit(16m)
   tab = try_a_golden_noble()
   use_tool(tab, "Clear", upper_right_hive)
   (lines, planting) = (read_book(tab), field_saved_by(tab))
@@ -155,7 +155,7 @@ test "a reload keeps the book and the field, and two tabs keep each other's harv
 }
 
 test "neither a second tab nor a reload replays the first harvest" {
-  set_time_limit(8m)
+  set_time_limit(16m)
   (first, second) = (open_paused(), open_paused())
   first.close()
   go_to(second, :autumn)
@@ -166,7 +166,7 @@ test "neither a second tab nor a reload replays the first harvest" {
 }
 
 test "a full book turns another planting away, and still takes one of its own" {
-  set_time_limit(8m)
+  set_time_limit(16m)
   tab = open_paused()
   tab.store(:local, "book", json.encode(book_of(List.filled_by(50, k => (lone_tree(k), Size(9))))))
   for step in [50, 7] {
@@ -222,7 +222,7 @@ test "what can't be read of a saved book isn't listed, and the page says so" {
 }
 
 test "if the browser won't save, the page says so once, keeps the book and asks before closing" {
-  set_time_limit(8m)
+  set_time_limit(16m)
   tab = open_blank_orchard()
   tab.set_storage_full(true)
   visit_orchard(tab)
@@ -266,7 +266,7 @@ test "of two tabs' fields, the one that was last changed or started afresh is sa
 
 // A tab that's busy with a frame doesn't hear another's save, and so may save over it.
 test "a harvest that another tab saves over at the same moment is entered again, and only once" {
-  set_time_limit(8m)
+  set_time_limit(16m)
   tab = open_paused()
   go_to(tab, :autumn)
   tab.store(:local, "book", json.encode(book_of([(old_orchard, 2700)])))

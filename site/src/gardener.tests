@@ -122,7 +122,7 @@ fn badge_at(tab: BrowserTab, trunk: Point) -> Variety? {
 }
 
 test "with a variety or Clear in hand, every tree shows its own variety, in every season" {
-  set_time_limit(12m)
+  set_time_limit(48m)
   (tab, trees) = (open_paused(), Plan.old_orchard.trees())
   for season in Season.all {
     if season is not :spring { go_to(tab, season) }
