@@ -1,16 +1,22 @@
 // The line above the toolbar, which says what the viewer is looking at.
 import ./family { Family }
 import ./following
+import ./gardener
 import ./rules/journey { Journey }
 import ./rules/seasons { Season }
 import ./session
 
-table hint(season: Season) -> Str {
-  :spring => "A blossom needs pollen from another variety. Click a bee to follow a grain, or plant some trees."
-  :summer => "The bees are going home, and apples are swelling under the leaves."
-  :autumn => "Each apple has the tint of the tree that fathered it. Click one to trace its grain."
-  :winter => "The orchard rests. Could a different planting bear more?"
+// With any other tool than Follow, the click that a hint invites would change the field.
+table hint(season: Season, can_follow: Bool) -> Str {
+  :spring | true  => "A blossom needs pollen from another variety. Click a bee to follow a grain, or plant some trees."
+  :spring | false => "A blossom needs pollen from another variety."
+  :summer | _     => "The bees are going home, and apples are swelling under the leaves."
+  :autumn | true  => "Each apple has the tint of the tree that fathered it. Click one to trace its grain."
+  :autumn | false => "Each apple has the tint of the tree that fathered it."
+  :winter | _     => "The orchard rests. Could a different planting bear more?"
 }
+
+const longest_hint = Season.all.map(season => hint(season, true)).max_by(words => words.size)
 
 pub view Caption() {
   live season = session.world.season()
@@ -18,14 +24,14 @@ pub view Caption() {
   live pointed = family.under_pointer()
 
   // The camera keeps clear of this unseen box, so it doesn't stir when the caption changes.
-  <div class="hint-room" data-longest={Season.all.map(hint).max_by(words => words.size)}></div>
+  <div class="hint-room" data-longest={longest_hint}></div>
   <div class="panel caption">
     if @journey is some(journey) {
       <Story journey={journey} has_bees={@season is :spring}/>
     } else if @pointed is some(pointed) {
       <Portrait tree={pointed}/>
     } else {
-      <p>{hint(@season)}</p>
+      <p>{hint(@season, gardener.tool is :follow)}</p>
     }
   </div>
 }
