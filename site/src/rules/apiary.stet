@@ -39,6 +39,12 @@ pub fn Apiary.close(edit self, hive: Size) {
   @hives[hive].is_closed = true
 }
 
+pub fn Apiary.reopen(edit self, hive: Size) {
+  require hive < @hives.size
+
+  @hives[hive].is_closed = false
+}
+
 // Between one tick and the next, a grain moves only when its bee lands on a blossom or arrives
 // home, and no bee jumps ahead to get there. A bee that does arrive home keeps none.
 pub spec fn is_carried_by_bees(

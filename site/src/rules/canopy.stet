@@ -41,6 +41,12 @@ pub fn Canopy.fell(edit self, tree: TreeId, now: Tick) {
   @trees[tree].felled = now
 }
 
+pub fn Canopy.put_back(edit self, tree: TreeId, planted: Tick?) {
+  require tree < @trees.size
+
+  @trees[tree] = Tree { ..@trees[tree], planted, felled: none }
+}
+
 // It has the same trees, with their blossoms in the same places.
 pub spec fn Canopy.has_layout_of(self, other: Canopy) -> Bool {
   @trees == other.trees and every id, blossom in other.blossoms { @blossoms[id].at == blossom.at }

@@ -62,6 +62,12 @@ pub fn Orchard.fell(edit self, tree: TreeId, now: Tick) {
   @canopy.fell(tree, now)
 }
 
+pub fn Orchard.put_back(edit self, tree: TreeId, planted: Tick?) {
+  require tree < @canopy.trees.size
+
+  @canopy.put_back(tree, planted)
+}
+
 pub fn Orchard.add_bees(edit self, count: u16) {
   claim @pollen.hairs.size == old @pollen.hairs.size + count * hairs_per_bee
   claim @is_undisturbed_since(old self) and identical(@canopy, old @canopy)

@@ -8,6 +8,9 @@ pub table Season | title: Str | from_second: Int | to_second: Int {
   winter         | "Winter"   | 84               | 94
 }
 
+// The bees wait for the buds to open.
+pub const bees_wake: Tick = 90
+
 pub fn Season.start(self) -> Tick { @from_second * ticks_per_second }
 
 pub fn Season.end(self) -> Tick { @to_second * ticks_per_second }

@@ -45,6 +45,7 @@ pub fn first_blossom(tree: TreeId) -> Int {
 }
 
 // `seed` gives the tree its own shape and tint. `planted` is none for a tree from an earlier year.
+// One that Undo puts back too late for the harvest counts as planted then.
 pub data Tree {
   variety: Variety,
   at: Point,

@@ -13,12 +13,10 @@ import ./orchard { Orchard }
 import ./planting { Planting }
 import ./plans { Plan }
 import ./pollen { hairs_per_bee }
-import ./seasons { Season }
+import ./seasons { Season, bees_wake }
+import ./snapshot { Snapshot }
 import ./tree { Tree, TreeId, Variety, tree_of }
 import ./trial { Trial }
-
-// The bees wait for the buds to open.
-const bees_wake: Tick = 90
 
 pub type World {
   pub readonly orchard: Orchard = Orchard(),
@@ -27,6 +25,9 @@ pub type World {
   pub readonly now: Tick = 0,
   pub readonly last_crop: Int? = none,
   pub readonly trial: Trial = :awaited,
+  // What Undo would go back to. A new stroke only replaces it once it changes something.
+  before_stroke: Snapshot? = none,
+  is_stroke_new: Bool = false,
   rng: Rng,
 }
   // There's one coat for each bee, so no two bees share one, and no grain rides on nobody.
@@ -109,7 +110,7 @@ pub fn World.of(planting: Planting, seed: Int) -> World {
 fn World.begin_year(edit self, planting: Planting) {
   claim @is_new_year_of(planting.trees, planting.hives) and @year == old @year + 1 and @now == 0
 
-  (@orchard, @apiary, @now, @trial) = (Orchard(), Apiary(), 0, :awaited)
+  (@orchard, @apiary, @now, @trial, @before_stroke) = (Orchard(), Apiary(), 0, :awaited, none)
   @year = @year.checked_add(1) else out_of_years()
   for tree in planting.trees { @orchard.plant(tree) }
   for at in planting.hives {
@@ -217,6 +218,7 @@ pub fn World.plant(edit self, variety: Variety, at: Point) -> Refusal? {
     return refusal
   }
 
+  @prepare_for_change()
   seed = garden.seed_for(@orchard.canopy.trees, variety, u8(@rng.below(256)))
   @trial.disturb(@now, felled: site.replaces.map(tree => @orchard.canopy.trees[tree]))
   if site.replaces is some(tree) { @orchard.fell(tree, @now) }
@@ -238,6 +240,7 @@ pub fn World.release_bees(edit self, at: Point) -> Refusal? {
 
   refusal = garden.refusal_of_hive(@orchard.canopy.trees, @apiary.hives, at)
   if refusal is none {
+    @prepare_for_change()
     @trial.disturb(@now)
     @apiary.open(at, edit @orchard, max(@now, bees_wake))
   }
@@ -269,15 +272,37 @@ pub fn World.clear(edit self, at: Point) {
   }
 
   if garden.hive_at(@apiary.hives, at) is some(hive) {
+    @prepare_for_change()
     @trial.disturb(@now)
     @apiary.close(hive)
   } else if @tree_at(at) is some(tree) {
+    @prepare_for_change()
     @trial.disturb(@now, felled: @orchard.canopy.trees[tree])
     @orchard.fell(tree, @now)
     proof if @trial is :of(_) {
       trial.same_bearers(old @orchard.canopy.trees, @orchard.canopy.trees)
     }
   }
+}
+
+// All the gardening from here to the next call is one stroke.
+pub fn World.begin_stroke(edit self) { @is_stroke_new = true }
+
+// Only a stroke's first change takes a snapshot. So if the year turns partway through, there's no
+// going back to the middle of it.
+fn World.prepare_for_change(edit self) {
+  if not @is_stroke_new { return }
+  @before_stroke = Snapshot { trees: @orchard.canopy.trees, hives: @apiary.hives }
+  @is_stroke_new = false
+}
+
+pub fn World.can_undo(self) -> Bool { @before_stroke is not none }
+
+// Takes back the last stroke that changed anything, if there's one to take back.
+pub fn World.undo(edit self) {
+  before = @before_stroke.take() else return
+  before.restore_trees(edit @orchard, edit @trial, @now)
+  before.restore_hives(edit @apiary, edit @trial, @now)
 }
 
 pub fn World.tree_at(self, at: Point) -> TreeId? { garden.tree_at(@orchard.canopy.trees, at) }

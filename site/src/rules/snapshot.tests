@@ -1,0 +1,164 @@
+import ./field { Point }
+import ./harvest { Harvest }
+import ./planting { Planting }
+import ./plans { Plan, trunk_at }
+import ./tree { Variety }
+import ./world { World }
+
+const plots = [Point(500, 500), Point(800, 500), Point(650, 760), Point(1500, 500)]
+const hive = Point(650, 590)
+const grass = plots[3]
+
+fn run_to(edit world: World, now: Tick) {
+  while world.now != now { world.step() }
+}
+
+// Three varieties round a hive, at the start of a year.
+fn small_orchard() -> World {
+  var world = World(:bare_field, 1)
+  for k in 0..3 { _ = world.plant(Variety.all[k], plots[k]) }
+  _ = world.release_bees(hive)
+  World.of(world.planting(), 1)
+}
+
+type Job = plant | replace | fell | add_hive | remove_hive
+
+fn make_stroke(edit world: World, job: Job) {
+  world.begin_stroke()
+  match job {
+    :plant => expect world.plant(:winesap, grass) is none
+    :replace => expect world.plant(:black_oxford, plots[0]) is none
+    :fell => world.clear(plots[0])
+    :add_hive => expect world.release_bees(grass) is none
+    :remove_hive => world.clear(hive)
+  }
+}
+
+// Each side of the bees' waking, of spring's end and of autumn's start, and the year's last tick.
+const moments: [Tick; 7] = [89, 90, 2999, 3000, 3539, 3540, 5639]
+
+// The README's rule, for a stroke that's `made` at one moment and `undone` at another.
+fn is_spoiled(job: Job, made: Tick, undone: Tick) -> Bool {
+  if 90 <= made < 3000 or 90 <= undone < 3000 { return true }
+  if 3000 <= made < 3540 { return job is :replace | :fell }
+  made < 90 and 3000 <= undone < 3540 and job is :plant | :replace
+}
+
+test "Undo restores the planting at any time, and leaves a settled harvest and a fair trial alone" {
+  set_time_limit(8m)
+  (job, made) = (each(Job.all), each(moments))
+  var world = small_orchard()
+  before = world.planting()
+  run_to(edit world, made)
+  make_stroke(edit world, job)
+  tried = if made < 90 { world.planting() } else { before }
+  for undone in moments.filter(moment => moment >= made) {
+    run_to(edit world, undone)
+    var after = copy world
+    after.undo()
+    expect after.planting() == before and after.now == undone and not after.can_undo()
+    if undone >= 3540 {
+      expect Harvest.of(after.orchard) == Harvest.of(world.orchard)
+    }
+
+    run_to(edit after, 5639)
+    borne_by = if undone < 90 { before } else { tried }
+    if is_spoiled(job, made, undone) {
+      expect after.trial is :spoiled
+    } else {
+      expect after.trial == :of(borne_by)
+      expect Harvest.of(after.orchard).blossoms == borne_by.trees.size * 220
+    }
+
+    after.step()
+    expect after.planting() == before
+  }
+}
+
+test "a tree that's felled in summer gets its apples back until autumn begins" {
+  set_time_limit(4m)
+  (undone, crop) = each((3539, 2800), (3540, 2619))
+  var world = World(:old_orchard, 1)
+  run_to(edit world, 3000)
+  world.begin_stroke()
+  world.clear(trunk_at(1, 5))
+  run_to(edit world, undone)
+  world.undo()
+  run_to(edit world, 0)
+  expect world.last_crop == crop and world.planting() == Plan.old_orchard.planting()
+}
+
+test "after an Undo in spring, the bees at work are those of the hives that are there" {
+  set_time_limit(4m)
+  var world = small_orchard()
+  make_stroke(edit world, each(Job.remove_hive, :add_hive))
+  run_to(edit world, 1000)
+  world.undo()
+  run_to(edit world, 3000)
+  for bee in world.apiary.bees {
+    expect bee.stops.any(stop => stop.time > 1000) == (bee.home == hive)
+  }
+}
+
+test "Undo works when the year's trees and hives are used up, and gives none back" {
+  set_time_limit(4m)
+  var world = small_orchard()
+  while world.plant(:winesap, grass) is none { world.clear(grass) }
+  while world.release_bees(grass) is none { world.clear(grass) }
+  world.begin_stroke()
+  for at in [hive, plots[0], plots[1]] { world.clear(at) }
+  world.undo()
+  expect world.planting() == small_orchard().planting()
+  expect world.plant(:winesap, grass) == :no_saplings and world.release_bees(grass) == :no_swarms
+}
+
+test "a stroke that goes on into next year can only be undone if it changed nothing before that" {
+  var world = small_orchard()
+  run_to(edit world, 5639)
+  world.begin_stroke()
+  has_begun = each(true, false)
+  world.clear(if has_begun { plots[0] } else { grass })
+  world.step()
+  expect not world.can_undo()
+  world.clear(plots[1])
+  expect world.can_undo() == not has_begun
+  world.undo()
+  expect world.planting().trees.size == if has_begun { 1 } else { 3 }
+}
+
+type Tool = plant(Variety) | hive | clear
+type Spot = Int where 0 <= it <= plots.size
+type Chore = stroke(Tool, [Spot; 2]) | undo | wait
+
+// The model only remembers the planting from before the last stroke that changed it.
+test "whatever the gardener does, Undo goes back to before the last stroke that changed anything" (
+  chores: [Chore; 12],
+) {
+  set_time_limit(4m)
+  var world = small_orchard(), before: Planting? = none
+  for chore in chores {
+    (planting, year) = (world.planting(), world.year)
+    match chore {
+      :stroke(tool, spots) => {
+        world.begin_stroke()
+        for at in spots.map(spot => plots.get(spot) else hive) {
+          match tool {
+            :plant(variety) => _ = world.plant(variety, at)
+            :hive => _ = world.release_bees(at)
+            :clear => world.clear(at)
+          }
+        }
+
+        if world.planting() != planting { before = planting }
+      }
+      :undo => {
+        world.undo()
+        expect world.planting() == (before.take() else planting)
+      }
+      :wait => for _ in 0..1600 { world.step() }
+    }
+
+    if world.year != year { before = none }
+    expect world.can_undo() == (before is not none)
+  }
+}
