@@ -36,6 +36,7 @@ fn in_view(orchard: Orchard, figures: [Figure], setting: Setting) -> List<Apple>
   if not (1 < setting.season < 3.3) { return apples }
   for figure in figures {
     if not setting.shows(figure.crown.trunk, crown_radius * 2) { continue }
+    if not orchard.canopy.trees[figure.id].is_in_harvest() { continue }
     for id in first_blossom(figure.id)..first_blossom(figure.id + 1) {
       father = orchard.father_of(id) else continue
       at = orchard.canopy.blossoms[id].at.vector()

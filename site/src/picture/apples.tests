@@ -56,6 +56,21 @@ test "all autumn, every apple is drawn once in its own father's tint, whatever w
   }
 }
 
+test "a tree that's put back in autumn only has the apples that it had as autumn began" {
+  set_time_limit(120s)
+  (felled, count) = each((3539, 2619), (3540, 2800))
+  var world = World(:old_orchard, 1)
+  var grove = Grove(world.orchard.canopy)
+  run_to(edit world, felled)
+  all = hanging(world)
+  world.begin_stroke()
+  world.clear(trunk_at(1, 5))
+  run_to(edit world, 3540)
+  expected = if felled == 3540 { all } else { hanging(world) }
+  world.undo()
+  expect drawn(edit grove, world, everywhere) == expected and expected.size == count
+}
+
 test "an apple in the window is drawn, even if its trunk is outside it" {
   set_time_limit(120s)
   var world = World(:patchwork, 1)

@@ -2,7 +2,7 @@
 import shading { Vec2 }
 import ../rules/field
 import ../rules/pollen { GrainId, Pollen, grains_per_blossom, hairs_per_bee }
-import ../rules/tree { BlossomId }
+import ../rules/tree { BlossomId, tree_of }
 import ../rules/world { World }
 import ./grains
 import ./pose
@@ -61,6 +61,7 @@ fn newest_aboard(pollen: Pollen, bee: Int, passing: GrainId?) -> GrainId? {
 }
 
 fn grain_of(world: World, blossom: BlossomId) -> GrainId? {
+  if not world.orchard.canopy.trees[tree_of(blossom)].is_in_harvest() { return none }
   match world.season() {
     :spring => next_to_leave(world.orchard.pollen, blossom)
     :summer | :autumn => world.orchard.seeds[blossom]

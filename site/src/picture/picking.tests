@@ -1,4 +1,5 @@
 import ../rules/field { Tick }
+import ../rules/plans
 
 fn old_orchard_at(moment: Tick) -> World {
   var world = World(:old_orchard, 1)
@@ -58,4 +59,16 @@ test "from any grain there's another to hop to, on a different bee while any are
         and not (pollen.grains[last].place is :coat(held) and held / 10 == hair / 10)
     }
   }
+}
+
+test "a tree that's put back has a grain to trace only if it has its apples" {
+  set_time_limit(120s)
+  (felled, trunk) = (each(3539, 3540), plans.trunk_at(1, 5))
+  var world = World(:old_orchard, 1)
+  while world.now < felled { world.step() }
+  world.begin_stroke()
+  world.clear(trunk)
+  while world.now < 3540 { world.step() }
+  world.undo()
+  expect (grain_near(world, trunk.vector(), 9) is not none) == (felled == 3540)
 }

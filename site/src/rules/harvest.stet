@@ -56,13 +56,14 @@ pub fn Harvest.of(orchard: Orchard) -> Harvest {
 
 pub fn Harvest.apples(self) -> Int { @by_father.sum() }
 
-// The father of each apple on this tree.
+// The father of each apple in the harvest that this tree has set.
 pub fn fathers_on(orchard: Orchard, tree: TreeId) -> List<TreeId> {
   require tree < orchard.canopy.trees.size
   claim result.size == range_list(first_blossom(tree), first_blossom(tree + 1))
-    .count(blossom => orchard.seeds[blossom] is not none)
+    .count(blossom => counted_father(orchard, blossom) is not none)
 
   var fathers = List<TreeId>()
+  if not orchard.canopy.trees[tree].is_in_harvest() { return fathers }
   for blossom in first_blossom(tree)..first_blossom(tree + 1) {
     if orchard.father_of(blossom) is some(father) { fathers.push(father) }
   }

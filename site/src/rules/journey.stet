@@ -60,7 +60,7 @@ fn fate_on_stigma(orchard: Orchard, id: GrainId, blossom: BlossomId) -> Fate {
   host = orchard.canopy.trees[tree_of(blossom)]
   parent = orchard.canopy.trees[orchard.pollen.grains[id].parent]
   if orchard.seeds[blossom] == id and host.is_in_harvest() { return :fathered(host.variety) }
-  if host.is_felled() { return :felled }
+  if host.is_felled() or not host.is_in_harvest() { return :felled }
   if parent.variety == host.variety { :wasted } else { :too_late }
 }
 

@@ -1,5 +1,6 @@
 import ./field { Point }
 import ./harvest { Harvest }
+import ./journey { Journey }
 import ./planting { Planting }
 import ./plans { Plan, trunk_at }
 import ./tree { Variety }
@@ -86,6 +87,22 @@ test "a tree that's felled in summer gets its apples back until autumn begins" {
   world.undo()
   run_to(edit world, 0)
   expect world.last_crop == crop and world.planting() == Plan.old_orchard.planting()
+}
+
+test "a tree that comes back after the harvest is settled has set nothing, but is still a father" {
+  set_time_limit(4m)
+  var world = World(:old_orchard, 1)
+  run_to(edit world, 3539)
+  world.begin_stroke()
+  world.clear(trunk_at(1, 5))
+  world.step()
+  seeds = world.orchard.seeds.filter_map(seed => seed)
+  stories = seeds.map(seed => Journey.of(world, seed).story())
+  world.undo()
+  expect world.tree_at(trunk_at(1, 5)) == 15 and harvest.fathers_on(world.orchard, 15).is_empty()
+  expect harvest.offspring_of(world.orchard, 15).size == 345
+  expect seeds.map(seed => Journey.of(world, seed).story()) == stories
+  expect seeds.count(seed => Journey.of(world, seed).fate is :felled) == 181
 }
 
 test "after an Undo in spring, the bees at work are those of the hives that are there" {
