@@ -38,6 +38,7 @@ pub fn pick(chosen: Tool) { @tool = chosen }
 pub fn press(event: PointerEvent) {
   @pointers.press(event)
   @is_sweeping = @tool is :plant(_) | :clear and event.button == 0 and @pointers.count() == 1
+  if @is_sweeping { session.begin_stroke() }
   @has_run_out = false
   end_hold()
   if not event.touch { return }
@@ -93,9 +94,17 @@ pub fn click_by_key() {
   if @cursor is some(at) { click(viewpoint.camera.to_field(at)) } else { move_by_key(Vec2.zero()) }
 }
 
+// A click by key during a sweep is part of that stroke.
 fn click(place: Vec2) {
+  if not (@is_sweeping and is_pressing()) { session.begin_stroke() }
   if use_tool(place) is some(refusal) { toasts.show(refusal.reason) }
 }
+
+pub fn undo() {
+  if not is_pressing() { session.undo() }
+}
+
+fn is_pressing() -> Bool { @pointers.count() > 0 }
 
 fn in_field(x: F64, y: F64) -> Vec2 { viewpoint.camera.to_field(vec2(F32(x), F32(y))) }
 

@@ -35,6 +35,10 @@ pub view Guide() {
         "see a tree's family, point at it with Follow in hand, or hold a finger still on it."
       </p>
       <p>
+        "Undo, or U, Ctrl+Z or ⌘Z, takes back your last click or drag, until the year turns. The "
+        "clock doesn't go back, so it can't mend a year that doesn't count, or a harvest that's in."
+      </p>
+      <p>
         "To zoom, scroll, pinch or press + and −. To move around, drag with the right button or "
         "two fingers, or press the arrows."
       </p>

@@ -8,7 +8,15 @@ import ./gardener { Tool }
 import ./session
 import ./viewpoint
 
-pub type Order = pick(Tool) | point(Vec2) | click | pause | open_book | another_grain | let_go
+pub type Order =
+  | pick(Tool)
+  | point(Vec2)
+  | click
+  | undo
+  | pause
+  | open_book
+  | another_grain
+  | let_go
 
 pub const commands: List<Command<Order>> = [
   Command { id: :pick(:follow), label: "Follow a grain", keys: "f" },
@@ -23,6 +31,8 @@ pub const commands: List<Command<Order>> = [
   Command { id: :point(vec2(0, 1)), label: "Move the pointer down", keys: "s" },
   Command { id: :point(vec2(1, 0)), label: "Move the pointer right", keys: "d" },
   Command { id: :click, label: "Use the tool at the pointer", keys: "e" },
+  Command { id: :undo, label: "Undo", keys: "u" },
+  Command { id: :undo, label: "Undo", keys: "mod+z" },
   Command { id: :pause, label: "Pause or play", keys: "p" },
   Command { id: :open_book, label: "Open the book", keys: "b" },
   Command { id: :another_grain, label: "Hop to another grain", keys: "n" },
@@ -42,6 +52,7 @@ pub fn press(event: KeyEvent) {
     :pick(tool) => gardener.pick(tool)
     :point(way) => gardener.move_by_key(way)
     :click => gardener.click_by_key()
+    :undo => gardener.undo()
     :pause => session.set_pace(if session.pace is :paused { :normal } else { :paused })
     :open_book => book_pages.open()
     :another_grain => following.start_another()

@@ -1,5 +1,7 @@
+import json
 import test_tabs { BrowserTab, css, open_tab, wait }
 import ./looking { press_each }
+import ./rules/planting { Planting }
 
 with test_tabs
 
@@ -107,4 +109,74 @@ test "each tool does by keyboard what it does by mouse" {
     wait(500ms)
     expect report(by_keys) == report(by_mouse) and report(by_keys) != before
   }
+}
+
+fn trees_saved_by(tab: BrowserTab) -> Int? {
+  wait(100ms)
+  json.try_decode<Planting>(try tab.stored(:local, "field"))?.trees.size
+}
+
+const fell_two_trees = "dddwwwwwce" + "aaaaaae"
+
+test "U, Ctrl+Z and ⌘Z each take back one stroke, and there's no redo" {
+  (tab, key) = (open_tab("/"), each("u", "ctrl+z", "meta+z"))
+  press_each(tab, fell_two_trees)
+  for other in ["z", "ctrl+shift+z"] { tab.press(other) }
+  expect trees_saved_by(tab) == 38
+  for _ in 0..2 {
+    tab.press(key)
+    expect trees_saved_by(tab) == 39
+  }
+}
+
+test "the guide lists the keys that undo" {
+  tab = open_tab("/")
+  tab.click("How it works")
+  expect tab.has_text(css(".guide p"), "U, Ctrl+Z or ⌘Z")
+  expect tab.texts(css(".guide dl > *")).filter(line => line.starts_with("Undo"))
+    == ["Undo U", "Undo Ctrl Z"]
+}
+
+test "the keys undo nothing while the book, the guide or a question is open" {
+  tab = open_tab("/")
+  press_each(tab, fell_two_trees)
+  opener = each("Book", "How it works", "New orchard")
+  tab.click(opener)
+  if opener == "New orchard" { tab.click("Patchwork") }
+  expect tab.count(css("dialog[open]")) == 1
+  for key in ["u", "ctrl+z", "meta+z"] { tab.press(key) }
+  tab.press("escape")
+  expect trees_saved_by(tab) == 38
+  tab.press("u")
+  expect trees_saved_by(tab) == 39
+}
+
+// With no GPU, the field keeps its place in the window. The drag is along the second row.
+test "the keys undo nothing during a drag, and then take back the whole of it" {
+  set_time_limit(8m)
+  tab = open_tab("/")
+  tab.click("Clear")
+  tab.point_at(css("canvas"), 20, 324)
+  tab.pointer_down()
+  tab.point_at(css("canvas"), 640, 324)
+  for key in ["u", "ctrl+z"] { tab.press(key) }
+  expect trees_saved_by(tab) == 35
+
+  // A click by key is part of the drag.
+  press_each(tab, "dddddddddde")
+  expect trees_saved_by(tab) == 34
+  tab.point_at(css("canvas"), 1260, 324)
+  expect trees_saved_by(tab) == 30
+
+  // It makes no difference where the drag ends.
+  match each("field", "panel", "book") {
+    "panel" => tab.hover(css(".tally"))
+    "book" => tab.press("b")
+    else => {}
+  }
+
+  tab.pointer_up()
+  tab.press("escape")
+  tab.press("u")
+  expect trees_saved_by(tab) == 40
 }

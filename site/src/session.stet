@@ -129,3 +129,7 @@ pub fn plant(variety: Variety, at: Point) -> Refusal? { @world.plant(variety, at
 pub fn release_bees(at: Point) -> Refusal? { @world.release_bees(at) }
 
 pub fn clear(at: Point) { @world.clear(at) }
+
+pub fn begin_stroke() { @world.begin_stroke() }
+
+pub fn undo() { @world.undo() }
