@@ -12,7 +12,8 @@ canvas { -webkit-user-select: none; user-select: none; -webkit-touch-callout: no
 
 .panel { padding: 0.5rem 0.9rem; border-radius: 12px; background: rgb(17 27 20 / 0.88); }
 .apology { position: fixed; top: 45%; left: 50%; translate: -50%; }
-.zoom { position: fixed; right: 0.3rem; bottom: 0.3rem; }
+.corner { position: fixed; right: 0.3rem; bottom: 0.3rem; }
+.undo { position: fixed; left: 0.8rem; bottom: 0.8rem; height: 2rem; min-height: 0; font-size: 0.875rem; }
 
 /* These match the middles of the ranges in picture/tints.stet. */
 .winesap { --variety: #f73148; }
@@ -22,7 +23,7 @@ canvas { -webkit-user-select: none; user-select: none; -webkit-touch-callout: no
 .swatch { display: inline-block; flex: none; width: 0.85em; height: 0.85em; border-radius: 50%; background: var(--variety); }
 
 main > footer { position: fixed; inset: auto 0.6rem 0.6rem; display: grid; gap: 0.5rem; justify-items: center; pointer-events: none; }
-.panel, .zoom { pointer-events: auto; }
+.panel, .corner { pointer-events: auto; }
 .panel button { color: inherit; }
 .panel button[aria-pressed=true] { color: #1b2418; background: #f4efe0; }
 .toolbar { display: flex; flex-wrap: wrap; justify-content: center; gap: 2px; padding: 0.35rem; }
@@ -104,18 +105,32 @@ main > header { position: fixed; inset: 0.6rem 0.6rem auto; display: flex; flex-
   main > footer { inset: auto 0.3rem 0.3rem; grid-template-columns: minmax(0, 1fr) auto 1fr; gap: 0.3rem 0; }
   .caption, .hint-room { grid-column: 2; padding-inline: 0.5rem; font-size: 0.75rem; }
   .hint-room { padding-top: 0.6rem; }
-  .zoom { position: static; grid-area: 1 / 3; place-self: end; padding: 0.3rem 0 0 0.3rem; }
-  .zoom > * { position: static; }
+  .corner { position: static; display: flex; gap: 0.25rem; grid-area: 1 / 3; place-self: end; padding: 0.3rem 0 0 0.3rem; }
+  .corner > * { position: static; }
   .toolbar { grid-column: 1 / -1; flex-wrap: nowrap; max-width: 100%; padding: 0.2rem; }
   .toolbar button { font-size: 0.875rem; }
 
   /* A notice lies over the hint, and not over the trees. */
-  .toasts { --toasts-inset: auto 7.3rem 3rem 0.3rem; width: auto; }
+  .toasts { --corner-room: 7.3rem; --toasts-inset: auto var(--corner-room) 3rem 0.3rem; width: auto; }
   .toast { padding-block: 0; min-height: 2rem; font-size: 0.75rem; }
 }
 
 @media (width < 980px) and (pointer: coarse) {
-  .toasts { --toasts-inset: auto 7.3rem 3.75rem 0.3rem; }
+  .toasts { --toasts-inset: auto var(--corner-room) 3.75rem 0.3rem; }
+}
+
+/* Undo has the bottom left corner, unless the toolbar needs it. Then it joins the zoom buttons. */
+@media (760px <= width < 980px) {
+  .toasts { --corner-room: 13rem; }
+}
+
+@media (980px <= width < 1050px) and (pointer: coarse) {
+  .undo { padding-inline: 0.5rem; }
+  .undo svg { display: none; }
+}
+
+@media (560px <= width < 760px) {
+  .corner > .undo { position: fixed; left: 0.3rem; }
 }
 
 @media (width < 760px) {
@@ -140,4 +155,5 @@ main > header { position: fixed; inset: 0.6rem 0.6rem auto; display: flex; flex-
 @media (width < 560px) {
   main > header { flex-direction: column; align-items: stretch; }
   .calendar { width: auto; }
+  .corner { flex-direction: column; }
 }

@@ -20,7 +20,7 @@ import ./picture/setting { Setting }
 import ./rules/seasons
 import ./session
 import ./tally { Tally }
-import ./toolbar { Toolbar }
+import ./toolbar { Toolbar, UndoButton }
 import ./viewpoint
 
 var screen: HTMLCanvasElement? = none
@@ -91,7 +91,8 @@ view Page() {
     <footer>
       <Caption/>
       <Toolbar/>
-      <div class="zoom">
+      <div class="corner">
+        <UndoButton/>
         <Buttons
           can_zoom_in={viewpoint.camera.zoom < viewpoint.camera.closest_zoom()}
           can_zoom_out={viewpoint.camera.zoom > 1}

@@ -2,7 +2,7 @@
 import json
 import test_tabs { BrowserTab, css, open_blank_tab, open_tab, wait }
 import ./looking {
-  date, go_to, lines_of_book, notices, open_blank_orchard, open_paused, press_each, read_book,
+  date, field_saved_by, go_to, lines_of_book, notices, open_blank_orchard, open_paused, press_each, read_book,
   reload_paused, tree_named_at, try_a_golden_noble, use_tool, visit_orchard,
 }
 import ./rules/book { book_of, lone_tree }
@@ -122,10 +122,6 @@ test "a harvest of nothing is entered, unless there were no trees" {
 const unreadable = "Some of what was saved couldn't be read."
 const cannot_save = "This browser can't save, so the book only lasts for this visit."
 const old_orchard = Plan.old_orchard.planting()
-
-fn field_saved_by(tab: BrowserTab) -> Planting? {
-  json.try_decode<Planting>(try tab.stored(:local, "field"))
-}
 
 fn harvests_saved_by(tab: BrowserTab) -> List<List<Size>> {
   saved = Book.read(tab.stored(:local, "book") else "") else return []

@@ -1,7 +1,5 @@
-import json
 import test_tabs { BrowserTab, css, open_tab, wait }
-import ./looking { press_each }
-import ./rules/planting { Planting }
+import ./looking { field_saved_by, open_paused, press_each }
 
 with test_tabs
 
@@ -111,10 +109,7 @@ test "each tool does by keyboard what it does by mouse" {
   }
 }
 
-fn trees_saved_by(tab: BrowserTab) -> Int? {
-  wait(100ms)
-  json.try_decode<Planting>(try tab.stored(:local, "field"))?.trees.size
-}
+fn trees_saved_by(tab: BrowserTab) -> Int? { field_saved_by(tab)?.trees.size }
 
 const fell_two_trees = "dddwwwwwce" + "aaaaaae"
 
@@ -179,4 +174,14 @@ test "the keys undo nothing during a drag, and then take back the whole of it" {
   tab.press("escape")
   tab.press("u")
   expect trees_saved_by(tab) == 40
+}
+
+test "the keys still work once the Undo button has the focus and is disabled" {
+  set_time_limit(8m)
+  tab = open_paused()
+  press_each(tab, "dddwwwwwce")
+  tab.press_in("Undo", "enter")
+  expect trees_saved_by(tab) == 40 and tab.is_disabled("Undo")
+  press_each(tab, "e")
+  expect trees_saved_by(tab) == 39
 }

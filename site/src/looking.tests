@@ -1,7 +1,9 @@
 // Helpers for tests that look at the picture.
+import json
 import shading { Vec2 }
 import test_tabs { BrowserTab, TestColor, becomes_true, css, open_blank_tab, wait }
 import ./rules/field { Point }
+import ./rules/planting { Planting }
 import ./rules/plans { trunk_at }
 import ./rules/seasons { Season }
 import ./rules/tree { Variety }
@@ -92,6 +94,10 @@ pub fn tree_named_at(tab: BrowserTab, at: Point) -> List<Text> {
   tab.click("Follow")
   point_at(tab, at)
   tab.texts(css(".caption b"))
+}
+
+pub fn field_saved_by(tab: BrowserTab) -> Planting? {
+  json.try_decode<Planting>(try tab.stored(:local, "field"))
 }
 
 pub fn notices(tab: BrowserTab) -> List<Text> {

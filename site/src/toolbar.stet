@@ -2,6 +2,7 @@
 import icons { Icon }
 import ./gardener { Tool }
 import ./rules/tree { Variety }
+import ./session
 
 pub view Toolbar() {
   <div class="panel toolbar" role="group" aria-label="Tools">
@@ -28,6 +29,15 @@ pub view Toolbar() {
       <Icon name={icons.axe}/>
     </ToolButton>
   </div>
+}
+
+pub view UndoButton() {
+  live can_undo = session.world.can_undo()
+
+  <button class="undo" disabled={not @can_undo} on.click={gardener.undo()}>
+    <Icon name={icons.undo_2}/>
+    "Undo"
+  </button>
 }
 
 view ToolButton(tool: Tool, label: Str, tip: Str, children: view()) {

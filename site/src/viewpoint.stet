@@ -20,7 +20,7 @@ pub fn fit_window() {
 // has a pixel to spare.
 fn measure_bars(window_height: F64) -> Bars? {
   header = try page.rect("main > header")
-  footer_top = min((try page.rect(".hint-room")).y, (try page.rect(".zoom")).y)
+  footer_top = min((try page.rect(".hint-room")).y, (try page.rect(".corner")).y)
   Bars { top: F32(header.y + header.height + 1), bottom: F32(window_height - footer_top + 1) }
 }
 

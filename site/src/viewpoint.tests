@@ -1,10 +1,11 @@
 // Whether the panels leave the trees in view. These find the trees by pointing at them, so they
 // share no sums with the camera.
 import test_tabs { BoundingBox, BrowserTab, css, wait }
-import ./looking { look, open_orchard, pause_in }
+import ./looking { field_saved_by, look, open_orchard, pause_in, press_each }
 import ./rules/field { Point }
 import ./rules/plans { Plan, trunk_at }
 import ./rules/seasons { Season }
+import ./rules/tree { Variety }
 
 with test_tabs
 
@@ -161,11 +162,18 @@ const windows = [
 ]
 
 fn expect_tidy_panels(tab: BrowserTab) {
-  boxes = tab.bounding_boxes(css(".panel, .zoom button"))
+  boxes = tab.bounding_boxes(css(".panel, .corner button"))
   expect boxes.all(box => is_in_window(box, tab))
   expect not tab.overflows_horizontally(css(".panel"))
   paces = ["Pause", "Slow motion", "Play", "Fast"].map(pace => tab.bounding_box(pace))
   expect paces.all(box => box.y == paces[0].y)
+  expect_undo_in_the_clear(tab)
+}
+
+fn expect_undo_in_the_clear(tab: BrowserTab) {
+  undo = tab.bounding_box("Undo")
+  expect tab.bounding_boxes(css(".panel, button, .toast")).filter(box => box.overlaps(undo))
+    == [undo]
 }
 
 fn expect_clear_in_every_window(season: Season, has_touch: Bool) {
@@ -195,6 +203,52 @@ test "with a mouse, no panel covers a tree in a window of any shape" {
 test "with a touch screen, no panel covers a tree in a window of any shape" {
   set_time_limit(16m)
   expect_clear_in_every_window(each(Season.summer, :autumn), true)
+}
+
+test "no notice covers Undo, since the stroke that it's about may be the one to take back" {
+  set_time_limit(8m)
+  tab = open_orchard(has_touch: each(true, false))
+  tab.click("Pause")
+  press_each(tab, "dhee")
+  for (width, height) in windows {
+    tab.resize(width, height)
+    expect tab.count(css(".toast")) == 1
+    expect_undo_in_the_clear(tab)
+  }
+}
+
+test "on a phone, one tap undoes a finger's drag, and no tool brings anything over a tree" {
+  set_time_limit(8m)
+
+  // These are the narrowest that a tool's button and the calendar's were, before there was Undo.
+  (width, height, least_for_tool, least_for_pace) =
+    each((360, 640, 34.5, 36.0), (667, 375, 36.5, 30.0))
+  tab = open_orchard(width: width, height: height, has_touch: true)
+  pause_in(tab, :autumn)
+  framing = expect_clear_view(tab)
+  crowns = framing.crowns()
+  for tool in ["Follow"] + Variety.all.map(variety => variety.title) + ["Hive", "Clear"] {
+    tab.tap(tool)
+    wait(1s)
+    expect panels(tab).filter(box => crowns.any(crown => crown.overlaps(box))) == []
+    expect_tidy_panels(tab)
+    for (buttons, least_width, least_height) in [
+      (".toolbar button", least_for_tool, 44.0),
+      (".calendar button", least_for_pace, 36.0),
+      (".corner button", 32.0, 32.0),
+    ] {
+      expect tab.bounding_boxes(css(buttons))
+        .all(box => box.width >= least_width and box.height >= least_height)
+    }
+  }
+
+  (from, to) = (framing.place(trunk_at(1, 3)), framing.place(trunk_at(1, 6)))
+  tab.finger_down(css("canvas"), from.0, from.1)
+  tab.finger_move(css("canvas"), to.0, to.1)
+  tab.finger_up()
+  expect field_saved_by(tab)?.trees.size == 36
+  tab.tap("Undo")
+  expect field_saved_by(tab) == Plan.old_orchard.planting() and tab.is_disabled("Undo")
 }
 
 fn expect_hives_at(tab: BrowserTab, framing: Framing) {
