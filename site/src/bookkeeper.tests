@@ -2,8 +2,8 @@
 import json
 import test_tabs { BrowserTab, css, open_blank_tab, open_tab, wait }
 import ./looking {
-  date, field_saved_by, go_to, lines_of_book, notices, open_blank_orchard, open_paused, press_each, read_book,
-  reload_paused, tree_named_at, try_a_golden_noble, use_tool, visit_orchard,
+  date, field_saved_by, go_to, lines_of_book, notices, open_blank_orchard, open_paused, press_each,
+  read_book, reload_paused, tree_named_at, try_a_golden_noble, use_tool, visit_orchard,
 }
 import ./rules/book { book_of, lone_tree }
 import ./rules/planting { row_of, saved_planting }

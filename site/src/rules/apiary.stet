@@ -84,6 +84,13 @@ pub fn Apiary.step(edit self, edit orchard: Orchard, edit rng: Rng, now: Tick) {
   claim orchard.follows_from(old orchard) and orchard.canopy.has_layout_of(old orchard.canopy)
   claim is_carried_by_bees(orchard.pollen.grains, @bees, old orchard.pollen.grains, old @bees, now)
 
+  claim orchard.has_no_new_fruit_on_stumps(old orchard)
+
+  // Nothing happens until some bee is due to stir.
+  claim if (every bee in old @bees { now < bee.flight.end }) {
+    identical(@bees, old @bees) and orchard.seeds == old orchard.seeds
+  }
+
   // No fruit sets after spring.
   claim if Season.at(now) is not :spring {
     identical(orchard.canopy, old orchard.canopy) and orchard.seeds == old orchard.seeds

@@ -104,6 +104,8 @@ pub fn Bee.step(edit self, edit orchard: Orchard, edit rng: Rng, now: Tick, has_
     }
   }
 
+  claim orchard.has_no_new_fruit_on_stumps(old orchard)
+
   // Nothing cuts a flight short, and the next one starts where it ended.
   claim @carries_on_from(old self, now)
 

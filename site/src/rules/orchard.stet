@@ -64,6 +64,11 @@ pub fn Orchard.fell(edit self, tree: TreeId, now: Tick) {
 
 pub fn Orchard.put_back(edit self, tree: TreeId, planted: Tick?) {
   require tree < @canopy.trees.size
+  claim @is_undisturbed_since(old self)
+  claim @canopy.trees.size == old @canopy.trees.size
+  claim every id, was in old @canopy.trees {
+    @canopy.trees[id] == if id == tree { Tree { ..was, planted, felled: none } } else { was }
+  }
 
   @canopy.put_back(tree, planted)
 }
@@ -83,7 +88,7 @@ pub spec fn Orchard.is_undisturbed_since(self, before: Orchard) -> Bool {
     and before.canopy.blossoms.is_prefix_of(@canopy.blossoms)
     and before.seeds.is_prefix_of(@seeds)
     and (every id, was in before.canopy.trees {
-      Tree { ..@canopy.trees[id], felled: was.felled } == was
+      Tree { ..@canopy.trees[id], planted: was.planted, felled: was.felled } == was
     })
     and (every id in before.pollen.grains.size..@pollen.grains.size {
       @pollen.grains[id].place is :anther
@@ -91,6 +96,13 @@ pub spec fn Orchard.is_undisturbed_since(self, before: Orchard) -> Bool {
     and every id in before.seeds.size..@seeds.size {
       @canopy.blossoms[id].last_visit is none and @seeds[id] is none
     }
+}
+
+// No fruit has set on a felled tree.
+pub spec fn Orchard.has_no_new_fruit_on_stumps(self, before: Orchard) -> Bool {
+  every blossom, seed in before.seeds {
+    before.canopy.is_standing(blossom) or @seeds[blossom] == seed
+  }
 }
 
 // The tree that fathered this blossom's apple, if it has set one.
@@ -133,12 +145,16 @@ pub fn Orchard.arrive(
     identical(self, old self) and before.is_in_reach(next, here) and not before.is_marked(next, now)
   }
 
+  claim if result is :passed_over(next) { next < @seeds.size }
   claim if result is :landed { @canopy.has_marked(blossom, before, now) }
 
   // A visit changes no tree, wipes no other bee's mark, and gives no apple a new father.
   claim @canopy.trees == before.trees
   claim every id, was in before.blossoms { id == blossom or @canopy.blossoms[id] == was }
   claim every id, seed in old @seeds { seed is none or @seeds[id] == seed }
+
+  // Only this blossom can set fruit.
+  claim every id, seed in old @seeds { id == blossom or @seeds[id] == seed }
 
   // A landing leaves the grains from these hairs on this stigma. No other grain moves, except from
   // this blossom's anthers to those hairs.

@@ -45,7 +45,8 @@ pub proof fn same_bearers(before: [Tree], after: [Tree]) {
   require before.size <= after.size
   require every id, tree in after {
     if before.get(id) is some(was) {
-      tree.is_in_harvest() == was.is_in_harvest() and Tree { ..tree, felled: was.felled } == was
+      tree.is_in_harvest() == was.is_in_harvest()
+        and Tree { ..tree, planted: was.planted, felled: was.felled } == was
     } else {
       not tree.is_in_harvest()
     }

@@ -49,12 +49,26 @@ pub type World {
       and (old @apiary.bees).is_prefix_of(@apiary.bees)
       and (@year, @now) == old (@year, @now)
   }
+  // Only Undo changes when a tree counts as planted.
+  claim every pub method except [step, undo] {
+    every id, was in old @orchard.canopy.trees { @orchard.canopy.trees[id].planted == was.planted }
+  }
   // The trees' records are never ahead of the clock, and one that missed the bloom bears nothing.
+  // Seeds outside the harvest only stay on record on a tree that Undo put back after it was
+  // settled.
   claim every tree in @orchard.canopy.trees {
     (tree.planted else 0) <= @now and (tree.felled else 0) <= @now
   }
   claim every blossom, seed in @orchard.seeds {
-    seed is none or @orchard.canopy.trees[tree_of(blossom)].blooms()
+    host = @orchard.canopy.trees[tree_of(blossom)]
+    seed is none or host.blooms() or (host.planted else 0) >= Season.autumn.start()
+  }
+  // No fruit sets before the bees wake, or on a tree that was felled by then.
+  claim if @now < 90 {
+    every bee in @apiary.bees { bee.flight.end >= 90 }
+  }
+  claim every blossom, seed in @orchard.seeds {
+    seed is none or (@orchard.canopy.trees[tree_of(blossom)].felled else @now) >= 90
   }
   // Until autumn, the fruit that's counted is what's on the standing trees.
   claim if @now < Season.autumn.start() { harvest.is_what_hangs(@orchard) }
@@ -94,12 +108,31 @@ pub type World {
   claim if @trial is :of(planting) and @now < Season.spring.end() {
     planting.hives == @apiary.open_hives()
   }
+  claim if @trial is :of(_) {
+    every tree in @orchard.canopy.trees {
+      not (tree.blooms() and tree.felled is some(felled) and 90 <= felled < 3540)
+    }
+  }
+  // A stroke's first change sets what Undo goes back to, which is the planting just before it. A
+  // later change in that stroke leaves it alone, and so does gardening that changes nothing.
+  claim every pub method except [step, begin_stroke, undo] {
+    has_changed =
+      @orchard.canopy.trees != old @orchard.canopy.trees or @apiary.hives != old @apiary.hives
+    if has_changed and old @is_stroke_new {
+      not @is_stroke_new and @before_stroke is some(before) and before.shows(old @planting())
+    } else {
+      (@before_stroke, @is_stroke_new) == old (@before_stroke, @is_stroke_new)
+    }
+  }
+  claim if @before_stroke is some(before) {
+    before.is_remembered_in(@orchard.canopy.trees, @apiary.hives)
+  }
 
 pub fn World.new(plan: Plan, seed: Int) -> World { World.of(plan.planting(), seed) }
 
 pub fn World.of(planting: Planting, seed: Int) -> World {
   claim result.is_new_year_of(planting.trees, planting.hives)
-  claim result.year == 1 and result.now == 0 and result.last_crop is none
+  claim result.year == 1 and result.now == 0 and result.last_crop is none and not result.can_undo()
 
   var world = World { rng: random.new(seed) }
   world.begin_year(planting)
@@ -109,6 +142,7 @@ pub fn World.of(planting: Planting, seed: Int) -> World {
 // Only the trees and the hives last through the winter.
 fn World.begin_year(edit self, planting: Planting) {
   claim @is_new_year_of(planting.trees, planting.hives) and @year == old @year + 1 and @now == 0
+  claim @before_stroke is none
 
   (@orchard, @apiary, @now, @trial, @before_stroke) = (Orchard(), Apiary(), 0, :awaited, none)
   @year = @year.checked_add(1) else out_of_years()
@@ -171,6 +205,10 @@ pub fn World.step(edit self) {
   } else {
     @year == old @year and @now == old @now + 1
   }
+
+  // A stroke can be undone however long ago it was, until the year turns.
+  claim @before_stroke == if @year == old @year { old @before_stroke } else { none }
+  claim @is_stroke_new == old @is_stroke_new
 
   // However many bees arrive at once, none lands on a fresh mark that it should pass over.
   claim before Canopy.mark(canopy, blossom, time) {
@@ -286,13 +324,17 @@ pub fn World.clear(edit self, at: Point) {
 }
 
 // All the gardening from here to the next call is one stroke.
-pub fn World.begin_stroke(edit self) { @is_stroke_new = true }
+pub fn World.begin_stroke(edit self) {
+  claim identical(self, World { ..old self, is_stroke_new: true })
+
+  @is_stroke_new = true
+}
 
 // Only a stroke's first change takes a snapshot. So if the year turns partway through, there's no
 // going back to the middle of it.
 fn World.prepare_for_change(edit self) {
   if not @is_stroke_new { return }
-  @before_stroke = Snapshot { trees: @orchard.canopy.trees, hives: @apiary.hives }
+  @before_stroke = Snapshot(@orchard.canopy.trees, @apiary.hives)
   @is_stroke_new = false
 }
 
@@ -300,9 +342,36 @@ pub fn World.can_undo(self) -> Bool { @before_stroke is not none }
 
 // Takes back the last stroke that changed anything, if there's one to take back.
 pub fn World.undo(edit self) {
+  claim never panics
+  claim if old @before_stroke is some(before) {
+    before.shows(@planting())
+  } else {
+    identical(self, old self)
+  }
+
+  claim not @can_undo()
+
+  // It needs none of the year's saplings or swarms.
+  claim @orchard.canopy.trees.size == old @orchard.canopy.trees.size
+  claim @apiary.hives.size == old @apiary.hives.size
+
+  // A tree that bloomed is back in the harvest, unless that was settled or the bees worked without
+  // it.
+  claim every id, was in old @orchard.canopy.trees {
+    felled = was.felled else @now
+    @orchard.canopy.trees[id].planted == was.planted
+      or felled < 3540 <= @now
+      or (felled < 90 and @now >= 3000)
+  }
+
   before = @before_stroke.take() else return
   before.restore_trees(edit @orchard, edit @trial, @now)
   before.restore_hives(edit @apiary, edit @trial, @now)
+  proof snapshot.same_standing(before.trees, @orchard.canopy.trees)
+  proof snapshot.same_open(before.hives, @apiary.hives)
+  proof if @trial is :of(_) {
+    trial.same_bearers(old @orchard.canopy.trees, @orchard.canopy.trees)
+  }
 }
 
 pub fn World.tree_at(self, at: Point) -> TreeId? { garden.tree_at(@orchard.canopy.trees, at) }
