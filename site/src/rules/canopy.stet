@@ -125,6 +125,8 @@ pub fn Canopy.choose(self, from: Point, aim: Point, now: Tick) -> BlossomId? {
   for id, tree in @trees {
     // `best` is the right choice among the trees so far.
     invariant if best is some(chosen) { chosen < @blossoms.size and @is_in_reach(chosen, from) }
+
+    // None of their other blossoms is better.
     invariant every other in 0..first_blossom(id) { @is_as_good(best, other, from, aim, now) }
 
     // Most trees are too far away for any of their blossoms to be within reach.

@@ -54,8 +54,6 @@ pub fn Snapshot.restore_trees(self, edit orchard: Orchard, edit trial: Trial, no
   claim trial == if old trial is :of(_) and @spoils(were, now) { :spoiled } else { old trial }
 
   for id in 0..orchard.canopy.trees.size {
-    invariant orchard.is_undisturbed_since(old orchard) and orchard.canopy.trees.size == were.size
-    invariant orchard.pollen.hairs.size == old orchard.pollen.hairs.size
     invariant every k, was in were {
       orchard.canopy.trees[k] == if k < id { @restored(k, was, now) } else { was }
     }
@@ -108,11 +106,6 @@ pub fn Snapshot.restore_hives(self, edit apiary: Apiary, edit trial: Trial, now:
     }
 
   for id in 0..apiary.hives.size {
-    invariant identical(apiary.bees, old apiary.bees) and apiary.hives.size == were.size
-    invariant every k, was in were {
-      apiary.hives[k] == if k < id { Hive { ..was, is_closed: not @has_hive(k) } } else { was }
-    }
-
     invariant trial
       == if old trial is :of(_)
           and now < 3000
