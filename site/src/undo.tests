@@ -1,5 +1,6 @@
 // Undo, as a gardener meets it on the page.
 import test_tabs { BrowserTab, TestColor, css, in_row, wait }
+import ./book_pages { open_fullest_book }
 import ./looking {
   click_at, color_at, date, drag, field_saved_by, go_to, look, notices, open_paused, point_at,
   read_book, reload_paused, twin_at, use_tool,
@@ -182,4 +183,26 @@ test "a tree that's felled in summer and put back in autumn is bare, and the yea
   expect tally(tab) == "2,619 of 8,580 blossoms became apples" and read_book(tab) == []
   expect portrait_at(tab, trunk_at(1, 5))
     == "A Winesap tree. It has set 0 apples, and fathered 345 on other trees."
+}
+
+test "one drag over the fullest field is undone whole, though it used up the year's trees" {
+  set_time_limit(16m)
+  tab = open_fullest_book(985, 700, false)
+  tab.click(in_row("Planting 150", "Plant again"))
+  before = field_saved_by(tab)
+  tab.click("Winesap")
+  point_at(tab, Point(100, 100))
+  tab.pointer_down()
+  for variety in ["1", "2"] {
+    tab.press(variety)
+    for row in 0..7 {
+      for x in [100, 3600] { point_at(tab, Point(x, 100 + row * 253)) }
+    }
+  }
+
+  tab.pointer_up()
+  expect notices(tab) == ["The nursery has no more trees until next spring."]
+  expect field_saved_by(tab) != before
+  tab.click("Undo")
+  expect field_saved_by(tab) == before and before?.trees.size == 88
 }

@@ -53,12 +53,12 @@ pub type World {
   claim every pub method except [step, undo] {
     every id, was in old @orchard.canopy.trees { @orchard.canopy.trees[id].planted == was.planted }
   }
-  // The trees' records are never ahead of the clock, and one that missed the bloom bears nothing.
-  // Seeds outside the harvest only stay on record on a tree that Undo put back after it was
-  // settled.
+  // The trees' records are never ahead of the clock.
   claim every tree in @orchard.canopy.trees {
     (tree.planted else 0) <= @now and (tree.felled else 0) <= @now
   }
+  // A tree that missed the bloom bears nothing. One that Undo puts back after the harvest is settled
+  // counts as planted then, though the seeds that it lost are still on record.
   claim every blossom, seed in @orchard.seeds {
     host = @orchard.canopy.trees[tree_of(blossom)]
     seed is none or host.blooms() or (host.planted else 0) >= Season.autumn.start()
@@ -108,6 +108,7 @@ pub type World {
   claim if @trial is :of(planting) and @now < Season.spring.end() {
     planting.hives == @apiary.open_hives()
   }
+  // No tree that bore fruit has been lost from a trial, so Undo can't put one back into it.
   claim if @trial is :of(_) {
     every tree in @orchard.canopy.trees {
       not (tree.blooms() and tree.felled is some(felled) and 90 <= felled < 3540)
