@@ -57,8 +57,8 @@ pub type World {
   claim every tree in @orchard.canopy.trees {
     (tree.planted else 0) <= @now and (tree.felled else 0) <= @now
   }
-  // A tree that missed the bloom bears nothing. One that Undo puts back after the harvest is settled
-  // counts as planted then, though the seeds that it lost are still on record.
+  // A tree that missed the bloom bears nothing. One that Undo puts back after the harvest is
+  // settled counts as planted then, though the seeds that it lost are still on record.
   claim every blossom, seed in @orchard.seeds {
     host = @orchard.canopy.trees[tree_of(blossom)]
     seed is none or host.blooms() or (host.planted else 0) >= Season.autumn.start()
