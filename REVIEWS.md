@@ -31,3 +31,39 @@ README.md allows each of these, but they could hurt a gardener. Each was seen on
 - **The same harvests without Undo:** four runs of two years' random gardening bear the same as at 5707962, before Undo.
 - **Saving:** reloading a bare field, an idle tab's year turning while another has replanted, and two tabs' harvests.
 - **The page:** 150 random steps, and phone and tablet windows. No real phone or GPU was tried.
+
+## 2027-01-08, a second look, at 427f8ad
+
+This looked where the review above didn't: following a grain, what a click picks, the phone's other screens, and long runs. It found one small bug. No code has changed since that review, so its bug and questions still stand.
+
+### Bug: a click on an apple can trace the apple behind it
+
+- **Input:** a window of 985 by 700, with nothing saved. Pause, and go to Autumn. Point at (487, 423), and scroll to zoom all the way in. A red apple now lies over a purple one. With Follow in hand, click the red one at (503, 439), about 15 pixels inside its upper edge.
+- **The right answer:** "A Winesap grain. After 3 stops and 5.7 m, …", which is what a click on its middle, at (519, 503), says. The hint promises "Each apple has the tint of the tree that fathered it. Click one to trace its grain."
+- **What it did:** "A Black Oxford grain. After 12 stops and 10.1 m, …", with a trail to the wrong father. That's the purple apple's story.
+
+Working from the apples' places and sizes, half of that autumn's 2,800 have such a patch. The patches are about 3% of all the apple that shows, and up to 30% of a single one.
+
+### For the owner to decide
+
+README.md doesn't rule these out, but they could hurt a gardener. Each was seen on the page.
+
+1. **A double click that shuts the book or the menu also uses the tool.** In the first autumn, drag Clear along the bottom row, open the book, and double-click "Back to the orchard". The second click fells the tree behind that button. Undo brings back that tree alone, so the row is lost. A double click on "Patchwork" likewise fells a tree of the new orchard. Should the field ignore that second click?
+2. **A pinch can fell a tree.** With Clear in hand on a phone, let one finger slide 15 pixels over a tree before the second lands. The tree goes, and that becomes the stroke to undo, in place of the one before it. Should a drag that turns into a pinch be taken back?
+3. **A hive can be set down where it can hardly be seen.** In autumn, put one between two trees of a row, or 115 cm from a trunk. It's accepted, and at most a corner shows through the leaves, though it's part of the planting. A click with Clear on that side of the tree then takes the hive, and seems to do nothing. Should hives show through while Hive or Clear is in hand?
+4. **On a phone that's on its side, the panels hide the ends of a traced path.** At 667 by 375, three of six traces ended with the apple or its father's blossom under a panel, and one of those hid both. Should the camera fit the path between the panels?
+5. **"Another grain" goes back and forth between two grains while time stands still.** Trace an apple in autumn, and press N eight times: the same two stories take turns. In a paused spring, the same search fell into such a pair from 195 of 200 starts, by `stet eval`. Should it pass over those that it has just shown?
+6. **P doesn't pause a hurry that began while paused.** Pause, click a season, and press P as the year races by. The pace becomes "Play". Should it stop the clock?
+7. **With no WebGPU, the tools still work on the unseen field.** Under "This page needs a browser that has WebGPU", a drag with Clear felled eight trees, and that field was saved. Should the tools be off until there's a picture?
+
+### What else was tried, and held
+
+All of this was on the built page, in Chromium.
+
+- **Long runs:** twelve years of 84 trees and ten hives, and six of the old orchard. Each year entered one harvest. The first run's memory stayed level, and so did the second's count of GPU buffers.
+- **The largest year:** replanting those 84 trees in spring until the nursery ran out, and following a grain among them. No drag took a second.
+- **A full book:** its order changing while it's open and while "Remove" is asking. The right planting was removed, and each map stayed with its line. It scrolls by the arrows once Tab has reached it, and never sideways, from 320 to 1920 wide.
+- **Keys:** the browser's own shortcuts are left alone, and Ctrl+Shift+Z undoes nothing. Also French and German layouts, the number pad, a held E, and changing tools in the middle of a drag, which is still undone whole.
+- **Phones:** the menu, the book and a grain's story at 360 by 640 and 667 by 375, and the guide, a question and a tree's family at the first of those. The fullest tally in 15 windows, and a pinch whose fingers meet.
+
+The proved rules were read but not tried again. No real phone or GPU was tried.
