@@ -1,5 +1,5 @@
 import test_tabs { BrowserTab, css, open_tab, wait }
-import ./looking { field_saved_by, open_paused, press_each }
+import ./looking { open_paused, press_each, trees_saved_by }
 
 with test_tabs
 
@@ -108,8 +108,6 @@ test "each tool does by keyboard what it does by mouse" {
     expect report(by_keys) == report(by_mouse) and report(by_keys) != before
   }
 }
-
-fn trees_saved_by(tab: BrowserTab) -> Int? { field_saved_by(tab)?.trees.size }
 
 const fell_two_trees = "dddwwwwwce" + "aaaaaae"
 

@@ -100,6 +100,8 @@ pub fn field_saved_by(tab: BrowserTab) -> Planting? {
   json.try_decode<Planting>(try tab.stored(:local, "field"))
 }
 
+pub fn trees_saved_by(tab: BrowserTab) -> Int? { field_saved_by(tab)?.trees.size }
+
 pub fn notices(tab: BrowserTab) -> List<Text> {
   tab.texts(css(".toast")).map(notice => notice.replace(" ×", ""))
 }
@@ -144,6 +146,23 @@ pub fn click_at(tab: BrowserTab, at: Point) {
   point_at(tab, at)
   tab.pointer_down()
   tab.pointer_up()
+}
+
+// Presses and lets go of whatever is at this spot of the window.
+pub fn click_spot(tab: BrowserTab, spot: (F64, F64), by_touch: Bool = false) {
+  if by_touch {
+    tab.finger_down(css("body"), spot.0, spot.1)
+    tab.finger_up()
+  } else {
+    tab.point_at(css("body"), spot.0, spot.1)
+    tab.pointer_down()
+    tab.pointer_up()
+  }
+}
+
+pub fn middle_of(tab: BrowserTab, target: Str) -> (F64, F64) {
+  box = tab.bounding_box(target)
+  (box.x + box.width / 2, box.y + box.height / 2)
 }
 
 pub fn use_tool(tab: BrowserTab, tool: Str, at: Point) {
