@@ -150,11 +150,15 @@ pub fn click_at(tab: BrowserTab, at: Point) {
 
 // Presses and lets go of whatever is at this spot of the window.
 pub fn click_spot(tab: BrowserTab, spot: (F64, F64), by_touch: Bool = false) {
+  front =
+    [css(".confirm"), css("dialog")].first_where(modal => tab.count(modal) > 0) else css("body")
+  box = tab.bounding_box(front)
+  (x, y) = (spot.0 - box.x, spot.1 - box.y)
   if by_touch {
-    tab.finger_down(css("body"), spot.0, spot.1)
+    tab.finger_down(front, x, y)
     tab.finger_up()
   } else {
-    tab.point_at(css("body"), spot.0, spot.1)
+    tab.point_at(front, x, y)
     tab.pointer_down()
     tab.pointer_up()
   }
