@@ -19,6 +19,7 @@ import ./picture/scene { Scene }
 import ./picture/setting { Setting }
 import ./rules/seasons
 import ./session
+import ./strays
 import ./tally { Tally }
 import ./toolbar { Toolbar, UndoButton }
 import ./viewpoint
@@ -74,7 +75,13 @@ fn setting_for(canvas: HTMLCanvasElement, clock: F32) -> Setting {
 }
 
 view Page() {
-  <main class="dark" on.keydown={keys.press(event)}>
+  <main
+    class="dark"
+    on.mount={strays.guard_buttons(element)}
+    on.pointerdown={strays.press(event)}
+    on.pointerup={strays.lift(event)}
+    on.keydown={keys.press(event)}
+  >
     <canvas
       role="img"
       aria-label="An apple orchard from above, where bees carry pollen from blossom to blossom."

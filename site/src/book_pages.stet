@@ -120,7 +120,7 @@ view Figure(label: Str, count: Int) {
 
 view Actions(entry: Entry) {
   <div class="row">
-    <button class="small" on.click={plant_again(entry.planting)}>"Plant again"</button>
+    <button class="small plant-again" on.click={plant_again(entry.planting)}>"Plant again"</button>
     <button class="ghost small" on.click={bookkeeper.ask_to_remove(entry)}>"Remove"</button>
   </div>
 }

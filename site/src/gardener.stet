@@ -9,6 +9,7 @@ import ./rules/field { Point }
 import ./rules/garden { Refusal }
 import ./rules/tree { Tree, TreeId, Variety }
 import ./session
+import ./strays
 import ./viewpoint
 
 pub type Tool = follow | plant(Variety) | hive | clear
@@ -23,6 +24,7 @@ const time_to_hold = 500ms
 pub var tool = Tool.follow
 var pointers = Pointers.new()
 var is_sweeping = false
+var is_stray = false
 var has_run_out = false
 
 // Where the pointer is in the window, while it's over the picture. The keys can move it too.
@@ -37,13 +39,15 @@ pub fn pick(chosen: Tool) { @tool = chosen }
 // A second finger or another button always moves the camera, whatever the tool.
 pub fn press(event: PointerEvent) {
   @pointers.press(event)
-  @is_sweeping = @tool is :plant(_) | :clear and event.button == 0 and @pointers.count() == 1
+  is_gardening = event.button == 0 and @pointers.count() == 1
+  @is_stray = is_gardening and strays.is_repeat(event)
+  @is_sweeping = is_gardening and not @is_stray and @tool is :plant(_) | :clear
   if @is_sweeping { session.begin_stroke() }
   @has_run_out = false
   end_hold()
   if not event.touch { return }
   @device = :finger
-  if @pointers.count() == 1 { hold(event.x, event.y) }
+  if @pointers.count() == 1 and not @is_stray { hold(event.x, event.y) }
 }
 
 // A finger can't hover, so it asks about a tree by keeping still.
@@ -65,13 +69,14 @@ pub fn move(event: PointerEvent) {
   @device = if event.touch { :finger } else { :mouse }
   motion = @pointers.move(event) else return
   end_hold()
+  if @is_stray { return }
   if @is_sweeping { sweep(motion) } else { viewpoint.move(motion) }
 }
 
 pub fn lift(event: PointerEvent) {
   was_asking = @held_at is not none
   end_hold()
-  if not @pointers.lift(event) or event.button != 0 or was_asking { return }
+  if not @pointers.lift(event) or event.button != 0 or was_asking or @is_stray { return }
   click(in_field(event.x, event.y))
 }
 
