@@ -3,9 +3,10 @@ import json
 import test_tabs { BoundingBox, BrowserTab, css, in_row, open_blank_tab, open_tab, role, wait }
 import ./looking {
   click_at, click_spot, date, drag, field_saved_by, go_to, middle_of, notices, open_paused,
-  press_each, trees_saved_by,
+  press_each, read_book, slide_to, touch_at, trees_saved_by,
 }
 import ./rules/book { book_of, lone_tree }
+import ./rules/field { Point }
 import ./rules/garden { Refusal }
 import ./rules/plans { Plan, trunk_at }
 
@@ -191,4 +192,64 @@ test "the press that's ignored can't drag a tool along, or hurry the year on" {
   for _ in 0..2 { click_spot(tab, spot) }
   wait(4s)
   expect tab.count(css(".book")) == 0 and date(tab) == ["Year 1", "Spring"]
+}
+
+// The first finger is down already.
+fn spread_fingers(tab: BrowserTab) {
+  touch_at(tab, Point(2200, 950), finger: 2)
+  tab.finger_move(css("canvas"), 800, 420, finger: 2)
+  for finger in [1, 2] { tab.finger_up(finger: finger) }
+  wait(1s)
+  expect tab.is_enabled("Zoom out")
+}
+
+// The first finger slides 15 pixels over the fifth tree of the second row.
+fn pinch_clumsily(tab: BrowserTab) {
+  touch_at(tab, trunk_at(1, 4))
+  slide_to(tab, Point(1745, 710))
+  spread_fingers(tab)
+}
+
+test "a pinch whose first finger slides fells nothing, and leaves the stroke before it to undo" {
+  set_time_limit(16m)
+  tab = open_paused(has_touch: true)
+  go_to(tab, :autumn)
+  tab.tap("Clear")
+  touch_at(tab, trunk_at(0, 0))
+  tab.finger_up()
+  pinch_clumsily(tab)
+  expect trees_saved_by(tab) == 39
+  tab.tap("Undo")
+  expect trees_saved_by(tab) == 40
+}
+
+test "such a pinch doesn't spoil a spring" {
+  set_time_limit(16m)
+  tab = open_paused(has_touch: true)
+  tab.tap(each("Clear", "Golden Noble"))
+  pinch_clumsily(tab)
+  expect tab.is_disabled("Undo")
+  go_to(tab, :autumn)
+  expect read_book(tab) == ["The old orchard In the field 40 4 1 2,800 2,800 2,800"]
+}
+
+test "a flick clears its whole path, and a second finger that's late only ends the stroke" {
+  set_time_limit(8m)
+  tab = open_paused(has_touch: true)
+  tab.tap("Clear")
+  touch_at(tab, trunk_at(0, 0))
+  slide_to(tab, trunk_at(0, 9))
+  tab.finger_up()
+  expect trees_saved_by(tab) == 30
+  tab.tap("Undo")
+  expect trees_saved_by(tab) == 40
+
+  touch_at(tab, trunk_at(0, 0))
+  slide_to(tab, trunk_at(0, 2))
+  wait(1s)
+  expect trees_saved_by(tab) == 37
+  spread_fingers(tab)
+  expect trees_saved_by(tab) == 37
+  tab.tap("Undo")
+  expect trees_saved_by(tab) == 40
 }
