@@ -253,3 +253,69 @@ test "a flick clears its whole path, and a second finger that's late only ends t
   tab.tap("Undo")
   expect trees_saved_by(tab) == 40
 }
+
+type Step = Int where 0 <= it < 12
+type Partner = no_other | on_field | on_panel | earlier_on_panel
+type Ending = first_lifts | second_lifts | incoming_call
+
+table Hand | key: Str {
+  clear    | "c"
+  sapling  | "2"
+  hive     | "h"
+}
+
+table Delay | time: Duration {
+  at_once   | 0ms
+  just_in   | 249ms
+  just_late | 251ms
+  long      | 2s
+}
+
+// The `path` is across and down the field, and the `delay` is from one finger's landing to the
+// other's.
+data Touch { hand: Hand, path: List<(Step, Step)>, partner: Partner, delay: Delay, ending: Ending }
+
+fn Touch.trace(self, tab: BrowserTab, rest: Duration) {
+  tab.finger_down(css("canvas"), 600, 324)
+  wait(rest)
+  for (across, down) in @path[..min(@path.size, 3)] {
+    tab.finger_move(css("canvas"), 100 + F64(across) * 95, 150 + F64(down) * 45)
+  }
+}
+
+fn Touch.make(self, tab: BrowserTab) {
+  if @partner is :earlier_on_panel {
+    tab.finger_down(css(".tally"), 9, 9, finger: 2)
+    wait(@delay.time)
+  }
+
+  @trace(tab, 0s)
+  if @partner is not :earlier_on_panel { wait(@delay.time) }
+  if @partner is :on_field { tab.finger_down(css("canvas"), 900, 500, finger: 2) }
+  if @partner is :on_panel { tab.finger_down(css(".tally"), 9, 9, finger: 2) }
+  if @ending is :incoming_call { return tab.cancel_touch() }
+  for finger in if @ending is :first_lifts { [1, 2] } else { [2, 1] } {
+    if finger == 1 or @partner is not :no_other { tab.finger_up(finger: finger) }
+  }
+}
+
+// The twin's finger rests before it slides, and has no partner.
+test "a pinch leaves the field and Undo alone, and any other touch does all that a slow one would" (
+  touch: Touch,
+) {
+  set_time_limit(8m)
+  (tab, twin) = (open_tab("/"), open_tab("/", browser: "another"))
+  for either in [tab, twin] { press_each(either, "dddwwwwwce{touch.hand.key}") }
+  touch.make(tab)
+  if touch.partner is :no_other or touch.delay.time > 250ms {
+    touch.trace(twin, 1s)
+    is_click = touch.ending is not :incoming_call and touch.partner is not :on_field
+    if is_click { twin.finger_up() } else { twin.cancel_touch() }
+  }
+
+  wait(1s)
+  for _ in 0..2 {
+    expect field_saved_by(tab) == field_saved_by(twin)
+    for either in [tab, twin] { either.press("u") }
+  }
+}
