@@ -78,8 +78,9 @@ view Page() {
   <main
     class="dark"
     on.mount={strays.guard_buttons(element)}
-    on.pointerdown={strays.press(event)}
+    on.pointerdown={if strays.press(event) { gardener.start_pinch() }}
     on.pointerup={strays.lift(event)}
+    on.pointercancel={strays.forget_finger(event)}
     on.keydown={keys.press(event)}
   >
     <canvas

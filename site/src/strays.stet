@@ -2,8 +2,10 @@
 // goes by when that happened, since a busy page may hear of it much later.
 import browser
 
-// These are in milliseconds and pixels.
-const time_to_double_click = 500.0
+pub const time_to_pinch = 250ms
+const time_to_double_click = 500ms
+
+// This is in pixels.
 const double_click_reach = 20.0
 
 // What lies over the field until a click shuts it. A click beside a dialog lands on the dialog, and
@@ -15,10 +17,14 @@ const gardening_buttons = ".undo, .season, .plant-again, [role=menuitem], .confi
 
 data Press { pointer: Int, cover: Element?, is_repeat: Bool }
 data Click { cover: Element?, x: F64, y: F64, time: F64 }
+data Finger { pointer: Int, landed: F64 }
 
 var last_press: Press? = none
 var recent_clicks: List<Click> = []
 var is_click_stray = false
+
+// The last finger to land, while it's down.
+var last_finger: Finger? = none
 
 // Whether this press follows closely on a click that shut something.
 pub fn is_repeat(event: PointerEvent) -> Bool {
@@ -28,7 +34,7 @@ pub fn is_repeat(event: PointerEvent) -> Bool {
 }
 
 fn Click.is_recent(self, event: PointerEvent) -> Bool {
-  event.time_stamp - @time <= time_to_double_click
+  event.time_stamp - @time <= F64(time_to_double_click.ms())
 }
 
 fn Click.is_near(self, event: PointerEvent) -> Bool {
@@ -40,9 +46,22 @@ fn Press.new(event: PointerEvent) -> Press {
   Press { pointer: event.id, cover, is_repeat: is_repeat(event) }
 }
 
-pub fn press(event: PointerEvent) { @last_press = Press(event) }
+// Returns whether this press makes a pinch.
+pub fn press(event: PointerEvent) -> Bool {
+  @last_press = Press(event)
+  if not event.touch { return false }
+  first = replace(edit @last_finger, Finger { pointer: event.id, landed: event.time_stamp })
+    else return false
+  event.time_stamp - first.landed <= F64(time_to_pinch.ms())
+}
+
+pub fn forget_finger(event: PointerEvent) {
+  if @last_finger?.pointer == event.id { @last_finger = none }
+}
 
 pub fn lift(event: PointerEvent) {
+  forget_finger(event)
+
   // A dialog keeps its presses to itself, so there the lift has to stand in for one.
   pressed = if @last_press.take() is some(heard) and heard.pointer == event.id {
     heard

@@ -1,5 +1,6 @@
 // Presses that weren't meant for the field.
 import json
+import random
 import test_tabs { BoundingBox, BrowserTab, css, in_row, open_blank_tab, open_tab, role, wait }
 import ./looking {
   click_at, click_spot, date, drag, field_saved_by, go_to, middle_of, notices, open_paused,
@@ -254,43 +255,26 @@ test "a flick clears its whole path, and a second finger that's late only ends t
   expect trees_saved_by(tab) == 40
 }
 
-type Step = Int where 0 <= it < 12
 type Partner = no_other | on_field | on_panel | earlier_on_panel
 type Ending = first_lifts | second_lifts | incoming_call
 
-table Hand | key: Str {
-  clear    | "c"
-  sapling  | "2"
-  hive     | "h"
-}
-
-table Delay | time: Duration {
-  at_once   | 0ms
-  just_in   | 249ms
-  just_late | 251ms
-  long      | 2s
-}
-
-// The `path` is across and down the field, and the `delay` is from one finger's landing to the
-// other's.
-data Touch { hand: Hand, path: List<(Step, Step)>, partner: Partner, delay: Delay, ending: Ending }
+// The `delay` is from one finger's landing to the other's.
+data Touch { path: List<(F64, F64)>, partner: Partner, delay: Duration, ending: Ending }
 
 fn Touch.trace(self, tab: BrowserTab, rest: Duration) {
   tab.finger_down(css("canvas"), 600, 324)
   wait(rest)
-  for (across, down) in @path[..min(@path.size, 3)] {
-    tab.finger_move(css("canvas"), 100 + F64(across) * 95, 150 + F64(down) * 45)
-  }
+  for (x, y) in @path { tab.finger_move(css("canvas"), x, y) }
 }
 
 fn Touch.make(self, tab: BrowserTab) {
   if @partner is :earlier_on_panel {
     tab.finger_down(css(".tally"), 9, 9, finger: 2)
-    wait(@delay.time)
+    wait(@delay)
   }
 
   @trace(tab, 0s)
-  if @partner is not :earlier_on_panel { wait(@delay.time) }
+  if @partner is not :earlier_on_panel { wait(@delay) }
   if @partner is :on_field { tab.finger_down(css("canvas"), 900, 500, finger: 2) }
   if @partner is :on_panel { tab.finger_down(css(".tally"), 9, 9, finger: 2) }
   if @ending is :incoming_call { return tab.cancel_touch() }
@@ -300,22 +284,38 @@ fn Touch.make(self, tab: BrowserTab) {
 }
 
 // The twin's finger rests before it slides, and has no partner.
-test "a pinch leaves the field and Undo alone, and any other touch does all that a slow one would" (
-  touch: Touch,
-) {
-  set_time_limit(8m)
-  (tab, twin) = (open_tab("/"), open_tab("/", browser: "another"))
-  for either in [tab, twin] { press_each(either, "dddwwwwwce{touch.hand.key}") }
-  touch.make(tab)
-  if touch.partner is :no_other or touch.delay.time > 250ms {
-    touch.trace(twin, 1s)
-    is_click = touch.ending is not :incoming_call and touch.partner is not :on_field
-    if is_click { twin.finger_up() } else { twin.cancel_touch() }
-  }
+fn Touch.make_slowly(self, twin: BrowserTab) {
+  @trace(twin, 1s)
+  is_click = @ending is not :incoming_call and @partner is not :on_field
+  if is_click { twin.finger_up() } else { twin.cancel_touch() }
+}
 
-  wait(1s)
-  for _ in 0..2 {
-    expect field_saved_by(tab) == field_saved_by(twin)
-    for either in [tab, twin] { either.press("u") }
+test "a pinch leaves the field and Undo alone, and any other touch does all that a slow one would" {
+  set_time_limit(16m)
+  partner = each(Partner.all)
+  (tab, twin) = (open_tab("/"), open_tab("/", browser: "another"))
+  var rng = random.new(Int(partner))
+  for round, delay in [0ms, 249ms, 251ms] {
+    for k, tool in ["c", "2", "h"] {
+      // Felling a tree of the top row leaves a stroke to undo.
+      for either in [tab, twin] {
+        either.press("c")
+        click_spot(either, (171 + F64(round * 3 + k) * 104, 173))
+        either.press(tool)
+      }
+
+      path = List.filled_by(
+        if tool == "h" { 0 } else { 1 + rng.below(2) },
+        _ => (100 + rng.float() * 1000, 280 + rng.float() * 360),
+      )
+      touch = Touch { path, partner, delay, ending: Ending.all[(round + k) % 3] }
+      touch.make(tab)
+      if partner is :no_other or delay > 250ms { touch.make_slowly(twin) }
+      wait(1s)
+      for _ in 0..2 {
+        expect field_saved_by(tab) == field_saved_by(twin)
+        for either in [tab, twin] { either.press("u") }
+      }
+    }
   }
 }
