@@ -280,3 +280,59 @@ test "a harvest that another tab saves over at the same moment is entered again,
   wait(200ms)
   expect read_book(tab) == []
 }
+
+fn open_with_storage_full() -> BrowserTab {
+  tab = open_blank_orchard()
+  tab.set_storage_full(true)
+  visit_orchard(tab)
+  tab.click("Pause")
+  tab
+}
+
+fn open_second_tab(plan: Plan) -> BrowserTab {
+  tab = open_paused()
+  tab.click("New orchard")
+  tab.click(plan.title)
+  tab
+}
+
+// Each tab has a field of its own.
+fn listed_by(tab: BrowserTab) -> List<Text> {
+  read_book(tab).map(line => line.replace(" In the field", ""))
+}
+
+test "a harvest that couldn't be saved is saved with the next, beside another tab's" {
+  set_time_limit(16m)
+  first = open_with_storage_full()
+  go_to(first, :autumn)
+  first.set_storage_full(false)
+  second = open_second_tab(:patchwork)
+  go_to(second, :autumn)
+  go_to(first, :autumn)
+  lines = listed_by(first)
+  expect lines.size == 2 and lines[0].starts_with("Patchwork 40 4 1 ")
+  expect lines[1] == "The old orchard 40 4 2 2,779 2,757 2,800" and listed_by(second) == lines
+
+  reload_paused(first)
+  expect first.browser_messages() == [] and listed_by(first) == lines
+  expect field_saved_by(first) == Plan.patchwork.planting()
+}
+
+test "of two plantings that were given one number, the one that was saved first keeps it" {
+  set_time_limit(16m)
+  first = open_with_storage_full()
+  go_to(first, :autumn)
+  use_tool(first, "Clear", trunk_at(0, 4))
+  go_to(first, :autumn)
+  expect listed_by(first).any(line => line.starts_with("Planting 1 39 4 1 "))
+  first.set_storage_full(false)
+  second = open_second_tab(:old_orchard)
+  for column in [1, 2] { use_tool(second, "Clear", trunk_at(3, column)) }
+  go_to(second, :autumn)
+  go_to(first, :autumn)
+  lines = listed_by(first)
+  expect lines.size == 3 and listed_by(second) == lines
+  for start in ["The old orchard 40 4 1 ", "Planting 1 38 4 1 ", "Planting 2 39 4 2 "] {
+    expect lines.any(line => line.starts_with(start))
+  }
+}
