@@ -1,9 +1,11 @@
 // Which harvests the page enters in the book, and what the browser keeps.
 import json
+import random
 import test_tabs { BrowserTab, css, open_blank_tab, open_tab, wait }
 import ./looking {
-  date, field_saved_by, go_to, lines_of_book, notices, open_blank_orchard, open_paused, press_each,
-  read_book, reload_paused, tree_named_at, try_a_golden_noble, use_tool, visit_orchard,
+  click_at, date, drag, field_saved_by, go_to, lines_of_book, notices, open_blank_orchard,
+  open_paused, press_each, read_book, reload_paused, tree_named_at, try_a_golden_noble, use_tool,
+  visit_orchard,
 }
 import ./rules/book { book_of, lone_tree }
 import ./rules/planting { row_of, saved_planting }
@@ -123,9 +125,12 @@ const unreadable = "Some of what was saved couldn't be read."
 const cannot_save = "This browser can't save, so the book only lasts for this visit."
 const old_orchard = Plan.old_orchard.planting()
 
+fn saved_book_of(tab: BrowserTab) -> Book {
+  Book.read(tab.stored(:local, "book") else "") else Book()
+}
+
 fn harvests_saved_by(tab: BrowserTab) -> List<List<Size>> {
-  saved = Book.read(tab.stored(:local, "book") else "") else return []
-  saved.entries.map(entry => entry.harvests)
+  saved_book_of(tab).entries.map(entry => entry.harvests)
 }
 
 test "a reload keeps the book and the field, and two tabs keep each other's harvests" {
@@ -334,5 +339,59 @@ test "of two plantings that were given one number, the one that was saved first 
   expect lines.size == 3 and listed_by(second) == lines
   for start in ["The old orchard 40 4 1 ", "Planting 1 38 4 1 ", "Planting 2 39 4 2 "] {
     expect lines.any(line => line.starts_with(start))
+  }
+}
+
+// A tree with no bees makes for a quick year. `place` tells one such planting from another.
+fn try_lone_tree(tab: BrowserTab, place: Int) {
+  tab.press("c")
+  drag(tab, Point(400, 500), Point(700, 500))
+  tab.press("1")
+  click_at(tab, Point(500 + place * 4, 500))
+  go_to(tab, :autumn)
+}
+
+fn open_two_bare_fields() -> List<BrowserTab> {
+  first = open_blank_orchard()
+  first.store(:local, "field", json.encode(Plan.bare_field.planting()))
+  visit_orchard(first)
+  first.click("Pause")
+  [first, open_paused()]
+}
+
+test "however storage comes and goes, two tabs end up with every harvest once, under its planting" {
+  set_time_limit(32m)
+  var rng = random.new(each(1, 2, 3))
+  tabs = open_two_bare_fields()
+  var counts = [0; 4], earlier = Book()
+
+  // For the last two turns the browser can save, and each tab has one.
+  for turn in 0..10 {
+    is_full = turn < 8 and rng.below(2) == 0
+    for either in tabs { either.set_storage_full(is_full) }
+    (tab, place) = (tabs[if turn < 8 { rng.below(2) } else { turn % 2 }], rng.below(4))
+    try_lone_tree(tab, place)
+    counts[place] += 1
+
+    // What has been saved keeps its name.
+    saved = saved_book_of(tab)
+    for at, entry in earlier.entries {
+      expect (saved.entries[at].planting, saved.entries[at].number)
+        == (entry.planting, entry.number)
+    }
+
+    earlier = saved
+  }
+
+  expect not earlier.has_gaps
+  for place, count in counts {
+    entry = earlier.entries.first_where(entry => entry.planting.is_same_as(lone_tree(place * 4)))
+    expect (entry?.harvests.size else 0) == count
+  }
+
+  for tab in tabs {
+    lines = listed_by(tab)
+    reload_paused(tab)
+    expect tab.browser_messages() == [] and listed_by(tab) == lines
   }
 }
