@@ -1,7 +1,7 @@
 // Which harvests the page enters in the book, and what the browser keeps.
 import json
 import random
-import test_tabs { BrowserTab, css, open_blank_tab, open_tab, wait }
+import test_tabs { BrowserTab, css, in_row, open_blank_tab, open_tab, wait }
 import ./looking {
   click_at, date, drag, field_saved_by, go_to, lines_of_book, notices, open_blank_orchard,
   open_paused, press_each, read_book, reload_paused, tree_named_at, try_a_golden_noble, use_tool,
@@ -351,18 +351,18 @@ fn try_lone_tree(tab: BrowserTab, place: Int) {
   go_to(tab, :autumn)
 }
 
-fn open_two_bare_fields() -> List<BrowserTab> {
-  first = open_blank_orchard()
-  first.store(:local, "field", json.encode(Plan.bare_field.planting()))
-  visit_orchard(first)
-  first.click("Pause")
-  [first, open_paused()]
+fn open_bare_field() -> BrowserTab {
+  tab = open_blank_orchard()
+  tab.store(:local, "field", json.encode(Plan.bare_field.planting()))
+  visit_orchard(tab)
+  tab.click("Pause")
+  tab
 }
 
 test "however storage comes and goes, two tabs end up with every harvest once, under its planting" {
   set_time_limit(32m)
   var rng = random.new(each(1, 2, 3))
-  tabs = open_two_bare_fields()
+  tabs = [open_bare_field(), open_paused()]
   var counts = [0; 4], earlier = Book()
 
   // For the last two turns the browser can save, and each tab has one.
@@ -394,4 +394,72 @@ test "however storage comes and goes, two tabs end up with every harvest once, u
     reload_paused(tab)
     expect tab.browser_messages() == [] and listed_by(tab) == lines
   }
+}
+
+// Leaves two harvests unsaved, of Planting 1 and Planting 2.
+fn open_with_unsaved_harvests() -> BrowserTab {
+  tab = open_bare_field()
+  tab.set_storage_full(true)
+  for place in [0, 1] { try_lone_tree(tab, place) }
+  tab.set_storage_full(false)
+  tab
+}
+
+test "harvests that were saved late are all entered again, if another tab saves over them" {
+  set_time_limit(16m)
+  tab = open_with_unsaved_harvests()
+  go_to(tab, :autumn)
+  tab.store(:local, "book", json.encode(book_of([(lone_tree(99), 9)])))
+  wait(200ms)
+  expect listed_by(tab)
+    == ["Planting 1 1 0 1 9 9 9", "Planting 3 1 0 1 0 0 0", "Planting 2 1 0 2 0 0 0"]
+
+  // No other tab has saved a field, so this one's is saved too.
+  expect field_saved_by(tab)?.is_same_as(lone_tree(4)) == true
+  tab.reload()
+  expect tab.browser_messages() == []
+}
+
+test "the page says so if another tab has left no room for an unsaved harvest" {
+  set_time_limit(16m)
+  tab = open_with_unsaved_harvests()
+  tab.store(
+    :local,
+    "book",
+    json.encode(book_of(List.filled_by(50, k => (lone_tree(4 + k), Size(9))))),
+  )
+  wait(11s)
+  go_to(tab, :autumn)
+  expect notices(tab)
+    == ["The book is full, so a harvest that hadn't been saved is no longer in it."]
+  harvests = harvests_saved_by(tab)
+  expect harvests[0] == [9, 0, 0] and harvests[1..] == List.filled(49, [9])
+}
+
+fn remove(tab: BrowserTab, name: Str) {
+  tab.click("Book")
+  tab.click(in_row(name, "Remove"))
+  tab.click("Remove it")
+  tab.press("escape")
+}
+
+test "an unsaved removal is saved later, or else can be made again, and loses no other tab's harvest" {
+  set_time_limit(16m)
+  (tab, has_other_saved) = (open_bare_field(), each(false, true))
+  tab.store(:local, "book", json.encode(book_of([(lone_tree(99), 9)])))
+  tab.set_storage_full(true)
+  try_lone_tree(tab, 0)
+  for name in ["Planting 1", "Planting 2"] { remove(tab, name) }
+  tab.set_storage_full(false)
+  if has_other_saved {
+    tab.store(:local, "book", json.encode(book_of([(lone_tree(99), 9), (lone_tree(99), 8)])))
+  }
+
+  go_to(tab, :autumn)
+  if has_other_saved {
+    expect harvests_saved_by(tab) == [[9, 8], [0]]
+    remove(tab, "Planting 1")
+  }
+
+  expect harvests_saved_by(tab) == [[0]] and listed_by(tab) == ["Planting 3 1 0 1 0 0 0"]
 }

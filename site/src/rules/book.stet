@@ -83,6 +83,7 @@ fn Book.find(self, planting: Planting) -> Size? {
 pub table Omission | reason: Str {
   spoiled          | "The planting changed this year, so this harvest isn't in the book."
   full             | "The book is full, so this harvest isn't in it."
+  filled_meanwhile | "The book is full, so a harvest that hadn't been saved is no longer in it."
 }
 
 // A harvest has a receipt of its own, so it's safe to offer it again if it may have been lost.
@@ -93,9 +94,13 @@ pub fn Book.enter_once(edit self, receipt: Str, trial: Trial, apples: Size) -> O
 
   if @has_receipt(receipt) { return none }
   if @enter(trial, apples) is some(omission) { return omission }
+  @keep_receipt(receipt)
+  none
+}
+
+fn Book.keep_receipt(edit self, receipt: Str) {
   if @receipts.size >= most_receipts { _ = @receipts.remove(0) }
   @receipts.push(receipt)
-  none
 }
 
 fn Book.enter(edit self, trial: Trial, apples: Size) -> Omission? {
@@ -158,6 +163,101 @@ spec fn Book.has_gained(self, planting: Planting, apples: Size, before: Book) ->
         and entry.number
           == if Plan.of(planting) is none { some(before.last_number + 1) } else { none }
     }
+}
+
+// One year's harvest, and the planting that bore it.
+pub data Yield { planting: Planting, apples: Size }
+
+// Takes in the harvests that another copy of the book, the `draft`, has gained since the two
+// parted. They share one receipt, so that however many there are they don't push out anyone else's.
+pub fn Book.take_in(edit self, receipt: Str, yields: [Yield], draft: Book) -> Omission? {
+  spec is_new = not (old self).has_receipt(receipt)
+  claim @has_receipt(receipt)
+  claim if not is_new { result is none and identical(self, old self) }
+  claim if is_new { @has_taken_in(yields, old @entries, old @last_number) }
+
+  // A harvest is only left out of a full book, and then the result says so.
+  claim if is_new { (result is none) == @has_every(yields) }
+  claim result is none or @entries.size == 50
+
+  if @has_receipt(receipt) { return none }
+  last_used = @last_number
+  @last_number = max(last_used, draft.last_number)
+  var omission: Omission? = none
+  for done, one in yields {
+    invariant @last_number >= last_used and @has_taken_in(yields[..done], old @entries, last_used)
+    invariant (omission is none) == @has_every(yields[..done])
+    invariant omission is none or @entries.size == 50
+
+    spec before = self
+    if not @take_one(one, draft, last_used) { omission = :filled_meanwhile }
+    prove every entry in @entries {
+      borne_by(yields[..done + 1], entry.planting)
+        == borne_by(yields[..done], entry.planting) + borne_by([one], entry.planting)
+    }
+
+    prove every at in before.entries.size..@entries.size {
+      borne_by(yields[..done], @entries[at].planting).is_empty()
+    } by {
+      has_borne_none(before, yields[..done], @entries[at].planting)
+    }
+  }
+
+  @keep_receipt(receipt)
+  omission
+}
+
+// Returns false if there's no room. A planting that's new here keeps the number that the draft gave
+// it, if that's above the `last_used`.
+fn Book.take_one(edit self, one: Yield, draft: Book, last_used: Int) -> Bool {
+  proved require last_used <= @last_number
+  claim @has_taken_in([one], old @entries, last_used) and @last_number >= old @last_number
+  claim result == @has_every([one]) and (result or @entries.size == 50)
+
+  if draft.find(one.planting) is some(at) {
+    entry = Entry { ..draft.entries[at], harvests: [one.apples] }
+    if entry.number is some(number) and number > last_used and @could_have(entry) {
+      @entries.push(entry)
+      return true
+    }
+  }
+
+  @enter(:of(one.planting), one.apples) is none
+}
+
+// A planting with no trees is never listed.
+spec fn Book.has_every(self, yields: [Yield]) -> Bool {
+  every one in yields { one.planting.trees.is_empty() or @has(one.planting) }
+}
+
+// Each planting has gained just its own harvests, and each of them once. Those that were listed
+// keep their places and numbers, and the others have numbers that hadn't been used.
+spec fn Book.has_taken_in(self, yields: [Yield], before: [Entry], last_used: Int) -> Bool {
+  @entries.size >= before.size and every at, entry in @entries {
+    if before.get(at) is some(was) {
+      (entry.planting, entry.number) == (was.planting, was.number)
+        and entry.harvests == was.harvests + borne_by(yields, entry.planting)
+    } else {
+      entry.harvests == borne_by(yields, entry.planting)
+        and (entry.number is not some(number) or number > last_used)
+    }
+  }
+}
+
+spec fn borne_by(yields: [Yield], planting: Planting) -> [Size] {
+  yields.filter(one => one.planting.is_same_as(planting)).map(one => one.apples)
+}
+
+// If a book lists every harvest's planting, then one that it doesn't list has borne none of them.
+proof fn has_borne_none(book: Book, yields: [Yield], planting: Planting) {
+  require book.has_every(yields) and not book.has(planting) and not planting.trees.is_empty()
+  claim borne_by(yields, planting).is_empty()
+
+  prove every one in yields { not one.planting.is_same_as(planting) } by {
+    if book.find(one.planting) is some(at) {
+      prove not book.entries[at].planting.is_same_as(planting)
+    }
+  }
 }
 
 pub fn Book.remove(edit self, planting: Planting) {

@@ -104,6 +104,69 @@ test "the book agrees with one that's kept by hand" (steps: List<(Choice, Crop?)
   expect Book.read(json.encode(book)) == book
 }
 
+type Stage = before | here | there | removed_here
+
+// Two copies of a book go their own ways, and the one that's `there` is saved first.
+test "a book takes in another's harvests, and renumbers only what it must" (
+  steps: List<(Stage, Choice, Crop)>,
+) {
+  plantings = [old_orchard, lone_tree(1), lone_tree(2), lone_tree(3)]
+  shared = steps.filter(step => step.0 is :before).map(step => (plantings[step.1], Size(step.2)))
+  var saved = book_of(shared), draft = book_of(shared), yields = List<Yield>()
+  for (stage, choice, apples) in steps {
+    planting = plantings[choice]
+    match stage {
+      :before => {}
+      :there => _ = saved.enter(:of(planting), apples)
+      :here => {
+        _ = draft.enter(:of(planting), apples)
+        yields.push(Yield { planting, apples })
+      }
+      :removed_here => {
+        draft.remove(planting)
+        yields.retain(one => one.planting != planting)
+      }
+    }
+  }
+
+  var merged = copy saved
+  for _ in 0..2 { expect merged.take_in("receipt", yields, draft) is none }
+  expect Book.read(json.encode(merged)) == merged and merged.last_number >= draft.last_number
+  for planting in plantings {
+    [there, here, both] = [saved, draft, merged].map(
+      book => book.entries.first_where(entry => entry.planting == planting)
+    ) else panic("there are three")
+    gained = yields.filter(one => one.planting == planting).map(one => one.apples)
+    expect (both?.harvests else []) == (there?.harvests else []) + gained
+    number = both?.number else continue
+    if there is not none {
+      expect number == there?.number
+    } else if (here?.number else 0) > saved.last_number {
+      expect number == here?.number
+    } else {
+      expect number > max(saved.last_number, draft.last_number)
+    }
+  }
+}
+
+test "a book that has filled up meanwhile takes in what it has room for" {
+  var saved = book_of(List.filled_by(49, k => (lone_tree(k), Size(0))))
+  trials: List<(Planting, Size)> = [
+    (lone_tree(60), 1), (lone_tree(61), 2), (lone_tree(3), 3), (lone_tree(60), 4),
+  ]
+  yields = trials.map(((planting, apples)) => Yield { planting, apples })
+  expect saved.take_in("receipt", yields, book_of(trials)) == :filled_meanwhile
+  expect saved.entries.size == 50 and saved.entries[3].harvests == [0, 3]
+  expect saved.entries[49] == Entry { planting: lone_tree(60), number: 50, harvests: [1, 4] }
+}
+
+test "however many harvests are taken in at once, another tab's receipt is kept" {
+  var saved = Book()
+  _ = saved.enter_once("theirs", :of(old_orchard), 7)
+  _ = saved.take_in("ours", List.filled(200, Yield { planting: old_orchard, apples: 8 }), Book())
+  expect saved.has_receipt("theirs") and saved.entries[0].harvests.size == 201
+}
+
 test "a damaged entry is left out, and the rest of the book is kept" {
   saved = json.encode(book_of([(lone_tree(1), 7), (lone_tree(2), 8), (old_orchard, 9)]))
   (good, bad) = each(
