@@ -15,8 +15,8 @@ import ./viewpoint
 pub type Tool = follow | plant(Variety) | hive | clear
 type Device = mouse | keys | finger
 
-// What the pointers that are down are doing. A drag uses the tool in a `sweep`, and moves the camera
-// in a `point` or a `steer`. Only the first two of those can end as a click.
+// What the pointers that are down are doing. A drag uses the tool in a `sweep`, and moves the
+// camera in a `point` or a `steer`. Only the first two of those can end as a click.
 type Gesture = sweep | point | steer | stray
 
 // One move of a sweep. Its ends are in the field, since the camera may move on.
