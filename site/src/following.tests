@@ -1,6 +1,7 @@
 import test_tabs { BrowserTab, becomes_true, css, wait }
 import ./looking {
-  click_at, color_at, is_pale, look, open_orchard, pause_in, twin_at, variety_shown,
+  click_at, click_spot, close_in_on, color_at, go_to, is_pale, look, open_orchard, open_paused,
+  pause_in, twin_at, variety_shown,
 }
 import ./rules/field { Point }
 import ./rules/plans { trunk_at }
@@ -117,4 +118,23 @@ test "asking for another grain leaves the one that's being followed" {
   story = caption(tab)
   tab.press("n")
   expect caption(tab) != story and caption(tab).contains("it fathered an apple")
+}
+
+// Both apples are near (487, 423) when the whole field is in view.
+test "a click on an apple that lies over another traces the one in front" {
+  set_time_limit(16m)
+  tab = open_paused()
+  go_to(tab, :autumn)
+  for (x, y, story) in [
+    (508.0, 366.0, "A Winesap grain. After 3 stops and 5.7 m"),
+    (524.0, 430.0, "A Winesap grain. After 3 stops and 5.7 m"),
+    (508.0, 310.0, "A Black Oxford grain. After 12 stops and 10.1 m"),
+  ] {
+    _ = close_in_on(tab, Point(1828, 1242))
+    tab.click("Zoom in")
+    expect tab.is_disabled("Zoom in")
+    click_spot(tab, (x, y))
+    expect caption(tab).starts_with(story)
+    for button in ["Let go", "Show all"] { tab.click(button) }
+  }
 }
