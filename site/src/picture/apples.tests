@@ -1,10 +1,13 @@
+import random as luck
 import shading { Camera2d }
 import ../rules/field { Point }
-import ../rules/plans { trunk_at }
+import ../rules/plans { Plan, trunk_at }
 import ../rules/seasons
 import ../rules/tree { Variety }
 import ../rules/world { World }
 import ./grove { Grove }
+import ./picking
+import ./pose
 
 const everywhere = Camera2d { top_left: vec2(-1000, -1000), size: vec2(6000, 4000) }
 
@@ -121,4 +124,42 @@ test "a tenth of every apple shows, however closely the trees are planted" (seed
   expect world.release_bees(middle.moved(F32(turn), 146)) is none
   run_to(edit world, 3720)
   expect hanging(world).size > 1200 and least_showing(world) >= 10
+}
+
+// This asks the shader, and goes by the order of drawing. A shadow never covers what's behind it.
+fn showing_at(apples: [Apple], at: Vec2, setting: Setting) -> Apple? {
+  apples.last_where(apple => {
+    quad = apple.quad(setting)
+    local = (at - quad.center) / quad.across.length()
+    apple.color_at(Spot { at, local }, setting).a > 0.85
+  })
+}
+
+test "a click traces the apple that's drawn there, and beside the apples the nearest one" {
+  set_time_limit(120s)
+  var world = World(each(Plan.old_orchard, :patchwork), 1)
+  run_to(edit world, each(3180, 3400, 3720, 5039))
+  world.clear(trunk_at(1, 5))
+  setting = Setting { ..setting_for(world, everywhere), pixel: 0.00001 }
+  apples = in_view(world.orchard, Grove(world.orchard.canopy).figures, setting)
+  bees = world.apiary.bees.map(bee => pose.place(bee, F32(world.now)))
+  var rng = luck.new(world.now), hits = 0
+  for _ in 0..1000 {
+    aimed_at = apples[rng.below(apples.size)]
+    at = aimed_at.at + direction(F32(rng.float() * 7)) * F32(rng.float() * 14)
+    if bees.any(bee => (bee - at).length() < 9) { continue }
+    near = apples.filter(apple => (apple.at - at).length() < 30)
+    shown = showing_at(near, at, setting)
+    if shown is not none { hits += 1 }
+
+    // From afar a bee is picked from a meter away, but not in place of the apple that was clicked.
+    grain = picking.grain_near(world, at, if shown is none { 0 } else { 96 })
+    expected = shown else near.min_by(apple => (apple.at - at).length())
+    expect grain is some(seed)
+      and world.orchard.pollen.grains[seed].place is :stigma(blossom)
+      and world.orchard.seeds[blossom] == seed
+      and world.orchard.canopy.blossoms[blossom].at.vector() == expected?.at
+  }
+
+  expect hits > 200
 }
