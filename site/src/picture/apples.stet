@@ -7,7 +7,7 @@ import shading {
   white,
 }
 import ../rules/orchard { Orchard }
-import ../rules/tree { crown_radius, first_blossom }
+import ../rules/tree { BlossomId, crown_radius, first_blossom, tree_of }
 import ./grove { Figure }
 import ./quads { Spot }
 import ./setting { Setting }
@@ -30,41 +30,71 @@ pub fn draw(edit pass: RenderPass, orchard: Orchard, figures: [Figure], setting:
   )
 }
 
+fn are_out(season: F32) -> Bool { 1 < season < 3.3 }
+
+// They're drawn in the order of their blossoms, so the later of two is in front.
 fn in_view(orchard: Orchard, figures: [Figure], setting: Setting) -> List<Apple> {
   palette = orchard.canopy.trees.map(tints.of_tree)
   var apples = List<Apple>()
-  if not (1 < setting.season < 3.3) { return apples }
+  if not are_out(setting.season) { return apples }
   for figure in figures {
     if not setting.shows(figure.crown.trunk, crown_radius * 2) { continue }
     if not orchard.canopy.trees[figure.id].is_in_harvest() { continue }
     for id in first_blossom(figure.id)..first_blossom(figure.id + 1) {
-      father = orchard.father_of(id) else continue
-      at = orchard.canopy.blossoms[id].at.vector()
-      apples.push(Apple { at, chance: random(id), father: palette[father] })
+      if Apple.of(orchard, id, palette) is some(apple) { apples.push(apple) }
     }
   }
 
   apples
 }
 
-fn Apple.drop(self, setting: Setting) -> F32 {
-  setting.ramp(3 + @chance * 0.15, 3.1 + @chance * 0.2)
+// The blossom whose apple is drawn at this point, in front of any others.
+pub fn showing_at(orchard: Orchard, at: Vec2, season: F32) -> BlossomId? {
+  if not are_out(season) { return none }
+  palette = orchard.canopy.trees.map(tints.of_tree)
+  for id in reverse 0..orchard.canopy.blossoms.size {
+    host = orchard.canopy.trees[tree_of(id)]
+    if host.is_felled() or not host.is_in_harvest() { continue }
+    apple = Apple.of(orchard, id, palette) else continue
+    if apple.outside((at - apple.center(season)) / apple.radius(season)) < 0 { return id }
+  }
+
+  none
 }
 
-fn Apple.radius(self, setting: Setting) -> F32 {
-  (8 + @chance * 2) * (setting.ramp(1, 1.2) * 0.35 + setting.ramp(1.2, 2) * 0.65)
-    * (1 - @drop(setting).powi(3))
+fn Apple.of(orchard: Orchard, id: BlossomId, palette: [Rgb]) -> Apple? {
+  father = try orchard.father_of(id)
+  Apple { at: orchard.canopy.blossoms[id].at.vector(), chance: random(id), father: palette[father] }
+}
+
+fn Apple.drop(self, season: F32) -> F32 {
+  smoothstep(3 + @chance * 0.15, 3.1 + @chance * 0.2, season)
+}
+
+fn Apple.center(self, season: F32) -> Vec2 { @at + direction(@chance * 200) * (@drop(season) * 30) }
+
+fn Apple.radius(self, season: F32) -> F32 {
+  (8 + @chance * 2) * (smoothstep(1, 1.2, season) * 0.35 + smoothstep(1.2, 2, season) * 0.65)
+    * (1 - @drop(season).powi(3))
+}
+
+// In these two, an offset is from the apple's center, and lengths are in its radii.
+fn Apple.from_stalk(self, offset: Vec2) -> Vec2 { offset - direction(@chance * 400) * 0.3 }
+
+fn Apple.outside(self, offset: Vec2) -> F32 {
+  from_stalk = @from_stalk(offset)
+  offset.length() - 1 + cos(from_stalk.y.atan2(from_stalk.x) * 5) * 0.015
 }
 
 fn Apple.quad(self, setting: Setting) -> Quad {
-  Quad.square(@at + direction(@chance * 200) * (@drop(setting) * 30), @radius(setting) * room)
+  Quad.square(@center(setting.season), @radius(setting.season) * room)
 }
 
 fn Apple.color_at(self, spot: Spot, setting: Setting) -> Rgba {
   offset = spot.local * room
-  from_stalk = offset - direction(@chance * 400) * 0.3
+  from_stalk = @from_stalk(offset)
   around = from_stalk.y.atan2(from_stalk.x)
-  outside = (offset.length() - 1 + cos(around * 5) * 0.015) * @radius(setting)
+  outside = @outside(offset) * @radius(setting.season)
 
   streaks = noise(direction(around) * 5 + @chance * 50) * smoothstep(1.1, 0.2, from_stalk.length())
   skin = unripe.mix(@father, setting.ramp(1.6, 2)) * (1.1 - streaks * 0.35)

@@ -94,8 +94,8 @@ fn least_showing(world: World) -> Int {
   for k, apple in apples {
     above = apples[k + 1..].filter(other => (other.at - apple.at).length() < 20)
     showing = disc
-      .map(spot => apple.at + spot * apple.radius(setting))
-      .count(at => above.all(other => (at - other.at).length() > other.radius(setting)))
+      .map(spot => apple.at + spot * apple.radius(setting.season))
+      .count(at => above.all(other => (at - other.at).length() > other.radius(setting.season)))
     least = min(least, showing)
   }
 
@@ -127,7 +127,7 @@ test "a tenth of every apple shows, however closely the trees are planted" (seed
 }
 
 // This asks the shader, and goes by the order of drawing. A shadow never covers what's behind it.
-fn showing_at(apples: [Apple], at: Vec2, setting: Setting) -> Apple? {
+fn drawn_at(apples: [Apple], at: Vec2, setting: Setting) -> Apple? {
   apples.last_where(apple => {
     quad = apple.quad(setting)
     local = (at - quad.center) / quad.across.length()
@@ -149,7 +149,7 @@ test "a click traces the apple that's drawn there, and beside the apples the nea
     at = aimed_at.at + direction(F32(rng.float() * 7)) * F32(rng.float() * 14)
     if bees.any(bee => (bee - at).length() < 9) { continue }
     near = apples.filter(apple => (apple.at - at).length() < 30)
-    shown = showing_at(near, at, setting)
+    shown = drawn_at(near, at, setting)
     if shown is not none { hits += 1 }
 
     // From afar a bee is picked from a meter away, but not in place of the apple that was clicked.

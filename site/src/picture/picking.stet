@@ -2,17 +2,30 @@
 import shading { Vec2 }
 import ../rules/field
 import ../rules/pollen { GrainId, Pollen, grains_per_blossom, hairs_per_bee }
+import ../rules/seasons
 import ../rules/tree { BlossomId, tree_of }
 import ../rules/world { World }
+import ./apples
 import ./grains
 import ./pose
 
 // A click that's farther than this from any blossom or apple is on the grass.
 const blossom_range: F32 = 70
 
-// A bee within `bee_range` comes before any blossom, since its grain is already on the move.
+// A click that's nearer than this to the middle of a bee is on it.
+const bee_size: F32 = 9
+
+// What the click is on comes first. Failing that, a bee within `bee_range` comes before any
+// blossom, since its grain is already on the move.
 pub fn grain_near(world: World, at: Vec2, bee_range: F32) -> GrainId? {
-  on_nearest_bee(world, at, bee_range) else on_nearest_blossom(world, at, blossom_range)
+  on_nearest_bee(world, at, min(bee_range, bee_size))
+    else in_apple_at(world, at)
+    else on_nearest_bee(world, at, bee_range)
+    else on_nearest_blossom(world, at, blossom_range)
+}
+
+fn in_apple_at(world: World, at: Vec2) -> GrainId? {
+  grain_of(world, try apples.showing_at(world.orchard, at, seasons.passed(F32(world.now))))
 }
 
 // Hops to the nearest other bee, or else blossom, however far away that is.
