@@ -1,7 +1,7 @@
 // Whether the panels leave the trees in view. These find the trees by pointing at them, so they
 // share no sums with the camera.
 import test_tabs { BoundingBox, BrowserTab, css, wait }
-import ./looking { field_saved_by, look, open_orchard, pause_in, press_each }
+import ./looking { click_spot, field_saved_by, look, open_orchard, pause_in, press_each }
 import ./rules/field { Point }
 import ./rules/plans { Plan, trunk_at }
 import ./rules/seasons { Season }
@@ -279,4 +279,24 @@ test "the picture is where the pointer finds it, and a change of hint or tool do
   pause_in(tab, :summer)
   later = find_framing(tab)
   expect (later.y - framing.y).abs() < 0.5 and (later.scale - framing.scale).abs() * 1440 < 1
+}
+
+fn overlapping(boxes: [BoundingBox]) -> List<BoundingBox> {
+  boxes.filter(box => boxes.count(other => other.overlaps(box)) > 1)
+}
+
+test "on a tablet, no button covers another or a tree, and the end of Clear can be tapped" {
+  set_time_limit(8m)
+  (width, height) = each((980, 700), (1024, 768), (1024, 1366))
+  tab = open_orchard(width: width, height: height, has_touch: true)
+  tab.tap("Pause")
+  wait(3s)
+  expect overlapping(tab.bounding_boxes(css("button"))) == []
+  _ = expect_clear_view(tab)
+
+  show_all(tab)
+  tab.tap("Winesap")
+  clear = tab.bounding_box("Clear")
+  click_spot(tab, (clear.x + clear.width - 2, clear.y + clear.height / 2), by_touch: true)
+  expect tab.texts(css(".toolbar [aria-pressed=true]")) == ["Clear"] and tab.is_disabled("Zoom out")
 }
