@@ -1,6 +1,6 @@
 // Whether the panels leave the trees in view. These find the trees by pointing at them, so they
 // share no sums with the camera.
-import test_tabs { BoundingBox, BrowserTab, css, wait }
+import test_tabs { BoundingBox, BrowserTab, css, open_blank_tab, wait }
 import ./looking { click_spot, field_saved_by, look, open_orchard, pause_in, press_each }
 import ./rules/field { Point }
 import ./rules/plans { Plan, trunk_at }
@@ -299,4 +299,28 @@ test "on a tablet, no button covers another or a tree, and the end of Clear can 
   clear = tab.bounding_box("Clear")
   click_spot(tab, (clear.x + clear.width - 2, clear.y + clear.height / 2), by_touch: true)
   expect tab.texts(css(".toolbar [aria-pressed=true]")) == ["Clear"] and tab.is_disabled("Zoom out")
+}
+
+// The widths step through every layout, and come to each side of where one gives way to the next.
+fn widths_to_try() -> List<Int> {
+  List.filled_by(70, k => 320 + k * 13)
+    + [360, 560, 760, 980, 1050, 1100, 1920].flat_map(width => [width - 1, width])
+}
+
+test "at any width, no button lies over another or over the toolbar, and none shrinks" {
+  set_time_limit(8m)
+  (tab, has_touch) = (open_blank_tab(), each(false, true))
+  if has_touch { tab.add_touch_screen() }
+  tab.visit("/")
+
+  // This leaves the longest label in hand, and buttons in a notice and in a grain's story.
+  press_each(tab, each("3", "dddwwwwwehe3"))
+  for width in widths_to_try() {
+    tab.resize(width, 700)
+    buttons = tab.bounding_boxes(css("button"))
+    others = tab.bounding_boxes(css(".toolbar, button:not(.toolbar *)"))
+    expect (width, overlapping(buttons) + overlapping(others)) == (width, [])
+    expect others.all(box => box.x >= 0 and box.x + box.width <= F64(width))
+    expect tab.bounding_boxes(css(".corner button")).all(box => min(box.width, box.height) >= 32)
+  }
 }
