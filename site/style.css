@@ -28,6 +28,9 @@ main > footer { position: fixed; inset: auto 0.6rem 0.6rem; display: grid; gap: 
 .panel button[aria-pressed=true] { color: #1b2418; background: #f4efe0; }
 .toolbar { display: flex; flex-wrap: wrap; justify-content: center; gap: 2px; padding: 0.35rem; }
 
+/* In a font that's too wide for it, the toolbar wraps before it would run under the zoom buttons. */
+.toolbar { max-width: calc(100vw - 14.6rem); }
+
 main > header { position: fixed; inset: 0.6rem 0.6rem auto; display: flex; flex-wrap: wrap; gap: 0.4rem; justify-content: space-between; align-items: start; pointer-events: none; }
 .line, .paces { display: flex; align-items: center; gap: 2px; }
 .calendar { padding: 0.3rem 0.4rem 0.4rem 0.9rem; }
@@ -111,17 +114,32 @@ main > header { position: fixed; inset: 0.6rem 0.6rem auto; display: flex; flex-
   .toolbar button { font-size: 0.875rem; }
 
   /* A notice lies over the hint, and not over the trees. */
-  .toasts { --corner-room: 7.3rem; --toasts-inset: auto var(--corner-room) 3rem 0.3rem; width: auto; }
+  .toasts { --corner-room: 7.3rem; --floor: 3rem; --toasts-inset: auto var(--corner-room) var(--floor) 0.3rem; width: auto; }
   .toast { padding-block: 0; min-height: 2rem; font-size: 0.75rem; }
 }
 
 @media (width < 980px) and (pointer: coarse) {
-  .toasts { --toasts-inset: auto var(--corner-room) 3.75rem 0.3rem; }
+  .toasts { --floor: 3.75rem; }
+}
+
+/* A grain's story has buttons, so a notice goes above that. */
+@supports (anchor-name: --story) {
+  .caption:has(button) { anchor-name: --story; }
+  main:has(.caption button) .toasts { --floor: calc(anchor(--story top) + 0.3rem); }
 }
 
 /* Undo has the bottom left corner, unless the toolbar needs it. Then it joins the zoom buttons. */
 @media (760px <= width < 980px) {
   .toasts { --corner-room: 13rem; }
+}
+
+/* A finger's toolbar needs the zoom buttons' room, so they go above it, beside the hint. */
+@media (980px <= width < 1100px) and (pointer: coarse) {
+  main > footer { grid-template-columns: minmax(0, 1fr) auto 1fr; column-gap: 0; }
+  .caption, .hint-room { grid-column: 2; }
+  .corner { position: static; grid-area: 1 / 3; place-self: end; padding-left: 0.3rem; }
+  .corner > :not(.undo) { position: static; }
+  .toolbar { grid-column: 1 / -1; max-width: none; }
 }
 
 @media (980px <= width < 1050px) and (pointer: coarse) {
