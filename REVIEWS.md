@@ -1,5 +1,7 @@
 # Reviews
 
+Nothing below is still open. Both bugs are fixed, and so are the unsaved book, the double click and the pinch. The owner has settled the other questions: the program stays as it is, and README.md gives them.
+
 ## 2027-01-08, at 86eec8d
 
 One bug, in the layout. None was found in the simulation, the book or Undo.
