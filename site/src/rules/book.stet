@@ -191,11 +191,8 @@ pub fn Book.take_in(edit self, receipt: Str, yields: [Yield], draft: Book) -> Om
 
     spec before = self
     if not @take_one(one, draft, last_used) { omission = :filled_meanwhile }
-    prove every entry in @entries {
-      borne_by(yields[..done + 1], entry.planting)
-        == borne_by(yields[..done], entry.planting) + borne_by([one], entry.planting)
-    }
 
+    // No earlier harvest was of a planting that has only now been listed.
     prove every at in before.entries.size..@entries.size {
       borne_by(yields[..done], @entries[at].planting).is_empty()
     } by {
@@ -253,11 +250,7 @@ proof fn has_borne_none(book: Book, yields: [Yield], planting: Planting) {
   require book.has_every(yields) and not book.has(planting) and not planting.trees.is_empty()
   claim borne_by(yields, planting).is_empty()
 
-  prove every one in yields { not one.planting.is_same_as(planting) } by {
-    if book.find(one.planting) is some(at) {
-      prove not book.entries[at].planting.is_same_as(planting)
-    }
-  }
+  prove every one in yields { not one.planting.is_same_as(planting) }
 }
 
 pub fn Book.remove(edit self, planting: Planting) {
