@@ -109,9 +109,13 @@ test "whatever a click shuts, and wherever, pressing there again at once does no
   for k, box in tab.bounding_boxes(css(cover.spots)) {
     spot = (box.x + box.width / 2, box.y + box.height / 2)
     if k > 0 { bring_up(tab, cover) }
+    planting = field_saved_by(tab)
     click_spot(tab, spot, by_touch: by_touch)
     if tab.count(css(cover.selector)) > 0 { continue }
     shuttings += 1
+
+    // The first click may start an orchard, but it doesn't reach what lay beneath it either.
+    expect [planting, Plan.patchwork.planting(), lone_tree(2)].has(field_saved_by(tab))
     before = state_of_field(tab)
     for tool in ["c", "h", "2", "f"] {
       wait(100ms)
