@@ -365,12 +365,17 @@ test "however storage comes and goes, two tabs end up with every harvest once, u
   tabs = [open_bare_field(), open_paused()]
   var counts = [0; 4], earlier = Book()
 
+  // A hidden tab has no frames to spend time on.
+  for either in tabs { either.hide() }
+
   // For the last two turns the browser can save, and each tab has one.
   for turn in 0..10 {
     is_full = turn < 8 and rng.below(2) == 0
     for either in tabs { either.set_storage_full(is_full) }
     (tab, place) = (tabs[if turn < 8 { rng.below(2) } else { turn % 2 }], rng.below(4))
+    tab.show()
     try_lone_tree(tab, place)
+    tab.hide()
     counts[place] += 1
 
     // What has been saved keeps its name.
@@ -390,6 +395,7 @@ test "however storage comes and goes, two tabs end up with every harvest once, u
   }
 
   for tab in tabs {
+    tab.show()
     lines = listed_by(tab)
     reload_paused(tab)
     expect tab.browser_messages() == [] and listed_by(tab) == lines
