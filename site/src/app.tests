@@ -1,7 +1,7 @@
 import shading { Camera2d, Rgb, Vec2, direction }
 import test_tabs { BrowserTab, TestColor, css, open_tab, wait }
 import ./looking {
-  Lens, click_at, close_in_on, color_at, is_dark, is_green, is_pale, look, open_orchard, twin_at,
+  Lens, click_at, close_in_on, color_at, is_dark, is_green, is_pale, look, open_orchard,
   variety_shown,
 }
 import ./picture/grains
@@ -11,6 +11,7 @@ import ./picture/tints
 import ./rules/field { Point }
 import ./rules/tree { BlossomId, TreeId }
 import ./rules/world { World }
+import ./rules/worlds { old_orchard_at }
 
 with test_tabs
 
@@ -49,7 +50,7 @@ test "in winter a tree's trunk is dark against the snow, and its shadow falls to
 
 test "blossoms have their own variety's color" {
   set_time_limit(8m)
-  (tab, canopy) = (open_orchard(), twin_at(0).orchard.canopy)
+  (tab, canopy) = (open_orchard(), old_orchard_at(0).orchard.canopy)
 
   // Starting over gives a view of the blossoms before any bee is in the way.
   tab.click("New orchard")
@@ -64,7 +65,7 @@ test "blossoms have their own variety's color" {
 // A neighbor may overlap an apple or a bare stalk, so these go by most of them and not by all.
 test "autumn shows an apple wherever fruit set, in its father's color, and none elsewhere" {
   set_time_limit(8m)
-  (tab, orchard) = (open_orchard(), twin_at(3000).orchard)
+  (tab, orchard) = (open_orchard(), old_orchard_at(3000).orchard)
   look(tab, after: 58s)
   var are_tinted = List<Bool>(), are_bare = List<Bool>()
   for blossom in 0..orchard.seeds.size by 29 {
@@ -98,7 +99,7 @@ fn bare_skin(at: Point, later: [(Point, TreeId)]) -> Vec2? {
 
 test "from close by, each apple has the tint of its very father, and not just of the variety" {
   set_time_limit(8m)
-  (tab, orchard) = (open_orchard(), twin_at(3000).orchard)
+  (tab, orchard) = (open_orchard(), old_orchard_at(3000).orchard)
   for button in ["Zoom in", "Zoom in", "Autumn"] { tab.click(button) }
   look(tab, after: 15s)
   lens = Lens { center: alley, scale: 1 }
@@ -154,7 +155,7 @@ fn is_alone(at: Point, world: World) -> Bool {
 
 test "a feeding bee sits on its blossom, with its head the way that it flew in" {
   set_time_limit(8m)
-  (tab, world) = (open_orchard(), twin_at(1200))
+  (tab, world) = (open_orchard(), old_orchard_at(1200))
   lens = close_in_on(tab, Point(1850, 710))
   look(tab, after: 15s)
   feeding = world.apiary.bees
@@ -172,7 +173,7 @@ test "a feeding bee sits on its blossom, with its head the way that it flew in" 
 
 test "from close by, the grains on a bee have their parents' colors" {
   set_time_limit(8m)
-  (tab, world) = (open_orchard(), twin_at(1200))
+  (tab, world) = (open_orchard(), old_orchard_at(1200))
   lens = close_in_on(tab, Point(1850, 710))
   look(tab, after: 15s)
   var are_tinted = List<Bool>()
@@ -231,7 +232,7 @@ fn expect_tinted_petals(tab: BrowserTab, lens: Lens, world: World, blossoms: [Bl
 
 fn expect_grains_on_anthers(tab: BrowserTab, lens: Lens, world: World, blossoms: [BlossomId]) {
   var full = List<Bool>(), emptied = List<Bool>()
-  untouched = twin_at(0)
+  untouched = old_orchard_at(0)
   for blossom in blossoms {
     id = blossom * 16 + 3
     offset = grains.place(untouched, id, 0) - lens.center.vector()
@@ -275,7 +276,7 @@ fn expect_ripples(tab: BrowserTab, lens: Lens, world: World, blossoms: [BlossomI
 
 test "from close by, blossoms show their petals, grains and scent marks, and a ripple as they set" {
   set_time_limit(8m)
-  (tab, world) = (open_orchard(), twin_at(1140))
+  (tab, world) = (open_orchard(), old_orchard_at(1140))
   lens = close_in_on(tab, Point(1850, 710))
   look(tab, after: 14s)
   blossoms = List

@@ -9,6 +9,7 @@ import ./rules/field { Point }
 import ./rules/plans { Plan, trunk_at }
 import ./rules/tree { Tree }
 import ./rules/world { World }
+import ./rules/worlds { old_orchard }
 
 with test_tabs
 
@@ -51,7 +52,7 @@ test "a better planting comes first, with a map of its own" {
   expect tab.texts(css(".book th")).join(" ")
     == "Planting Map Trees Hives Harvests Average Least Most Actions"
   expect_map(tab, 1, with_golden_noble())
-  expect_map(tab, 2, Plan.old_orchard.planting())
+  expect_map(tab, 2, old_orchard)
 }
 
 const question = "Give up this orchard?"

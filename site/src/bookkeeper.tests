@@ -11,6 +11,7 @@ import ./rules/book { book_of, lone_tree }
 import ./rules/planting { row_of, saved_planting }
 import ./rules/field { Point }
 import ./rules/plans { trunk_at }
+import ./rules/worlds { old_orchard }
 
 with test_tabs
 
@@ -123,7 +124,6 @@ test "a harvest of nothing is entered, unless there were no trees" {
 
 const unreadable = "Some of what was saved couldn't be read."
 const cannot_save = "This browser can't save, so the book only lasts for this visit."
-const old_orchard = Plan.old_orchard.planting()
 
 fn saved_book_of(tab: BrowserTab) -> Book {
   Book.read(tab.stored(:local, "book") else "") else Book()

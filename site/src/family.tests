@@ -2,9 +2,10 @@ import shading { direction }
 import test_tabs { BrowserTab, css, open_tab, wait }
 import ./looking {
   Lens, close_in_on, color_at, is_pale, look, open_orchard, pause_in, point_at, slide_to, touch_at,
-  twin_at, variety_shown,
+  variety_shown,
 }
 import ./rules/field { Point }
+import ./rules/worlds { old_orchard_at }
 
 with test_tabs
 
@@ -15,7 +16,7 @@ fn is_ringed(tab: BrowserTab, lens: Lens, at: Point) -> Bool {
 
 test "pointing at a tree counts its family, and rings the apples that it fathered" {
   set_time_limit(8m)
-  (tab, orchard) = (open_orchard(), twin_at(3000).orchard)
+  (tab, orchard) = (open_orchard(), old_orchard_at(3000).orchard)
   lens = close_in_on(tab, Point(1850, 710))
   wait(58s)
   point_at(tab, Point(1950, 710), lens: lens)
@@ -36,7 +37,7 @@ test "pointing at a tree counts its family, and rings the apples that it fathere
 
 test "apples that left with a tree felled in autumn still count for their father, but have no rings" {
   set_time_limit(8m)
-  (tab, orchard) = (open_orchard(), twin_at(3000).orchard)
+  (tab, orchard) = (open_orchard(), old_orchard_at(3000).orchard)
   lens = close_in_on(tab, Point(1850, 710))
   pause_in(tab, :autumn)
 
@@ -90,7 +91,7 @@ fn rings_drawn(tab: BrowserTab, offspring: [Point]) -> (Int, Int) {
 
 test "a finger that's held on a tree shows its family until it lifts, and follows no grain" {
   set_time_limit(8m)
-  (tab, orchard) = (autumn_by_touch(), twin_at(3000).orchard)
+  (tab, orchard) = (autumn_by_touch(), old_orchard_at(3000).orchard)
   offspring = harvest.offspring_of(orchard, 15)[..20].map(id => orchard.canopy.blossoms[id].at)
   tally = tab.texts(css(".tally"))
   touch_at(tab, stranger)

@@ -1,10 +1,11 @@
 import test_tabs { BrowserTab, becomes_true, css, wait }
 import ./looking {
   click_at, click_spot, close_in_on, color_at, go_to, is_pale, look, open_orchard, open_paused,
-  pause_in, twin_at, variety_shown,
+  pause_in, variety_shown,
 }
 import ./rules/field { Point }
 import ./rules/plans { trunk_at }
+import ./rules/worlds { old_orchard_at }
 
 with test_tabs
 
@@ -36,7 +37,7 @@ test "the camera closes in on a grain, which is ringed, and its story is told to
 
 test "an apple's grain is traced back to its father, and autumn waits meanwhile" {
   set_time_limit(8m)
-  (tab, world) = (open_orchard(), twin_at(3600))
+  (tab, world) = (open_orchard(), old_orchard_at(3600))
   journeys = world.orchard.seeds.filter_map(seed => Journey.of(world, try seed))
   traced =
     journeys.first_where(each => each.stops == 1 and each.meters() > 2) else panic("none flew far")
@@ -72,7 +73,7 @@ test "a grain has still fathered its apple when that tree is felled in autumn" {
 
 test "the apples of a tree that's felled in autumn aren't drawn, and can't be traced" {
   set_time_limit(8m)
-  (tab, orchard) = (open_orchard(), twin_at(3000).orchard)
+  (tab, orchard) = (open_orchard(), old_orchard_at(3000).orchard)
   pause_in(tab, :autumn)
   tab.click("Clear")
   click_at(tab, trunk_at(1, 5))

@@ -7,7 +7,6 @@ import ./rules/planting { Planting }
 import ./rules/plans { trunk_at }
 import ./rules/seasons { Season }
 import ./rules/tree { Variety }
-import ./rules/world { World }
 
 const frame = 200ms
 
@@ -231,11 +230,4 @@ pub fn variety_shown(color: TestColor) -> Variety? {
   if b > g + 20 and r > g and b > r - 20 { return :black_oxford }
   if r <= b + 20 or r < g { return none }
   if g - b > (r - b) / 3 { :golden_noble } else { :winesap }
-}
-
-// A copy of the page's world at this tick, if nobody has touched it. The page opens at tick 300.
-pub fn twin_at(ticks: Int) -> World {
-  var world = World(:old_orchard, 1)
-  for _ in 0..ticks { world.step() }
-  world
 }

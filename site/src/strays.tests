@@ -10,6 +10,7 @@ import ./rules/book { book_of, lone_tree }
 import ./rules/field { Point }
 import ./rules/garden { Refusal }
 import ./rules/plans { Plan, trunk_at }
+import ./rules/worlds { old_orchard }
 
 with test_tabs
 
@@ -29,7 +30,7 @@ test "a double click that shuts the book leaves the field and Undo alone" {
     tab.click(tool)
     tab.click("Book")
     tab.double_click("Plant again")
-    expect field_saved_by(tab) == Plan.old_orchard.planting() and tab.is_disabled("Undo")
+    expect field_saved_by(tab) == old_orchard and tab.is_disabled("Undo")
   }
 }
 

@@ -1,19 +1,20 @@
 import test_tabs { BrowserTab, css, open_tab, wait }
-import ./looking { click_at, drag, open_orchard, pause_in, press_each, twin_at }
+import ./looking { click_at, drag, open_orchard, pause_in, press_each }
 import ./rules/plans { trunk_at }
+import ./rules/worlds { old_orchard_at }
 
 with test_tabs
 
 test "the tally says where the pollen is in spring, and who fathered the apples in autumn" {
   set_time_limit(8m)
   tab = open_orchard()
-  early = twin_at(300).orchard.seeds.count(seed => seed is not none)
+  early = old_orchard_at(300).orchard.seeds.count(seed => seed is not none)
   expect tab.texts(css(".tally p")) == ["{early} of 8,800 blossoms have set fruit"]
 
   wait(25s)
   tab.click("Pause")
   wait(1s)
-  census = Census.of(twin_at(1800).orchard)
+  census = Census.of(old_orchard_at(1800).orchard)
   expect tab.texts(css(".figure")) == [
     "{census.on_anthers.with_commas()} on anthers",
     "{census.on_bees.with_commas()} on bees",
@@ -23,7 +24,7 @@ test "the tally says where the pollen is in spring, and who fathered the apples 
 
   tab.click("Autumn")
   wait(8s)
-  orchard = twin_at(3000).orchard
+  orchard = old_orchard_at(3000).orchard
   crop = orchard.seeds.count(seed => seed is not none).with_commas()
   fathered = Harvest.of(orchard).by_father.map(count => count.with_commas())
   expect tab.texts(css(".tally p")) == ["{crop} of 8,800 blossoms became apples"]

@@ -3,14 +3,14 @@ import test_tabs { BrowserTab, TestColor, css, in_row, wait }
 import ./book_pages { open_fullest_book }
 import ./looking {
   click_at, color_at, date, drag, field_saved_by, go_to, look, notices, open_paused, point_at,
-  read_book, reload_paused, twin_at, use_tool,
+  read_book, reload_paused, use_tool,
 }
 import ./rules/field { Point }
 import ./rules/plans { Plan, trunk_at }
+import ./rules/worlds { old_orchard, old_orchard_at }
 
 with test_tabs
 
-const old_orchard = Plan.old_orchard.planting()
 const first_harvest = "The old orchard In the field 40 4 1 2,800 2,800 2,800"
 const upper_right_hive = Point(2640, 470)
 const middle = Point(1850, 950)
@@ -30,7 +30,7 @@ fn tool_and_pace(tab: BrowserTab) -> List<Text> {
 // The colors at the apples that this tree set or fathered in the first year. Picking Hive puts the
 // badges away, and the wait lets a tree that's put back finish springing up.
 fn colors_of_family(tab: BrowserTab, tree: Int) -> List<TestColor> {
-  orchard = twin_at(3000).orchard
+  orchard = old_orchard_at(3000).orchard
   tab.click("Hive")
   look(tab, after: 1s)
   List

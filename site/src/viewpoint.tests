@@ -6,6 +6,7 @@ import ./rules/field { Point }
 import ./rules/plans { Plan, trunk_at }
 import ./rules/seasons { Season }
 import ./rules/tree { Variety }
+import ./rules/worlds { old_orchard }
 
 with test_tabs
 
@@ -248,7 +249,7 @@ test "on a phone, one tap undoes a finger's drag, and no tool brings anything ov
   tab.finger_up()
   expect field_saved_by(tab)?.trees.size == 36
   tab.tap("Undo")
-  expect field_saved_by(tab) == Plan.old_orchard.planting() and tab.is_disabled("Undo")
+  expect field_saved_by(tab) == old_orchard and tab.is_disabled("Undo")
 }
 
 fn expect_hives_at(tab: BrowserTab, framing: Framing) {

@@ -5,6 +5,7 @@ import ../rules/plans { Plan, trunk_at }
 import ../rules/seasons
 import ../rules/tree { Variety }
 import ../rules/world { World }
+import ../rules/worlds { old_orchard_at, run_to }
 import ./grove { Grove }
 import ./picking
 import ./pose
@@ -33,10 +34,6 @@ fn drawn(edit grove: Grove, world: World, shown: Camera2d) -> List<(Vec2, Rgb)> 
   setting = setting_for(world, shown)
   grove.keep_up_with(world.orchard.canopy, 0)
   in_view(world.orchard, grove.figures, setting).map(apple => (apple.at, apple.father))
-}
-
-fn run_to(edit world: World, moment: Int) {
-  while world.now != moment { world.step() }
 }
 
 test "all autumn, every apple is drawn once in its own father's tint, whatever was replanted" {
@@ -104,8 +101,7 @@ fn least_showing(world: World) -> Int {
 
 test "no apple of the first orchard is hidden behind another" {
   set_time_limit(120s)
-  var world = World(:old_orchard, 1)
-  run_to(edit world, 3720)
+  world = old_orchard_at(3720)
   expect least_showing(world) > 0
 }
 

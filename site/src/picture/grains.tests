@@ -2,11 +2,12 @@ import shading { Camera2d }
 import ../rules/census { Census }
 import ../rules/field { Point, Tick }
 import ../rules/tree { Variety }
+import ../rules/worlds { hive_plot, old_orchard_at, run_to, saplings, three_plots }
+
+const everywhere = Camera2d { top_left: vec2(-1000, -1000), size: vec2(6000, 4000) }
 
 test "every grain outside the hives is drawn once, beside the blossom or the bee that has it" {
-  var world = World(:old_orchard, 1)
-  for _ in 0..1800 { world.step() }
-  everywhere = Camera2d { top_left: vec2(-1000, -1000), size: vec2(6000, 4000) }
+  world = old_orchard_at(1800)
   setting = Setting { shown: everywhere, pixel: 1, page_pixel: 1, season: 0.6, now: 1800, clock: 0 }
   census = Census.of(world.orchard)
   expect on_blossoms(world, setting).size == census.on_anthers + census.on_stigmas
@@ -26,9 +27,7 @@ test "every grain outside the hives is drawn once, beside the blossom or the bee
 }
 
 test "each grain is drawn in the tint of the very tree that made it" {
-  var world = World(:old_orchard, 1)
-  for _ in 0..1800 { world.step() }
-  everywhere = Camera2d { top_left: vec2(-1000, -1000), size: vec2(6000, 4000) }
+  world = old_orchard_at(1800)
   setting = Setting { shown: everywhere, pixel: 1, page_pixel: 1, season: 0.6, now: 1800, clock: 0 }
   pollen = world.orchard.pollen
   settled = List
@@ -42,10 +41,9 @@ fn speck_for(world: World, id: GrainId) -> Speck {
   Speck { at: place(world, id, 1800), tint: tints.of_tree(world.orchard.canopy.trees[id / 3520]) }
 }
 
-const plots = [Point(500, 500), Point(800, 500), Point(650, 760)]
 const moments: [Tick; 4] = [2600, 2800, 2999, 3000]
 
-type Plot = Int where 0 <= it < plots.size
+type Plot = Int where 0 <= it < three_plots.size
 
 fn is_in_flower(world: World, blossom: Int) -> Bool {
   host = world.orchard.canopy.trees[blossom / 220]
@@ -57,19 +55,17 @@ test "the grains that are drawn and counted on blossoms are those on blossoms th
   jobs: [(Variety?, Plot); 4],
 ) {
   set_time_limit(120s)
-  var world = World(:bare_field, 1)
-  for k in 0..2 { _ = world.plant(Variety.all[k], plots[k]) }
-  while world.now < 2400 { world.step() }
-  _ = world.release_bees(Point(650, 590))
+  var world = saplings(2)
+  run_to(edit world, 2400)
+  _ = world.release_bees(hive_plot)
 
-  everywhere = Camera2d { top_left: vec2(-1000, -1000), size: vec2(6000, 4000) }
   setting = Setting { shown: everywhere, pixel: 1, page_pixel: 1, season: 1, now: 3000, clock: 0 }
   for k, (variety, plot) in jobs {
-    while world.now < moments[k] { world.step() }
+    run_to(edit world, moments[k])
     if variety is some(kind) {
-      _ = world.plant(kind, plots[plot])
+      _ = world.plant(kind, three_plots[plot])
     } else {
-      world.clear(plots[plot])
+      world.clear(three_plots[plot])
     }
 
     var on_anthers = 0, on_stigmas = 0

@@ -1,11 +1,5 @@
-import ../rules/field { Tick }
 import ../rules/plans
-
-fn old_orchard_at(moment: Tick) -> World {
-  var world = World(:old_orchard, 1)
-  while world.now < moment { world.step() }
-  world
-}
+import ../rules/worlds { old_orchard_at, run_to }
 
 test "a click on a bee that's flying home in summer follows its grain" {
   world = old_orchard_at(3060)
@@ -64,11 +58,10 @@ test "from any grain there's another to hop to, on a different bee while any are
 test "a tree that's put back has a grain to trace only if it has its apples" {
   set_time_limit(120s)
   (felled, trunk) = (each(3539, 3540), plans.trunk_at(1, 5))
-  var world = World(:old_orchard, 1)
-  while world.now < felled { world.step() }
+  var world = old_orchard_at(felled)
   world.begin_stroke()
   world.clear(trunk)
-  while world.now < 3540 { world.step() }
+  run_to(edit world, 3540)
   world.undo()
   expect (grain_near(world, trunk.vector(), 9) is not none) == (felled == 3540)
 }

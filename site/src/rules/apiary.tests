@@ -1,6 +1,7 @@
 // Audits of a whole year, from the bees' own lists of stops. They share no code with the rules.
 import ./tree { Variety }
 import ./world { World }
+import ./worlds { old_orchard_at, run_to }
 
 data Landing { time: Int, bee: Int, blossom: Int }
 
@@ -55,10 +56,6 @@ fn audit_rides(world: World) {
   }
 }
 
-fn run_to(edit world: World, moment: Tick) {
-  while world.now < moment { world.step() }
-}
-
 test "5,000 bees on a few trees only land on a fresh mark when all in reach are marked" {
   set_time_limit(120s)
   trees = each(1, 3)
@@ -84,8 +81,7 @@ test "5,000 bees on a few trees only land on a fresh mark when all in reach are 
 
 test "in the old orchard there's always room, so no bee lands on a fresh mark" {
   set_time_limit(120s)
-  var world = World(:old_orchard, 1)
-  run_to(edit world, 3540)
+  world = old_orchard_at(3540)
   expect audit_marks(world) == 0 and landings_in(world).size > 30_000
   audit_rides(world)
 }
@@ -96,8 +92,7 @@ fn grains_aboard(world: World, first_bee: Int, bees: Int) -> List<Size> {
 
 test "when a hive is cleared, each grain on its bees reaches it just as its own bee does" {
   set_time_limit(120s)
-  var world = World(:old_orchard, 1)
-  run_to(edit world, 1500)
+  var world = old_orchard_at(1500)
   hive = Point(2640, 470)
   world.clear(hive)
   carried = grains_aboard(world, 500, 500)

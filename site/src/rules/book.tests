@@ -1,7 +1,6 @@
 import ./field { Point }
 import ./world { World }
-
-const old_orchard = Plan.old_orchard.planting()
+import ./worlds { old_orchard }
 
 // Each `step` to the right is another planting. The luck only changes the tree's shape.
 pub fn lone_tree(step: Int, luck: Int = 1) -> Planting {

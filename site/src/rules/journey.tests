@@ -1,6 +1,7 @@
+import ./worlds { old_orchard_at, run_to }
+
 test "each apple's seed can be traced from its father to its blossom, and no other grain claims it" {
-  var world = World(:old_orchard, 1)
-  for _ in 0..1800 { world.step() }
+  world = old_orchard_at(1800)
   orchard = world.orchard
   var fathers = 0, fates = Set<Fate>()
   for id, grain in orchard.pollen.grains {
@@ -29,7 +30,7 @@ test "a story gives the distance along the path" {
 test "a grain that no bee takes withers when spring ends, and is lost if its tree is felled" {
   var world = World(:bare_field, 1)
   _ = world.plant(:winesap, Point(500, 500))
-  for _ in 0..2999 { world.step() }
+  run_to(edit world, 2999)
   expect fate_of(world, 0) is :waiting
   world.step()
   expect fate_of(world, 0) is :withered
@@ -40,8 +41,7 @@ test "a grain that no bee takes withers when spring ends, and is lost if its tre
 test "a grain on a felled tree's stigma is lost, unless its apple has been picked" {
   set_time_limit(120s)
   (moment, is_picked) = each((3539, false), (3540, true))
-  var world = World(:old_orchard, 1)
-  while world.now < moment { world.step() }
+  var world = old_orchard_at(moment)
   world.clear(world.orchard.canopy.trees[16].at)
   for id, grain in world.orchard.pollen.grains {
     if grain.place is :stigma(blossom) and tree_of(blossom) == 16 {

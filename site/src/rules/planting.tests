@@ -2,8 +2,7 @@ import json
 import ./plans { Plan, trunk_at }
 import ./tree { Variety }
 import ./world { World }
-
-const old_orchard = Plan.old_orchard.planting()
+import ./worlds { old_orchard }
 
 test "tints, shapes and the order of planting make no difference to a planting" {
   var world = World(:old_orchard, 1)

@@ -5,34 +5,13 @@ import ./planting { Planting }
 import ./plans { Plan, trunk_at }
 import ./tree { Variety }
 import ./world { World }
-
-const plots = [Point(500, 500), Point(800, 500), Point(650, 760), Point(1500, 500)]
-const hive = Point(650, 590)
-const grass = plots[3]
-
-fn run_to(edit world: World, now: Tick) {
-  while world.now != now { world.step() }
+import ./worlds {
+  Job, far_grass, hive_plot, old_orchard, old_orchard_at, run_to, small_orchard, three_plots, work,
 }
-
-// Three varieties round a hive, at the start of a year.
-fn small_orchard() -> World {
-  var world = World(:bare_field, 1)
-  for k in 0..3 { _ = world.plant(Variety.all[k], plots[k]) }
-  _ = world.release_bees(hive)
-  World.of(world.planting(), 1)
-}
-
-type Job = plant | replace | fell | add_hive | remove_hive
 
 fn make_stroke(edit world: World, job: Job) {
   world.begin_stroke()
-  match job {
-    :plant => expect world.plant(:winesap, grass) is none
-    :replace => expect world.plant(:black_oxford, plots[0]) is none
-    :fell => world.clear(plots[0])
-    :add_hive => expect world.release_bees(grass) is none
-    :remove_hive => world.clear(hive)
-  }
+  work(edit world, job)
 }
 
 // Each side of the bees' waking, of spring's end and of autumn's start, and the year's last tick.
@@ -47,7 +26,7 @@ fn is_spoiled(job: Job, made: Tick, undone: Tick) -> Bool {
 
 test "Undo restores the planting at any time, and leaves a settled harvest and a fair trial alone" {
   set_time_limit(8m)
-  (job, made) = (each(Job.all), each(moments))
+  (job, made) = (each(Job.all.filter(one => one.changes_planting)), each(moments))
   var world = small_orchard()
   before = world.planting()
   run_to(edit world, made)
@@ -79,20 +58,18 @@ test "Undo restores the planting at any time, and leaves a settled harvest and a
 test "a tree that's felled in summer gets its apples back until autumn begins" {
   set_time_limit(4m)
   (undone, crop) = each((3539, 2800), (3540, 2619))
-  var world = World(:old_orchard, 1)
-  run_to(edit world, 3000)
+  var world = old_orchard_at(3000)
   world.begin_stroke()
   world.clear(trunk_at(1, 5))
   run_to(edit world, undone)
   world.undo()
   run_to(edit world, 0)
-  expect world.last_crop == crop and world.planting() == Plan.old_orchard.planting()
+  expect world.last_crop == crop and world.planting() == old_orchard
 }
 
 test "a tree that comes back after the harvest is settled has set nothing, but is still a father" {
   set_time_limit(4m)
-  var world = World(:old_orchard, 1)
-  run_to(edit world, 3539)
+  var world = old_orchard_at(3539)
   world.begin_stroke()
   world.clear(trunk_at(1, 5))
   world.step()
@@ -113,20 +90,21 @@ test "after an Undo in spring, the bees at work are those of the hives that are 
   world.undo()
   run_to(edit world, 3000)
   for bee in world.apiary.bees {
-    expect bee.stops.any(stop => stop.time > 1000) == (bee.home == hive)
+    expect bee.stops.any(stop => stop.time > 1000) == (bee.home == hive_plot)
   }
 }
 
 test "Undo works when the year's trees and hives are used up, and gives none back" {
   set_time_limit(4m)
   var world = small_orchard()
-  while world.plant(:winesap, grass) is none { world.clear(grass) }
-  while world.release_bees(grass) is none { world.clear(grass) }
+  while world.plant(:winesap, far_grass) is none { world.clear(far_grass) }
+  while world.release_bees(far_grass) is none { world.clear(far_grass) }
   world.begin_stroke()
-  for at in [hive, plots[0], plots[1]] { world.clear(at) }
+  for at in [hive_plot, three_plots[0], three_plots[1]] { world.clear(at) }
   world.undo()
   expect world.planting() == small_orchard().planting()
-  expect world.plant(:winesap, grass) == :no_saplings and world.release_bees(grass) == :no_swarms
+  expect world.plant(:winesap, far_grass) == :no_saplings
+    and world.release_bees(far_grass) == :no_swarms
 }
 
 test "a stroke that goes on into next year can only be undone if it changed nothing before that" {
@@ -134,31 +112,33 @@ test "a stroke that goes on into next year can only be undone if it changed noth
   run_to(edit world, 5639)
   world.begin_stroke()
   has_begun = each(true, false)
-  world.clear(if has_begun { plots[0] } else { grass })
+  world.clear(if has_begun { three_plots[0] } else { far_grass })
   world.step()
   expect not world.can_undo()
-  world.clear(plots[1])
+  world.clear(three_plots[1])
   expect world.can_undo() == not has_begun
   world.undo()
   expect world.planting().trees.size == if has_begun { 1 } else { 3 }
 }
 
+const places = three_plots[..] + [far_grass, hive_plot]
+
 type Tool = plant(Variety) | hive | clear
-type Spot = Int where 0 <= it <= plots.size
-type Chore = stroke(Tool, [Spot; 2]) | undo | wait
+type Spot = Int where 0 <= it < places.size
+type Move = stroke(Tool, [Spot; 2]) | undo | wait
 
 // The model only remembers the planting from before the last stroke that changed it.
 test "whatever the gardener does, Undo goes back to before the last stroke that changed anything" (
-  chores: [Chore; 12],
+  moves: [Move; 12],
 ) {
   set_time_limit(4m)
   var world = small_orchard(), before: Planting? = none
-  for chore in chores {
+  for move in moves {
     (planting, year) = (world.planting(), world.year)
-    match chore {
+    match move {
       :stroke(tool, spots) => {
         world.begin_stroke()
-        for at in spots.map(spot => plots.get(spot) else hive) {
+        for at in spots.map(spot => places[spot]) {
           match tool {
             :plant(variety) => _ = world.plant(variety, at)
             :hive => _ = world.release_bees(at)

@@ -1,10 +1,7 @@
 import ./census { Census }
 import ./journey { Journey }
 import ./tree { tree_of }
-
-fn run_until(edit world: World, season: Season) {
-  while world.season() != season { world.step() }
-}
+import ./worlds { hive_plot, old_orchard, old_orchard_at, run_to, run_until, saplings, three_plots }
 
 fn after_spring(plan: Plan) -> World {
   var world = World(plan, 1)
@@ -50,7 +47,7 @@ test "the next spring has the same trees and hives, with fresh pollen and no fru
   run_until(edit world, :spring)
   expect world.year == 2 and world.apiary.bees.size == 2000
   expect world.orchard.canopy.trees == Plan.old_orchard.trees()
-  expect world.planting() == Plan.old_orchard.planting()
+  expect world.planting() == old_orchard
   expect not world.planting().is_same_as(Plan.patchwork.planting())
   expect Census.of(world.orchard).on_anthers == 140_800
   expect apples_by_column(world).sum() == 0
@@ -78,7 +75,7 @@ test "planting on a tree of another variety replaces it where it stands" {
 
 test "a felled tree's pollen still fathers apples, and the tree is gone the next spring" {
   var world = World(:row_ends, 1)
-  for _ in 0..1200 { world.step() }
+  run_to(edit world, 1200)
   for row in 0..plans.rows { world.clear(plans.trunk_at(row, 0)) }
   before = apples_by_column(world)[1]
   run_until(edit world, :summer)
@@ -134,31 +131,23 @@ test "no gardening upsets the bees or crowds the trees" (chores: [(Chore, u8, u8
   expect Census.of(world.orchard).on_bees == pollen.hairs.count(held => held is not none)
 }
 
-// Three trees have room to stand at the first of these, and the last is empty.
-const plots = [Point(500, 500), Point(800, 500), Point(650, 760), Point(950, 760)]
+// The last of these starts empty.
+const plots = three_plots[..] + [Point(950, 760)]
 
 // Each season's first and last moments, after some time for the bees to work.
 const moments: [Tick; 8] = [2800, 2999, 3000, 3539, 3540, 5039, 5040, 5639]
 
-type Job = plant(Variety) | fell | add_hive | remove_hive
+type Change = plant(Variety) | fell | add_hive | remove_hive
 type Plot = Int where 0 <= it < plots.size
 type When = Int where 0 <= it < moments.size
 
-fn small_orchard() -> World {
-  var world = World(:bare_field, 1)
-  for k in 0..3 { _ = world.plant(Variety.all[k], plots[k]) }
-  while world.now < 2600 { world.step() }
-  _ = world.release_bees(Point(650, 590))
-  world
-}
-
-fn work(edit world: World, job: Job, plot: Plot, when: When) {
-  while world.now < moments[when] { world.step() }
-  match job {
+fn make_change(edit world: World, change: Change, plot: Plot, when: When) {
+  run_to(edit world, moments[when])
+  match change {
     :plant(variety) => _ = world.plant(variety, plots[plot])
     :fell => world.clear(plots[plot])
-    :add_hive => _ = world.release_bees(Point(650, 590))
-    :remove_hive => world.clear(Point(650, 590))
+    :add_hive => _ = world.release_bees(hive_plot)
+    :remove_hive => world.clear(hive_plot)
   }
 }
 
@@ -199,21 +188,25 @@ fn expect_harvest_of(ripe: World, world: World) {
 }
 
 test "whatever the gardener does, the harvest is what hung on the trees as autumn began" (
-  jobs: [(When, Job, Plot); 6],
+  changes: [(When, Change, Plot); 6],
 ) {
   set_time_limit(120s)
-  in_order = jobs.sorted_by(job => job.0)
-  var world = small_orchard()
-  for (when, job, plot) in in_order {
-    if moments[when] < 3540 { work(edit world, job, plot, when) }
+  in_order = changes.sorted_by(change => change.0)
+
+  // The hive comes late in spring, so that the bees still have work to do at the first change.
+  var world = saplings(3)
+  run_to(edit world, 2600)
+  expect world.release_bees(hive_plot) is none
+  for (when, change, plot) in in_order {
+    if moments[when] < 3540 { make_change(edit world, change, plot, when) }
   }
 
   run_until(edit world, :autumn)
   ripe = copy world
   expect_harvest_of(ripe, world)
-  for (when, job, plot) in in_order {
+  for (when, change, plot) in in_order {
     if moments[when] < 3540 { continue }
-    work(edit world, job, plot, when)
+    make_change(edit world, change, plot, when)
     expect_harvest_of(ripe, world)
   }
 
@@ -225,8 +218,7 @@ test "whatever the gardener does, the harvest is what hung on the trees as autum
 test "a tree's apples are lost if it's felled at summer's last moment, and kept at autumn's first" {
   set_time_limit(120s)
   (moment, crop) = each((3539, 2619), (3540, 2800))
-  var world = World(:old_orchard, 1)
-  while world.now < moment { world.step() }
+  var world = old_orchard_at(moment)
   world.clear(plans.trunk_at(1, 5))
   run_until(edit world, :spring)
   expect world.last_crop == crop
@@ -252,13 +244,12 @@ test "the harvest outlasts as much replanting as a year allows" {
 
 test "every bee works, and those of a hive that's taken away go home and are gone next spring" {
   set_time_limit(120s)
-  var world = World(:old_orchard, 1)
-  while world.now < 1500 { world.step() }
+  var world = old_orchard_at(1500)
   expect world.apiary.bees.all(bee => not bee.stops.is_empty())
 
   hives = Plan.old_orchard.hives()
   world.clear(hives[1])
-  while world.now < 2100 { world.step() }
+  run_to(edit world, 2100)
   expect world.apiary.bees[500..1000].all(
     bee => bee.errand is :resting and bee.flight.to == hives[1]
   )
@@ -277,7 +268,7 @@ test "trees and a hive that are added after spring wait for the next one" {
   var world = World(:bare_field, 1)
   run_until(edit world, :summer)
   for k in 0..3 { expect world.plant(Variety.all[k], plots[k]) is none }
-  expect world.release_bees(Point(650, 590)) is none
+  expect world.release_bees(hive_plot) is none
   run_until(edit world, :winter)
   expect Census.of(world.orchard) == Census { in_bud: 3 * 3520 }
   expect Harvest.of(world.orchard) == Harvest {}
