@@ -1,9 +1,8 @@
 import shading { Camera2d, Rgb, Vec2, direction }
 import test_tabs { BrowserTab, TestColor, css, open_tab, wait }
-import ./looking {
-  Lens, click_at, close_in_on, color_at, is_dark, is_green, is_pale, look, open_orchard,
-  variety_shown,
-}
+import ./helpers/looking { color_at, is_dark, is_green, is_pale, look, variety_shown }
+import ./helpers/pointing { Lens, click_at, close_in_on, in_window }
+import ./helpers/visiting { open_orchard }
 import ./picture/grains
 import ./picture/pose
 import ./picture/setting { Setting }

@@ -1,9 +1,10 @@
 import json
 import test_tabs { BrowserTab, css, in_row, open_blank_tab, open_tab, wait }
-import ./looking {
-  date, go_to, lines_of_book, press_each, open_blank_orchard, read_book, tree_named_at,
-  try_a_golden_noble, use_tool, visit_orchard,
-}
+import ./helpers/books { lines_of_book, read_book, try_a_golden_noble }
+import ./helpers/pointing { use_tool }
+import ./helpers/reading { date, tree_named_at }
+import ./helpers/typing { press_each }
+import ./helpers/visiting { go_to, open_blank_orchard, visit_orchard }
 import ./rules/book { book_of, lone_tree }
 import ./rules/field { Point }
 import ./rules/plans { Plan, trunk_at }

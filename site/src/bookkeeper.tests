@@ -2,11 +2,12 @@
 import json
 import random
 import test_tabs { BrowserTab, css, in_row, open_blank_tab, open_tab, wait }
-import ./looking {
-  click_at, date, drag, field_saved_by, go_to, lines_of_book, notices, open_blank_orchard,
-  open_paused, press_each, read_book, reload_paused, tree_named_at, try_a_golden_noble, use_tool,
-  visit_orchard,
-}
+import ./helpers/books { lines_of_book, read_book, try_a_golden_noble }
+import ./helpers/pointing { click_at, drag, use_tool }
+import ./helpers/reading { date, notices, tree_named_at }
+import ./helpers/saved { field_saved_by }
+import ./helpers/typing { press_each }
+import ./helpers/visiting { go_to, open_blank_orchard, open_paused, reload_paused, visit_orchard }
 import ./rules/book { book_of, lone_tree }
 import ./rules/planting { row_of, saved_planting }
 import ./rules/field { Point }

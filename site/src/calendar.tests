@@ -1,5 +1,7 @@
 import test_tabs { BrowserTab, css, role, wait }
-import ./looking { color_at, date, is_green, look, open_orchard, pause_in }
+import ./helpers/looking { color_at, is_green, look }
+import ./helpers/reading { date }
+import ./helpers/visiting { open_orchard, pause_in }
 import ./rules/field { Point }
 
 with test_tabs

@@ -1,9 +1,8 @@
 import shading { direction }
 import test_tabs { BrowserTab, css, open_tab, wait }
-import ./looking {
-  Lens, close_in_on, color_at, is_pale, look, open_orchard, pause_in, point_at, slide_to, touch_at,
-  variety_shown,
-}
+import ./helpers/looking { color_at, is_pale, look, variety_shown }
+import ./helpers/pointing { Lens, close_in_on, drag, point_at, slide_to, touch_at }
+import ./helpers/visiting { open_orchard, pause_in }
 import ./rules/field { Point }
 import ./rules/worlds { old_orchard_at }
 

@@ -1,8 +1,7 @@
 import test_tabs { BrowserTab, becomes_true, css, wait }
-import ./looking {
-  click_at, click_spot, close_in_on, color_at, go_to, is_pale, look, open_orchard, open_paused,
-  pause_in, variety_shown,
-}
+import ./helpers/looking { color_at, is_pale, look, variety_shown }
+import ./helpers/pointing { click_at, click_spot, close_in_on }
+import ./helpers/visiting { go_to, open_orchard, open_paused, pause_in }
 import ./rules/field { Point }
 import ./rules/plans { trunk_at }
 import ./rules/worlds { old_orchard_at }

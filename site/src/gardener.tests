@@ -1,8 +1,7 @@
 import test_tabs { BrowserTab, css, open_tab, wait }
-import ./looking {
-  click_at, color_at, drag, go_to, is_green, is_pale, look, open_orchard, open_paused, pause_in,
-  point_at, variety_shown,
-}
+import ./helpers/looking { color_at, is_pale, look, variety_shown }
+import ./helpers/pointing { click_at, drag, point_at }
+import ./helpers/visiting { go_to, open_orchard, open_paused, pause_in }
 import ./rules/plans { Plan, trunk_at }
 import ./rules/seasons { Season }
 

@@ -1,5 +1,7 @@
 import test_tabs { BrowserTab, css, open_tab, wait }
-import ./looking { open_paused, press_each, trees_saved_by }
+import ./helpers/saved { trees_saved_by }
+import ./helpers/typing { press_each }
+import ./helpers/visiting { open_paused }
 
 with test_tabs
 

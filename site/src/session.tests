@@ -1,6 +1,6 @@
 import json
 import test_tabs { BrowserTab, css, open_tab, wait }
-import ./looking { press_each }
+import ./helpers/typing { press_each }
 
 with test_tabs
 

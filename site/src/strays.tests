@@ -2,10 +2,12 @@
 import json
 import random
 import test_tabs { BoundingBox, BrowserTab, css, in_row, open_blank_tab, open_tab, role, wait }
-import ./looking {
-  click_at, click_spot, date, drag, field_saved_by, go_to, middle_of, notices, open_paused,
-  press_each, read_book, slide_to, touch_at, trees_saved_by,
-}
+import ./helpers/books { read_book }
+import ./helpers/pointing { click_at, click_spot, drag, middle_of, slide_to, touch_at }
+import ./helpers/reading { date, notices }
+import ./helpers/saved { field_saved_by, trees_saved_by }
+import ./helpers/typing { press_each }
+import ./helpers/visiting { go_to, open_paused }
 import ./rules/book { book_of, lone_tree }
 import ./rules/field { Point }
 import ./rules/garden { Refusal }

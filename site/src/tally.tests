@@ -1,5 +1,7 @@
 import test_tabs { BrowserTab, css, open_tab, wait }
-import ./looking { click_at, drag, open_orchard, pause_in, press_each }
+import ./helpers/pointing { click_at, drag }
+import ./helpers/typing { press_each }
+import ./helpers/visiting { open_orchard, pause_in }
 import ./rules/plans { trunk_at }
 import ./rules/worlds { old_orchard_at }
 

@@ -1,10 +1,12 @@
 // Undo, as a gardener meets it on the page.
 import test_tabs { BrowserTab, TestColor, css, in_row, wait }
 import ./book_pages { open_fullest_book }
-import ./looking {
-  click_at, color_at, date, drag, field_saved_by, go_to, look, notices, open_paused, point_at,
-  read_book, reload_paused, use_tool,
-}
+import ./helpers/books { read_book }
+import ./helpers/looking { color_at, look }
+import ./helpers/pointing { click_at, drag, point_at, use_tool }
+import ./helpers/reading { date, notices }
+import ./helpers/saved { field_saved_by }
+import ./helpers/visiting { go_to, open_paused, reload_paused }
 import ./rules/field { Point }
 import ./rules/plans { Plan, trunk_at }
 import ./rules/worlds { old_orchard, old_orchard_at }

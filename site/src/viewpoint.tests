@@ -1,7 +1,11 @@
 // Whether the panels leave the trees in view. These find the trees by pointing at them, so they
 // share no sums with the camera.
 import test_tabs { BoundingBox, BrowserTab, css, open_blank_tab, wait }
-import ./looking { click_spot, field_saved_by, look, open_orchard, pause_in, press_each }
+import ./helpers/looking { look }
+import ./helpers/pointing { click_spot }
+import ./helpers/saved { field_saved_by }
+import ./helpers/typing { press_each }
+import ./helpers/visiting { open_orchard, pause_in }
 import ./rules/field { Point }
 import ./rules/plans { Plan, trunk_at }
 import ./rules/seasons { Season }
