@@ -2,7 +2,7 @@ import shading { Camera2d, Rgb, Vec2, direction }
 import test_tabs { BrowserTab, TestColor, css, open_tab, wait }
 import ./helpers/looking { color_at, is_dark, is_green, is_pale, look, variety_shown }
 import ./helpers/pointing { Lens, click_at, close_in_on, in_window }
-import ./helpers/visiting { open_orchard }
+import ./helpers/visiting { choose_plan, open_orchard }
 import ./picture/grains
 import ./picture/pose
 import ./picture/setting { Setting }
@@ -52,8 +52,7 @@ test "blossoms have their own variety's color" {
   (tab, canopy) = (open_orchard(), old_orchard_at(0).orchard.canopy)
 
   // Starting over gives a view of the blossoms before any bee is in the way.
-  tab.click("New orchard")
-  tab.click("The old orchard")
+  choose_plan(tab, :old_orchard)
   look(tab, after: 2s)
   for id, tree in canopy.trees {
     sample = canopy.blossoms[id * 220 + 215..id * 220 + 220]
@@ -137,8 +136,7 @@ test "from close by, each apple has the tint of its very father, and not just of
 test "each hive is drawn in straw where it stands" {
   set_time_limit(8m)
   tab = open_orchard()
-  tab.click("New orchard")
-  tab.click("The old orchard")
+  choose_plan(tab, :old_orchard)
   look(tab)
   for hive in [Point(760, 470), Point(2640, 470), Point(1060, 1430), Point(2940, 1430)] {
     expect is_green(color_at(tab, Point(hive.x - 70, hive.y)))

@@ -4,7 +4,7 @@ import ./helpers/books { lines_of_book, read_book, try_a_golden_noble }
 import ./helpers/pointing { use_tool }
 import ./helpers/reading { date, tree_named_at }
 import ./helpers/typing { press_each }
-import ./helpers/visiting { go_to, open_blank_orchard, visit_orchard }
+import ./helpers/visiting { give_up_question, go_to, open_blank_orchard, visit_orchard }
 import ./rules/book { book_of, lone_tree }
 import ./rules/field { Point }
 import ./rules/plans { Plan, trunk_at }
@@ -56,15 +56,13 @@ test "a better planting comes first, with a map of its own" {
   expect_map(tab, 2, old_orchard)
 }
 
-const question = "Give up this orchard?"
-
 test "a planting can be planted again or removed, and its number isn't used twice" {
   set_time_limit(16m)
   tab = try_a_golden_noble()
   tab.click("Book")
   tab.click(in_row("The old orchard", "Plant again"))
   wait(1s)
-  expect not tab.is_visible(question) and tab.count(css(".book")) == 0
+  expect not tab.is_visible(give_up_question) and tab.count(css(".book")) == 0
   expect date(tab) == ["Year 1", "Spring"]
   expect tab.texts(css(".tally p")) == ["0 of 8,800 blossoms have set fruit"]
   expect tree_named_at(tab, trunk_at(0, 4)) == ["A Winesap tree."]
@@ -72,7 +70,7 @@ test "a planting can be planted again or removed, and its number isn't used twic
   use_tool(tab, "Clear", trunk_at(2, 2))
   tab.click("Book")
   tab.click(in_row("Planting 1", "Plant again"))
-  expect tab.is_visible(question)
+  expect tab.is_visible(give_up_question)
   tab.click("Keep it")
   for (answer, lines) in [("Keep it", 2), ("Remove it", 1)] {
     tab.click(in_row("Planting 1", "Remove"))

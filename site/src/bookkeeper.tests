@@ -7,7 +7,9 @@ import ./helpers/pointing { click_at, drag, use_tool }
 import ./helpers/reading { date, notices, tree_named_at }
 import ./helpers/saved { field_saved_by }
 import ./helpers/typing { press_each }
-import ./helpers/visiting { go_to, open_blank_orchard, open_paused, reload_paused, visit_orchard }
+import ./helpers/visiting {
+  choose_plan, go_to, open_blank_orchard, open_paused, reload_paused, visit_orchard,
+}
 import ./rules/book { book_of, lone_tree }
 import ./rules/planting { row_of, saved_planting }
 import ./rules/field { Point }
@@ -110,8 +112,7 @@ test "a hive that's set down in spring spoils it, even if it's cleared at once" 
 test "a harvest of nothing is entered, unless there were no trees" {
   set_time_limit(16m)
   (tab, is_planted) = (open_paused(), each(true, false))
-  tab.click("New orchard")
-  tab.click("A bare field")
+  choose_plan(tab, :bare_field)
   if is_planted {
     use_tool(tab, "Winesap", alley)
     use_tool(tab, "Hive", upper_right_hive)
@@ -260,8 +261,7 @@ test "of two tabs' fields, the one that was last changed or started afresh is sa
   press_each(second, "dhe")
   wait(1s)
   expect field_saved_by(first)?.hives.size == 5
-  first.click("New orchard")
-  first.click("The old orchard")
+  choose_plan(first, :old_orchard)
   wait(1s)
   expect field_saved_by(second) == old_orchard
 }
@@ -295,13 +295,6 @@ fn open_with_storage_full() -> BrowserTab {
   tab
 }
 
-fn open_second_tab(plan: Plan) -> BrowserTab {
-  tab = open_paused()
-  tab.click("New orchard")
-  tab.click(plan.title)
-  tab
-}
-
 // Each tab has a field of its own.
 fn listed_by(tab: BrowserTab) -> List<Text> {
   read_book(tab).map(line => line.replace(" In the field", ""))
@@ -312,7 +305,8 @@ test "a harvest that couldn't be saved is saved with the next, beside another ta
   first = open_with_storage_full()
   go_to(first, :autumn)
   first.set_storage_full(false)
-  second = open_second_tab(:patchwork)
+  second = open_paused()
+  choose_plan(second, :patchwork)
   go_to(second, :autumn)
   go_to(first, :autumn)
   lines = listed_by(first)
@@ -332,7 +326,8 @@ test "of two plantings that were given one number, the one that was saved first 
   go_to(first, :autumn)
   expect listed_by(first).any(line => line.starts_with("Planting 1 39 4 1 "))
   first.set_storage_full(false)
-  second = open_second_tab(:old_orchard)
+  second = open_paused()
+  choose_plan(second, :old_orchard)
   for column in [1, 2] { use_tool(second, "Clear", trunk_at(3, column)) }
   go_to(second, :autumn)
   go_to(first, :autumn)

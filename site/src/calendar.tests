@@ -1,7 +1,7 @@
 import test_tabs { BrowserTab, css, role, wait }
 import ./helpers/looking { color_at, is_green, look }
 import ./helpers/reading { date }
-import ./helpers/visiting { open_orchard, pause_in }
+import ./helpers/visiting { choose_plan, go_to, open_orchard, open_paused }
 import ./rules/field { Point }
 
 with test_tabs
@@ -27,8 +27,7 @@ test "a bare field has only grass where the trees and hives were" {
   set_time_limit(8m)
   tab = open_orchard()
   wait(1s)
-  tab.click("New orchard")
-  tab.click("A bare field")
+  choose_plan(tab, :bare_field)
   look(tab, after: 3s)
   expect is_green(color_at(tab, Point(760, 470)))
   for column in 0..plans.columns { expect is_green(color_at(tab, plans.trunk_at(1, column))) }
@@ -48,7 +47,9 @@ test "a season's tip says when a click would go round to next year" {
     "Hurry on to winter",
   ]
 
-  pause_in(tab, :autumn)
+  tab.click("Pause")
+  go_to(tab, :autumn)
+  wait(1s)
 
   // The click put the tip away, and its new words don't bring it back.
   expect tab.count(role(:tooltip)) == 0
@@ -66,10 +67,12 @@ test "a season's tip says when a click would go round to next year" {
 }
 
 // Summer is in full swing six seconds before autumn.
-fn play_into_autumn(tab: BrowserTab, time: Duration) {
-  pause_in(tab, :summer)
+fn playing_into_autumn(time: Duration) -> BrowserTab {
+  tab = open_paused()
+  go_to(tab, :summer)
   tab.click("Play")
   wait(6s + time)
+  tab
 }
 
 test "early in a season, a click on it stays in this year just when its tip says so" {
@@ -80,8 +83,7 @@ test "early in a season, a click on it stays in this year just when its tip says
     (3200ms, "Hurry on to next year's autumn", "Year 2"),
   )
 
-  tab = open_orchard()
-  play_into_autumn(tab, time)
+  tab = playing_into_autumn(time)
   tab.click("Pause")
   expect date(tab) == ["Year 1", "Autumn"] and tips(tab)[2] == tip
   tab.click("Autumn")
@@ -91,8 +93,7 @@ test "early in a season, a click on it stays in this year just when its tip says
 
 test "a tip that's showing changes when the click would" {
   set_time_limit(8m)
-  tab = open_orchard()
-  play_into_autumn(tab, 1s)
+  tab = playing_into_autumn(1s)
   tab.hover("Autumn")
   wait(1s)
   expect tab.texts(role(:tooltip)) == ["Hurry on to autumn"]
@@ -102,8 +103,7 @@ test "a tip that's showing changes when the click would" {
 
 test "a tip that the keyboard opened doesn't outlast its words, and the focus stays" {
   set_time_limit(8m)
-  tab = open_orchard()
-  play_into_autumn(tab, 1s)
+  tab = playing_into_autumn(1s)
   tab.focus("Summer")
   tab.press("tab")
   wait(1s)

@@ -1,8 +1,8 @@
 import shading { direction }
 import test_tabs { BrowserTab, css, open_tab, wait }
 import ./helpers/looking { color_at, is_pale, look, variety_shown }
-import ./helpers/pointing { Lens, close_in_on, drag, point_at, slide_to, touch_at }
-import ./helpers/visiting { open_orchard, pause_in }
+import ./helpers/pointing { Lens, close_in_on, point_at, slide_to, touch_at }
+import ./helpers/visiting { go_to, open_orchard, open_paused }
 import ./rules/field { Point }
 import ./rules/worlds { old_orchard_at }
 
@@ -36,9 +36,9 @@ test "pointing at a tree counts its family, and rings the apples that it fathere
 
 test "apples that left with a tree felled in autumn still count for their father, but have no rings" {
   set_time_limit(8m)
-  (tab, orchard) = (open_orchard(), old_orchard_at(3000).orchard)
+  (tab, orchard) = (open_paused(), old_orchard_at(3000).orchard)
   lens = close_in_on(tab, Point(1850, 710))
-  pause_in(tab, :autumn)
+  go_to(tab, :autumn)
 
   // These are the fifth and sixth trees of the second row.
   tab.click("Clear")
@@ -70,8 +70,8 @@ const autumn_hint =
 fn caption(tab: BrowserTab) -> Text { tab.texts(css(".caption p"))[0] }
 
 fn autumn_by_touch() -> BrowserTab {
-  tab = open_orchard(has_touch: true)
-  pause_in(tab, :autumn)
+  tab = open_paused(has_touch: true)
+  go_to(tab, :autumn)
   tab
 }
 
@@ -181,8 +181,7 @@ test "a long press that asks about no tree is still a click" {
 
 test "asking about a tree never fells it, though a long press with Clear in hand does" {
   set_time_limit(8m)
-  tab = open_orchard(has_touch: true)
-  tab.click("Pause")
+  tab = open_paused(has_touch: true)
   hold_on(tab, stranger)
   tab.press("c")
   tab.finger_up()

@@ -1,7 +1,7 @@
 import test_tabs { BrowserTab, becomes_true, css, wait }
 import ./helpers/looking { color_at, is_pale, look, variety_shown }
 import ./helpers/pointing { click_at, click_spot, close_in_on }
-import ./helpers/visiting { go_to, open_orchard, open_paused, pause_in }
+import ./helpers/visiting { choose_plan, go_to, open_orchard, open_paused }
 import ./rules/field { Point }
 import ./rules/plans { trunk_at }
 import ./rules/worlds { old_orchard_at }
@@ -13,8 +13,7 @@ fn caption(tab: BrowserTab) -> Text { tab.texts(css(".caption p"))[0] }
 test "the camera closes in on a grain, which is ringed, and its story is told to the end" {
   set_time_limit(8m)
   tab = open_orchard()
-  tab.click("New orchard")
-  tab.click("The old orchard")
+  choose_plan(tab, :old_orchard)
   wait(2s)
   tab.click("Pause")
   click_at(tab, Point(2015, 710))
@@ -59,8 +58,8 @@ test "an apple's grain is traced back to its father, and autumn waits meanwhile"
 
 test "a grain has still fathered its apple when that tree is felled in autumn" {
   set_time_limit(8m)
-  tab = open_orchard()
-  pause_in(tab, :autumn)
+  tab = open_paused()
+  go_to(tab, :autumn)
   click_at(tab, trunk_at(1, 6))
   story = caption(tab)
   expect story.ends_with("it fathered an apple on a Blue Pearmain. Autumn will wait for you.")
@@ -72,8 +71,8 @@ test "a grain has still fathered its apple when that tree is felled in autumn" {
 
 test "the apples of a tree that's felled in autumn aren't drawn, and can't be traced" {
   set_time_limit(8m)
-  (tab, orchard) = (open_orchard(), old_orchard_at(3000).orchard)
-  pause_in(tab, :autumn)
+  (tab, orchard) = (open_paused(), old_orchard_at(3000).orchard)
+  go_to(tab, :autumn)
   tab.click("Clear")
   click_at(tab, trunk_at(1, 5))
   tab.click("Follow")
@@ -93,8 +92,8 @@ test "the apples of a tree that's felled in autumn aren't drawn, and can't be tr
 
 test "a traced apple loses its ring when its tree is felled" {
   set_time_limit(8m)
-  tab = open_orchard()
-  pause_in(tab, :autumn)
+  tab = open_paused()
+  go_to(tab, :autumn)
   click_at(tab, trunk_at(1, 6))
   look(tab, after: 5s)
 
@@ -112,8 +111,8 @@ test "a traced apple loses its ring when its tree is felled" {
 
 test "asking for another grain leaves the one that's being followed" {
   set_time_limit(8m)
-  tab = open_orchard()
-  pause_in(tab, :autumn)
+  tab = open_paused()
+  go_to(tab, :autumn)
   click_at(tab, trunk_at(1, 6))
   story = caption(tab)
   tab.press("n")

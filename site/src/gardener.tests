@@ -1,7 +1,7 @@
 import test_tabs { BrowserTab, css, open_tab, wait }
 import ./helpers/looking { color_at, is_pale, look, variety_shown }
 import ./helpers/pointing { click_at, drag, point_at }
-import ./helpers/visiting { go_to, open_orchard, open_paused, pause_in }
+import ./helpers/visiting { choose_plan, go_to, open_orchard, open_paused }
 import ./rules/plans { Plan, trunk_at }
 import ./rules/seasons { Season }
 
@@ -19,8 +19,7 @@ test "a drag clears a row, another plants one, and a click replaces a tree" {
   tab = open_orchard()
 
   // A bee's colors could be taken for a blossom's, so this stops time before they've spread out.
-  tab.click("New orchard")
-  tab.click("The old orchard")
+  choose_plan(tab, :old_orchard)
   wait(1800ms)
   tab.click("Pause")
 
@@ -60,10 +59,10 @@ const no_room = "There isn't room there."
 
 test "a hive that's accepted after spring says when its bees will come out" {
   set_time_limit(8m)
-  tab = open_orchard()
+  tab = open_paused()
   tab.click("Hive")
   for season in Season.all {
-    if season is :spring { tab.click("Pause") } else { pause_in(tab, season) }
+    if season is not :spring { go_to(tab, season) }
     click_at(tab, Point(1850, 950))
     expect tab.is_visible(next_spring) == (season is not :spring) and not tab.is_visible(no_room)
     wait(6s)

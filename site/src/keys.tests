@@ -1,7 +1,7 @@
 import test_tabs { BrowserTab, css, open_tab, wait }
 import ./helpers/saved { trees_saved_by }
 import ./helpers/typing { press_each }
-import ./helpers/visiting { open_paused }
+import ./helpers/visiting { choose_plan, open_paused }
 
 with test_tabs
 
@@ -136,8 +136,7 @@ test "the keys undo nothing while the book, the guide or a question is open" {
   tab = open_tab("/")
   press_each(tab, fell_two_trees)
   opener = each("Book", "How it works", "New orchard")
-  tab.click(opener)
-  if opener == "New orchard" { tab.click("Patchwork") }
+  if opener == "New orchard" { choose_plan(tab, :patchwork) } else { tab.click(opener) }
   expect tab.count(css("dialog[open]")) == 1
   for key in ["u", "ctrl+z", "meta+z"] { tab.press(key) }
   tab.press("escape")

@@ -1,13 +1,9 @@
 import json
 import test_tabs { BrowserTab, css, open_tab, wait }
 import ./helpers/typing { press_each }
+import ./helpers/visiting { choose_plan, give_up_question }
 
 with test_tabs
-
-fn choose_plan(tab: BrowserTab, plan: Plan) {
-  tab.click("New orchard")
-  tab.click(plan.title)
-}
 
 fn has_blossoms(tab: BrowserTab, count: Str) -> Bool {
   wait(1s)
@@ -19,7 +15,7 @@ test "a new orchard only replaces a planted one if the gardener agrees" {
   choose_plan(tab, :bare_field)
   press_each(tab, "1we")
   choose_plan(tab, :patchwork)
-  expect has_blossoms(tab, "220") and tab.is_visible(question)
+  expect has_blossoms(tab, "220") and tab.is_visible(give_up_question)
   tab.click("Keep it")
   expect has_blossoms(tab, "220")
 
@@ -30,7 +26,7 @@ test "a new orchard only replaces a planted one if the gardener agrees" {
 
 fn asks_before_starting_over(tab: BrowserTab) -> Bool {
   choose_plan(tab, :patchwork)
-  tab.is_visible(question)
+  tab.is_visible(give_up_question)
 }
 
 test "the page asks before it loses any kind of gardening, and not otherwise" {

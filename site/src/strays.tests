@@ -7,7 +7,7 @@ import ./helpers/pointing { click_at, click_spot, drag, middle_of, slide_to, tou
 import ./helpers/reading { date, notices }
 import ./helpers/saved { field_saved_by, trees_saved_by }
 import ./helpers/typing { press_each }
-import ./helpers/visiting { go_to, open_paused }
+import ./helpers/visiting { choose_plan, go_to, open_paused }
 import ./rules/book { book_of, lone_tree }
 import ./rules/field { Point }
 import ./rules/garden { Refusal }
@@ -48,7 +48,8 @@ test "a double click in the menu starts a whole orchard, and a later or farther 
   click_spot(tab, spot)
   expect trees_saved_by(tab) == 39
 
-  for button in ["Undo", "New orchard", "Patchwork"] { tab.click(button) }
+  tab.click("Undo")
+  choose_plan(tab, :patchwork)
   click_at(tab, trunk_at(3, 9))
   expect field_saved_by(tab)?.trees == Plan.patchwork.trees()[..39]
 }

@@ -1,7 +1,7 @@
 import test_tabs { BrowserTab, css, open_tab, wait }
 import ./helpers/pointing { click_at, drag }
 import ./helpers/typing { press_each }
-import ./helpers/visiting { open_orchard, pause_in }
+import ./helpers/visiting { choose_plan, go_to, open_orchard, open_paused }
 import ./rules/plans { trunk_at }
 import ./rules/worlds { old_orchard_at }
 
@@ -54,66 +54,66 @@ const full_harvest: List<Text> = [
 
 test "replanting a row in winter leaves the harvest as it was" {
   set_time_limit(8m)
-  tab = open_orchard()
-  pause_in(tab, :winter)
+  tab = open_paused()
+  go_to(tab, :winter)
   tab.click("Blue Pearmain")
   drag(tab, trunk_at(2, 0), trunk_at(2, 9))
   wait(1s)
   expect tally(tab) == full_harvest
 
-  pause_in(tab, :spring)
+  go_to(tab, :spring)
   expect tally(tab)[0] == "0 of 8,800 blossoms have set fruit · 2,800 last year"
 }
 
 test "clearing the field in winter costs next year's harvest, and not this year's" {
   set_time_limit(8m)
-  tab = open_orchard()
-  pause_in(tab, :winter)
+  tab = open_paused()
+  go_to(tab, :winter)
   tab.click("Clear")
   for row in 0..plans.rows { drag(tab, trunk_at(row, 0), trunk_at(row, 9)) }
   tab.click("Play")
   wait(6800ms)
   expect tally(tab) == full_harvest
 
-  pause_in(tab, :spring)
+  tab.click("Pause")
+  go_to(tab, :spring)
   expect tally(tab)[0] == "0 of 0 blossoms have set fruit · 2,800 last year"
-  pause_in(tab, :winter)
-  pause_in(tab, :spring)
+  go_to(tab, :winter)
+  go_to(tab, :spring)
   expect tally(tab)[0] == "0 of 0 blossoms have set fruit · 0 last year"
 }
 
 test "a tree that's felled in autumn is still part of the harvest" {
   set_time_limit(8m)
-  tab = open_orchard()
-  pause_in(tab, :autumn)
+  tab = open_paused()
+  go_to(tab, :autumn)
   tab.click("Clear")
   click_at(tab, trunk_at(1, 5))
   wait(1s)
   expect tally(tab) == full_harvest
 
-  pause_in(tab, :spring)
+  go_to(tab, :spring)
   expect tally(tab)[0] == "0 of 8,580 blossoms have set fruit · 2,800 last year"
 }
 
 test "a tree that's felled in summer is no part of the harvest" {
   set_time_limit(8m)
-  tab = open_orchard()
-  pause_in(tab, :summer)
+  tab = open_paused()
+  go_to(tab, :summer)
   tab.click("Clear")
   click_at(tab, trunk_at(1, 5))
-  pause_in(tab, :autumn)
+  go_to(tab, :autumn)
   expect tally(tab)[0] == "2,619 of 8,580 blossoms became apples"
 
-  pause_in(tab, :spring)
+  go_to(tab, :spring)
   expect tally(tab)[0] == "0 of 8,580 blossoms have set fruit · 2,619 last year"
 }
 
 test "a new orchard has no harvest behind it" {
   set_time_limit(8m)
-  tab = open_orchard()
-  pause_in(tab, :winter)
-  tab.click("New orchard")
-  tab.click("Patchwork")
+  tab = open_paused()
+  go_to(tab, :winter)
+  choose_plan(tab, :patchwork)
   wait(1s)
   expect tally(tab)[0] == "0 of 8,800 blossoms have set fruit"
 }
@@ -121,7 +121,7 @@ test "a new orchard has no harvest behind it" {
 // Leaves the year playing, one frame before autumn. The tally counts on every other frame, so a
 // `delay` of one frame changes which of them that is.
 fn fell_as_summer_ends(tab: BrowserTab, delay: Duration) {
-  pause_in(tab, :summer)
+  go_to(tab, :summer)
   wait(delay)
   tab.click("Clear")
   tab.click("Play")
@@ -132,7 +132,7 @@ fn fell_as_summer_ends(tab: BrowserTab, delay: Duration) {
 
 test "autumn's first tally leaves out a tree that was felled at summer's last moment" {
   set_time_limit(8m)
-  tab = open_orchard()
+  tab = open_paused()
   fell_as_summer_ends(tab, each(0ms, 200ms))
   wait(200ms)
   expect tally(tab)[0] == "2,619 of 8,580 blossoms became apples"
@@ -157,18 +157,18 @@ test "on no frame does the tally carry its figures into the harvest, or out of i
     "0 of 8,580 blossoms have set fruit · 2,619 last year"
   }
 
-  tab = open_orchard()
+  tab = open_paused()
   fell_as_summer_ends(tab, delay)
   always(
     () => has_figures_for_its_season(tab, fresh_start),
     () => {
-      pause_in(tab, :winter)
+      tab.click("Pause")
+      go_to(tab, :winter)
       if starts_over {
-        tab.click("New orchard")
-        tab.click("Patchwork")
+        choose_plan(tab, :patchwork)
         tab.click("Start over")
       } else {
-        pause_in(tab, :spring)
+        go_to(tab, :spring)
       }
     },
   )
@@ -178,8 +178,7 @@ test "on no frame does the tally carry its figures into the harvest, or out of i
 
 test "the pollen of a tree that's felled is lost, and no longer on anthers" {
   tab = open_tab("/")
-  tab.click("New orchard")
-  tab.click("Patchwork")
+  choose_plan(tab, :patchwork)
   press_each(tab, "dddwwwwwce")
   wait(1s)
   expect tally(tab)[1..]

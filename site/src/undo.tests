@@ -6,7 +6,7 @@ import ./helpers/looking { color_at, look }
 import ./helpers/pointing { click_at, drag, point_at, use_tool }
 import ./helpers/reading { date, notices }
 import ./helpers/saved { field_saved_by }
-import ./helpers/visiting { go_to, open_paused, reload_paused }
+import ./helpers/visiting { choose_plan, go_to, open_paused, reload_paused }
 import ./rules/field { Point }
 import ./rules/plans { Plan, trunk_at }
 import ./rules/worlds { old_orchard, old_orchard_at }
@@ -123,11 +123,6 @@ test "of two clicks, only the second is undone" {
   expect read_book(tab).count(line => line.starts_with("Planting 1 In the field 39 4 1 ")) == 1
 }
 
-fn start_over(tab: BrowserTab, plan: Plan) {
-  tab.click("New orchard")
-  tab.click(plan.title)
-}
-
 fn tally(tab: BrowserTab) -> Text {
   wait(1s)
   tab.texts(css(".tally p"))[0]
@@ -136,13 +131,13 @@ fn tally(tab: BrowserTab) -> Text {
 test "a row that's undone leaves a bare field, with nothing to ask about" {
   set_time_limit(8m)
   tab = open_paused()
-  start_over(tab, :bare_field)
+  choose_plan(tab, :bare_field)
   tab.click("Winesap")
   drag(tab, Point(400, 950), Point(3200, 950))
   expect tally(tab) == "0 of 2,200 blossoms have set fruit"
   tab.click("Undo")
   expect tally(tab) == "0 of 0 blossoms have set fruit"
-  start_over(tab, :patchwork)
+  choose_plan(tab, :patchwork)
   expect tally(tab) == "0 of 8,800 blossoms have set fruit"
 }
 
@@ -165,7 +160,7 @@ test "Undo outlasts a look at the book, but not the year or the orchard" {
       tab.click("Book")
       tab.click(in_row("The old orchard", "Plant again"))
     } else {
-      start_over(tab, :patchwork)
+      choose_plan(tab, :patchwork)
     }
 
     tab.click("Start over")

@@ -5,7 +5,7 @@ import ./helpers/looking { look }
 import ./helpers/pointing { click_spot }
 import ./helpers/saved { field_saved_by }
 import ./helpers/typing { press_each }
-import ./helpers/visiting { open_orchard, pause_in }
+import ./helpers/visiting { choose_plan, go_to, open_orchard, open_paused }
 import ./rules/field { Point }
 import ./rules/plans { Plan, trunk_at }
 import ./rules/seasons { Season }
@@ -108,12 +108,11 @@ fn show_all(tab: BrowserTab) {
 test "on a phone, no panel covers a tree in spring or autumn, at rest or with all on show" {
   set_time_limit(8m)
   (width, height) = each((360, 640), (375, 667), (390, 800), (667, 375), (844, 390))
-  tab = open_orchard(width: width, height: height)
-  tab.click("Pause")
+  tab = open_paused(width: width, height: height)
   for season in [Season.spring, :autumn] {
     if season is :autumn {
       come_to_rest(tab)
-      pause_in(tab, :autumn)
+      go_to(tab, :autumn)
     }
 
     wait(3s)
@@ -184,7 +183,7 @@ fn expect_undo_in_the_clear(tab: BrowserTab) {
 fn expect_clear_in_every_window(season: Season, has_touch: Bool) {
   tab = open_orchard(has_touch: has_touch)
   fill_the_tally(tab)
-  if season is not :spring { pause_in(tab, season) }
+  if season is not :spring { go_to(tab, season) }
 
   // The felling spoiled the year, and the notice that says so is allowed to cover trees.
   if season is :autumn | :winter { tab.click("Dismiss") }
@@ -212,8 +211,7 @@ test "with a touch screen, no panel covers a tree in a window of any shape" {
 
 test "no notice covers Undo, since the stroke that it's about may be the one to take back" {
   set_time_limit(8m)
-  tab = open_orchard(has_touch: each(true, false))
-  tab.click("Pause")
+  tab = open_paused(has_touch: each(true, false))
   press_each(tab, "dhee")
   for (width, height) in windows {
     tab.resize(width, height)
@@ -228,8 +226,9 @@ test "on a phone, one tap undoes a finger's drag, and no tool brings anything ov
   // These are the narrowest that a tool's button and the calendar's were, before there was Undo.
   (width, height, least_for_tool, least_for_pace) =
     each((360, 640, 34.5, 36.0), (667, 375, 36.5, 30.0))
-  tab = open_orchard(width: width, height: height, has_touch: true)
-  pause_in(tab, :autumn)
+  tab = open_paused(width: width, height: height, has_touch: true)
+  go_to(tab, :autumn)
+  wait(1s)
   framing = expect_clear_view(tab)
   crowns = framing.crowns()
   for tool in ["Follow"] + Variety.all.map(variety => variety.title) + ["Hive", "Clear"] {
@@ -268,12 +267,10 @@ fn expect_hives_at(tab: BrowserTab, framing: Framing) {
 test "the picture is where the pointer finds it, and a change of hint or tool doesn't move it" {
   set_time_limit(8m)
   (width, height) = each((320, 480), (667, 375))
-  tab = open_orchard(width: width, height: height, has_touch: true)
-  tab.click("Pause")
+  tab = open_paused(width: width, height: height, has_touch: true)
 
   // Starting over gives a view of the hives before any bee is in the way.
-  tab.click("New orchard")
-  tab.click("The old orchard")
+  choose_plan(tab, :old_orchard)
   wait(1s)
   show_all(tab)
   framing = find_framing(tab)
@@ -281,7 +278,8 @@ test "the picture is where the pointer finds it, and a change of hint or tool do
   expect_hives_at(tab, framing)
 
   tab.click("Follow")
-  pause_in(tab, :summer)
+  go_to(tab, :summer)
+  wait(1s)
   later = find_framing(tab)
   expect (later.y - framing.y).abs() < 0.5 and (later.scale - framing.scale).abs() * 1440 < 1
 }

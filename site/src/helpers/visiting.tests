@@ -1,5 +1,6 @@
 // Opening the page, and going to another orchard or season.
 import test_tabs { BrowserTab, becomes_true, css, open_blank_tab, wait }
+import ../rules/plans { Plan }
 import ../rules/seasons { Season }
 
 // Nothing is drawn until `look`, since the tests' GPU is slow.
@@ -40,15 +41,16 @@ pub fn reload_paused(tab: BrowserTab) {
   tab.click("Pause")
 }
 
-// Leaves the year paused, three seconds into this season.
-pub fn pause_in(tab: BrowserTab, season: Season) {
-  tab.click("Pause")
-  tab.click(season.title)
-  expect becomes_true(20s, () => tab.texts(css("[aria-current]")) == [season.title])
-  wait(1200ms)
+pub const give_up_question = "Give up this orchard?"
+
+// It leaves that question unanswered, if the page asks it.
+pub fn choose_plan(tab: BrowserTab, plan: Plan) {
+  tab.click("New orchard")
+  tab.click(plan.title)
 }
 
-// Clicks a season, even the one that it is already, and waits until the hurrying is over.
+// Clicks a season, even the one that it is already, and waits until the hurrying is over. A page
+// that was paused is then paused again, three seconds into that season.
 pub fn go_to(tab: BrowserTab, season: Season) {
   tab.click(season.title)
   has_arrived = "Hurry on to next year's {season.name}"
