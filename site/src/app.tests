@@ -1,7 +1,7 @@
 import shading { Camera2d, Rgb, Vec2, direction }
 import test_tabs { BrowserTab, TestColor, css, open_tab, wait }
 import ./helpers/looking { color_at, is_dark, is_green, is_pale, look, variety_shown }
-import ./helpers/pointing { Lens, click_at, close_in_on, in_window }
+import ./helpers/pointing { Lens, alley, click_at, close_in_on, in_window }
 import ./helpers/visiting { choose_plan, open_orchard }
 import ./picture/grains
 import ./picture/pose
@@ -13,8 +13,6 @@ import ./rules/world { World }
 import ./rules/worlds { old_orchard_at }
 
 with test_tabs
-
-const alley = Point(1850, 950)
 
 test "a browser with no GPU is told what it needs" {
   expect open_tab("/").is_visible("This page needs a browser that has WebGPU.")

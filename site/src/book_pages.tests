@@ -2,7 +2,7 @@ import json
 import test_tabs { BrowserTab, css, in_row, open_blank_tab, open_tab, wait }
 import ./helpers/books { lines_of_book, read_book, try_a_golden_noble }
 import ./helpers/pointing { use_tool }
-import ./helpers/reading { date, tree_named_at }
+import ./helpers/reading { date, tally, tree_named_at }
 import ./helpers/typing { press_each }
 import ./helpers/visiting { give_up_question, go_to, open_blank_orchard, visit_orchard }
 import ./rules/book { book_of, lone_tree }
@@ -64,8 +64,8 @@ test "a planting can be planted again or removed, and its number isn't used twic
   wait(1s)
   expect not tab.is_visible(give_up_question) and tab.count(css(".book")) == 0
   expect date(tab) == ["Year 1", "Spring"]
-  expect tab.texts(css(".tally p")) == ["0 of 8,800 blossoms have set fruit"]
-  expect tree_named_at(tab, trunk_at(0, 4)) == ["A Winesap tree."]
+  expect tally(tab) == "0 of 8,800 blossoms have set fruit"
+  expect tree_named_at(tab, trunk_at(0, 4)) == "A Winesap tree."
 
   use_tool(tab, "Clear", trunk_at(2, 2))
   tab.click("Book")
@@ -80,8 +80,8 @@ test "a planting can be planted again or removed, and its number isn't used twic
   }
 
   tab.press("escape")
-  expect tree_named_at(tab, trunk_at(0, 4)) == ["A Winesap tree."]
-  expect tree_named_at(tab, trunk_at(2, 2)) == []
+  expect tree_named_at(tab, trunk_at(0, 4)) == "A Winesap tree."
+  expect tree_named_at(tab, trunk_at(2, 2)) == ""
   go_to(tab, :autumn)
   lines = read_book(tab)
   expect lines.size == 2 and lines.has("The old orchard 40 4 1 2,800 2,800 2,800")
@@ -193,5 +193,5 @@ test "a keyboard alone can plant from the book and empty it" {
   tab.press("escape")
   wait(1s)
   expect tab.count(css(".book")) == 0 and tab.texts(css(".toolbar [aria-pressed=true]")) == ["Hive"]
-  expect tab.texts(css(".tally p")) == ["0 of 220 blossoms have set fruit"]
+  expect tally(tab) == "0 of 220 blossoms have set fruit"
 }

@@ -2,10 +2,13 @@
 import json
 import random
 import test_tabs { BrowserTab, css, in_row, open_blank_tab, open_tab, wait }
-import ./helpers/books { lines_of_book, read_book, try_a_golden_noble }
-import ./helpers/pointing { click_at, drag, use_tool }
-import ./helpers/reading { date, notices, tree_named_at }
-import ./helpers/saved { field_saved_by }
+import ./helpers/books {
+  first_harvest, lines_of_book, read_book, second_harvest, spoiled, third_harvest,
+  try_a_golden_noble,
+}
+import ./helpers/pointing { alley, click_at, drag, upper_right_hive, use_tool }
+import ./helpers/reading { date, notices, tally, tree_named_at }
+import ./helpers/saved { field_saved_by, unreadable }
 import ./helpers/typing { press_each }
 import ./helpers/visiting {
   choose_plan, go_to, open_blank_orchard, open_paused, reload_paused, visit_orchard,
@@ -17,13 +20,6 @@ import ./rules/plans { trunk_at }
 import ./rules/worlds { old_orchard }
 
 with test_tabs
-
-const spoiled = "The planting changed this year, so this harvest isn't in the book."
-const first_harvest = "The old orchard In the field 40 4 1 2,800 2,800 2,800"
-const second_harvest = "The old orchard In the field 40 4 2 2,779 2,757 2,800"
-const third_harvest = "The old orchard In the field 40 4 3 2,775 2,757 2,800"
-const upper_right_hive = Point(2640, 470)
-const alley = Point(1850, 950)
 
 test "each autumn enters the untouched orchard's harvest, and reading the book changes none" {
   set_time_limit(16m)
@@ -42,7 +38,7 @@ test "each autumn enters the untouched orchard's harvest, and reading the book c
   wait(21s)
   expect lines_of_book(tab) == [third_harvest]
   tab.press("escape")
-  expect tab.texts(css(".tally p")) == ["2,769 of 8,800 blossoms became apples · 2,757 last year"]
+  expect tally(tab) == "2,769 of 8,800 blossoms became apples · 2,757 last year"
   expect notices(tab) == []
 }
 
@@ -124,7 +120,6 @@ test "a harvest of nothing is entered, unless there were no trees" {
   expect notices(tab) == []
 }
 
-const unreadable = "Some of what was saved couldn't be read."
 const cannot_save = "This browser can't save, so the book only lasts for this visit."
 
 fn saved_book_of(tab: BrowserTab) -> Book {
@@ -143,7 +138,7 @@ test "a reload keeps the book and the field, and two tabs keep each other's harv
   reload_paused(tab)
   expect tab.browser_messages() == [] and notices(tab) == []
   expect date(tab) == ["Year 1", "Spring"] and read_book(tab) == lines and lines.size == 2
-  expect tree_named_at(tab, trunk_at(0, 4)) == ["A Golden Noble tree."]
+  expect tree_named_at(tab, trunk_at(0, 4)) == "A Golden Noble tree."
   expect field_saved_by(tab) == planting and planting?.hives.size == 3
 
   // No time passes between these clicks, so autumn begins in both tabs on the same frame.
@@ -206,7 +201,7 @@ test "a saved field that's rubbish or impossible gives way to the old orchard" {
 
   tab = open_with("field", saved)
   expect notices(tab) == [unreadable] and field_saved_by(tab) == old_orchard
-  expect tab.texts(css(".tally p")) == ["0 of 8,800 blossoms have set fruit"]
+  expect tally(tab) == "0 of 8,800 blossoms have set fruit"
   tab.reload()
   expect notices(tab) == []
 }
@@ -224,12 +219,17 @@ test "what can't be read of a saved book isn't listed, and the page says so" {
   expect notices(tab) == said and tab.texts(css(".book td b")) == names
 }
 
-test "if the browser won't save, the page says so once, keeps the book and asks before closing" {
-  set_time_limit(16m)
+fn open_with_storage_full() -> BrowserTab {
   tab = open_blank_orchard()
   tab.set_storage_full(true)
   visit_orchard(tab)
   tab.click("Pause")
+  tab
+}
+
+test "if the browser won't save, the page says so once, keeps the book and asks before closing" {
+  set_time_limit(16m)
+  tab = open_with_storage_full()
   expect notices(tab) == [cannot_save]
   for line in [first_harvest, second_harvest, third_harvest] {
     go_to(tab, :autumn)
@@ -285,14 +285,6 @@ test "a harvest that another tab saves over at the same moment is entered again,
   tab.store(:local, "book", none)
   wait(200ms)
   expect read_book(tab) == []
-}
-
-fn open_with_storage_full() -> BrowserTab {
-  tab = open_blank_orchard()
-  tab.set_storage_full(true)
-  visit_orchard(tab)
-  tab.click("Pause")
-  tab
 }
 
 // Each tab has a field of its own.

@@ -1,6 +1,6 @@
 import test_tabs { BrowserTab, css, role, wait }
 import ./helpers/looking { color_at, is_green, look }
-import ./helpers/reading { date }
+import ./helpers/reading { date, tally }
 import ./helpers/visiting { choose_plan, go_to, open_orchard, open_paused }
 import ./rules/field { Point }
 
@@ -63,7 +63,7 @@ test "a season's tip says when a click would go round to next year" {
   tab.click("Autumn")
   wait(21s)
   expect date(tab) == ["Year 2", "Autumn"]
-  expect tab.texts(css(".tally p")) == ["2,757 of 8,800 blossoms became apples · 2,800 last year"]
+  expect tally(tab) == "2,757 of 8,800 blossoms became apples · 2,800 last year"
 }
 
 // Summer is in full swing six seconds before autumn.

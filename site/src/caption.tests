@@ -1,4 +1,5 @@
 import test_tabs { css, open_tab }
+import ./helpers/reading { caption }
 
 test "a hint only speaks of a grain to follow or trace while Follow is in hand" {
   for season in Season.all {
@@ -14,7 +15,7 @@ test "the hint changes with the tool in hand" with test_tabs {
   tab = open_tab("/")
   for tool in tab.texts(css(".toolbar button"))[1..] {
     tab.click(tool)
-    expect tab.texts(css(".caption p")) == ["A blossom needs pollen from another variety."]
+    expect caption(tab) == "A blossom needs pollen from another variety."
     tab.click("Follow")
     expect tab.has_text(css(".caption p"), "Click a bee to follow a grain, or plant some trees.")
   }

@@ -2,6 +2,7 @@ import shading { direction }
 import test_tabs { BrowserTab, css, open_tab, wait }
 import ./helpers/looking { color_at, is_pale, look, variety_shown }
 import ./helpers/pointing { Lens, close_in_on, point_at, slide_to, touch_at }
+import ./helpers/reading { caption }
 import ./helpers/visiting { go_to, open_orchard, open_paused }
 import ./rules/field { Point }
 import ./rules/worlds { old_orchard_at }
@@ -24,8 +25,8 @@ test "pointing at a tree counts its family, and rings the apples that it fathere
   // That's the sixth tree of the second row.
   borne = orchard.seeds[15 * 220..16 * 220].count(seed => seed is not none)
   fathered = List.filled_by(8800, id => id).filter(id => orchard.father_of(id) == 15)
-  expect tab.texts(css(".caption p"))
-    == ["A Winesap tree. It has set {borne} apples, and fathered {fathered.size} on other trees."]
+  expect caption(tab)
+    == "A Winesap tree. It has set {borne} apples, and fathered {fathered.size} on other trees."
 
   shown = fathered
     .map(id => orchard.canopy.blossoms[id].at)
@@ -48,8 +49,7 @@ test "apples that left with a tree felled in autumn still count for their father
   tab.click("Follow")
   point_at(tab, Point(1950, 710), lens: lens)
   look(tab)
-  expect tab.texts(css(".caption p"))
-    == ["A Winesap tree. It has set 181 apples, and fathered 345 on other trees."]
+  expect caption(tab) == "A Winesap tree. It has set 181 apples, and fathered 345 on other trees."
 
   picked = List
     .filled_by(220, k => 14 * 220 + k)
@@ -66,8 +66,6 @@ const portrait = "A Winesap tree. It has set 181 apples, and fathered 345 on oth
 
 const autumn_hint =
   "Each apple has the tint of the tree that fathered it. Click one to trace its grain."
-
-fn caption(tab: BrowserTab) -> Text { tab.texts(css(".caption p"))[0] }
 
 fn autumn_by_touch() -> BrowserTab {
   tab = open_paused(has_touch: true)

@@ -1,14 +1,13 @@
 import test_tabs { BrowserTab, becomes_true, css, wait }
 import ./helpers/looking { color_at, is_pale, look, variety_shown }
 import ./helpers/pointing { click_at, click_spot, close_in_on }
+import ./helpers/reading { caption }
 import ./helpers/visiting { choose_plan, go_to, open_orchard, open_paused }
 import ./rules/field { Point }
 import ./rules/plans { trunk_at }
 import ./rules/worlds { old_orchard_at }
 
 with test_tabs
-
-fn caption(tab: BrowserTab) -> Text { tab.texts(css(".caption p"))[0] }
 
 test "the camera closes in on a grain, which is ringed, and its story is told to the end" {
   set_time_limit(8m)

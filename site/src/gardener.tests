@@ -1,6 +1,6 @@
 import test_tabs { BrowserTab, css, open_tab, wait }
 import ./helpers/looking { color_at, is_pale, look, variety_shown }
-import ./helpers/pointing { click_at, drag, point_at }
+import ./helpers/pointing { alley, click_at, drag, point_at }
 import ./helpers/visiting { choose_plan, go_to, open_orchard, open_paused }
 import ./rules/plans { Plan, trunk_at }
 import ./rules/seasons { Season }
@@ -43,14 +43,14 @@ test "a hive goes where it's put, unless there's no room" {
   set_time_limit(8m)
   tab = open_orchard()
   tab.click("Hive")
-  click_at(tab, Point(1850, 950))
+  click_at(tab, alley)
   expect not tab.is_visible("There isn't room there.")
   click_at(tab, Point(1900, 950))
   expect tab.is_visible("There isn't room there.")
 
   point_at(tab, Point(100, 950))
   look(tab)
-  straw = color_at(tab, Point(1850, 950))
+  straw = color_at(tab, alley)
   expect straw.r > straw.g > straw.b + 30
 }
 
@@ -63,14 +63,14 @@ test "a hive that's accepted after spring says when its bees will come out" {
   tab.click("Hive")
   for season in Season.all {
     if season is not :spring { go_to(tab, season) }
-    click_at(tab, Point(1850, 950))
+    click_at(tab, alley)
     expect tab.is_visible(next_spring) == (season is not :spring) and not tab.is_visible(no_room)
     wait(6s)
-    click_at(tab, Point(1850, 950))
+    click_at(tab, alley)
     expect tab.is_visible(no_room) and not tab.is_visible(next_spring)
     wait(6s)
     tab.click("Clear")
-    click_at(tab, Point(1850, 950))
+    click_at(tab, alley)
     tab.click("Hive")
   }
 }

@@ -1,4 +1,5 @@
 import test_tabs { BrowserTab, css, open_tab, wait }
+import ./helpers/reading { subject_of_caption, tally }
 import ./helpers/saved { trees_saved_by }
 import ./helpers/typing { press_each }
 import ./helpers/visiting { choose_plan, open_paused }
@@ -60,12 +61,12 @@ test "the menu and the guide keep their keys to themselves" {
 test "a keyboard alone can ask about a tree, follow its grain and fell it" {
   tab = open_tab("/")
   press_each(tab, "dddwwwww")
-  expect tab.texts(css(".caption b")) == ["A Winesap tree."]
+  expect subject_of_caption(tab) == "A Winesap tree."
   press_each(tab, "e")
-  expect tab.texts(css(".caption b")) == ["A Winesap grain."]
+  expect subject_of_caption(tab) == "A Winesap grain."
   press_each(tab, "ce")
   wait(1s)
-  expect tab.texts(css(".tally p")) == ["0 of 8,580 blossoms have set fruit"]
+  expect tally(tab) == "0 of 8,580 blossoms have set fruit"
 }
 
 test "a key that's held keeps the pointer moving" {
@@ -73,7 +74,7 @@ test "a key that's held keeps the pointer moving" {
   press_each(tab, "ddd")
   tab.key_down("w")
   for _ in 0..4 { tab.key_repeat("w") }
-  expect tab.texts(css(".caption b")) == ["A Winesap tree."]
+  expect subject_of_caption(tab) == "A Winesap tree."
 }
 
 test "the key that clicks does nothing until the pointer is in sight" {

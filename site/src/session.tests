@@ -1,5 +1,6 @@
 import json
 import test_tabs { BrowserTab, css, open_tab, wait }
+import ./helpers/reading { tally }
 import ./helpers/typing { press_each }
 import ./helpers/visiting { choose_plan, give_up_question }
 
@@ -7,7 +8,7 @@ with test_tabs
 
 fn has_blossoms(tab: BrowserTab, count: Str) -> Bool {
   wait(1s)
-  tab.texts(css(".tally p")) == ["0 of {count} blossoms have set fruit"]
+  tally(tab) == "0 of {count} blossoms have set fruit"
 }
 
 test "a new orchard only replaces a planted one if the gardener agrees" {

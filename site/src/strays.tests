@@ -2,7 +2,7 @@
 import json
 import random
 import test_tabs { BoundingBox, BrowserTab, css, in_row, open_blank_tab, open_tab, role, wait }
-import ./helpers/books { read_book }
+import ./helpers/books { first_harvest, read_book }
 import ./helpers/pointing { click_at, click_spot, drag, middle_of, slide_to, touch_at }
 import ./helpers/reading { date, notices }
 import ./helpers/saved { field_saved_by, trees_saved_by }
@@ -239,7 +239,7 @@ test "such a pinch doesn't spoil a spring" {
   pinch_clumsily(tab)
   expect tab.is_disabled("Undo")
   go_to(tab, :autumn)
-  expect read_book(tab) == ["The old orchard In the field 40 4 1 2,800 2,800 2,800"]
+  expect read_book(tab) == [first_harvest]
 }
 
 test "a flick clears its whole path, and a second finger that's late only ends the stroke" {

@@ -1,5 +1,6 @@
 import test_tabs { BrowserTab, css, open_tab, wait }
 import ./helpers/pointing { click_at, drag }
+import ./helpers/reading { tally }
 import ./helpers/typing { press_each }
 import ./helpers/visiting { choose_plan, go_to, open_orchard, open_paused }
 import ./rules/plans { trunk_at }
@@ -11,7 +12,7 @@ test "the tally says where the pollen is in spring, and who fathered the apples 
   set_time_limit(8m)
   tab = open_orchard()
   early = old_orchard_at(300).orchard.seeds.count(seed => seed is not none)
-  expect tab.texts(css(".tally p")) == ["{early} of 8,800 blossoms have set fruit"]
+  expect tally(tab) == "{early} of 8,800 blossoms have set fruit"
 
   wait(25s)
   tab.click("Pause")
@@ -29,7 +30,7 @@ test "the tally says where the pollen is in spring, and who fathered the apples 
   orchard = old_orchard_at(3000).orchard
   crop = orchard.seeds.count(seed => seed is not none).with_commas()
   fathered = Harvest.of(orchard).by_father.map(count => count.with_commas())
-  expect tab.texts(css(".tally p")) == ["{crop} of 8,800 blossoms became apples"]
+  expect tally(tab) == "{crop} of 8,800 blossoms became apples"
   expect tab.texts(css(".figure")) == [
     "{fathered[0]} Winesap",
     "{fathered[1]} Golden Noble",
@@ -39,10 +40,10 @@ test "the tally says where the pollen is in spring, and who fathered the apples 
 
   tab.click("Spring")
   wait(8s)
-  expect tab.texts(css(".tally p")) == ["0 of 8,800 blossoms have set fruit · {crop} last year"]
+  expect tally(tab) == "0 of 8,800 blossoms have set fruit · {crop} last year"
 }
 
-fn tally(tab: BrowserTab) -> List<Text> { tab.texts(css(".tally p, .figure")) }
+fn tally_and_figures(tab: BrowserTab) -> List<Text> { tab.texts(css(".tally p, .figure")) }
 
 const full_harvest: List<Text> = [
   "2,800 of 8,800 blossoms became apples",
@@ -59,10 +60,10 @@ test "replanting a row in winter leaves the harvest as it was" {
   tab.click("Blue Pearmain")
   drag(tab, trunk_at(2, 0), trunk_at(2, 9))
   wait(1s)
-  expect tally(tab) == full_harvest
+  expect tally_and_figures(tab) == full_harvest
 
   go_to(tab, :spring)
-  expect tally(tab)[0] == "0 of 8,800 blossoms have set fruit · 2,800 last year"
+  expect tally(tab) == "0 of 8,800 blossoms have set fruit · 2,800 last year"
 }
 
 test "clearing the field in winter costs next year's harvest, and not this year's" {
@@ -73,14 +74,14 @@ test "clearing the field in winter costs next year's harvest, and not this year'
   for row in 0..plans.rows { drag(tab, trunk_at(row, 0), trunk_at(row, 9)) }
   tab.click("Play")
   wait(6800ms)
-  expect tally(tab) == full_harvest
+  expect tally_and_figures(tab) == full_harvest
 
   tab.click("Pause")
   go_to(tab, :spring)
-  expect tally(tab)[0] == "0 of 0 blossoms have set fruit · 2,800 last year"
+  expect tally(tab) == "0 of 0 blossoms have set fruit · 2,800 last year"
   go_to(tab, :winter)
   go_to(tab, :spring)
-  expect tally(tab)[0] == "0 of 0 blossoms have set fruit · 0 last year"
+  expect tally(tab) == "0 of 0 blossoms have set fruit · 0 last year"
 }
 
 test "a tree that's felled in autumn is still part of the harvest" {
@@ -90,10 +91,10 @@ test "a tree that's felled in autumn is still part of the harvest" {
   tab.click("Clear")
   click_at(tab, trunk_at(1, 5))
   wait(1s)
-  expect tally(tab) == full_harvest
+  expect tally_and_figures(tab) == full_harvest
 
   go_to(tab, :spring)
-  expect tally(tab)[0] == "0 of 8,580 blossoms have set fruit · 2,800 last year"
+  expect tally(tab) == "0 of 8,580 blossoms have set fruit · 2,800 last year"
 }
 
 test "a tree that's felled in summer is no part of the harvest" {
@@ -103,10 +104,10 @@ test "a tree that's felled in summer is no part of the harvest" {
   tab.click("Clear")
   click_at(tab, trunk_at(1, 5))
   go_to(tab, :autumn)
-  expect tally(tab)[0] == "2,619 of 8,580 blossoms became apples"
+  expect tally(tab) == "2,619 of 8,580 blossoms became apples"
 
   go_to(tab, :spring)
-  expect tally(tab)[0] == "0 of 8,580 blossoms have set fruit · 2,619 last year"
+  expect tally(tab) == "0 of 8,580 blossoms have set fruit · 2,619 last year"
 }
 
 test "a new orchard has no harvest behind it" {
@@ -115,7 +116,7 @@ test "a new orchard has no harvest behind it" {
   go_to(tab, :winter)
   choose_plan(tab, :patchwork)
   wait(1s)
-  expect tally(tab)[0] == "0 of 8,800 blossoms have set fruit"
+  expect tally(tab) == "0 of 8,800 blossoms have set fruit"
 }
 
 // Leaves the year playing, one frame before autumn. The tally counts on every other frame, so a
@@ -135,12 +136,12 @@ test "autumn's first tally leaves out a tree that was felled at summer's last mo
   tab = open_paused()
   fell_as_summer_ends(tab, each(0ms, 200ms))
   wait(200ms)
-  expect tally(tab)[0] == "2,619 of 8,580 blossoms became apples"
+  expect tally(tab) == "2,619 of 8,580 blossoms became apples"
 }
 
 // `fresh_start` is what the tally should say early in spring, before any fruit has set.
 fn has_figures_for_its_season(tab: BrowserTab, fresh_start: Str) -> Bool {
-  line = tally(tab)[0]
+  line = tally(tab)
   match tab.texts(css("[aria-current]"))[0] {
     "Spring" => line == fresh_start
     "Summer" => line.ends_with("have set fruit")
@@ -173,7 +174,7 @@ test "on no frame does the tally carry its figures into the harvest, or out of i
     },
   )
 
-  expect tally(tab)[0] == fresh_start
+  expect tally(tab) == fresh_start
 }
 
 test "the pollen of a tree that's felled is lost, and no longer on anthers" {
@@ -181,7 +182,7 @@ test "the pollen of a tree that's felled is lost, and no longer on anthers" {
   choose_plan(tab, :patchwork)
   press_each(tab, "dddwwwwwce")
   wait(1s)
-  expect tally(tab)[1..]
+  expect tally_and_figures(tab)[1..]
     == ["137,280 on anthers", "0 on bees", "0 on stigmas", "0 in hives", "3,520 lost"]
 }
 

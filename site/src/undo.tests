@@ -1,29 +1,17 @@
 // Undo, as a gardener meets it on the page.
 import test_tabs { BrowserTab, TestColor, css, in_row, wait }
 import ./book_pages { open_fullest_book }
-import ./helpers/books { read_book }
+import ./helpers/books { first_harvest, read_book, second_harvest }
 import ./helpers/looking { color_at, look }
-import ./helpers/pointing { click_at, drag, point_at, use_tool }
-import ./helpers/reading { date, notices }
-import ./helpers/saved { field_saved_by }
+import ./helpers/pointing { alley, click_at, drag, point_at, upper_right_hive, use_tool }
+import ./helpers/reading { caption, date, notices, portrait_at, tally }
+import ./helpers/saved { field_saved_by, trees_saved_by }
 import ./helpers/visiting { choose_plan, go_to, open_paused, reload_paused }
 import ./rules/field { Point }
 import ./rules/plans { Plan, trunk_at }
 import ./rules/worlds { old_orchard, old_orchard_at }
 
 with test_tabs
-
-const first_harvest = "The old orchard In the field 40 4 1 2,800 2,800 2,800"
-const upper_right_hive = Point(2640, 470)
-const middle = Point(1850, 950)
-
-fn caption(tab: BrowserTab) -> Text { tab.texts(css(".caption p"))[0] }
-
-fn portrait_at(tab: BrowserTab, trunk: Point) -> Text {
-  tab.click("Follow")
-  point_at(tab, trunk)
-  caption(tab)
-}
 
 fn tool_and_pace(tab: BrowserTab) -> List<Text> {
   [".toolbar", ".paces"].map(group => tab.name_of(css("{group} [aria-pressed=true]")))
@@ -55,7 +43,7 @@ test "a tree that's cleared in autumn comes back with its apples, and changes no
     == "A Winesap tree. It has set 181 apples, and fathered 345 on other trees."
   expect read_book(tab) == [first_harvest]
   go_to(tab, :autumn)
-  expect read_book(tab) == ["The old orchard In the field 40 4 2 2,779 2,757 2,800"]
+  expect read_book(tab) == [second_harvest]
 }
 
 test "a whole row comes back a season later, and is saved" {
@@ -64,7 +52,7 @@ test "a whole row comes back a season later, and is saved" {
   go_to(tab, :autumn)
   tab.click("Clear")
   drag(tab, trunk_at(0, 0), trunk_at(0, 9))
-  expect field_saved_by(tab)?.trees.size == 30
+  expect trees_saved_by(tab) == 30
   go_to(tab, :winter)
   tab.press("u")
   expect field_saved_by(tab) == old_orchard and date(tab) == ["Year 1", "Winter"]
@@ -98,7 +86,7 @@ test "a stroke that changes nothing doesn't count, and hives are undone too" {
   tab = open_paused()
   go_to(tab, :winter)
   use_tool(tab, "Clear", upper_right_hive)
-  click_at(tab, middle)
+  click_at(tab, alley)
   use_tool(tab, "Hive", trunk_at(1, 1))
   expect notices(tab) == ["There isn't room there."]
   for zoom in ["Zoom in", "Zoom out"] { tab.click(zoom) }
@@ -106,7 +94,7 @@ test "a stroke that changes nothing doesn't count, and hives are undone too" {
   tab.click("Undo")
   expect read_book(tab) == [first_harvest]
 
-  click_at(tab, middle)
+  click_at(tab, alley)
   expect field_saved_by(tab)?.hives.size == 5
   tab.press("meta+z")
   expect read_book(tab) == [first_harvest]
@@ -123,21 +111,19 @@ test "of two clicks, only the second is undone" {
   expect read_book(tab).count(line => line.starts_with("Planting 1 In the field 39 4 1 ")) == 1
 }
 
-fn tally(tab: BrowserTab) -> Text {
-  wait(1s)
-  tab.texts(css(".tally p"))[0]
-}
-
 test "a row that's undone leaves a bare field, with nothing to ask about" {
   set_time_limit(8m)
   tab = open_paused()
   choose_plan(tab, :bare_field)
   tab.click("Winesap")
   drag(tab, Point(400, 950), Point(3200, 950))
+  wait(1s)
   expect tally(tab) == "0 of 2,200 blossoms have set fruit"
   tab.click("Undo")
+  wait(1s)
   expect tally(tab) == "0 of 0 blossoms have set fruit"
   choose_plan(tab, :patchwork)
+  wait(1s)
   expect tally(tab) == "0 of 8,800 blossoms have set fruit"
 }
 
@@ -151,7 +137,7 @@ test "Undo outlasts a look at the book, but not the year or the orchard" {
   expect tab.is_enabled("Undo")
   go_to(tab, :spring)
   tab.press("u")
-  expect tab.is_disabled("Undo") and field_saved_by(tab)?.trees.size == 39
+  expect tab.is_disabled("Undo") and trees_saved_by(tab) == 39
 
   for is_from_book in [false, true] {
     click_at(tab, trunk_at(2, 2))
@@ -177,6 +163,7 @@ test "a tree that's felled in summer and put back in autumn is bare, and the yea
   tab.click("Play")
   tab.click("Undo")
   expect tool_and_pace(tab) == ["Clear", "Play"] and field_saved_by(tab) == old_orchard
+  wait(1s)
   expect tally(tab) == "2,619 of 8,580 blossoms became apples" and read_book(tab) == []
   expect portrait_at(tab, trunk_at(1, 5))
     == "A Winesap tree. It has set 0 apples, and fathered 345 on other trees."

@@ -3,7 +3,8 @@
 import test_tabs { BoundingBox, BrowserTab, css, open_blank_tab, wait }
 import ./helpers/looking { look }
 import ./helpers/pointing { click_spot }
-import ./helpers/saved { field_saved_by }
+import ./helpers/reading { subject_of_caption }
+import ./helpers/saved { field_saved_by, trees_saved_by }
 import ./helpers/typing { press_each }
 import ./helpers/visiting { choose_plan, go_to, open_orchard, open_paused }
 import ./rules/field { Point }
@@ -34,9 +35,9 @@ fn Framing.crowns(self) -> List<BoundingBox> {
 
 fn panels(tab: BrowserTab) -> List<BoundingBox> { tab.bounding_boxes(css(".panel, button")) }
 
-fn tree_named_at(tab: BrowserTab, x: F64, y: F64) -> Text {
+fn name_under_pointer(tab: BrowserTab, x: F64, y: F64) -> Text {
   tab.point_at(css("canvas"), x, y)
-  tab.texts(css(".caption b")).join("")
+  subject_of_caption(tab)
 }
 
 // The edge of the crown that's at `inside`, on the way to `outside`.
@@ -44,7 +45,7 @@ fn edge_between(tab: BrowserTab, x: F64, inside: F64, outside: F64) -> F64 {
   var near = inside, far = outside
   while (far - near).abs() > 0.5 {
     halfway = (near + far) / 2
-    if tree_named_at(tab, x, halfway).is_empty() { far = halfway } else { near = halfway }
+    if name_under_pointer(tab, x, halfway).is_empty() { far = halfway } else { near = halfway }
   }
 
   (near + far) / 2
@@ -59,7 +60,7 @@ fn find_framing(tab: BrowserTab) -> Framing {
   top = tab.bounding_boxes(css("header .panel")).map(box => box.y + box.height).max() else 0
   bottom = tab.bounding_box(css(".caption")).y
   stops = List.filled_by(25, k => bottom - 1 - (bottom - top - 2) * F64(k) / 24)
-  names = stops.map(y => tree_named_at(tab, x, y))
+  names = stops.map(y => name_under_pointer(tab, x, y))
   middles = ["A Winesap tree.", "A Black Oxford tree."].map(name => {
     first = names.find_where(seen => seen == name) else panic("a whole row is hidden")
     last = names.find_last_where(seen => seen == name) else first
@@ -75,7 +76,7 @@ fn find_framing(tab: BrowserTab) -> Framing {
   }
 
   // The pointer is left in the alley, so that the hint is back.
-  expect tree_named_at(tab, x, framing.y).is_empty()
+  expect name_under_pointer(tab, x, framing.y).is_empty()
   framing
 }
 
@@ -250,7 +251,7 @@ test "on a phone, one tap undoes a finger's drag, and no tool brings anything ov
   tab.finger_down(css("canvas"), from.0, from.1)
   tab.finger_move(css("canvas"), to.0, to.1)
   tab.finger_up()
-  expect field_saved_by(tab)?.trees.size == 36
+  expect trees_saved_by(tab) == 36
   tab.tap("Undo")
   expect field_saved_by(tab) == old_orchard and tab.is_disabled("Undo")
 }

@@ -4,6 +4,13 @@ import ../rules/plans { trunk_at }
 import ./pointing { use_tool }
 import ./visiting { go_to, open_paused }
 
+// The book's line after each year of a first visit, if the orchard is left alone.
+pub const first_harvest = "The old orchard In the field 40 4 1 2,800 2,800 2,800"
+pub const second_harvest = "The old orchard In the field 40 4 2 2,779 2,757 2,800"
+pub const third_harvest = "The old orchard In the field 40 4 3 2,775 2,757 2,800"
+
+pub const spoiled = "The planting changed this year, so this harvest isn't in the book."
+
 // Opens the book, and shuts it again. A line has the trees, the hives and the harvests, and then
 // the average, the least and the most.
 pub fn read_book(tab: BrowserTab) -> List<Text> {

@@ -2,6 +2,11 @@
 import test_tabs { BrowserTab, css }
 import ../rules/field { Point }
 
+// This is on the grass, in the middle of the field.
+pub const alley = Point(1850, 950)
+
+pub const upper_right_hive = Point(2640, 470)
+
 // What a test expects the window to show. `scale` is in pixels to a centimeter.
 pub data Lens { center: Point, scale: F64 }
 

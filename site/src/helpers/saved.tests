@@ -3,6 +3,8 @@ import json
 import test_tabs { BrowserTab }
 import ../rules/planting { Planting }
 
+pub const unreadable = "Some of what was saved couldn't be read."
+
 pub fn field_saved_by(tab: BrowserTab) -> Planting? {
   json.try_decode<Planting>(try tab.stored(:local, "field"))
 }
