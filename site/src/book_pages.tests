@@ -3,7 +3,7 @@ import test_tabs { BrowserTab, css, in_row, open_blank_tab, open_tab, wait }
 import ./helpers/books { lines_of_book, read_book, try_a_golden_noble }
 import ./helpers/pointing { use_tool }
 import ./helpers/reading { date, tally, tree_named_at }
-import ./helpers/typing { press_each }
+import ./helpers/typing { keys_to, nearby_grass, press_each }
 import ./helpers/visiting { give_up_question, go_to, open_blank_orchard, visit_orchard }
 import ./rules/book { book_of, lone_tree }
 import ./rules/field { Point }
@@ -172,7 +172,7 @@ test "a keyboard alone can plant from the book and empty it" {
   tab = open_blank_tab()
   tab.store(:local, "book", json.encode(book_of([(lone_tree(1), 7), (lone_tree(2), 8)])))
   tab.visit("/")
-  press_each(tab, "dheb")
+  press_each(tab, keys_to(nearby_grass) + "heb")
   tab_to(tab, in_row("Planting 1", "Plant again"))
   tab.press("enter")
   tab_to(tab, "Start over")

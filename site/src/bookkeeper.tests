@@ -2,17 +2,12 @@
 import json
 import random
 import test_tabs { BrowserTab, css, in_row, open_blank_tab, open_tab, wait }
-import ./helpers/books {
-  first_harvest, lines_of_book, read_book, second_harvest, spoiled, third_harvest,
-  try_a_golden_noble,
-}
+import ./helpers/books { first_harvest, lines_of_book, read_book, second_harvest, spoiled, third_harvest, try_a_golden_noble }
 import ./helpers/pointing { alley, click_at, drag, upper_right_hive, use_tool }
 import ./helpers/reading { date, notices, tally, tree_named_at }
 import ./helpers/saved { field_saved_by, unreadable }
-import ./helpers/typing { press_each }
-import ./helpers/visiting {
-  choose_plan, go_to, open_blank_orchard, open_paused, reload_paused, visit_orchard,
-}
+import ./helpers/typing { keys_to, nearby_grass, press_each }
+import ./helpers/visiting { choose_plan, go_to, open_blank_orchard, open_paused, reload_paused, visit_orchard }
 import ./rules/book { book_of, lone_tree }
 import ./rules/planting { row_of, saved_planting }
 import ./rules/field { Point }
@@ -243,7 +238,7 @@ test "if the browser won't save, the page says so once, keeps the book and asks 
 test "closing stops asking once the browser has saved again" {
   tab = open_tab("/")
   tab.set_storage_full(true)
-  press_each(tab, "dhe")
+  press_each(tab, keys_to(nearby_grass) + "he")
   expect notices(tab) == [cannot_save]
   wait(11s)
   tab.set_storage_full(false)
@@ -258,7 +253,7 @@ test "closing stops asking once the browser has saved again" {
 
 test "of two tabs' fields, the one that was last changed or started afresh is saved" {
   (first, second) = (open_tab("/"), open_tab("/"))
-  press_each(second, "dhe")
+  press_each(second, keys_to(nearby_grass) + "he")
   wait(1s)
   expect field_saved_by(first)?.hives.size == 5
   choose_plan(first, :old_orchard)

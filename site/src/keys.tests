@@ -1,8 +1,11 @@
 import test_tabs { BrowserTab, css, open_tab, wait }
+import ./helpers/pointing { alley }
 import ./helpers/reading { subject_of_caption, tally }
 import ./helpers/saved { trees_saved_by }
-import ./helpers/typing { press_each }
+import ./helpers/typing { keys_to, press_each }
 import ./helpers/visiting { choose_plan, open_paused }
+import ./rules/field { Point }
+import ./rules/plans { trunk_at }
 
 with test_tabs
 
@@ -60,7 +63,7 @@ test "the menu and the guide keep their keys to themselves" {
 
 test "a keyboard alone can ask about a tree, follow its grain and fell it" {
   tab = open_tab("/")
-  press_each(tab, "dddwwwww")
+  press_each(tab, keys_to(trunk_at(1, 5)))
   expect subject_of_caption(tab) == "A Winesap tree."
   press_each(tab, "e")
   expect subject_of_caption(tab) == "A Winesap grain."
@@ -71,7 +74,9 @@ test "a keyboard alone can ask about a tree, follow its grain and fell it" {
 
 test "a key that's held keeps the pointer moving" {
   tab = open_tab("/")
-  press_each(tab, "ddd")
+
+  // From below the sixth tree of the second row, five steps up come to its trunk.
+  press_each(tab, keys_to(Point(trunk_at(1, 5).x, alley.y)))
   tab.key_down("w")
   for _ in 0..4 { tab.key_repeat("w") }
   expect subject_of_caption(tab) == "A Winesap tree."
@@ -96,7 +101,8 @@ test "each tool does by keyboard what it does by mouse" {
     before = report(by_keys)
     by_keys.press_in(tool, "enter")
 
-    // Each tool is used on the next tree of the second row, and a key moves 16 pixels.
+    // The first tool is used on the seventh tree of the second row, and each of the others one tree
+    // farther left. A key moves 16 pixels.
     steps = if y == 400 { "wwwwwwsddddddddd" } else { "aaaaaa" }
     press_each(by_keys, steps + "e")
     x += F64(steps.bytes.count(key => key == 'd') - steps.bytes.count(key => key == 'a')) * 16
@@ -112,7 +118,8 @@ test "each tool does by keyboard what it does by mouse" {
   }
 }
 
-const fell_two_trees = "dddwwwwwce" + "aaaaaae"
+const fell_two_trees =
+  keys_to(trunk_at(1, 5)) + "ce" + keys_to(trunk_at(1, 4), from: trunk_at(1, 5)) + "e"
 
 test "U, Ctrl+Z and ⌘Z each take back one stroke, and there's no redo" {
   (tab, key) = (open_tab("/"), each("u", "ctrl+z", "meta+z"))
@@ -158,7 +165,7 @@ test "the keys undo nothing during a drag, and then take back the whole of it" {
   expect trees_saved_by(tab) == 35
 
   // A click by key is part of the drag.
-  press_each(tab, "dddddddddde")
+  press_each(tab, keys_to(trunk_at(1, 6), from: Point(alley.x, trunk_at(1, 6).y)) + "e")
   expect trees_saved_by(tab) == 34
   tab.point_at(css("canvas"), 1260, 324)
   expect trees_saved_by(tab) == 30
@@ -179,7 +186,7 @@ test "the keys undo nothing during a drag, and then take back the whole of it" {
 test "the keys still work once the Undo button has the focus and is disabled" {
   set_time_limit(8m)
   tab = open_paused()
-  press_each(tab, "dddwwwwwce")
+  press_each(tab, keys_to(trunk_at(1, 5)) + "ce")
   tab.press_in("Undo", "enter")
   expect trees_saved_by(tab) == 40 and tab.is_disabled("Undo")
   press_each(tab, "e")

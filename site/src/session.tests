@@ -1,8 +1,10 @@
 import json
 import test_tabs { BrowserTab, css, open_tab, wait }
+import ./helpers/pointing { upper_right_hive }
 import ./helpers/reading { tally }
-import ./helpers/typing { press_each }
+import ./helpers/typing { keys_to, nearby_grass, press_each }
 import ./helpers/visiting { choose_plan, give_up_question }
+import ./rules/plans { trunk_at }
 
 with test_tabs
 
@@ -14,7 +16,7 @@ fn has_blossoms(tab: BrowserTab, count: Str) -> Bool {
 test "a new orchard only replaces a planted one if the gardener agrees" {
   tab = open_tab("/")
   choose_plan(tab, :bare_field)
-  press_each(tab, "1we")
+  press_each(tab, keys_to(nearby_grass) + "1e")
   choose_plan(tab, :patchwork)
   expect has_blossoms(tab, "220") and tab.is_visible(give_up_question)
   tab.click("Keep it")
@@ -32,7 +34,8 @@ fn asks_before_starting_over(tab: BrowserTab) -> Bool {
 
 test "the page asks before it loses any kind of gardening, and not otherwise" {
   set_time_limit(8m)
-  (on_grass, on_tree, on_hive) = ("d", "dddwwwww", "d".repeat(16) + "w".repeat(9))
+  (on_grass, on_tree, on_hive) =
+    (keys_to(nearby_grass), keys_to(trunk_at(1, 5)), keys_to(upper_right_hive))
   (letters, is_changed) = each(
     (on_grass + "he", true),
     (on_tree + "2e", true),

@@ -6,7 +6,7 @@ import ./helpers/books { first_harvest, read_book }
 import ./helpers/pointing { click_at, click_spot, drag, middle_of, slide_to, touch_at }
 import ./helpers/reading { date, notices }
 import ./helpers/saved { field_saved_by, trees_saved_by }
-import ./helpers/typing { press_each }
+import ./helpers/typing { keys_to, nearby_grass, press_each }
 import ./helpers/visiting { choose_plan, go_to, open_paused }
 import ./rules/book { book_of, lone_tree }
 import ./rules/field { Point }
@@ -66,18 +66,21 @@ table Cover | selector: Str     | spots: Str {
   tip       | "[role=tooltip]"  | "[role=tooltip]"
 }
 
+// This is at the edge of the sixth tree of the second row.
+const near_a_blossom = Point(1900, 700)
+
 // Leaves a stroke to undo, and a planting that the page would ask before giving up.
 fn bring_up(tab: BrowserTab, cover: Cover) {
   tab.store(:local, "book", json.encode(book_of(List.filled_by(6, k => (lone_tree(k), Size(9))))))
   tab.store(:local, "field", none)
   tab.reload()
-  press_each(tab, "dhe")
+  press_each(tab, keys_to(nearby_grass) + "he")
   match cover {
     :book | :removal => tab.click("Book")
     :guide => tab.click("How it works")
     :menu | :question => tab.click("New orchard")
     :notice => tab.press("e")
-    :story => press_each(tab, "wwwwwfe")
+    :story => press_each(tab, keys_to(near_a_blossom, from: nearby_grass) + "fe")
     :tip => tab.hover("Clear")
   }
 

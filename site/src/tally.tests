@@ -1,7 +1,7 @@
 import test_tabs { BrowserTab, css, open_tab, wait }
 import ./helpers/pointing { click_at, drag }
 import ./helpers/reading { tally }
-import ./helpers/typing { press_each }
+import ./helpers/typing { keys_to, press_each }
 import ./helpers/visiting { choose_plan, go_to, open_orchard, open_paused }
 import ./rules/plans { trunk_at }
 import ./rules/worlds { old_orchard_at }
@@ -180,7 +180,7 @@ test "on no frame does the tally carry its figures into the harvest, or out of i
 test "the pollen of a tree that's felled is lost, and no longer on anthers" {
   tab = open_tab("/")
   choose_plan(tab, :patchwork)
-  press_each(tab, "dddwwwwwce")
+  press_each(tab, keys_to(trunk_at(1, 5)) + "ce")
   wait(1s)
   expect tally_and_figures(tab)[1..]
     == ["137,280 on anthers", "0 on bees", "0 on stigmas", "0 in hives", "3,520 lost"]
@@ -190,7 +190,7 @@ test "the tally fits a phone, with its lost grains too" {
   set_time_limit(8m)
   tab = open_tab("/")
   tab.resize(360, 640)
-  press_each(tab, "dddwwwwwce")
+  press_each(tab, keys_to(trunk_at(1, 5)) + "ce")
   wait(1s)
   boxes = tab.bounding_boxes(css(".figure"))
   expect boxes.size == 5 and boxes.all(box => box.x + box.width <= 350)

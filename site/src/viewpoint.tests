@@ -5,7 +5,7 @@ import ./helpers/looking { look }
 import ./helpers/pointing { click_spot }
 import ./helpers/reading { subject_of_caption }
 import ./helpers/saved { field_saved_by, trees_saved_by }
-import ./helpers/typing { press_each }
+import ./helpers/typing { keys_to, nearby_grass, press_each }
 import ./helpers/visiting { choose_plan, go_to, open_orchard, open_paused }
 import ./rules/field { Point }
 import ./rules/plans { Plan, trunk_at }
@@ -213,7 +213,7 @@ test "with a touch screen, no panel covers a tree in a window of any shape" {
 test "no notice covers Undo, since the stroke that it's about may be the one to take back" {
   set_time_limit(8m)
   tab = open_paused(has_touch: each(true, false))
-  press_each(tab, "dhee")
+  press_each(tab, keys_to(nearby_grass) + "hee")
   for (width, height) in windows {
     tab.resize(width, height)
     expect tab.count(css(".toast")) == 1
@@ -318,7 +318,7 @@ test "at any width, no button lies over another or over the toolbar, and none sh
   tab.visit("/")
 
   // This leaves the longest label in hand, and buttons in a notice and in a grain's story.
-  press_each(tab, each("3", "dddwwwwwehe3"))
+  press_each(tab, each("3", keys_to(trunk_at(1, 5)) + "ehe3"))
   for width in widths_to_try() {
     tab.resize(width, 700)
     buttons = tab.bounding_boxes(css("button"))
