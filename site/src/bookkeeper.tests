@@ -7,7 +7,7 @@ import ./helpers/pointing { alley, click_at, drag, upper_right_hive, use_tool }
 import ./helpers/reading { date, notices, tally, tree_named_at }
 import ./helpers/saved { field_saved_by, unreadable }
 import ./helpers/typing { keys_to, nearby_grass, press_each }
-import ./helpers/visiting { choose_plan, go_to, open_blank_orchard, open_paused, reload_paused, visit_orchard }
+import ./helpers/visiting { choose_plan, give_up_question, go_to, open_blank_orchard, open_paused, reload_paused, visit_orchard }
 import ./rules/book { book_of, lone_tree }
 import ./rules/planting { row_of, saved_planting }
 import ./rules/field { Point }
@@ -451,4 +451,50 @@ test "an unsaved removal is saved later, or else can be made again, and loses no
   }
 
   expect harvests_saved_by(tab) == [[0]] and listed_by(tab) == ["Planting 3 1 0 1 0 0 0"]
+}
+
+test "a field with a hive and no trees can be spoiled, but is never in the book" {
+  set_time_limit(16m)
+  tab = open_paused()
+  choose_plan(tab, :bare_field)
+  go_to(tab, :spring)
+  use_tool(tab, "Hive", alley)
+  go_to(tab, :autumn)
+  expect notices(tab) == [spoiled]
+  tab.click("Dismiss")
+  go_to(tab, :autumn)
+  expect notices(tab) == [] and read_book(tab) == []
+  choose_plan(tab, :patchwork)
+  expect tab.is_visible(give_up_question)
+}
+
+test "a planting that's removed and tried again starts a new entry, and keeps its last year" {
+  set_time_limit(16m)
+  tab = open_paused()
+  go_to(tab, :autumn)
+  remove(tab, "The old orchard")
+  expect read_book(tab) == []
+  go_to(tab, :autumn)
+  expect read_book(tab) == ["The old orchard In the field 40 4 1 2,757 2,757 2,757"]
+  expect tally(tab) == "2,757 of 8,800 blossoms became apples · 2,800 last year"
+}
+
+test "a book that's cut short is reported until the next harvest, and its text is kept" {
+  set_time_limit(16m)
+  tab = open_paused()
+  go_to(tab, :autumn)
+  wait(6s)
+  whole = tab.stored(:local, "book") else panic("the book wasn't saved")
+  cut = whole.first_bytes(whole.size - 1)
+  tab.store(:local, "book", cut)
+  for _ in 0..2 {
+    reload_paused(tab)
+    expect notices(tab) == [unreadable] and read_book(tab) == []
+  }
+
+  go_to(tab, :autumn)
+  reload_paused(tab)
+  [line] = read_book(tab) else panic("the book should have one planting")
+  expect line.starts_with("The old orchard In the field 40 4 1 ") and notices(tab) == []
+  expect tab.stored(:local, "book.unread") == cut
 }

@@ -1,6 +1,6 @@
 import test_tabs { BrowserTab, becomes_true, css, wait }
 import ./helpers/looking { color_at, is_pale, look, variety_shown }
-import ./helpers/pointing { click_at, click_spot, close_in_on }
+import ./helpers/pointing { alley, click_at, click_spot, close_in_on, use_tool }
 import ./helpers/reading { caption }
 import ./helpers/visiting { choose_plan, go_to, open_orchard, open_paused }
 import ./rules/field { Point }
@@ -135,4 +135,16 @@ test "a click on an apple that lies over another traces the one in front" {
     expect caption(tab).starts_with(story)
     for button in ["Let go", "Show all"] { tab.click(button) }
   }
+}
+
+test "a grain that no bee takes withers, and is then lost with its tree" {
+  set_time_limit(8m)
+  tab = open_paused()
+  choose_plan(tab, :bare_field)
+  for tool in ["Winesap", "Follow"] { use_tool(tab, tool, alley) }
+  expect caption(tab) == "A Winesap grain. It's on its anther, waiting for a bee."
+  go_to(tab, :summer)
+  expect caption(tab) == "A Winesap grain. No bee took it, and it withered on its anther."
+  use_tool(tab, "Clear", alley)
+  expect caption(tab) == "A Winesap grain. It was lost with a tree that was felled."
 }

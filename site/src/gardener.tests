@@ -1,6 +1,7 @@
 import test_tabs { BrowserTab, css, open_tab, wait }
 import ./helpers/looking { color_at, is_pale, look, variety_shown }
 import ./helpers/pointing { alley, click_at, drag, point_at }
+import ./helpers/saved { field_saved_by, trees_saved_by }
 import ./helpers/visiting { choose_plan, go_to, open_orchard, open_paused }
 import ./rules/plans { Plan, trunk_at }
 import ./rules/seasons { Season }
@@ -140,4 +141,18 @@ test "with a variety or Clear in hand, every tree shows its own variety, in ever
   tab.click("Hive")
   look(tab)
   expect badge_at(tab, trunk_at(1, 4)) is none
+}
+
+test "Clear takes a hive that's under the leaves before it takes the tree" {
+  set_time_limit(8m)
+  tab = open_paused()
+  go_to(tab, :autumn)
+
+  // That's 30 pixels below the trunk.
+  under_leaves = Point(trunk_at(1, 5).x, trunk_at(1, 5).y + 120)
+  for (tool, trees, hives) in [("Hive", 40, 5), ("Clear", 40, 4), ("Clear", 39, 4)] {
+    tab.click(tool)
+    click_at(tab, under_leaves)
+    expect trees_saved_by(tab) == trees and field_saved_by(tab)?.hives.size == hives
+  }
 }

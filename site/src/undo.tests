@@ -190,3 +190,38 @@ test "one drag over the fullest field is undone whole, though it used up the yea
   tab.click("Undo")
   expect field_saved_by(tab) == before and before?.trees.size == 88
 }
+
+test "a tree that's felled before the bees wake and put back in summer has missed the bloom" {
+  set_time_limit(16m)
+  tab = open_paused()
+  choose_plan(tab, :old_orchard)
+  use_tool(tab, "Clear", trunk_at(1, 5))
+  go_to(tab, :summer)
+  tab.click("Undo")
+  go_to(tab, :autumn)
+  expect notices(tab) == [] and tally(tab).ends_with(" of 8,580 blossoms became apples")
+  expect portrait_at(tab, trunk_at(1, 5))
+    == "A Winesap tree. It has set 0 apples, and fathered 0 on other trees."
+  [line] = read_book(tab) else panic("the book should have one planting")
+  expect line.starts_with("Planting 1 39 4 1 ")
+
+  go_to(tab, :autumn)
+  expect tally(tab).contains(" of 8,800 blossoms became apples")
+  lines = read_book(tab)
+  expect lines.size == 2 and lines.has(line)
+  expect lines.any(other => other.starts_with("The old orchard In the field 40 4 1 "))
+}
+
+test "Undo waits for any press on the field to be let go, even with Follow in hand" {
+  set_time_limit(8m)
+  tab = open_paused()
+  use_tool(tab, "Clear", trunk_at(0, 0))
+  tab.click("Follow")
+  point_at(tab, alley)
+  tab.pointer_down()
+  tab.press("u")
+  expect trees_saved_by(tab) == 39 and tab.is_enabled("Undo")
+  tab.pointer_up()
+  tab.press("u")
+  expect trees_saved_by(tab) == 40
+}

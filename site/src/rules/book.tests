@@ -186,6 +186,15 @@ test "a damaged entry is left out, and the rest of the book is kept" {
   expect book.enter(:of(lone_tree(2)), 10) is none and names(book)[0] == "Planting 3"
 }
 
+test "a book and a field are saved as the same text that they're read from" {
+  field = `{"trees":[{"variety":"winesap","at":{"x":501,"y":500},"seed":44750}],"hives":[]}`
+  entry = `{"planting":FIELD,"number":1,"harvests":[7]}`.replace("FIELD", field)
+  saved = `{"entries":[ENTRY],"last_number":1,"receipts":["a"]}`.replace("ENTRY", entry)
+  book = Book.read(saved) else panic("it can't be read")
+  expect book.entries == [Entry { planting: lone_tree(1), number: 1, harvests: [7] }]
+  expect json.encode(book) == saved and json.encode(lone_tree(1)) == field
+}
+
 test "rubbish isn't a book" {
   expect Book.read(each("", "rubbish", "null", "[]", `{}`, `{"entries":3,"last_number":0}`)) is none
 }
