@@ -14,7 +14,7 @@ import ./family
 import ./following
 import ./gardener
 import ./keys
-import ./picture/overlay { Overlay }
+import ./markings
 import ./picture/scene { Scene }
 import ./picture/setting { Setting }
 import ./rules/seasons
@@ -56,15 +56,8 @@ task play {
     viewpoint.fit_window()
     viewpoint.glide(following.focus(), seconds)
     graphics.resize_to_display(canvas)
-    scene.draw(canvas, session.world, markings(), setting_for(canvas, F32(clock)))
+    scene.draw(canvas, session.world, markings.all(), setting_for(canvas, F32(clock)))
   }
-}
-
-fn markings() -> Overlay {
-  var strokes = following.trail() + family.rings()
-  if gardener.outline() is some(outline) { strokes.push(outline) }
-  if gardener.key_pointer() is some(pointer) { strokes.push(pointer) }
-  Overlay { strokes, spotlight: following.place(), badged: gardener.trees_to_badge() }
 }
 
 fn setting_for(canvas: HTMLCanvasElement, clock: F32) -> Setting {

@@ -2,12 +2,18 @@
 import json
 import random
 import test_tabs { BrowserTab, css, in_row, open_blank_tab, open_tab, wait }
-import ./helpers/books { first_harvest, lines_of_book, read_book, second_harvest, spoiled, third_harvest, try_a_golden_noble }
+import ./helpers/books {
+  first_harvest, lines_of_book, read_book, second_harvest, spoiled, third_harvest,
+  try_a_golden_noble,
+}
 import ./helpers/pointing { alley, click_at, drag, upper_right_hive, use_tool }
 import ./helpers/reading { date, notices, tally, tree_named_at }
 import ./helpers/saved { field_saved_by, unreadable }
 import ./helpers/typing { keys_to, nearby_grass, press_each }
-import ./helpers/visiting { choose_plan, give_up_question, go_to, open_blank_orchard, open_paused, reload_paused, visit_orchard }
+import ./helpers/visiting {
+  choose_plan, give_up_question, go_to, open_blank_orchard, open_paused, reload_paused,
+  visit_orchard,
+}
 import ./rules/book { book_of, lone_tree }
 import ./rules/planting { row_of, saved_planting }
 import ./rules/field { Point }

@@ -2,8 +2,9 @@
 // fathered.
 import shading { white }
 import ./gardener
-import ./picture/overlay { Stroke, ring }
+import ./picture/overlay { Line, ring }
 import ./picture/tints
+import ./rules/garden
 import ./rules/harvest
 import ./rules/tree { Variety }
 import ./session
@@ -22,17 +23,17 @@ pub fn under_pointer() -> Family? {
 
 // A ring round the tree, and one round each blossom or apple that it fathered and that's still
 // there.
-pub fn rings() -> List<Stroke> {
+pub fn rings() -> List<Line> {
   id = gardener.asked_tree() else return []
   canopy = session.world.orchard.canopy
-  var strokes: List<Stroke> = [
-    ring(canopy.trees[id].at.vector(), 175, tints.of_tree(canopy.trees[id])),
+  var lines: List<Line> = [
+    ring(canopy.trees[id].at.vector(), garden.tree_target + 10, tints.of_tree(canopy.trees[id])),
   ]
-  if session.world.season() is :winter { return strokes }
+  if session.world.season() is :winter { return lines }
   for blossom in harvest.offspring_of(session.world.orchard, id) {
     if not canopy.is_standing(blossom) { continue }
-    strokes.push(Stroke { ..ring(canopy.blossoms[blossom].at.vector(), 12, white), weight: 1.2 })
+    lines.push(Line { ..ring(canopy.blossoms[blossom].at.vector(), 12, white), weight: 1.2 })
   }
 
-  strokes
+  lines
 }

@@ -2,7 +2,7 @@
 import shading { Vec2, white }
 import ./picture/camera { Focus }
 import ./picture/grains
-import ./picture/overlay { Stroke, ring }
+import ./picture/overlay { Line, ring }
 import ./picture/picking
 import ./picture/tints
 import ./rules/journey { Journey }
@@ -51,19 +51,19 @@ pub fn focus() -> Focus? {
   Focus { center: (low + high) / 2, size: (high - low) * 1.3 + elbow_room }
 }
 
-pub fn trail() -> List<Stroke> {
+pub fn trail() -> List<Line> {
   (some(so_far), some(at)) = (journey(), place()) else return []
   color = tints.of_tree(so_far.parent).mix(white, 0.1)
   points = so_far.path.map(stop => stop.vector()) + [at]
-  var strokes: List<Stroke> = [ring(points[0], 12, color)]
+  var lines: List<Line> = [ring(points[0], 12, color)]
   for k in 1..points.size {
-    strokes.push(Stroke { from: points[k - 1], to: points[k], color, weight: 3 })
-    strokes.push(ring(points[k - 1], 1.2, color))
+    lines.push(Line { from: points[k - 1], to: points[k], color, weight: 3 })
+    lines.push(ring(points[k - 1], 1.2, color))
   }
 
-  if not is_in_picked_apple() { strokes.push(ring(at, 13, white)) }
-  strokes.push(ring(at, 1.7, white))
-  strokes
+  if not is_in_picked_apple() { lines.push(ring(at, 13, white)) }
+  lines.push(ring(at, 1.7, white))
+  lines
 }
 
 fn is_in_picked_apple() -> Bool {

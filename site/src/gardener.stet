@@ -3,8 +3,6 @@ import shading { Vec2, gray, vec2, white }
 import extra/gestures { Motion, Pointers }
 import widgets/toasts
 import ./following
-import ./picture/overlay { Stroke, ring }
-import ./picture/tints
 import ./rules/field { Point }
 import ./rules/garden { Refusal }
 import ./rules/tree { Tree, TreeId, Variety }
@@ -192,7 +190,12 @@ fn set_down_hive(at: Point) -> Refusal? {
   refusal
 }
 
-fn pointed_at() -> Point? { Point.nearest_to(viewpoint.camera.to_field(try @cursor)) }
+pub fn pointed_at() -> Point? { Point.nearest_to(viewpoint.camera.to_field(try @cursor)) }
+
+// Where the keys have put the pointer, if they were the last to move it.
+pub fn steered_to() -> Vec2? {
+  if @device is :keys { viewpoint.camera.to_field(try @cursor) } else { none }
+}
 
 // The tree whose family should be shown.
 pub fn asked_tree() -> TreeId? {
@@ -202,36 +205,4 @@ pub fn asked_tree() -> TreeId? {
 fn tree_to_ask_about(at: Point) -> TreeId? {
   if @tool is not :follow or session.followed is not none { return none }
   session.world.tree_at(at)
-}
-
-// A gardener who's about to replant has to see what each tree is.
-pub fn trees_to_badge() -> List<Tree> {
-  if @tool is :plant(_) | :clear { session.world.orchard.canopy.trees } else { [] }
-}
-
-// The mouse's arrow stays behind when the keys move the pointer, so this stands in for it.
-pub fn key_pointer() -> Stroke? {
-  if @device is not :keys { return none }
-  ring(viewpoint.camera.to_field(try @cursor), viewpoint.camera.page_pixel() * 6, white)
-}
-
-// A ring that shows what a click would do. It's gray where the click would be refused.
-pub fn outline() -> Stroke? {
-  at = try pointed_at()
-  (trees, hives) = (session.world.orchard.canopy.trees, session.world.apiary.hives)
-  trunk = garden.tree_at(trees, at).map(id => trees[id].at)
-  match @tool {
-    :follow => none
-    :plant(variety) => {
-      site = garden.site_for(trees, variety, at)
-      is_refused = garden.refusal_of_tree(trees, hives, site) is not none
-      ring(site.at.vector(), 165, if is_refused { gray(0.3) } else { tints.of_variety(variety) })
-    }
-    :hive => {
-      is_refused = garden.refusal_of_hive(trees, hives, at) is not none
-      ring(at.vector(), 50, if is_refused { gray(0.3) } else { white })
-    }
-    :clear if garden.hive_at(hives, at) is some(id) => ring(hives[id].at.vector(), 70, white)
-    :clear => ring((try trunk).vector(), 165, white)
-  }
 }

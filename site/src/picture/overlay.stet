@@ -7,17 +7,17 @@ import ./badges
 import ./quads
 import ./setting { Setting }
 
-// It runs at `radius` around the line between its two ends, so it's a ring if they're the same.
+// It runs at `radius` around the path between its two ends, so it's a ring if they're the same.
 // Its `weight` is in the page's pixels, and doesn't change with the zoom.
-pub data Stroke { from: Vec2, to: Vec2, radius: F32 = 0, color: Rgb, weight: F32 = 2.5 }
+pub data Line { from: Vec2, to: Vec2, radius: F32 = 0, color: Rgb, weight: F32 = 2.5 }
 
-pub fn ring(center: Vec2, radius: F32, color: Rgb) -> Stroke {
-  Stroke { from: center, to: center + 0.01, radius, color }
+pub fn ring(center: Vec2, radius: F32, color: Rgb) -> Line {
+  Line { from: center, to: center + 0.01, radius, color }
 }
 
 // The world is dimmed all around the `spotlight`, if there is one. The `badged` trees show their
 // own varieties.
-pub data Overlay { strokes: List<Stroke>, spotlight: Vec2?, badged: List<Tree> }
+pub data Overlay { lines: List<Line>, spotlight: Vec2?, badged: List<Tree> }
 
 pub fn Overlay.draw(self, edit pass: RenderPass, setting: Setting) {
   if @spotlight is some(center) {
@@ -28,24 +28,20 @@ pub fn Overlay.draw(self, edit pass: RenderPass, setting: Setting) {
   }
 
   badges.draw(edit pass, @badged, setting)
-  buffer = gpu.Buffer.of(@strokes)
+  buffer = gpu.Buffer.of(@lines)
 
-  // All the halos go first, so that none cuts across the stroke that it joins.
+  // All the halos go first, so that none cuts across the line that it joins.
   for is_halo in [true, false] {
     quads.draw(
       edit pass,
       buffer,
-      stroke => Quad.stroke(
-        stroke.from,
-        stroke.to,
-        stroke.radius + stroke.weight * setting.page_pixel * 2,
-      ),
-      (spot, stroke) => stroke.color_at(spot.at, is_halo, setting),
+      line => Quad.stroke(line.from, line.to, line.radius + line.weight * setting.page_pixel * 2),
+      (spot, line) => line.color_at(spot.at, is_halo, setting),
     )
   }
 }
 
-fn Stroke.color_at(self, at: Vec2, is_halo: Bool, setting: Setting) -> Rgba {
+fn Line.color_at(self, at: Vec2, is_halo: Bool, setting: Setting) -> Rgba {
   way = @to - @from
   along = saturate((at - @from).dot(way) / max(way.length_squared(), 0.0001))
   from_line = ((at - @from - way * along).length() - @radius).abs()

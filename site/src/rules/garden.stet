@@ -10,6 +10,11 @@ pub const trunk_spacing = 290
 const hive_spacing = 110
 const edge_margin = 100
 
+// A point is on a tree if it's this near the trunk, which is half of the way to the next in a
+// ready-made row. A few blossoms grow farther out, as far as the `crown_radius`.
+pub const tree_target = 165
+const hive_target = 60
+
 pub const most_hives = 10
 
 // What's taken away is remembered until the year ends, so these keep a year's memory in bounds.
@@ -80,11 +85,11 @@ pub fn tree_at(trees: [Tree], at: Point) -> TreeId? {
 
   nearest =
     try trees.filter(tree => not tree.is_felled()).min_by(tree => tree.at.squared_distance(at))
-  if nearest.at.is_within(165, at) { trees.find(nearest) } else { none }
+  if nearest.at.is_within(tree_target, at) { trees.find(nearest) } else { none }
 }
 
 pub fn hive_at(hives: [Hive], at: Point) -> Size? {
-  hives.find_where(hive => not hive.is_closed and hive.at.is_within(60, at))
+  hives.find_where(hive => not hive.is_closed and hive.at.is_within(hive_target, at))
 }
 
 // Where a sapling would stand, and the tree that it would replace.
