@@ -12,11 +12,12 @@ import ./calendar { Calendar }
 import ./caption { Caption }
 import ./family
 import ./following
-import ./gardener
 import ./keys
 import ./markings
 import ./picture/scene { Scene }
 import ./picture/setting { Setting }
+import ./pointer
+import ./presses
 import ./rules/seasons
 import ./session
 import ./strays
@@ -71,20 +72,26 @@ view Page() {
   <main
     class="dark"
     on.mount={strays.guard_buttons(element)}
-    on.pointerdown={if strays.press(event) { gardener.start_pinch() }}
-    on.pointerup={strays.lift(event)}
-    on.pointercancel={strays.forget_finger(event)}
+    on.pointerdown={
+      strays.note_press(event)
+      presses.watch_for_pinch(event)
+    }
+    on.pointerup={
+      strays.note_lift(event)
+      presses.forget_finger(event)
+    }
+    on.pointercancel={presses.forget_finger(event)}
     on.keydown={keys.press(event)}
   >
     <canvas
       role="img"
       aria-label="An apple orchard from above, where bees carry pollen from blossom to blossom."
       on.mount={@screen = element}
-      on.pointerdown={gardener.press(event)}
-      on.pointermove={gardener.move(event)}
-      on.pointerup={gardener.lift(event)}
-      on.pointercancel={gardener.cancel(event)}
-      on.pointerleave={gardener.leave()}
+      on.pointerdown={presses.press(event)}
+      on.pointermove={presses.move(event)}
+      on.pointerup={presses.lift(event)}
+      on.pointercancel={presses.cancel(event)}
+      on.pointerleave={pointer.leave()}
       on.contextmenu={event.prevent_default()}
       on.wheel.prevent={viewpoint.move(gestures.wheel(event, always_zooms: true))}
     ></canvas>

@@ -7,7 +7,7 @@ import ./helpers/typing { keys_to, nearby_grass, press_each }
 import ./helpers/visiting { give_up_question, go_to, open_blank_orchard, visit_orchard }
 import ./rules/book { book_of, lone_tree }
 import ./rules/field { Point }
-import ./rules/plans { Plan, trunk_at }
+import ./rules/plans { trunk_at }
 import ./rules/tree { Tree }
 import ./rules/world { World }
 import ./rules/worlds { old_orchard }

@@ -1,4 +1,4 @@
-import test_tabs { BrowserTab, css, role, wait }
+import test_tabs { BrowserTab, role, wait }
 import ./helpers/looking { color_at, is_green, look }
 import ./helpers/reading { date, tally }
 import ./helpers/visiting { choose_plan, go_to, open_orchard, open_paused }

@@ -4,15 +4,50 @@ import shading { white }
 import ./gardener
 import ./picture/overlay { Line, ring }
 import ./picture/tints
+import ./pointer
+import ./rules/field { Point }
 import ./rules/garden
 import ./rules/harvest
-import ./rules/tree { Variety }
+import ./rules/tree { TreeId, Variety }
 import ./session
+import ./viewpoint
+
+// A finger can't hover, so it asks about a tree by keeping still for this long.
+const time_to_hold = 500ms
+
+// The place on a tree that a finger is asking about.
+var held_at: Point? = none
+
+pub action begin_hold(x: F64, y: F64) {
+  restart if running
+
+  await sleep(time_to_hold)
+  at = Point.nearest_to(viewpoint.in_field(x, y))
+  if tree_to_ask_about(at) is not none { @held_at = at }
+}
+
+pub fn end_hold() {
+  begin_hold.stop()
+  @held_at = none
+}
+
+pub fn is_finger_asking() -> Bool { @held_at is not none }
+
+fn asked_tree() -> TreeId? {
+  tree_to_ask_about(
+    try (if pointer.device is :finger { @held_at } else { pointer.nearest_point() })
+  )
+}
+
+fn tree_to_ask_about(at: Point) -> TreeId? {
+  if gardener.tool is not :follow or session.followed is not none { return none }
+  session.world.tree_at(at)
+}
 
 pub data Family { variety: Variety, borne: Int, fathered: Int }
 
 pub fn under_pointer() -> Family? {
-  id = try gardener.asked_tree()
+  id = try asked_tree()
   orchard = session.world.orchard
   Family {
     variety: orchard.canopy.trees[id].variety,
@@ -24,7 +59,7 @@ pub fn under_pointer() -> Family? {
 // A ring round the tree, and one round each blossom or apple that it fathered and that's still
 // there.
 pub fn rings() -> List<Line> {
-  id = gardener.asked_tree() else return []
+  id = asked_tree() else return []
   canopy = session.world.orchard.canopy
   var lines: List<Line> = [
     ring(canopy.trees[id].at.vector(), garden.tree_target + 10, tints.of_tree(canopy.trees[id])),

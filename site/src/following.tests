@@ -1,4 +1,4 @@
-import test_tabs { BrowserTab, becomes_true, css, wait }
+import test_tabs { becomes_true, css, wait }
 import ./helpers/looking { color_at, is_pale, look, variety_shown }
 import ./helpers/pointing { alley, click_at, click_spot, close_in_on, use_tool }
 import ./helpers/reading { caption }

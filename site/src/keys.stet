@@ -5,6 +5,8 @@ import widgets/shortcuts { Command, Listener }
 import ./book_pages
 import ./following
 import ./gardener { Tool }
+import ./pointer
+import ./presses
 import ./session
 import ./viewpoint
 
@@ -50,9 +52,9 @@ pub fn press(event: KeyEvent) {
   order = @listener.press(event, commands) else return
   match order {
     :pick(tool) => gardener.pick(tool)
-    :point(way) => gardener.move_by_key(way)
-    :click => gardener.click_by_key()
-    :undo => gardener.undo()
+    :point(way) => pointer.move_by_key(way)
+    :click => presses.click_by_key()
+    :undo => presses.undo_unless_pressing()
     :pause => session.set_pace(if session.pace is :paused { :normal } else { :paused })
     :open_book => book_pages.open()
     :another_grain => following.start_another()

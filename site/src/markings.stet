@@ -5,6 +5,7 @@ import ./following
 import ./gardener
 import ./picture/overlay { Line, Overlay, ring }
 import ./picture/tints
+import ./pointer
 import ./rules/garden { tree_target }
 import ./rules/tree { Tree }
 import ./session
@@ -21,7 +22,7 @@ pub fn all() -> Overlay {
 
 // A ring that shows what a click would do. It's gray where the click would be refused.
 fn outline() -> Line? {
-  at = try gardener.pointed_at()
+  at = try pointer.nearest_point()
   (trees, hives) = (session.world.orchard.canopy.trees, session.world.apiary.hives)
   match gardener.tool {
     :follow => none
@@ -45,7 +46,8 @@ fn outline() -> Line? {
 
 // The mouse's arrow stays behind when the keys move the pointer, so this stands in for it.
 fn key_pointer() -> Line? {
-  ring(try gardener.steered_to(), viewpoint.camera.page_pixel() * 6, white)
+  if pointer.device is not :keys { return none }
+  ring(try pointer.place(), viewpoint.camera.page_pixel() * 6, white)
 }
 
 // A gardener who's about to replant has to see what each tree is.

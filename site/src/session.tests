@@ -1,5 +1,5 @@
 import json
-import test_tabs { BrowserTab, css, open_tab, wait }
+import test_tabs { BrowserTab, open_tab, wait }
 import ./helpers/pointing { upper_right_hive }
 import ./helpers/reading { tally }
 import ./helpers/typing { keys_to, nearby_grass, press_each }

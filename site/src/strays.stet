@@ -1,8 +1,7 @@
-// Tells which presses weren't meant for the field. It hears of each one, wherever it lands, and
-// goes by when that happened, since a busy page may hear of it much later.
+// Tells which presses only repeat a click that shut something. It hears of each one, wherever it
+// lands, and goes by when that happened, since a busy page may hear of it much later.
 import browser
 
-pub const time_to_pinch = 250ms
 const time_to_double_click = 500ms
 
 // This is in pixels.
@@ -17,14 +16,10 @@ const gardening_buttons = ".undo, .season, .plant-again, [role=menuitem], .confi
 
 data Press { pointer: Int, cover: Element?, is_repeat: Bool }
 data Click { cover: Element?, x: F64, y: F64, time: F64 }
-data Finger { pointer: Int, landed: F64 }
 
 var last_press: Press? = none
 var recent_clicks: List<Click> = []
 var is_click_stray = false
-
-// The last finger to land, while it's down.
-var last_finger: Finger? = none
 
 // Whether this press follows closely on a click that shut something.
 pub fn is_repeat(event: PointerEvent) -> Bool {
@@ -46,22 +41,9 @@ fn Press.new(event: PointerEvent) -> Press {
   Press { pointer: event.id, cover, is_repeat: is_repeat(event) }
 }
 
-// Returns whether this press makes a pinch.
-pub fn press(event: PointerEvent) -> Bool {
-  @last_press = Press(event)
-  if not event.touch { return false }
-  first = replace(edit @last_finger, Finger { pointer: event.id, landed: event.time_stamp })
-    else return false
-  event.time_stamp - first.landed <= F64(time_to_pinch.ms())
-}
+pub fn note_press(event: PointerEvent) { @last_press = Press(event) }
 
-pub fn forget_finger(event: PointerEvent) {
-  if @last_finger?.pointer == event.id { @last_finger = none }
-}
-
-pub fn lift(event: PointerEvent) {
-  forget_finger(event)
-
+pub fn note_lift(event: PointerEvent) {
   // A dialog keeps its presses to itself, so there the lift has to stand in for one.
   pressed = if @last_press.take() is some(heard) and heard.pointer == event.id {
     heard

@@ -1,6 +1,7 @@
 // The gardener's tools, along the bottom of the window.
 import icons { Icon }
 import ./gardener { Tool }
+import ./presses
 import ./rules/tree { Variety }
 import ./session
 
@@ -34,7 +35,7 @@ pub view Toolbar() {
 pub view UndoButton() {
   live can_undo = session.world.can_undo()
 
-  <button class="undo" disabled={not @can_undo} on.click={gardener.undo()}>
+  <button class="undo" disabled={not @can_undo} on.click={presses.undo_unless_pressing()}>
     <Icon name={icons.undo_2}/>
     "Undo"
   </button>

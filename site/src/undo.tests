@@ -8,7 +8,7 @@ import ./helpers/reading { caption, date, notices, portrait_at, tally }
 import ./helpers/saved { field_saved_by, trees_saved_by }
 import ./helpers/visiting { choose_plan, go_to, open_paused, reload_paused }
 import ./rules/field { Point }
-import ./rules/plans { Plan, trunk_at }
+import ./rules/plans { trunk_at }
 import ./rules/worlds { old_orchard, old_orchard_at }
 
 with test_tabs

@@ -24,6 +24,8 @@ fn measure_bars(window_height: F64) -> Bars? {
   Bars { top: F32(header.y + header.height + 1), bottom: F32(window_height - footer_top + 1) }
 }
 
+pub fn in_field(x: F64, y: F64) -> Vec2 { @camera.to_field(vec2(F32(x), F32(y))) }
+
 pub fn move(motion: Motion) {
   steer(vec2(F32(motion.x), F32(motion.y)), vec2(F32(motion.dx), F32(motion.dy)), F32(motion.scale))
 }

@@ -1,5 +1,5 @@
 // Opening the page, and going to another orchard or season.
-import test_tabs { BrowserTab, becomes_true, css, open_blank_tab, wait }
+import test_tabs { BrowserTab, becomes_true, open_blank_tab }
 import ../rules/plans { Plan }
 import ../rules/seasons { Season }
 

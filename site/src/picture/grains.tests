@@ -1,6 +1,6 @@
 import shading { Camera2d }
 import ../rules/census { Census }
-import ../rules/field { Point, Tick }
+import ../rules/field { Tick }
 import ../rules/tree { Variety }
 import ../rules/worlds { hive_plot, old_orchard_at, run_to, saplings, three_plots }
 

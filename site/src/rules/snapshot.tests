@@ -1,8 +1,7 @@
-import ./field { Point }
 import ./harvest { Harvest }
 import ./journey { Journey }
 import ./planting { Planting }
-import ./plans { Plan, trunk_at }
+import ./plans { trunk_at }
 import ./tree { Variety }
 import ./world { World }
 import ./worlds {
