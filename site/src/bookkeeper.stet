@@ -6,7 +6,7 @@ import router
 import storage
 import widgets/dialog
 import widgets/toasts
-import ./rules/book { Book, Entry, Omission, Yield }
+import ./rules/book { Book, Entry, Omission, PendingHarvest }
 import ./rules/planting { Planting }
 import ./rules/plans { Plan }
 import ./rules/trial { Trial }
@@ -20,11 +20,11 @@ const time_to_cross = 5s
 const book_key = "book"
 const field_key = "field"
 
-// This tab's last try at saving. It offered the `book`, whose `yields` hadn't been saved before,
+// This tab's last try at saving. It offered the `book`, whose `pending` hadn't been saved before,
 // and the browser was left with `stored`. The `receipt` is the last of those harvests'.
 data Offer {
   receipt: Text = "",
-  yields: List<Yield> = [],
+  pending: List<PendingHarvest> = [],
   book: Book = Book(),
   stored: Text? = none,
   time: Moment,
@@ -94,7 +94,7 @@ pub fn enter_harvest(trial: Trial, apples: Size) {
     report(omission)
   } else if trial is :of(planting) {
     @offer.receipt = receipt
-    @offer.yields.push(Yield { planting, apples })
+    @offer.pending.push(PendingHarvest { planting, apples })
   }
 
   if @saved_field.has_failed { save_field_again() }
@@ -119,14 +119,14 @@ fn change_book<R: Owned>(make_change: pure fn(edit Book) -> R) -> R {
 
   answer = make_change(edit draft)
   @saved_book.set(draft)
-  note_offer(@offer.yields)
+  note_offer(@offer.pending)
   answer
 }
 
 // What's saved now, with this tab's offer added.
 fn merged_book() -> Book {
   var newest = Book.read(Storage.get(:local, book_key) else "") else Book()
-  if newest.take_in(@offer.receipt, @offer.yields, @offer.book) is some(omission) {
+  if newest.take_in(@offer.receipt, @offer.pending, @offer.book) is some(omission) {
     report(omission)
   }
 
@@ -134,10 +134,10 @@ fn merged_book() -> Book {
 }
 
 // A harvest that has been removed or kept out isn't offered again.
-fn note_offer(yields: [Yield]) {
+fn note_offer(pending: [PendingHarvest]) {
   @offer = Offer {
     receipt: @offer.receipt,
-    yields: yields.filter(one => @book.has(one.planting)),
+    pending: pending.filter(one => @book.has(one.planting)),
     book: @book,
     stored: Storage.get(:local, book_key),
     time: Clock.now(),
@@ -147,10 +147,10 @@ fn note_offer(yields: [Yield]) {
 // A browser has no lock on what it saves, so another tab may have saved over this one's harvests
 // before hearing of them.
 fn restore_harvests() {
-  if @offer.yields.is_empty() or @book.has_receipt(@offer.receipt) { return }
+  if @offer.pending.is_empty() or @book.has_receipt(@offer.receipt) { return }
   if Clock.now() - @offer.time >= time_to_cross { return }
   @saved_book.set(merged_book())
-  note_offer(@offer.yields)
+  note_offer(@offer.pending)
 }
 
 pub action ask_to_remove(entry: Entry) {

@@ -146,11 +146,11 @@ test "a reload keeps the book and the field, and two tabs keep each other's harv
   second = open_paused()
   for either in [tab, second] { either.click("Autumn") }
   wait(14s)
-  crops = [tab, second].map(either => either.texts(css(".tally strong"))[0].replace(",", ""))
+  harvests = [tab, second].map(either => either.texts(css(".tally strong"))[0].replace(",", ""))
   reload_paused(tab)
   expect read_book(tab).count(line => line.starts_with("Planting 2 In the field 40 3 2 ")) == 1
   expect read_book(second) == read_book(tab)
-  expect harvests_saved_by(tab)[2].map(apples => "{apples}").sorted() == crops.sorted()
+  expect harvests_saved_by(tab)[2].map(apples => "{apples}").sorted() == harvests.sorted()
 }
 
 test "neither a second tab nor a reload replays the first harvest" {

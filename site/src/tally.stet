@@ -8,7 +8,7 @@ pub view Tally() {
   var census = Census {}
   var harvest = Harvest {}
   live is_ripe = session.world.season() is :autumn | :winter
-  live last_crop = session.world.last_crop
+  live last_harvest = session.world.last_harvest
 
   // There are too many grains to count on every frame. But it counts again at once when the words
   // change, so that summer's figures are never called the harvest, nor the harvest spring's fruit.
@@ -27,8 +27,8 @@ pub view Tally() {
       <strong>{apples}</strong>
       " of {blossoms} blossoms "
       if @is_ripe { "became apples" } else { "have set fruit" }
-      if @last_crop is some(crop) {
-        <span class="muted">" · {crop.with_commas()} last year"</span>
+      if @last_harvest is some(earlier) {
+        <span class="muted">" · {earlier.with_commas()} last year"</span>
       }
     </p>
     if @is_ripe { <Fathers harvest={@harvest}/> } else { <Whereabouts census={@census}/> }

@@ -28,9 +28,9 @@ test "the tally says where the pollen is in spring, and who fathered the apples 
   tab.click("Autumn")
   wait(8s)
   orchard = old_orchard_at(3000).orchard
-  crop = orchard.seeds.count(seed => seed is not none).with_commas()
+  apples = orchard.seeds.count(seed => seed is not none).with_commas()
   fathered = Harvest.of(orchard).by_father.map(count => count.with_commas())
-  expect tally(tab) == "{crop} of 8,800 blossoms became apples"
+  expect tally(tab) == "{apples} of 8,800 blossoms became apples"
   expect tab.texts(css(".figure")) == [
     "{fathered[0]} Winesap",
     "{fathered[1]} Golden Noble",
@@ -40,7 +40,7 @@ test "the tally says where the pollen is in spring, and who fathered the apples 
 
   tab.click("Spring")
   wait(8s)
-  expect tally(tab) == "0 of 8,800 blossoms have set fruit · {crop} last year"
+  expect tally(tab) == "0 of 8,800 blossoms have set fruit · {apples} last year"
 }
 
 fn tally_and_figures(tab: BrowserTab) -> List<Text> { tab.texts(css(".tally p, .figure")) }

@@ -5,6 +5,8 @@ import ./plans { Plan }
 import ./tree { blossoms_per_tree }
 import ./trial { Trial }
 
+part book/merging, book/reading, proofs/book
+
 const most_plantings = 50
 const most_receipts = 50
 
@@ -77,6 +79,14 @@ pub fn Book.has_receipt(self, receipt: Str) -> Bool { @receipts.has(receipt) }
 
 fn Book.find(self, planting: Planting) -> Size? {
   @entries.find_where(entry => entry.planting.is_same_as(planting))
+}
+
+// Whether an entry from elsewhere could be listed just as it is, with its own number.
+fn Book.has_place_for(self, entry: Entry) -> Bool {
+  is_number_free = entry.number is not some(number)
+    or (1 <= number <= @last_number and @entries.all(other => other.number != number))
+
+  is_number_free and @entries.size < most_plantings and not @has(entry.planting)
 }
 
 // Why a harvest was left out, where the gardener would look for it in vain.
@@ -165,94 +175,6 @@ spec fn Book.has_gained(self, planting: Planting, apples: Size, before: Book) ->
     }
 }
 
-// One year's harvest, and the planting that bore it.
-pub data Yield { planting: Planting, apples: Size }
-
-// Takes in the harvests that another copy of the book, the `draft`, has gained since the two
-// parted. They share one receipt, so that however many there are they don't push out anyone else's.
-pub fn Book.take_in(edit self, receipt: Str, yields: [Yield], draft: Book) -> Omission? {
-  spec is_new = not (old self).has_receipt(receipt)
-  claim @has_receipt(receipt)
-  claim if not is_new { result is none and identical(self, old self) }
-  claim if is_new { @has_taken_in(yields, old @entries, old @last_number) }
-
-  // A harvest is only left out of a full book, and then the result says so.
-  claim if is_new { (result is none) == @has_every(yields) }
-  claim result is none or @entries.size == 50
-
-  if @has_receipt(receipt) { return none }
-  last_used = @last_number
-  @last_number = max(last_used, draft.last_number)
-  var omission: Omission? = none
-  for done, one in yields {
-    invariant @last_number >= last_used and @has_taken_in(yields[..done], old @entries, last_used)
-    invariant (omission is none) == @has_every(yields[..done])
-    invariant omission is none or @entries.size == 50
-
-    spec before = self
-    if not @take_one(one, draft, last_used) { omission = :filled_meanwhile }
-
-    // No earlier harvest was of a planting that has only now been listed.
-    prove every at in before.entries.size..@entries.size {
-      borne_by(yields[..done], @entries[at].planting).is_empty()
-    } by {
-      has_borne_none(before, yields[..done], @entries[at].planting)
-    }
-  }
-
-  @keep_receipt(receipt)
-  omission
-}
-
-// Returns false if there's no room. A planting that's new here keeps the number that the draft gave
-// it, if that's above the `last_used`.
-fn Book.take_one(edit self, one: Yield, draft: Book, last_used: Int) -> Bool {
-  proved require last_used <= @last_number
-  claim @has_taken_in([one], old @entries, last_used) and @last_number >= old @last_number
-  claim result == @has_every([one]) and (result or @entries.size == 50)
-
-  if draft.find(one.planting) is some(at) {
-    entry = Entry { ..draft.entries[at], harvests: [one.apples] }
-    if entry.number is some(number) and number > last_used and @could_have(entry) {
-      @entries.push(entry)
-      return true
-    }
-  }
-
-  @enter(:of(one.planting), one.apples) is none
-}
-
-// A planting with no trees is never listed.
-spec fn Book.has_every(self, yields: [Yield]) -> Bool {
-  every one in yields { one.planting.trees.is_empty() or @has(one.planting) }
-}
-
-// Each planting has gained just its own harvests, and each of them once. Those that were listed
-// keep their places and numbers, and the others have numbers that hadn't been used.
-spec fn Book.has_taken_in(self, yields: [Yield], before: [Entry], last_used: Int) -> Bool {
-  @entries.size >= before.size and every at, entry in @entries {
-    if before.get(at) is some(was) {
-      (entry.planting, entry.number) == (was.planting, was.number)
-        and entry.harvests == was.harvests + borne_by(yields, entry.planting)
-    } else {
-      entry.harvests == borne_by(yields, entry.planting)
-        and (entry.number is not some(number) or number > last_used)
-    }
-  }
-}
-
-spec fn borne_by(yields: [Yield], planting: Planting) -> [Size] {
-  yields.filter(one => one.planting.is_same_as(planting)).map(one => one.apples)
-}
-
-// If a book lists every harvest's planting, then one that it doesn't list has borne none of them.
-proof fn has_borne_none(book: Book, yields: [Yield], planting: Planting) {
-  require book.has_every(yields) and not book.has(planting) and not planting.trees.is_empty()
-  claim borne_by(yields, planting).is_empty()
-
-  prove every one in yields { not one.planting.is_same_as(planting) }
-}
-
 pub fn Book.remove(edit self, planting: Planting) {
   claim @entries == (old @entries).filter(entry => not entry.planting.is_same_as(planting))
 
@@ -266,34 +188,4 @@ pub fn Book.ranked(self) -> List<Entry> {
   claim keeps_ties(result, @entries, (a, b) => a.average() > b.average())
 
   @entries.sorted_by(entry => -entry.average())
-}
-
-// A saved book, before its entries have been read.
-data Unread { entries: List<json.RawJson>, last_number: u32, receipts: List<Text> = [] }
-Unread is Json
-
-// Each entry is read by itself, so that a bad one doesn't take the others with it.
-pub fn Book.read(text: Str) -> Book? {
-  saved = try json.try_decode<Unread>(text)
-  var book = Book { last_number: saved.last_number, receipts: saved.receipts }
-  for unread in saved.entries {
-    if json.try_decode<Entry>(unread.text()) is some(entry) and book.could_have(entry) {
-      book.entries.push(entry)
-    } else {
-      book.has_gaps = true
-    }
-  }
-
-  book
-}
-
-// Whether this might really have been the book's next entry.
-fn Book.could_have(self, entry: Entry) -> Bool {
-  is_number_free = entry.number is not some(number)
-    or (1 <= number <= @last_number and @entries.all(other => other.number != number))
-
-  is_number_free
-    and @entries.size < most_plantings
-    and not @has(entry.planting)
-    and entry.harvests.all(apples => apples <= entry.planting.trees.size * blossoms_per_tree)
 }

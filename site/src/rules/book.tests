@@ -73,14 +73,14 @@ data Line { choice: Int, name: Text, harvests: List<Size> }
 type Choice = Int where 0 <= it < 4
 
 // A lone tree has 220 blossoms.
-type Crop = Int where 0 <= it <= 220
+type Apples = Int where 0 <= it <= 220
 
 // Here a planting is just a number, and 0 is the old orchard. A step with no apples is a removal.
-test "the book agrees with one that's kept by hand" (steps: List<(Choice, Crop?)>) {
+test "the book agrees with one that's kept by hand" (steps: List<(Choice, Apples?)>) {
   plantings = [old_orchard, lone_tree(1), lone_tree(2), lone_tree(3)]
   var book = Book(), lines = List<Line>(), numbered = 0
-  for (choice, crop) in steps {
-    apples = crop else {
+  for (choice, harvest) in steps {
+    apples = harvest else {
       book.remove(plantings[choice])
       lines.retain(line => line.choice != choice)
       continue
@@ -107,11 +107,11 @@ type Stage = before | here | there | removed_here
 
 // Two copies of a book go their own ways, and the one that's `there` is saved first.
 test "a book takes in another's harvests, and renumbers only what it must" (
-  steps: List<(Stage, Choice, Crop)>,
+  steps: List<(Stage, Choice, Apples)>,
 ) {
   plantings = [old_orchard, lone_tree(1), lone_tree(2), lone_tree(3)]
   shared = steps.filter(step => step.0 is :before).map(step => (plantings[step.1], Size(step.2)))
-  var saved = book_of(shared), draft = book_of(shared), yields = List<Yield>()
+  var saved = book_of(shared), draft = book_of(shared), pending = List<PendingHarvest>()
   for (stage, choice, apples) in steps {
     planting = plantings[choice]
     match stage {
@@ -119,23 +119,23 @@ test "a book takes in another's harvests, and renumbers only what it must" (
       :there => _ = saved.enter(:of(planting), apples)
       :here => {
         _ = draft.enter(:of(planting), apples)
-        yields.push(Yield { planting, apples })
+        pending.push(PendingHarvest { planting, apples })
       }
       :removed_here => {
         draft.remove(planting)
-        yields.retain(one => one.planting != planting)
+        pending.retain(one => one.planting != planting)
       }
     }
   }
 
   var merged = copy saved
-  for _ in 0..2 { expect merged.take_in("receipt", yields, draft) is none }
+  for _ in 0..2 { expect merged.take_in("receipt", pending, draft) is none }
   expect Book.read(json.encode(merged)) == merged and merged.last_number >= draft.last_number
   for planting in plantings {
     [there, here, both] = [saved, draft, merged].map(
       book => book.entries.first_where(entry => entry.planting == planting)
     ) else panic("there are three")
-    gained = yields.filter(one => one.planting == planting).map(one => one.apples)
+    gained = pending.filter(one => one.planting == planting).map(one => one.apples)
     expect (both?.harvests else []) == (there?.harvests else []) + gained
     number = both?.number else continue
     if there is not none {
@@ -153,8 +153,8 @@ test "a book that has filled up meanwhile takes in what it has room for" {
   trials: List<(Planting, Size)> = [
     (lone_tree(60), 1), (lone_tree(61), 2), (lone_tree(3), 3), (lone_tree(60), 4),
   ]
-  yields = trials.map(((planting, apples)) => Yield { planting, apples })
-  expect saved.take_in("receipt", yields, book_of(trials)) == :filled_meanwhile
+  pending = trials.map(((planting, apples)) => PendingHarvest { planting, apples })
+  expect saved.take_in("receipt", pending, book_of(trials)) == :filled_meanwhile
   expect saved.entries.size == 50 and saved.entries[3].harvests == [0, 3]
   expect saved.entries[49] == Entry { planting: lone_tree(60), number: 50, harvests: [1, 4] }
 }
@@ -162,7 +162,11 @@ test "a book that has filled up meanwhile takes in what it has room for" {
 test "however many harvests are taken in at once, another tab's receipt is kept" {
   var saved = Book()
   _ = saved.enter_once("theirs", :of(old_orchard), 7)
-  _ = saved.take_in("ours", List.filled(200, Yield { planting: old_orchard, apples: 8 }), Book())
+  _ = saved.take_in(
+    "ours",
+    List.filled(200, PendingHarvest { planting: old_orchard, apples: 8 }),
+    Book(),
+  )
   expect saved.has_receipt("theirs") and saved.entries[0].harvests.size == 201
 }
 

@@ -56,14 +56,14 @@ test "Undo restores the planting at any time, and leaves a settled harvest and a
 
 test "a tree that's felled in summer gets its apples back until autumn begins" {
   set_time_limit(4m)
-  (undone, crop) = each((3539, 2800), (3540, 2619))
+  (undone, apples) = each((3539, 2800), (3540, 2619))
   var world = old_orchard_at(3000)
   world.begin_stroke()
   world.clear(trunk_at(1, 5))
   run_to(edit world, undone)
   world.undo()
   run_to(edit world, 0)
-  expect world.last_crop == crop and world.planting() == old_orchard
+  expect world.last_harvest == apples and world.planting() == old_orchard
 }
 
 test "a tree that comes back after the harvest is settled has set nothing, but is still a father" {

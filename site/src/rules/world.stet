@@ -23,7 +23,7 @@ pub type World {
   pub readonly apiary: Apiary = Apiary(),
   pub readonly year: Int = 0,
   pub readonly now: Tick = 0,
-  pub readonly last_crop: Int? = none,
+  pub readonly last_harvest: Int? = none,
   pub readonly trial: Trial = :awaited,
   // What Undo would go back to. A new stroke only replaces it once it changes something.
   before_stroke: Snapshot? = none,
@@ -78,12 +78,12 @@ pub type World {
       harvest.is_unchanged(old @orchard, @orchard)
     }
   }
-  // Last year's crop only changes as the year turns, and is then the harvest's count of apples.
+  // Last year's harvest only changes as the year turns, and is then the harvest's count of apples.
   claim every pub method {
     if @year == old @year {
-      @last_crop == old @last_crop
+      @last_harvest == old @last_harvest
     } else {
-      @last_crop == Harvest.of(old @orchard).apples()
+      @last_harvest == Harvest.of(old @orchard).apples()
     }
   }
   // The trial begins as the bees wake. Gardening spoils it just when the rule says, and otherwise
@@ -133,7 +133,10 @@ pub fn World.new(plan: Plan, seed: Int) -> World { World.of(plan.planting(), see
 
 pub fn World.of(planting: Planting, seed: Int) -> World {
   claim result.is_new_year_of(planting.trees, planting.hives)
-  claim result.year == 1 and result.now == 0 and result.last_crop is none and not result.can_undo()
+  claim result.year == 1
+    and result.now == 0
+    and result.last_harvest is none
+    and not result.can_undo()
 
   var world = World { rng: random.new(seed) }
   world.begin_year(planting)
@@ -217,7 +220,7 @@ pub fn World.step(edit self) {
   }
 
   if @now + 1 == Season.winter.end() {
-    @last_crop = Harvest.of(@orchard).apples()
+    @last_harvest = Harvest.of(@orchard).apples()
     @begin_year(@planting())
   } else {
     if @now + 1 == bees_wake { @trial = :of(@planting()) }

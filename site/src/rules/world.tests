@@ -210,18 +210,18 @@ test "whatever the gardener does, the harvest is what hung on the trees as autum
     expect_harvest_of(ripe, world)
   }
 
-  expect world.last_crop is none
+  expect world.last_harvest is none
   run_until(edit world, :spring)
-  expect world.last_crop == apples_hanging(ripe).size
+  expect world.last_harvest == apples_hanging(ripe).size
 }
 
 test "a tree's apples are lost if it's felled at summer's last moment, and kept at autumn's first" {
   set_time_limit(120s)
-  (moment, crop) = each((3539, 2619), (3540, 2800))
+  (moment, apples) = each((3539, 2619), (3540, 2800))
   var world = old_orchard_at(moment)
   world.clear(plans.trunk_at(1, 5))
   run_until(edit world, :spring)
-  expect world.last_crop == crop
+  expect world.last_harvest == apples
 }
 
 test "the harvest outlasts as much replanting as a year allows" {
@@ -239,7 +239,7 @@ test "the harvest outlasts as much replanting as a year allows" {
   expect world.orchard.canopy.trees.size == 200
   expect_harvest_of(ripe, world)
   run_until(edit world, :spring)
-  expect world.last_crop == apples_hanging(ripe).size
+  expect world.last_harvest == apples_hanging(ripe).size
 }
 
 test "every bee works, and those of a hive that's taken away go home and are gone next spring" {
