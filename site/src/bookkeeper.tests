@@ -17,7 +17,7 @@ import ./helpers/visiting {
 import ./rules/book { book_of, lone_tree }
 import ./rules/planting { row_of, saved_planting }
 import ./rules/field { Point }
-import ./rules/plans { trunk_at }
+import ./rules/plans { Plan, trunk_at }
 import ./rules/worlds { old_orchard }
 
 with test_tabs

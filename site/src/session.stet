@@ -2,6 +2,7 @@
 // the loss of a GPU.
 import widgets/dialog
 import ./bookkeeper
+import ./fieldkeeper
 import ./rules/field { Point, ticks_per_second }
 import ./rules/garden { Refusal }
 import ./rules/harvest { Harvest }
@@ -11,6 +12,7 @@ import ./rules/pollen { GrainId }
 import ./rules/seasons { Season }
 import ./rules/tree { Variety }
 import ./rules/world { World }
+import ./saving
 
 pub table Pace | title: Str    | rate: F64 {
   paused       | "Pause"       | 0
@@ -42,8 +44,8 @@ var spare_ticks = 0.0
 // A first visit opens a few seconds into spring, with the blossoms out and the bees on their way.
 // Any other has fresh luck, so that no harvest is replayed.
 fn opening_world() -> World {
-  last = bookkeeper.last_planting else Plan.old_orchard.planting()
-  if bookkeeper.has_anything_saved { return with_fresh_luck(last) }
+  last = fieldkeeper.last_planting else Plan.old_orchard.planting()
+  if saving.has_anything_saved { return with_fresh_luck(last) }
   var opening = World.of(last, 1)
   for _ in 0..5 * ticks_per_second { opening.step() }
   opening
@@ -55,7 +57,7 @@ fn with_fresh_luck(chosen: Planting) -> World { World.of(chosen, Random.below(1_
 task save_field {
   restart on @planting
 
-  bookkeeper.save_field(@planting)
+  fieldkeeper.save(@planting)
 }
 
 pub action start_over(plan: Plan) {
@@ -81,7 +83,7 @@ pub fn start_orchard_of(chosen: Planting) -> Bool {
   (@hurrying_to, @followed) = (none, none)
 
   // Even if it's the planting that was here already, another tab may have saved its own since.
-  bookkeeper.save_field(chosen)
+  fieldkeeper.save(chosen)
   true
 }
 
@@ -113,13 +115,16 @@ pub fn pass_time(seconds: F64) {
   while @spare_ticks >= 1 {
     @world.step()
     @spare_ticks -= 1
-    if @world.now == Season.autumn.start() {
-      bookkeeper.enter_harvest(@world.trial, Size(Harvest.of(@world.orchard).apples()))
-    }
-
+    if @world.now == Season.autumn.start() { begin_autumn() }
     if @world.season() is :winter { @followed = none }
     if @world.now == @hurrying_to?.in_full_swing() { (@hurrying_to, @spare_ticks) = (none, 0) }
   }
+}
+
+// Whatever the browser has refused to save gets another try each autumn.
+fn begin_autumn() {
+  bookkeeper.enter_harvest(@world.trial, Size(Harvest.of(@world.orchard).apples()))
+  fieldkeeper.retry_if_unsaved()
 }
 
 pub fn exact_time() -> F32 { F32(@world.now) + F32(@spare_ticks) }
