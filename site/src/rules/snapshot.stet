@@ -7,8 +7,11 @@ import ./garden
 import ./orchard { Orchard }
 import ./planting { Planting }
 import ./seasons { Season, bees_wake }
+import ./stated
 import ./tree { Tree, TreeId }
 import ./trial { Trial }
+
+part proofs/snapshot
 
 // What's taken away keeps its number until the year ends, so it can come back as itself, and in its
 // old order.
@@ -81,7 +84,7 @@ spec fn Snapshot.restored(self, id: TreeId, tree: Tree, now: Tick) -> Tree {
 spec fn Snapshot.spoils(self, trees: [Tree], now: Tick) -> Bool {
   any id, tree in trees {
     @has_tree(id) == tree.is_felled()
-      and (now < 3000 or (now < 3540 and not tree.is_felled() and tree.blooms()))
+      and (now < stated.summer_begins or (now < stated.autumn_begins and not tree.is_felled() and tree.blooms()))
   }
 }
 
@@ -99,7 +102,7 @@ pub fn Snapshot.restore_hives(self, edit apiary: Apiary, edit trial: Trial, now:
   }
 
   claim trial
-    == if old trial is :of(_) and now < 3000 and apiary.hives != were {
+    == if old trial is :of(_) and now < stated.summer_begins and apiary.hives != were {
       :spoiled
     } else {
       old trial
@@ -108,7 +111,7 @@ pub fn Snapshot.restore_hives(self, edit apiary: Apiary, edit trial: Trial, now:
   for id in 0..apiary.hives.size {
     invariant trial
       == if old trial is :of(_)
-          and now < 3000
+          and now < stated.summer_begins
           and (any k in 0..id { were[k].is_closed == @has_hive(k) }) {
             :spoiled
           } else {
@@ -120,36 +123,4 @@ pub fn Snapshot.restore_hives(self, edit apiary: Apiary, edit trial: Trial, now:
     trial.disturb(now)
     if is_open { apiary.close(id) } else { apiary.reopen(id) }
   }
-}
-
-// If just the snapshot's trees are standing, they make the same list, whatever has come and gone.
-pub proof fn same_standing(before: [Tree], after: [Tree]) {
-  require before.size <= after.size
-  require every id, tree in after {
-    if before.get(id) is some(was) {
-      tree.is_felled() == was.is_felled()
-        and (tree.variety, tree.at, tree.seed) == (was.variety, was.at, was.seed)
-    } else {
-      tree.is_felled()
-    }
-  }
-
-  claim standing(after) == standing(before)
-
-  if after.is_empty() { return }
-  last = after.size - 1
-  same_standing(before[..min(last, before.size)], after[..last])
-}
-
-pub proof fn same_open(before: [Hive], after: [Hive]) {
-  require before.size <= after.size
-  require every id, hive in after {
-    if before.get(id) is some(was) { hive == was } else { hive.is_closed }
-  }
-
-  claim open(after) == open(before)
-
-  if after.is_empty() { return }
-  last = after.size - 1
-  same_open(before[..min(last, before.size)], after[..last])
 }

@@ -5,6 +5,7 @@ must only panic explicitly
 
 import random { Rng }
 import ./apiary { Apiary, Hive }
+import ./bee { Bee }
 import ./canopy { Canopy }
 import ./field { Point, Tick }
 import ./garden { Refusal }
@@ -15,8 +16,11 @@ import ./plans { Plan }
 import ./pollen { hairs_per_bee }
 import ./seasons { Season, bees_wake }
 import ./snapshot { Snapshot }
+import ./stated
 import ./tree { Tree, TreeId, Variety, tree_of }
 import ./trial { Trial }
+
+part proofs/world
 
 pub type World {
   pub readonly orchard: Orchard = Orchard(),
@@ -30,55 +34,40 @@ pub type World {
   is_stroke_new: Bool = false,
   rng: Rng,
 }
+  // POLLEN AND BEES
+  //
   // There's one coat for each bee, so no two bees share one, and no grain rides on nobody.
   claim @orchard.pollen.hairs.size == @apiary.bees.size * hairs_per_bee
-  claim every bee in @apiary.bees { bee.knows_its_way(@orchard.canopy) }
-  claim @now < Season.winter.end()
+  // Until the year turns, a grain that has come to rest stays there, and a fruit keeps its father.
+  claim every pub method {
+    if @year == old @year { @orchard.follows_from(old @orchard) }
+  }
+
+  // GARDENING
+  //
   // The trees have room, and a year stays within its limits, which are written out here.
   claim garden.is_roomy(@orchard.canopy.trees)
   claim garden.is_orderly(@orchard.canopy.trees, @apiary.hives)
   claim @orchard.canopy.trees.size <= 200 and @apiary.hives.size <= 30
   claim @apiary.hives.count(hive => not hive.is_closed) <= 10
-  // Until the year turns, a grain that has come to rest stays there, and a fruit keeps its father.
-  claim every pub method {
-    if @year == old @year { @orchard.follows_from(old @orchard) }
-  }
   // Gardening disturbs no grain, mark, fruit or bee, in any season, and takes no time.
   claim every pub method except [step] {
     @orchard.is_undisturbed_since(old @orchard)
       and (old @apiary.bees).is_prefix_of(@apiary.bees)
       and (@year, @now) == old (@year, @now)
   }
-  // Only Undo changes when a tree counts as planted.
-  claim every pub method except [step, undo] {
-    every id, was in old @orchard.canopy.trees { @orchard.canopy.trees[id].planted == was.planted }
-  }
-  // The trees' records are never ahead of the clock.
-  claim every tree in @orchard.canopy.trees {
-    (tree.planted else 0) <= @now and (tree.felled else 0) <= @now
-  }
-  // A tree that missed the bloom bears nothing. One that Undo puts back after the harvest is
-  // settled counts as planted then, though the seeds that it lost are still on record.
-  claim every blossom, seed in @orchard.seeds {
-    host = @orchard.canopy.trees[tree_of(blossom)]
-    seed is none or host.blooms() or (host.planted else 0) >= Season.autumn.start()
-  }
-  // No fruit sets before the bees wake, or on a tree that was felled by then.
-  claim if @now < 90 {
-    every bee in @apiary.bees { bee.flight.end >= 90 }
-  }
-  claim every blossom, seed in @orchard.seeds {
-    seed is none or (@orchard.canopy.trees[tree_of(blossom)].felled else @now) >= 90
-  }
+
+  // THE HARVEST
+  //
   // Until autumn, the fruit that's counted is what's on the standing trees.
-  claim if @now < Season.autumn.start() { harvest.is_what_hangs(@orchard) }
+  claim if @now < stated.autumn_begins { harvest.is_what_hangs(@orchard) }
   // Once autumn has begun, nothing changes that year's harvest.
   claim every pub method {
     if (old self).season() is :autumn | :winter and @year == old @year {
       harvest.is_unchanged(old @orchard, @orchard)
     }
   }
-  // Last year's harvest only changes as the year turns, and is then the harvest's count of apples.
+  // Last year's harvest only changes as the year turns, and is then that year's count of apples.
   claim every pub method {
     if @year == old @year {
       @last_harvest == old @last_harvest
@@ -86,9 +75,12 @@ pub type World {
       @last_harvest == Harvest.of(old @orchard).apples()
     }
   }
-  // The trial begins as the bees wake. Gardening spoils it just when the rule says, and otherwise
-  // leaves it alone.
-  claim (@trial is :awaited) == (@now < 90)
+
+  // THE TRIAL
+  //
+  // It begins as the bees wake. Gardening spoils it just when the rule says, and otherwise leaves
+  // it alone.
+  claim (@trial is :awaited) == (@now < stated.bees_wake)
   claim every pub method except [step] {
     if trial.is_spoiled_by(
       old @orchard.canopy.trees,
@@ -105,15 +97,12 @@ pub type World {
   // A harvest is never put down to a planting that didn't bear it. The planting on trial has just
   // the trees that make up the harvest, and just the hives that are open while the bees work.
   claim if @trial is :of(planting) { planting.trees == trial.bearers(@orchard.canopy.trees) }
-  claim if @trial is :of(planting) and @now < Season.spring.end() {
+  claim if @trial is :of(planting) and @now < stated.summer_begins {
     planting.hives == @apiary.open_hives()
   }
-  // No tree that bore fruit has been lost from a trial, so Undo can't put one back into it.
-  claim if @trial is :of(_) {
-    every tree in @orchard.canopy.trees {
-      not (tree.blooms() and tree.felled is some(felled) and 90 <= felled < 3540)
-    }
-  }
+
+  // UNDO
+  //
   // A stroke's first change sets what Undo goes back to, which is the planting just before it. A
   // later change in that stroke leaves it alone, and so does gardening that changes nothing.
   claim every pub method except [step, begin_stroke, undo] {
@@ -125,6 +114,19 @@ pub type World {
       (@before_stroke, @is_stroke_new) == old (@before_stroke, @is_stroke_new)
     }
   }
+  // Only Undo changes when a tree counts as planted.
+  claim every pub method except [step, undo] {
+    every id, was in old @orchard.canopy.trees { @orchard.canopy.trees[id].planted == was.planted }
+  }
+
+  // STEPS THAT ONLY THE PROOFS NEED
+  //
+  // Each of these is explained in proofs/world.stet, or in snapshot.stet.
+  claim is_within_the_year(@orchard.canopy.trees, @now)
+  claim are_bees_on_course(@apiary.bees, @orchard.canopy, @now)
+  claim has_fruit_only_from_the_bloom(@orchard)
+  claim has_no_early_fruit(@orchard, @now)
+  claim if @trial is :of(_) { has_lost_no_bearer(@orchard.canopy.trees) }
   claim if @before_stroke is some(before) {
     before.is_remembered_in(@orchard.canopy.trees, @apiary.hives)
   }
@@ -198,13 +200,17 @@ pub fn World.step(edit self) {
   }
 
   // The harvest is what hangs on the trees as autumn begins.
-  claim if @now == Season.autumn.start() { harvest.is_what_hangs(@orchard) }
+  claim if @now == stated.autumn_begins { harvest.is_what_hangs(@orchard) }
 
   // The year is a trial of the planting that stands when the bees wake, and time never spoils it.
-  claim if @now == 90 { @trial == :of(@planting()) } else if @now > 90 { @trial == old @trial }
+  claim if @now == stated.bees_wake {
+    @trial == :of(@planting())
+  } else if @now > stated.bees_wake {
+    @trial == old @trial
+  }
 
   // No tick is skipped, and the year only turns at the end of winter.
-  claim if old @now + 1 == Season.winter.end() {
+  claim if old @now + 1 == stated.year_ends {
     @year == old @year + 1 and @now == 0
   } else {
     @year == old @year and @now == old @now + 1
@@ -364,8 +370,8 @@ pub fn World.undo(edit self) {
   claim every id, was in old @orchard.canopy.trees {
     felled = was.felled else @now
     @orchard.canopy.trees[id].planted == was.planted
-      or felled < 3540 <= @now
-      or (felled < 90 and @now >= 3000)
+      or felled < stated.autumn_begins <= @now
+      or (felled < stated.bees_wake and @now >= stated.summer_begins)
   }
 
   before = @before_stroke.take() else return
