@@ -41,10 +41,10 @@ pub fn Canopy.fell(edit self, tree: TreeId, now: Tick) {
   @trees[tree].felled = now
 }
 
-pub fn Canopy.put_back(edit self, tree: TreeId, planted: Tick?) {
+pub fn Canopy.put_back(edit self, tree: TreeId, is_back_too_late: Bool) {
   require tree < @trees.size
 
-  @trees[tree] = Tree { ..@trees[tree], planted, felled: none }
+  @trees[tree] = Tree { ..@trees[tree], felled: none, is_back_too_late }
 }
 
 // It has the same trees, with their blossoms in the same places.

@@ -5,7 +5,7 @@ import ./orchard { Orchard }
 import ./pollen { Grain }
 import ./tree { Tree, tree_of }
 
-// A grain is `lost` with a felled tree, and `in_bud` on one that was planted too late to bloom.
+// A grain is `lost` with a felled tree, and `in_bud` on one that came too late to bloom.
 pub data Census {
   on_anthers: Int = 0,
   on_bees: Int = 0,

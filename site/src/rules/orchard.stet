@@ -62,15 +62,16 @@ pub fn Orchard.fell(edit self, tree: TreeId, now: Tick) {
   @canopy.fell(tree, now)
 }
 
-pub fn Orchard.put_back(edit self, tree: TreeId, planted: Tick?) {
+pub fn Orchard.put_back(edit self, tree: TreeId, is_back_too_late: Bool) {
   require tree < @canopy.trees.size
   claim @is_undisturbed_since(old self)
   claim @canopy.trees.size == old @canopy.trees.size
   claim every id, was in old @canopy.trees {
-    @canopy.trees[id] == if id == tree { Tree { ..was, planted, felled: none } } else { was }
+    @canopy.trees[id]
+      == if id == tree { Tree { ..was, felled: none, is_back_too_late } } else { was }
   }
 
-  @canopy.put_back(tree, planted)
+  @canopy.put_back(tree, is_back_too_late)
 }
 
 pub fn Orchard.add_bees(edit self, count: u16) {
@@ -81,14 +82,16 @@ pub fn Orchard.add_bees(edit self, count: u16) {
 }
 
 // Every grain, coat, mark and fruit that was there is as it was, and every tree keeps its variety,
-// its place and its tint. Any new grain is on its anther, and any new blossom is unmarked and bare.
+// its place, its tint and its age. Any new grain is on its anther, and any new blossom is unmarked
+// and bare.
 pub spec fn Orchard.is_undisturbed_since(self, before: Orchard) -> Bool {
   before.pollen.grains.is_prefix_of(@pollen.grains)
     and before.pollen.hairs.is_prefix_of(@pollen.hairs)
     and before.canopy.blossoms.is_prefix_of(@canopy.blossoms)
     and before.seeds.is_prefix_of(@seeds)
     and (every id, was in before.canopy.trees {
-      Tree { ..@canopy.trees[id], planted: was.planted, felled: was.felled } == was
+      Tree { ..@canopy.trees[id], felled: was.felled, is_back_too_late: was.is_back_too_late }
+        == was
     })
     and (every id in before.pollen.grains.size..@pollen.grains.size {
       @pollen.grains[id].place is :anther

@@ -20,7 +20,10 @@ pub spec fn could_be_made(trees: [Tree], hives: [Point]) -> Bool {
     and hives.size <= 10
     and garden.is_roomy(trees)
     and (every tree in trees {
-      tree.planted is none and not tree.is_felled() and field.has(tree.at, 100)
+      tree.planted is none
+        and not tree.is_back_too_late
+        and not tree.is_felled()
+        and field.has(tree.at, 100)
     })
     and (every hive in hives {
       field.has(hive, 100) and every tree in trees { not tree.at.is_within(110, hive) }

@@ -32,7 +32,9 @@ pub spec fn Snapshot.shows(self, planting: Planting) -> Bool {
 }
 
 pub spec fn standing(trees: [Tree]) -> [Tree] {
-  trees.filter(tree => not tree.is_felled()).map(tree => Tree { ..tree, planted: none })
+  trees
+    .filter(tree => not tree.is_felled())
+    .map(tree => Tree { variety: tree.variety, at: tree.at, seed: tree.seed })
 }
 
 pub spec fn open(hives: [Hive]) -> [Hive] { hives.filter(hive => not hive.is_closed) }
@@ -67,7 +69,7 @@ pub fn Snapshot.restore_trees(self, edit orchard: Orchard, edit trial: Trial, no
     tree = orchard.canopy.trees[id]
     if @has_tree(id) and tree.felled is some(felled) {
       trial.disturb(now)
-      orchard.put_back(id, if is_too_late(felled, now) { now } else { tree.planted })
+      orchard.put_back(id, tree.is_back_too_late or is_too_late(felled, now))
     } else if not @has_tree(id) and not tree.is_felled() {
       trial.disturb(now, felled: tree)
       orchard.fell(id, now)
@@ -78,18 +80,19 @@ pub fn Snapshot.restore_trees(self, edit orchard: Orchard, edit trial: Trial, no
 spec fn Snapshot.restored(self, id: TreeId, tree: Tree, now: Tick) -> Tree {
   if not @has_tree(id) { return Tree { ..tree, felled: tree.felled else now } }
   is_late = tree.felled is some(felled) and is_too_late(felled, now)
-  Tree { ..tree, planted: if is_late { now } else { tree.planted }, felled: none }
+  Tree { ..tree, felled: none, is_back_too_late: tree.is_back_too_late or is_late }
 }
 
 spec fn Snapshot.spoils(self, trees: [Tree], now: Tick) -> Bool {
   any id, tree in trees {
     @has_tree(id) == tree.is_felled()
-      and (now < stated.summer_begins or (now < stated.autumn_begins and not tree.is_felled() and tree.blooms()))
+      and (now < stated.summer_begins
+        or (now < stated.autumn_begins and not tree.is_felled() and tree.blooms()))
   }
 }
 
 // A tree can't rejoin a harvest that was settled without it, or a trial that ran without it. So it
-// then counts as newly planted, and waits for next spring.
+// waits for next spring.
 fn is_too_late(felled: Tick, now: Tick) -> Bool {
   felled < Season.autumn.start() <= now or (felled < bees_wake and now >= Season.spring.end())
 }

@@ -45,16 +45,17 @@ pub fn first_blossom(tree: TreeId) -> Int {
 }
 
 // `seed` gives the tree its own shape and tint. `planted` is none for a tree from an earlier year.
-// One that Undo puts back too late for the harvest counts as planted then.
+// One `is_back_too_late` if Undo has put it back after the bloom or the harvest went on without it.
 pub data Tree {
   variety: Variety,
   at: Point,
   seed: u16 = 0,
   planted: Tick? = none,
   felled: Tick? = none,
+  is_back_too_late: Bool = false,
 } where field.has(at, 0)
 
-pub Tree is Json
+pub Tree is Json { skip is_back_too_late }
 
 // Each variety has this many shades to tint its trees with.
 pub const shades = 500
@@ -64,14 +65,20 @@ pub fn shade_of(seed: u16) -> Int { Int(seed) * 309 % shades }
 
 pub fn Tree.is_felled(self) -> Bool { @felled is not none }
 
-// A tree that's planted after spring has to wait for the next one.
-pub fn Tree.blooms(self) -> Bool { Season.at(@planted else 0) is :spring }
+// The same tree, with nothing of this year on its record.
+pub fn Tree.afresh(self) -> Tree { Tree { variety: @variety, at: @at, seed: @seed } }
+
+// A tree that's planted after spring, or put back too late, has to wait for the next one.
+pub fn Tree.blooms(self) -> Bool {
+  Season.at(@planted else 0) is :spring and not @is_back_too_late
+}
 
 // Whether its blossoms and apples count toward this year's harvest. That's settled as autumn
 // begins, so if it's felled after that, its apples count as picked.
 pub fn Tree.is_in_harvest(self) -> Bool {
   claim result
     == ((@planted else 0) < Season.spring.end()
+      and not @is_back_too_late
       and (@felled else Season.winter.end()) >= Season.summer.end())
 
   is_lost = @felled is some(time) and time < Season.autumn.start()

@@ -34,7 +34,10 @@ pub spec fn is_spoiled_by(
   }
 
   stated.summer_begins <= now < stated.autumn_begins and any id, was in trees_before {
-    (was.planted else 0) < stated.summer_begins and not was.is_felled() and trees[id].is_felled()
+    (was.planted else 0) < stated.summer_begins
+      and not was.is_back_too_late
+      and not was.is_felled()
+      and trees[id].is_felled()
   }
 }
 
@@ -42,5 +45,5 @@ pub spec fn is_spoiled_by(
 pub spec fn bearers(trees: [Tree]) -> [Tree] {
   trees
     .filter(tree => tree.is_in_harvest())
-    .map(tree => Tree { ..tree, planted: none, felled: none })
+    .map(tree => Tree { variety: tree.variety, at: tree.at, seed: tree.seed })
 }

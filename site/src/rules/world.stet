@@ -114,9 +114,11 @@ pub type World {
       (@before_stroke, @is_stroke_new) == old (@before_stroke, @is_stroke_new)
     }
   }
-  // Only Undo changes when a tree counts as planted.
+  // Only Undo can mark a tree as back too late.
   claim every pub method except [step, undo] {
-    every id, was in old @orchard.canopy.trees { @orchard.canopy.trees[id].planted == was.planted }
+    every id, was in old @orchard.canopy.trees {
+      @orchard.canopy.trees[id].is_back_too_late == was.is_back_too_late
+    }
   }
 
   // STEPS THAT ONLY THE PROOFS NEED
@@ -124,7 +126,7 @@ pub type World {
   // Each of these is explained in proofs/world.stet, or in snapshot.stet.
   claim is_within_the_year(@orchard.canopy.trees, @now)
   claim are_bees_on_course(@apiary.bees, @orchard.canopy, @now)
-  claim has_fruit_only_from_the_bloom(@orchard)
+  claim has_fruit_only_from_the_bloom(@orchard, @now)
   claim has_no_early_fruit(@orchard, @now)
   claim if @trial is :of(_) { has_lost_no_bearer(@orchard.canopy.trees) }
   claim if @before_stroke is some(before) {
@@ -163,7 +165,8 @@ fn World.begin_year(edit self, planting: Planting) {
 fn out_of_years() -> never { panic("the count of years is full") }
 
 spec fn World.is_new_year_of(self, trees: [Tree], hives: [Point]) -> Bool {
-  @orchard.canopy.trees == trees.map(tree => Tree { ..tree, planted: none })
+  @orchard.canopy.trees
+      == trees.map(tree => Tree { ..tree, planted: none, is_back_too_late: false })
     and @apiary.hives == hives.map(at => Hive { at })
     and (every grain in @orchard.pollen.grains { grain.place is :anther })
     and (every blossom in @orchard.canopy.blossoms { blossom.last_visit is none })
@@ -369,7 +372,7 @@ pub fn World.undo(edit self) {
   // it.
   claim every id, was in old @orchard.canopy.trees {
     felled = was.felled else @now
-    @orchard.canopy.trees[id].planted == was.planted
+    @orchard.canopy.trees[id].is_back_too_late == was.is_back_too_late
       or felled < stated.autumn_begins <= @now
       or (felled < stated.bees_wake and @now >= stated.summer_begins)
   }
@@ -389,5 +392,5 @@ pub fn World.tree_at(self, at: Point) -> TreeId? { garden.tree_at(@orchard.canop
 // What's in the field now.
 pub fn World.planting(self) -> Planting {
   standing = @orchard.canopy.trees.filter(tree => not tree.is_felled())
-  Planting(standing.map(tree => Tree { ..tree, planted: none }), @apiary.open_hives())
+  Planting(standing.map(tree => tree.afresh()), @apiary.open_hives())
 }

@@ -7,7 +7,7 @@ pub proof fn same_bearers(before: [Tree], after: [Tree]) {
   require every id, tree in after {
     if before.get(id) is some(was) {
       tree.is_in_harvest() == was.is_in_harvest()
-        and Tree { ..tree, planted: was.planted, felled: was.felled } == was
+        and (tree.variety, tree.at, tree.seed) == (was.variety, was.at, was.seed)
     } else {
       not tree.is_in_harvest()
     }

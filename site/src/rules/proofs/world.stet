@@ -1,10 +1,14 @@
 // What a world's rules are proved from. No gardener or caller relies on these.
 part of world
 
-// The clock hasn't run past winter, and the trees' records are never ahead of it.
+// The clock hasn't run past winter, and the trees' records are never ahead of it. So in spring
+// none is back too late.
 spec fn is_within_the_year(trees: [Tree], now: Tick) -> Bool {
-  now < stated.year_ends
-    and every tree in trees { (tree.planted else 0) <= now and (tree.felled else 0) <= now }
+  now < stated.year_ends and every tree in trees {
+    (tree.planted else 0) <= now
+      and (tree.felled else 0) <= now
+      and if tree.is_back_too_late { now >= stated.summer_begins }
+  }
 }
 
 // Each bee knows its way, and none stirs before it's time to wake.
@@ -15,12 +19,15 @@ spec fn are_bees_on_course(bees: [Bee], canopy: Canopy, now: Tick) -> Bool {
     }
 }
 
-// A tree that missed the bloom bears nothing. One that Undo puts back after the harvest is settled
-// counts as planted then, though the seeds that it lost are still on record.
-spec fn has_fruit_only_from_the_bloom(orchard: Orchard) -> Bool {
+// A tree that's planted after spring bears nothing, and nor does one that's back before autumn but
+// too late for the bloom.
+spec fn has_fruit_only_from_the_bloom(orchard: Orchard, now: Tick) -> Bool {
   every blossom, seed in orchard.seeds {
     host = orchard.canopy.trees[tree_of(blossom)]
-    seed is none or host.blooms() or (host.planted else 0) >= stated.autumn_begins
+    if seed is not none {
+      (host.planted else 0) < stated.summer_begins
+        and if now < stated.autumn_begins { not host.is_back_too_late }
+    }
   }
 }
 
