@@ -6,6 +6,7 @@ import ./picture/overlay { Line, ring }
 import ./picture/tints
 import ./pointer
 import ./rules/field { Point }
+import ./rules/fruit { Fruit }
 import ./rules/garden
 import ./rules/harvest
 import ./rules/tree { TreeId, Variety }
@@ -64,9 +65,9 @@ pub fn rings() -> List<Line> {
   var lines: List<Line> = [
     ring(canopy.trees[id].at.vector(), garden.tree_target + 10, tints.of_tree(canopy.trees[id])),
   ]
-  if session.world.season() is :winter { return lines }
+  if not fruit.is_in_season(session.world.season()) { return lines }
   for blossom in harvest.offspring_of(session.world.orchard, id) {
-    if not canopy.is_standing(blossom) { continue }
+    if Fruit.at(session.world.orchard, blossom) is not :hanging { continue }
     lines.push(Line { ..ring(canopy.blossoms[blossom].at.vector(), 12, white), weight: 1.2 })
   }
 

@@ -5,6 +5,7 @@ import ./picture/grains
 import ./picture/overlay { Line, ring }
 import ./picture/picking
 import ./picture/tints
+import ./rules/fruit { Fruit }
 import ./rules/journey { Journey }
 import ./rules/pollen { GrainId }
 import ./session
@@ -67,9 +68,9 @@ pub fn trail() -> List<Line> {
 }
 
 fn is_in_picked_apple() -> Bool {
-  (some(grain), some(so_far)) = (session.followed, journey()) else return false
+  grain = session.followed else return false
   orchard = session.world.orchard
-  so_far.fate is :fathered(_)
-    and orchard.pollen.grains[grain].place is :stigma(blossom)
-    and not orchard.canopy.is_standing(blossom)
+  orchard.pollen.grains[grain].place is :stigma(blossom)
+    and orchard.seeds[blossom] == grain
+    and Fruit.at(orchard, blossom) is :picked
 }

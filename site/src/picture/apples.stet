@@ -6,8 +6,9 @@ import shading {
   Quad, Rgb, Rgba, Vec2, black, cos, direction, noise, random, saturate, smoothstep, srgb, vec2,
   white,
 }
+import ../rules/fruit { Fruit }
 import ../rules/orchard { Orchard }
-import ../rules/tree { BlossomId, crown_radius, first_blossom, tree_of }
+import ../rules/tree { BlossomId, crown_radius, first_blossom }
 import ./grove { Figure }
 import ./quads { Spot }
 import ./setting { Setting }
@@ -30,6 +31,7 @@ pub fn draw(edit pass: RenderPass, orchard: Orchard, figures: [Figure], setting:
   )
 }
 
+// Apples are drawn from when summer begins until the last has dropped, in early winter.
 fn are_out(season: F32) -> Bool { 1 < season < 3.3 }
 
 // They're drawn in the order of their blossoms, so the later of two is in front.
@@ -39,7 +41,7 @@ fn in_view(orchard: Orchard, figures: [Figure], setting: Setting) -> List<Apple>
   if not are_out(setting.season) { return apples }
   for figure in figures {
     if not setting.shows(figure.crown.trunk, crown_radius * 2) { continue }
-    if not orchard.canopy.trees[figure.id].is_in_harvest() { continue }
+    if Fruit.on(orchard.canopy.trees[figure.id]) is not :hanging { continue }
     for id in first_blossom(figure.id)..first_blossom(figure.id + 1) {
       if Apple.of(orchard, id, palette) is some(apple) { apples.push(apple) }
     }
@@ -53,8 +55,7 @@ pub fn showing_at(orchard: Orchard, at: Vec2, season: F32) -> BlossomId? {
   if not are_out(season) { return none }
   palette = orchard.canopy.trees.map(tints.of_tree)
   for id in reverse 0..orchard.canopy.blossoms.size {
-    host = orchard.canopy.trees[tree_of(id)]
-    if host.is_felled() or not host.is_in_harvest() { continue }
+    if Fruit.at(orchard, id) is not :hanging { continue }
     apple = Apple.of(orchard, id, palette) else continue
     if apple.outside((at - apple.center(season)) / apple.radius(season)) < 0 { return id }
   }

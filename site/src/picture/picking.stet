@@ -1,9 +1,10 @@
 // Finds the grain that a click was meant for.
 import shading { Vec2 }
 import ../rules/field
+import ../rules/fruit { Fruit }
 import ../rules/pollen { GrainId, Pollen, grains_per_blossom, hairs_per_bee }
 import ../rules/seasons
-import ../rules/tree { BlossomId, tree_of }
+import ../rules/tree { BlossomId }
 import ../rules/world { World }
 import ./apples
 import ./grains
@@ -50,14 +51,10 @@ fn on_nearest_bee(world: World, at: Vec2, range: F32, passing: GrainId? = none) 
 }
 
 fn on_nearest_blossom(world: World, at: Vec2, range: F32, passing: GrainId? = none) -> GrainId? {
-  canopy = world.orchard.canopy
   var found: GrainId? = none, least = range
-  for id, blossom in canopy.blossoms {
+  for id, blossom in world.orchard.canopy.blossoms {
     distance = (blossom.at.vector() - at).length()
-    if distance < least
-        and canopy.is_standing(id)
-        and grain_of(world, id) is some(grain)
-        and passing != grain {
+    if distance < least and grain_of(world, id) is some(grain) and passing != grain {
       (found, least) = (grain, distance)
     }
   }
@@ -74,12 +71,10 @@ fn newest_aboard(pollen: Pollen, bee: Int, passing: GrainId?) -> GrainId? {
 }
 
 fn grain_of(world: World, blossom: BlossomId) -> GrainId? {
-  if not world.orchard.canopy.trees[tree_of(blossom)].is_in_harvest() { return none }
-  match world.season() {
-    :spring => next_to_leave(world.orchard.pollen, blossom)
-    :summer | :autumn => world.orchard.seeds[blossom]
-    :winter => none
-  }
+  orchard = world.orchard
+  season = world.season()
+  if not fruit.is_in_season(season) or Fruit.at(orchard, blossom) is not :hanging { return none }
+  if season is :spring { next_to_leave(orchard.pollen, blossom) } else { orchard.seeds[blossom] }
 }
 
 // If the anthers are empty, it's the last grain that left them.
