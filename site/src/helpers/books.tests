@@ -24,7 +24,8 @@ pub fn lines_of_book(tab: BrowserTab) -> List<Text> {
   tab.texts(css(".book tbody tr")).map(line => line.replace(" Plant again Remove", ""))
 }
 
-// Leaves the page in its third autumn, with the fifth tree of the top row a Golden Noble.
+// These are the steps of README.md's example. They leave the page in its third autumn, with the
+// fifth tree of the top row a Golden Noble.
 pub fn try_a_golden_noble() -> BrowserTab {
   tab = open_paused()
   go_to(tab, :autumn)
